@@ -1,0 +1,3 @@
+# Boiler Cladding Patterns
+
+A terminal program that unrolls the jacket of a boiler into flat sheet metal patterns.

@@ -1,0 +1,93 @@
+// What the fitter draws: a row of sections from front to rear, and the uprights that stand on them.
+import ./measure { Bearing, Diameter, Length, Offset, Overlap, Position, Tolerance }
+
+// How a cone lies in side view. Its axis climbs by `rise` for each unit that its radius grows.
+pub table Lie | title: Str    | rise: F64 {
+  centered    | "centered"    | 0.0
+  flat_bottom | "flat bottom" | 1.0
+  flat_top    | "flat top"    | -1.0
+}
+
+pub data Taper { rear_diameter: Diameter, lie: Lie = :centered }
+
+// A section begins at the diameter where the last one ended, so there can't be a gap between them.
+// It's a cone if it has a taper, and otherwise a barrel.
+pub data Section {
+  length: Length,
+  seam: Bearing = 180,  // From the top, clockwise as seen from the rear.
+  taper: Taper? = none,
+}
+
+pub table UprightKind | title: Str {
+  dome                | "Dome"
+  pipe                | "Pipe"
+}
+
+pub data Upright {
+  kind: UprightKind,
+  position: Position,  // From the front of the boiler to its center.
+  diameter: Diameter,
+  height: Length,       // Above the boiler's top line at `position`.
+  offset: Offset = 0,   // To the right of the center line, as seen from the rear.
+  seam: Bearing = 180,  // From the front, counterclockwise as seen from above.
+}
+
+pub data Sheet { length: Length = 2500, width: Length = 1250 }
+
+pub type Sections = List<Section> where it.size >= 1, "needs at least one section"
+
+pub data Design {
+  front_diameter: Diameter,
+  sections: Sections,
+  uprights: List<Upright> = [],
+  overlap: Overlap = 25,
+  tolerance: Tolerance = 1,
+  sheet: Sheet = Sheet {},
+}
+
+// A section or an upright, by its index in the design.
+pub type Part = section(Size) | upright(Size)
+
+// A traction engine's boiler, for a new design to start from.
+pub fn Design.sample() -> Design {
+  Design {
+    front_diameter: 640,
+    sections: [
+      Section { length: 1000 },
+      Section { length: 700, taper: Taper { rear_diameter: 760, lie: :flat_bottom } },
+    ],
+    uprights: [Upright { kind: :dome, position: 550, diameter: 340, height: 260 }],
+  }
+}
+
+pub fn Design.parts(self) -> List<Part> {
+  var parts = List<Part>()
+  for index in 0..@sections.size { parts.push(:section(index)) }
+  for index in 0..@uprights.size { parts.push(:upright(index)) }
+  parts
+}
+
+pub fn Design.name_of(self, part: Part) -> Text {
+  match part {
+    :section(index) if @sections[index].taper is none => "Barrel {index + 1}"
+    :section(index) => "Cone {index + 1}"
+    :upright(index) => "{@uprights[index].kind.title} {index + 1}"
+  }
+}
+
+// A ring is where a section begins or ends. Ring 0 is the front of the boiler.
+pub fn Design.ring_diameter(self, ring: Size) -> Diameter {
+  for section in reverse @sections[..ring] {
+    if section.taper is some(taper) { return taper.rear_diameter }
+  }
+
+  @front_diameter
+}
+
+test "a barrel keeps the diameter in front of it, and a cone changes it" {
+  var design = Design.sample()
+  design.sections.push(Section { length: 300 })
+  expect [0, 1, 2, 3].map(ring => design.ring_diameter(ring)) == [640, 640, 760, 760]
+  expect design.parts().map(part => design.name_of(part))
+    == ["Barrel 1", "Cone 2", "Barrel 3", "Dome 1"]
+}
