@@ -12,8 +12,10 @@ pub type Offset = Mm where -5000 <= it <= 5000
 pub type Overlap = Mm where 0 <= it <= 500
 pub type Tolerance = Mm where 0.05 <= it <= 50
 
-// Degrees round a section or an upright.
-pub type Bearing = Decimal(2) where 0 <= it < 360
+pub type Degrees = Decimal(2)
+
+// How far round a section or an upright something is.
+pub type Bearing = Degrees where 0 <= it < 360
 
 pub fn to_float(length: Mm) -> F64 { F64(length.units) / 100.0 }
 

@@ -1,0 +1,102 @@
+// The surface of one section, in the round and unrolled. Its ends are upright circles, whose
+// centers may be at different heights, so it's a cylinder, a right cone or an oblique cone.
+//
+// In the round, x runs from the front of the boiler to the rear, y to the right as seen from the
+// rear, and z up. An angle is in radians from the top, toward the right.
+import arrays
+import math { pi, tau }
+import vectors { Vec2, vec2 }
+import ./design { Design }
+import ./measure { to_float }
+
+// How far numerical integration may move an unrolled point, in millimeters.
+const max_drift = 0.0001
+
+pub data Shell {
+  front: F64,  // The x of each end.
+  rear: F64,
+  radius: F64,  // At the front.
+  growth: F64,  // What the radius gains from front to rear.
+  axis: F64,    // The z of the front's center.
+  rise: F64,    // What that gains from front to rear.
+}
+
+pub fn shells_of(design: Design) -> List<Shell> {
+  var shells = List<Shell>(), front: measure.Mm = 0, axis = 0.0
+  var radius = to_float(design.front_diameter) / 2.0
+  for section in design.sections {
+    var growth = 0.0, rise = 0.0
+    if section.taper is some(taper) {
+      growth = to_float(taper.rear_diameter) / 2.0 - radius
+      rise = growth * taper.lie.rise
+    }
+
+    rear = front + section.length
+    shells.push(Shell { front: to_float(front), rear: to_float(rear), radius, growth, axis, rise })
+    front = rear
+    axis += rise
+
+    // Adding `growth` could leave a rounding error, which would turn a cylinder into a cone.
+    if section.taper is some(taper) { radius = to_float(taper.rear_diameter) / 2.0 }
+  }
+
+  shells
+}
+
+pub fn Shell.length(self) -> F64 { @rear - @front }
+
+fn Shell.fraction(self, x: F64) -> F64 { (x - @front) / @length() }
+
+pub fn Shell.radius_at(self, x: F64) -> F64 { @radius + @growth * @fraction(x) }
+
+pub fn Shell.axis_at(self, x: F64) -> F64 { @axis + @rise * @fraction(x) }
+
+pub fn Shell.top_at(self, x: F64) -> F64 { @axis_at(x) + @radius_at(x) }
+
+// The length of the straight line that runs from end to end at this angle.
+fn Shell.slant(self, angle: F64) -> F64 {
+  squares = @length().powi(2) + @growth.powi(2) + @rise.powi(2)
+  (squares + 2.0 * @growth * @rise * angle.cos()).sqrt()
+}
+
+// Where a point lies on the flat sheet. The sheet is seen from outside, with its x running round
+// the boiler and its y running down the page toward the rear. The angle may pass a whole turn, as
+// it does in the overlap.
+pub fn Shell.unroll(self, x: F64, angle: F64) -> Vec2<F64> {
+  if @growth == 0.0 { return vec2(@radius * angle, x - @front) }
+
+  // A cone fans out from its apex. If it narrows toward the rear, both of these are negative.
+  from_apex = @radius_at(x) / @growth * @slant(angle)
+  fan = @fan(angle)
+  vec2(fan.sin(), fan.cos()) * from_apex
+}
+
+// The angle on the flat sheet between the line along the top and the line at `angle`.
+pub fn Shell.fan(self, angle: F64) -> F64 {
+  if @rise == 0.0 { return angle * @fan_rate(0.0) }
+
+  // The rate can have a narrow peak at the top or the bottom. Integrating no more than half a turn
+  // keeps the peak at an end of the range, where it can't be stepped over.
+  turns = (angle / tau).round()
+  whole = if turns == 0.0 { 0.0 } else { turns * 2.0 * @integrate_fan(0.0, pi) }
+  whole + @integrate_fan(0.0, angle - turns * tau)
+}
+
+fn Shell.fan_rate(self, angle: F64) -> F64 {
+  slant_squared = @slant(angle).powi(2)
+  @growth * (slant_squared - (@rise * angle.sin()).powi(2)).sqrt() / slant_squared
+}
+
+// An oblique cone's fan has no closed form, so this is adaptive Simpson's rule.
+fn Shell.integrate_fan(self, from: F64, to: F64) -> F64 {
+  width = to - from
+  [a, b, c, d, e] = arrays.map([0.0, 0.25, 0.5, 0.75, 1.0], step => @fan_rate(from + width * step))
+  coarse = width * (a + 4.0 * c + e) / 6.0
+  fine = width * (a + 4.0 * b + 2.0 * c + 4.0 * d + e) / 12.0
+
+  farthest = (@radius / @growth.abs() + 1.0) * max(@slant(0.0), @slant(pi))
+  if (fine - coarse).abs() * farthest <= max_drift { return fine + (fine - coarse) / 15.0 }
+
+  middle = from + width / 2.0
+  @integrate_fan(from, middle) + @integrate_fan(middle, to)
+}
