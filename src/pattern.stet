@@ -1,0 +1,134 @@
+// Flat patterns: the lines to mark on the metal, and the blank that holds them.
+import vectors { Vec2, vec2 }
+import ./design { Part, Sheet }
+import ./measure { Mm, to_float, to_mm }
+
+// A curve is drawn with this many straight steps from one mark to the next.
+const steps_between_marks = 4
+
+// The tables list marks and corners. The points between them only make the drawings smooth.
+pub type Label = mark(Int) | corner | between
+
+// In a Piece, this is measured from the top left corner of the blank, as seen from outside.
+pub data Point { across: Mm, down: Mm, label: Label }
+
+pub fn Point.new(at: Vec2<F64>, label: Label) -> Point {
+  Point { across: to_mm(at.x), down: to_mm(at.y), label }
+}
+
+pub fn Point.vector(self) -> Vec2<F64> { vec2(to_float(@across), to_float(@down)) }
+
+// A guide is scribed, and the others are cut.
+pub type Role = outline | hole | guide
+
+pub data Line { part: Part, title: Text, role: Role, points: List<Point> }
+
+// Follows a curve through `stops`, each of which is a value of its parameter and a label.
+pub fn follow(stops: [(F64, Label)], curve: fn(F64) -> Vec2<F64>) -> List<Point> {
+  var points = List<Point>()
+  for index, (from, label) in stops {
+    points.push(Point(curve(from), label))
+    (to, _) = stops.get(index + 1) else break
+    for step in 1..steps_between_marks {
+      points.push(Point(curve(from + (to - from) * F64(step) / F64(steps_between_marks)), :between))
+    }
+  }
+
+  points
+}
+
+// The points that the fitter marks out.
+pub fn Line.measured_points(self) -> List<Point> {
+  @points.filter(point => point.label is not :between)
+}
+
+// The length that he gets by joining those points with a straightedge.
+pub fn Line.marked_length(self) -> F64 {
+  marks = @measured_points()
+  var length = 0.0
+  for index in 1..marks.size {
+    length += (marks[index].vector() - marks[index - 1].vector()).length()
+  }
+
+  length
+}
+
+// How far those straight lines stray from the curve.
+pub fn Line.stray(self) -> F64 {
+  var stray = 0.0, from = 0
+  for to in 1..@points.size {
+    if @points[to].label is :between { continue }
+    (start, end) = (@points[from].vector(), @points[to].vector())
+    for point in @points[from..to] {
+      stray = max(stray, distance_to_segment(point.vector(), start, end))
+    }
+
+    from = to
+  }
+
+  stray
+}
+
+pub fn distance_to_segment(point: Vec2<F64>, start: Vec2<F64>, end: Vec2<F64>) -> F64 {
+  if start == end { return (point - start).length() }
+  along = (point - start).dot(end - start) / (end - start).length_squared()
+  (point - start.mix(end, along.clamp(0.0, 1.0))).length()
+}
+
+// The rectangle that a piece is cut from.
+pub data Blank { across: Mm, down: Mm }
+
+pub spec fn lies_within(lines: [Line], across: Mm, down: Mm) -> Bool {
+  every line in lines {
+    every point in line.points { 0 <= point.across <= across and 0 <= point.down <= down }
+  }
+}
+
+pub type Piece {
+  pub readonly part: Part,
+  pub readonly name: Text,
+  pub readonly lines: List<Line>,
+  pub readonly blank: Blank,
+}
+  claim lies_within(@lines, @blank.across, @blank.down)
+
+// Moves the lines into the smallest blank that holds them as they're turned.
+pub fn Piece.new(part: Part, name: Str, lines: [Line]) -> Piece {
+  points = lines.flat_map(line => line.points)
+  left = points.map(point => point.across).min() else panic("a piece has an outline")
+  top = points.map(point => point.down).min() else panic("a piece has an outline")
+  moved = lines.map(line => line.measured_from(left, top))
+  Piece { part, name, blank: blank_for(moved), lines: moved }
+}
+
+fn Line.measured_from(self, left: Mm, top: Mm) -> Line {
+  points =
+    @points.map(point => Point { ..point, across: point.across - left, down: point.down - top })
+  Line { ..self, points }
+}
+
+fn blank_for(lines: [Line]) -> Blank {
+  claim every line in lines {
+    every point in line.points { point.across <= result.across and point.down <= result.down }
+  }
+
+  points = lines.flat_map(line => line.points)
+  Blank {
+    across: points.map(point => point.across).max() else panic("a piece has an outline"),
+    down: points.map(point => point.down).max() else panic("a piece has an outline"),
+  }
+}
+
+// A blank may lie along the sheet or across it.
+pub fn Piece.fits(self, sheet: Sheet) -> Bool {
+  // If it's said to fit, no part of any line runs off the metal.
+  claim if result {
+    lies_within(@lines, sheet.length, sheet.width) or lies_within(@lines, sheet.width, sheet.length)
+  }
+
+  claim if @blank.across <= sheet.length and @blank.down <= sheet.width { result }
+  claim if @blank.across <= sheet.width and @blank.down <= sheet.length { result }
+
+  max(@blank.across, @blank.down) <= max(sheet.length, sheet.width)
+    and min(@blank.across, @blank.down) <= min(sheet.length, sheet.width)
+}
