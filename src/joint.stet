@@ -1,0 +1,69 @@
+// Where two edges meet, and how many marks they need to agree.
+import ./design { Part }
+import ./measure { Mm, Tolerance, to_mm }
+import ./pattern { Line, Point }
+
+// Each is a multiple of 12, so that there are marks on the quarters.
+const divisions = [12, 24, 36, 48, 72, 96, 144, 240, 360, 720, 1440, 2880]
+
+pub data Joint {
+  title: Text,
+  marks: Text,        // Their numbers, as the tables show them.
+  lengths: (Mm, Mm),  // Of each edge, measured on its own pattern from mark to mark.
+  stray: Mm,          // The most that a straight line between two marks leaves the curve.
+}
+
+pub fn Joint.difference(self) -> Mm { (@lengths.0 - @lengths.1).abs() }
+
+pub fn Joint.agrees(self, tolerance: Tolerance) -> Bool {
+  claim if result { -tolerance <= @lengths.0 - @lengths.1 <= tolerance }
+
+  @difference() <= tolerance and @stray <= tolerance
+}
+
+// A joint, the lines that it puts on the patterns, and how many new numbers its marks take.
+pub data Layout { joint: Joint, lines: List<Line>, mark_count: Size }
+
+// Divides a joint more and more finely, until its edges agree. If they never do, this returns the
+// finest attempt, which the jacket reports as a fault.
+pub fn refine(tolerance: Tolerance, lay_out: fn(Size) -> Layout) -> Layout {
+  var layout = lay_out(divisions[0])
+  for count in divisions[1..] {
+    if layout.joint.agrees(tolerance) { break }
+    layout = lay_out(count)
+  }
+
+  layout
+}
+
+pub fn worst_stray(lines: [Line]) -> Mm {
+  lines.map(line => to_mm(line.stray())).max() else panic("a joint has an edge")
+}
+
+// Where a piece meets itself: the edge at its start, the line that this edge comes round to, and
+// the outline of the overlap beyond that, which is empty if there's none.
+pub data Seam { start: List<Point>, end: List<Point>, overlap: List<Point> }
+
+pub fn Seam.lay_out(self, part: Part, name: Str, new_marks: Size) -> Layout {
+  start = Line { part, title: "Seam edge", role: :outline, points: @start }
+  end = if @overlap.is_empty() {
+    Line { part, title: "Far seam edge", role: :outline, points: @end }
+  } else {
+    Line { part, title: "Seam line", role: :guide, points: @end }
+  }
+
+  numbers = @start.filter_map(point => if point.label is :mark(number) { "{number}" } else { none })
+  joint = Joint {
+    title: "{name} seam",
+    marks: numbers.join(", "),
+    lengths: (to_mm(start.marked_length()), to_mm(end.marked_length())),
+    stray: 0,
+  }
+
+  var lines: List<Line> = [start, end]
+  if not @overlap.is_empty() {
+    lines.push(Line { part, title: "Overlap", role: :outline, points: @overlap })
+  }
+
+  Layout { joint, lines, mark_count: new_marks }
+}

@@ -1,0 +1,82 @@
+// The sheet that wraps one section: its shell, opened at the seam, with the overlap added.
+import math { tau }
+import vectors { Vec2, vec2 }
+import ./design { Design, Part }
+import ./measure { Overlap, to_float }
+import ./pattern { Line, Point }
+import ./shell { Shell }
+import ./wrap { Angle, Wrap, full_turn }
+import ./joint
+
+pub type Panel {
+  pub readonly part: Part,
+  pub readonly name: Text,
+  pub readonly shell: Shell,
+  pub readonly wrap: Wrap,
+  // If so, the panel has no overlap, and the jacket reports a fault.
+  pub readonly is_overlap_too_long: Bool,
+  // Turns the unrolled shell so that the ends of its front edge are level.
+  rotation: Vec2<F64>,
+}
+
+pub fn panels_of(design: Design) -> List<Panel> {
+  shells = shell.shells_of(design)
+  List.filled_by(shells.size, index => Panel(design, index, shells[index]))
+}
+
+fn Panel.new(design: Design, index: Size, surface: Shell) -> Panel {
+  seam = wrap.from_bearing(design.sections[index].seam)
+  lap = lap_angle(surface, seam, design.overlap)
+  wrapping = Wrap { seam, lap: lap else 0 }
+  start = surface.unroll(surface.front, wrap.to_radians(seam))
+  chord = surface.unroll(surface.front, wrap.to_radians(seam + wrapping.end())) - start
+  tilt = chord.y.atan2(chord.x)
+  Panel {
+    part: :section(index),
+    name: design.name_of(:section(index)),
+    shell: surface,
+    wrap: wrapping,
+    is_overlap_too_long: lap is none,
+    rotation: vec2(tilt.cos(), -tilt.sin()),
+  }
+}
+
+// The overlap carries on round the cone, and has its stated width at the smaller end. Returns none
+// if it would go right round, or if a nearly flat cone's pattern would close up into a ring.
+fn lap_angle(surface: Shell, seam: Angle, overlap: Overlap) -> Angle? {
+  smaller_radius = min(surface.radius, surface.radius_at(surface.rear))
+  lap = try Angle.of(wrap.from_radians(to_float(overlap) / smaller_radius))
+  fan = surface.fan(wrap.to_radians(seam + full_turn + lap)) - surface.fan(wrap.to_radians(seam))
+  if lap > 0 and fan.abs() >= tau { none } else { lap }
+}
+
+// `round` is in radians from the edge where the sheet starts.
+pub fn Panel.unroll(self, x: F64, round: F64) -> Vec2<F64> {
+  @shell.unroll(x, wrap.to_radians(@wrap.seam) + round).rotate(@rotation)
+}
+
+// The seam's ends carry the marks that the front and rear edges have there.
+pub fn Panel.seam(self, front_mark: Int, rear_mark: Int) -> joint.Seam {
+  joint.Seam {
+    start: [
+      Point(@unroll(@shell.front, 0.0), :mark(front_mark)),
+      Point(@unroll(@shell.rear, 0.0), :mark(rear_mark)),
+    ],
+    end: [
+      Point(@unroll(@shell.front, tau), :mark(front_mark)),
+      Point(@unroll(@shell.rear, tau), :mark(rear_mark)),
+    ],
+    overlap: if @wrap.lap == 0 {
+      []
+    } else {
+      @lap_edge(@shell.front) + @lap_edge(@shell.rear).reversed()
+    },
+  }
+}
+
+fn Panel.lap_edge(self, x: F64) -> List<Point> {
+  pattern.follow(
+    [(tau, :corner), (wrap.to_radians(@wrap.end()), :corner)],
+    round => @unroll(x, round),
+  )
+}
