@@ -1,5 +1,5 @@
 // What the fitter draws: a row of sections from front to rear, and the uprights that stand on them.
-import ./measure { Bearing, Diameter, Length, Offset, Overlap, Position, Tolerance }
+import ./measure { Bearing, Diameter, Length, Mm, Offset, Overlap, Position, Tolerance }
 
 // How a cone lies in side view. Its axis climbs by `rise` for each unit that its radius grows.
 pub table Lie | title: Str    | rise: F64 {
@@ -74,6 +74,8 @@ pub fn Design.name_of(self, part: Part) -> Text {
     :upright(index) => "{@uprights[index].kind.title} {index + 1}"
   }
 }
+
+pub fn Design.length(self) -> Mm { @sections.sum(section => section.length) }
 
 // A ring is where a section begins or ends. Ring 0 is the front of the boiler.
 pub fn Design.ring_diameter(self, ring: Size) -> Diameter {

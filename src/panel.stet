@@ -24,6 +24,11 @@ pub fn panels_of(design: Design) -> List<Panel> {
   List.filled_by(shells.size, index => Panel(design, index, shells[index]))
 }
 
+// Which of these neighboring panels is at `x`, or nearest to it.
+pub fn index_at(panels: [Panel], x: F64) -> Size {
+  panels[1..].partition_point(panel => panel.shell.front <= x)
+}
+
 fn Panel.new(design: Design, index: Size, surface: Shell) -> Panel {
   seam = wrap.from_bearing(design.sections[index].seam)
   lap = lap_angle(surface, seam, design.overlap)

@@ -1,0 +1,138 @@
+// An upright, standing on the boiler. Its foot is the curve where it meets the sections.
+//
+// `round` is how far round the upright a point is, in radians from its seam. The plan is the view
+// from above, with the x and y of shell.stet.
+import math { tau }
+import vectors { Vec2, vec2 }
+import ./design { Design, Part }
+import ./measure { to_float }
+import ./panel { Panel }
+import ./pattern
+import ./shell { Shell }
+import ./wrap
+
+// A line that comes no further than this into a circle only touches it, since rounding could
+// account for the rest. It's in millimeters.
+const touching = 1e-7
+
+// Why a part can't be made as it's drawn.
+pub table Flaw     | message: Str {
+  past_the_end     | "runs past the end of the boiler"
+  overhangs        | "overhangs the side of the boiler"
+  too_short        | "is too short to clear the slope that it stands on"
+  overlap_too_long | "has no room for so wide an overlap"
+}
+
+pub type Tube {
+  pub readonly part: Part,
+  pub readonly name: Text,
+  pub readonly panels: List<Panel>,  // Those that it stands on, from front to rear.
+  center: Vec2<F64>,
+  radius: F64,
+  top: F64,
+  seam_angle: F64,
+  lap_angle: F64,
+}
+
+// Fails with a Flaw if the upright doesn't stand wholly on the boiler.
+pub fn Tube.new(design: Design, index: Size, all_panels: [Panel]) -> Tube {
+  upright = design.uprights[index]
+  to_nearer_end = min(upright.position, design.length() - upright.position)
+  if to_nearer_end * 2 < upright.diameter { fail Flaw.past_the_end }
+
+  center = vec2(to_float(upright.position), to_float(upright.offset))
+  radius = to_float(upright.diameter) / 2.0
+  panels = all_panels.filter(
+    panel => panel.shell.rear > center.x - radius and panel.shell.front < center.x + radius
+  )
+  tube = Tube {
+    part: :upright(index),
+    name: design.name_of(:upright(index)),
+    top: panels[panel.index_at(panels, center.x)].shell.top_at(center.x) + to_float(upright.height),
+    panels,
+    center,
+    radius,
+    seam_angle: wrap.to_radians(wrap.from_bearing(upright.seam)),
+    lap_angle: to_float(design.overlap) / radius,
+  }
+
+  if tube.panels.any(under => tube.overhangs(under.shell)) { fail Flaw.overhangs }
+  if tube.panels.any(under => tube.is_buried_in(under.shell)) { fail Flaw.too_short }
+  if tube.lap_angle >= tau { fail Flaw.overlap_too_long }
+  tube
+}
+
+fn Tube.overhangs(self, shell: Shell) -> Bool {
+  center = vec2(@center.x, @center.y.abs())
+  if shell.front <= center.x <= shell.rear and center.y >= shell.radius_at(center.x) { return true }
+
+  (front, rear) = line_in_plan(shell, 1.0)
+  pattern.distance_to_segment(center, front, rear) <= @radius + touching
+}
+
+fn Tube.is_buried_in(self, shell: Shell) -> Bool {
+  front = max(shell.front, @center.x - @radius)
+  rear = min(shell.rear, @center.x + @radius)
+  max(shell.top_at(front), shell.top_at(rear)) >= @top
+}
+
+// The ends of the line along a shell whose angle from the top has this sine.
+fn line_in_plan(shell: Shell, sine: F64) -> (Vec2<F64>, Vec2<F64>) {
+  (vec2(shell.front, shell.radius * sine), vec2(shell.rear, shell.radius_at(shell.rear) * sine))
+}
+
+// A point on the foot. `angle` is from the top of the boiler.
+pub data Foot { x: F64, angle: F64, z: F64 }
+
+pub fn Tube.foot(self, round: F64) -> Foot {
+  bearing = @seam_angle + round
+  plan = @center - vec2(bearing.cos(), bearing.sin()) * @radius
+  shell = @panels[panel.index_at(@panels, plan.x)].shell
+  angle = (plan.y / shell.radius_at(plan.x)).asin()
+  Foot { x: plan.x, angle, z: shell.axis_at(plan.x) + shell.radius_at(plan.x) * angle.cos() }
+}
+
+// Where a point of the foot lies on the upright's own sheet, whose top edge is straight.
+pub fn Tube.unroll_foot(self, round: F64) -> Vec2<F64> {
+  vec2(@radius * round, @top - @foot(round).z)
+}
+
+// Each `round` at which the foot crosses a straight line in the plan.
+fn Tube.crossings(self, start: Vec2<F64>, end: Vec2<F64>) -> List<F64> {
+  length = (end - start).length()
+  direction = (end - start) * (1.0 / length)
+  nearest = (@center - start).dot(direction)
+  distance = (@center - start).cross(direction).abs()
+  if distance >= @radius - touching { return [] }
+
+  half_chord = (@radius.powi(2) - distance.powi(2)).sqrt()
+  [nearest - half_chord, nearest + half_chord]
+    .filter(along => 0.0 <= along <= length)
+    .map(along => {
+      inward = @center - start - direction * along
+      (inward.y.atan2(inward.x) - @seam_angle + 2.0 * tau) % tau
+    })
+}
+
+// Each `round` at which the foot passes from one section to the next.
+pub fn Tube.ring_crossings(self) -> List<F64> {
+  @panels[1..].flat_map(under => {
+    shell = under.shell
+    @crossings(vec2(shell.front, -shell.radius), vec2(shell.front, shell.radius))
+  })
+}
+
+// Each `round` at which the foot crosses a section's seam, or the edge of its overlap.
+pub fn Tube.seam_crossings(self) -> List<F64> {
+  var crossings = List<F64>()
+  for under in @panels {
+    for edge in [under.wrap.seam, under.wrap.seam + under.wrap.lap] {
+      angle = wrap.to_radians(edge)
+      if angle.cos() <= 0.0 { continue }  // It runs underneath the boiler.
+      (front, rear) = line_in_plan(under.shell, angle.sin())
+      crossings.append(@crossings(front, rear))
+    }
+  }
+
+  crossings
+}
