@@ -52,3 +52,57 @@ test "a finer tolerance brings more marks" {
   expect (coarse.title, coarse.marks) == ("Barrel 1 to Cone 2", "13-36")
   expect fine.marks == "13-108" and fine.difference() <= 0.05 < coarse.difference()
 }
+
+// Each length of hole in a piece: its title, and the marks and places of its two ends.
+fn holes(jacket: Jacket, piece: Size) -> List<Text> {
+  jacket.pieces[piece].lines.filter(line => line.role == :hole).map(line => {
+    (marks, places) = (numbers(line), spots(line))
+    last = marks.size - 1
+    "{line.title}: {marks[0]} at {places[0]} to {marks[last]} at {places[last]}"
+  })
+}
+
+test "a hole in the middle of a sheet is one closed curve, with the marks of the dome's foot" {
+  jacket = Jacket(Design.sample())
+  expect holes(jacket, 0) == ["Hole for Dome 1: 61 at (1005.31, 720.00) to 61 at (1005.31, 720.00)"]
+  expect numbers(line_of(jacket, 0, "Hole for Dome 1")) == numbers(line_of(jacket, 2, "Foot"))
+  expect holes(jacket, 1).is_empty()
+  expect jacket.pieces[2].blank == Blank { across: 1093.14, down: 308.89 }
+}
+
+test "a hole that straddles the seam is cut in both edges, and in the overlap" {
+  var design = Design.sample()
+  design.sections[0].seam = 0
+  expect holes(Jacket(design), 0).sorted() == [
+    "Hole for Dome 1, in the overlap: 61 at (2010.62, 720.00) to 63 at (2035.62, 718.16)",
+    "Hole for Dome 1, in the overlap: 85 at (2035.62, 381.84) to 87 at (2010.62, 380.00)",
+    "Hole for Dome 1: 61 at (0.00, 720.00) to 87 at (0.00, 380.00)",
+    "Hole for Dome 1: 87 at (2010.62, 380.00) to 61 at (2010.62, 720.00)",
+  ]
+}
+
+test "a hole that only just crosses the seam is still cut in both edges" {
+  var design = Design.sample()
+  design.sections[0].seam = 32.08  // The hole reaches asin(170 / 320), which is 32.09 degrees.
+  design.uprights[0].seam = 3
+  cuts = holes(Jacket(design), 0).filter(cut => not cut.contains("overlap"))
+  expect cuts.map(cut => (cut.count("(0.00,"), cut.count("(2010.62,"))).sorted() == [(0, 2), (2, 0)]
+}
+
+test "a hole that straddles a ring is cut in both sections" {
+  var design = Design.sample()
+  design.sections[1].taper = none
+  design.uprights[0].position = 1000
+  jacket = Jacket(design)
+  expect holes(jacket, 0)
+    == ["Hole for Dome 1: 49 at (1184.53, 1000.00) to 73 at (826.09, 1000.00)"]
+  expect holes(jacket, 1) == ["Hole for Dome 1: 73 at (826.09, 0.00) to 49 at (1184.53, 0.00)"]
+}
+
+test "an upright that can't stand has no pattern and no hole" {
+  var design = Design.sample()
+  design.uprights[0].position = 100
+  jacket = Jacket(design)
+  expect jacket.faults == [Fault { part: :upright(0), message: "runs past the end of the boiler" }]
+  expect jacket.pieces.size == 2 and holes(jacket, 0).is_empty()
+}

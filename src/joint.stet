@@ -1,10 +1,14 @@
 // Where two edges meet, and how many marks they need to agree.
+import math { tau }
+import vectors { Vec2 }
 import ./design { Part }
 import ./measure { Mm, Tolerance, to_mm }
-import ./pattern { Line, Point }
+import ./pattern { Label, Line, Point }
 
 // Each is a multiple of 12, so that there are marks on the quarters.
 const divisions = [12, 24, 36, 48, 72, 96, 144, 240, 360, 720, 1440, 2880]
+
+const widest_lap_span = tau / 24.0
 
 pub data Joint {
   title: Text,
@@ -38,6 +42,14 @@ pub fn refine(tolerance: Tolerance, lay_out: fn(Size) -> Layout) -> Layout {
 
 pub fn worst_stray(lines: [Line]) -> Mm {
   lines.map(line => to_mm(line.stray())).max() else panic("a joint has an edge")
+}
+
+// Carries an edge on past a whole turn, by `lap` radians, to the far side of the overlap. A wide
+// overlap gets points to measure along the way.
+pub fn lap_curve(lap: F64, edge: fn(F64) -> Vec2<F64>) -> List<Point> {
+  spans = (lap / widest_lap_span).ceil().to_int() else panic("an overlap is less than a turn")
+  stops = List.filled_by(spans + 1, index => (tau + lap * F64(index) / F64(spans), Label.corner))
+  pattern.follow(stops, edge)
 }
 
 // Where a piece meets itself: the edge at its start, the line that this edge comes round to, and

@@ -80,8 +80,5 @@ pub fn Panel.seam(self, front_mark: Int, rear_mark: Int) -> joint.Seam {
 }
 
 fn Panel.lap_edge(self, x: F64) -> List<Point> {
-  pattern.follow(
-    [(tau, :corner), (wrap.to_radians(@wrap.end()), :corner)],
-    round => @unroll(x, round),
-  )
+  joint.lap_curve(wrap.to_radians(@wrap.lap), round => @unroll(x, round))
 }

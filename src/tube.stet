@@ -5,9 +5,10 @@
 import math { tau }
 import vectors { Vec2, vec2 }
 import ./design { Design, Part }
+import ./joint { Layout, Seam }
 import ./measure { to_float }
 import ./panel { Panel }
-import ./pattern
+import ./pattern { Line, Point }
 import ./shell { Shell }
 import ./wrap
 
@@ -95,6 +96,35 @@ pub fn Tube.foot(self, round: F64) -> Foot {
 // Where a point of the foot lies on the upright's own sheet, whose top edge is straight.
 pub fn Tube.unroll_foot(self, round: F64) -> Vec2<F64> {
   vec2(@radius * round, @top - @foot(round).z)
+}
+
+// Lays out the straight edges: the top, and the seam, which takes a new mark at its upper end.
+pub fn Tube.lay_out_seam(self, foot_mark: Int, top_mark: Int) -> Layout {
+  girth = @radius * tau
+  top_start = Point(vec2(0.0, 0.0), :mark(top_mark))
+  top_end = Point(vec2(girth, 0.0), :mark(top_mark))
+  seam = Seam {
+    start: [top_start, Point(@unroll_foot(0.0), :mark(foot_mark))],
+    end: [top_end, Point(@unroll_foot(tau), :mark(foot_mark))],
+    overlap: if @lap_angle == 0.0 { [] } else { @overlap_outline() },
+  }
+
+  var layout = seam.lay_out(@part, @name, 1)
+  layout.lines.push(Line {
+    part: @part,
+    title: "Top edge",
+    role: :outline,
+    points: [top_start, top_end],
+  })
+
+  layout
+}
+
+// The overlap repeats the start of the foot, so that it too sits down on the boiler.
+fn Tube.overlap_outline(self) -> List<Point> {
+  var points: List<Point> = [Point(vec2(@radius * tau, 0.0), :corner)]
+  points.push(Point(vec2(@radius * (tau + @lap_angle), 0.0), :corner))
+  points + joint.lap_curve(@lap_angle, round => @unroll_foot(round)).reversed()
 }
 
 // Each `round` at which the foot crosses a straight line in the plan.
