@@ -32,6 +32,14 @@ pub data Upright {
   seam: Bearing = 180,  // From the front, counterclockwise as seen from above.
 }
 
+// Whether the two would take up some of the same space. They may touch.
+pub fn Upright.clashes(self, other: Upright) -> Bool {
+  along = (@position - other.position).units
+  across = (@offset - other.offset).units
+  diameters = (@diameter + other.diameter).units
+  4 * (along * along + across * across) < diameters * diameters
+}
+
 pub data Sheet { length: Length = 2500, width: Length = 1250 }
 
 pub type Sections = List<Section> where it.size >= 1, "needs at least one section"

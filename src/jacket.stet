@@ -1,27 +1,36 @@
 // The whole jacket, unrolled: a pattern for each part of a design, and the joints between them.
 import ./design { Design, Part }
 import ./joint { Joint, Layout }
+import ./measure { Tolerance }
 import ./panel { Panel }
 import ./pattern { Line, Piece }
 import ./ring
 import ./saddle
-import ./tube { Tube }
+import ./tube { Flaw, Tube }
 
-// Something that stops a part from being made. The message follows the part's name.
-pub data Fault { part: Part, message: Text }
+// Something wrong with a part. The message follows the part's name.
+pub data Flag { part: Part, message: Text }
 
 pub type Jacket {
   pub readonly design: Design,
   pub readonly pieces: List<Piece>,
   pub readonly joints: List<Joint>,
-  pub readonly faults: List<Fault>,
+  pub readonly faults: List<Flag>,  // What would spoil the jacket, on a sheet of any size.
+}
+  // Edges that differ by more than the tolerance are always reported.
+  claim if @faults.is_empty() { edges_agree(@joints, @design.tolerance) }
+
+pub spec fn edges_agree(joints: [Joint], tolerance: Tolerance) -> Bool {
+  every meeting in joints {
+    -tolerance <= meeting.lengths.0 - meeting.lengths.1 <= tolerance
+  }
 }
 
 // What has been laid out so far. Marks are numbered through the whole jacket.
 type Draft {
   lines: Map<Part, List<Line>> = Map(),
   joints: List<Joint> = [],
-  faults: List<Fault> = [],
+  faults: List<Flag> = [],
   next_mark: Int = 1,
 }
 
@@ -39,10 +48,22 @@ fn Draft.add_sections(edit self, design: Design, panels: [Panel]) {
   for sheet in panels {
     some([front, rear]) = @lines.get(sheet.part) else panic("a section lies between two rings")
     @add(sheet.seam(first_mark(front), first_mark(rear)).lay_out(sheet.part, sheet.name, 0))
+    if sheet.is_overlap_too_long {
+      @faults.push(Flag { part: sheet.part, message: Flaw.overlap_too_long.message })
+    }
   }
 }
 
-fn Draft.add_upright(edit self, design: Design, upright: Tube) {
+fn Draft.add_upright(edit self, design: Design, index: Size, panels: [Panel]) {
+  upright = Tube(design, index, panels) catch flaw {
+    return @faults.push(Flag { part: :upright(index), message: flaw.message })
+  }
+
+  if design.uprights[..index].find_where(other => other.clashes(design.uprights[index]))
+      is some(hit) {
+    @faults.push(Flag { part: upright.part, message: "runs into {design.name_of(:upright(hit))}" })
+  }
+
   foot_mark = @next_mark
   @add(joint.refine(design.tolerance, count => saddle.lay_out(upright, count, foot_mark)))
   @add(upright.lay_out_seam(foot_mark, @next_mark))
@@ -57,15 +78,34 @@ pub fn Jacket.new(take design: Design) -> Jacket {
   var draft = Draft {}
   panels = panel.panels_of(design)
   draft.add_sections(design, panels)
-  for index in 0..design.uprights.size {
-    upright = Tube(design, index, panels) catch flaw {
-      draft.faults.push(Fault { part: :upright(index), message: flaw.message })
-      continue
-    }
-
-    draft.add_upright(design, upright)
-  }
+  for index in 0..design.uprights.size { draft.add_upright(design, index, panels) }
 
   pieces = draft.lines.map((part, lines) => Piece(part, design.name_of(part), lines))
-  Jacket { design, pieces, joints: draft.joints, faults: draft.faults }
+  faults = draft.faults + disagreements(draft.joints, design.tolerance)
+  Jacket { design, pieces, joints: draft.joints, faults }
 }
+
+fn disagreements(joints: [Joint], tolerance: Tolerance) -> List<Flag> {
+  joints.filter(meeting => not meeting.agrees(tolerance)).map(meeting => Flag {
+    part: meeting.part,
+    message: "can't meet the tolerance at marks {meeting.marks}",
+  })
+}
+
+// All that the fitter has to be told: the faults, and then each piece that's too large.
+pub fn Jacket.flags(self) -> List<Flag> {
+  claim every piece in @pieces {
+    piece.fits(@design.sheet) or any flag in result { flag.part == piece.part }
+  }
+
+  claim if @faults.is_empty() and @pieces.all(piece => piece.fits(@design.sheet)) {
+    result.is_empty()
+  }
+
+  @faults + @pieces.filter(piece => not piece.fits(@design.sheet)).map(piece => Flag {
+    part: piece.part,
+    message: "is too large for the sheet: it needs {piece.blank.across} x {piece.blank.down}",
+  })
+}
+
+pub fn Jacket.describe(self, flag: Flag) -> Text { "{@design.name_of(flag.part)} {flag.message}" }

@@ -1,3 +1,4 @@
+import ./design { Upright }
 import ./measure { Mm }
 import ./pattern { Blank }
 
@@ -103,6 +104,54 @@ test "an upright that can't stand has no pattern and no hole" {
   var design = Design.sample()
   design.uprights[0].position = 100
   jacket = Jacket(design)
-  expect jacket.faults == [Fault { part: :upright(0), message: "runs past the end of the boiler" }]
+  expect jacket.faults == [Flag { part: :upright(0), message: "runs past the end of the boiler" }]
   expect jacket.pieces.size == 2 and holes(jacket, 0).is_empty()
+}
+
+fn flags_of(design: Design) -> List<Text> {
+  jacket = Jacket(design)
+  jacket.flags().map(flag => jacket.describe(flag))
+}
+
+test "a piece is flagged when its overlap takes it past the end of the sheet" {
+  var design = Design.sample()
+  design.sections[1].taper = none
+  design.sections[1].length = 1250.01
+  design.sheet.length = 2035.62
+  second = "Barrel 2 is too large for the sheet: it needs 2035.62 x 1250.01"
+  expect flags_of(design) == [second]
+
+  design.sheet.length = 2035.61
+  expect flags_of(design)
+    == ["Barrel 1 is too large for the sheet: it needs 2035.62 x 1000.00", second]
+}
+
+test "uprights may touch, but not run into each other" {
+  var design = Design.sample()
+  design.uprights.push(Upright {
+    kind: :pipe,
+    position: 710,
+    offset: 120,
+    diameter: 60,
+    height: 99,
+  })
+
+  expect flags_of(design).is_empty()
+  design.uprights[1].offset = 119.99
+  expect flags_of(design) == ["Pipe 2 runs into Dome 1"]
+}
+
+test "a nearly flat cone has no room for an overlap" {
+  var design = Design.sample()
+  design.sections[1].length = 5
+  expect flags_of(design) == ["Cone 2 has no room for so wide an overlap"]
+  design.overlap = each(0, 6)
+  expect flags_of(design).is_empty()
+}
+
+test "edges that differ by more than the tolerance are a fault" {
+  meeting = Joint { part: :section(0), title: "", marks: "1-12", lengths: (100, 101), stray: 0 }
+  expect disagreements([meeting], 1).is_empty()
+  expect disagreements([meeting], 0.99)
+    == [Flag { part: :section(0), message: "can't meet the tolerance at marks 1-12" }]
 }

@@ -11,6 +11,7 @@ const divisions = [12, 24, 36, 48, 72, 96, 144, 240, 360, 720, 1440, 2880]
 const widest_lap_span = tau / 24.0
 
 pub data Joint {
+  part: Part,  // The one whose edge is first in `lengths`.
   title: Text,
   marks: Text,        // Their numbers, as the tables show them.
   lengths: (Mm, Mm),  // Of each edge, measured on its own pattern from mark to mark.
@@ -66,6 +67,7 @@ pub fn Seam.lay_out(self, part: Part, name: Str, new_marks: Size) -> Layout {
 
   numbers = @start.filter_map(point => if point.label is :mark(number) { "{number}" } else { none })
   joint = Joint {
+    part,
     title: "{name} seam",
     marks: numbers.join(", "),
     lengths: (to_mm(start.marked_length()), to_mm(end.marked_length())),

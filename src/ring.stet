@@ -67,6 +67,7 @@ pub fn lay_out(panels: [Panel], ring: Size, divisions: Size, first_mark: Int) ->
   }
 
   meeting = Joint {
+    part: lines[0].part,
     title,
     marks: "{first_mark}-{first_mark + angles.size - 1}",
     lengths: (to_mm(lines[0].marked_length()), to_mm(other_length)),

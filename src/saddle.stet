@@ -99,6 +99,7 @@ pub fn lay_out(upright: Tube, divisions: Size, first_mark: Int) -> Layout {
   }
 
   meeting = Joint {
+    part: upright.part,
     title: "{upright.name} to its hole",
     marks: "{first_mark}-{first_mark + mark_count - 1}",
     lengths: (to_mm(lines[0].marked_length()), to_mm(hole_length)),
