@@ -94,6 +94,18 @@ pub fn Design.ring_diameter(self, ring: Size) -> Diameter {
   @front_diameter
 }
 
+// The barrels on either side of the ring stay barrels, so they change with it.
+pub fn Design.set_ring_diameter(edit self, ring: Size, diameter: Diameter) {
+  for index in reverse 0..ring {
+    if edit @sections[index].taper is some(taper) {
+      taper.rear_diameter = diameter
+      return
+    }
+  }
+
+  @front_diameter = diameter
+}
+
 test "a barrel keeps the diameter in front of it, and a cone changes it" {
   var design = Design.sample()
   design.sections.push(Section { length: 300 })

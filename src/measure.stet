@@ -3,14 +3,23 @@
 // Millimeters, to a hundredth.
 pub type Mm = Decimal(2)
 
+pub data Range { low: Mm, high: Mm }
+
 // These ranges run from a small model to well past the largest boiler. Within them, the rounding of
 // floats stays far below the hundredth of a millimeter that the tables show.
-pub type Length = Mm where 1 <= it <= 50_000
-pub type Diameter = Mm where 2 <= it <= 10_000
-pub type Position = Mm where 0 <= it <= 1_000_000
-pub type Offset = Mm where -5000 <= it <= 5000
-pub type Overlap = Mm where 0 <= it <= 500
-pub type Tolerance = Mm where 0.05 <= it <= 50
+pub const lengths = Range { low: 1, high: 50_000 }
+pub const diameters = Range { low: 2, high: 10_000 }
+pub const positions = Range { low: 0, high: 1_000_000 }
+pub const offsets = Range { low: -5000, high: 5000 }
+pub const overlaps = Range { low: 0, high: 500 }
+pub const tolerances = Range { low: 0.05, high: 50 }
+
+pub type Length = Mm where lengths.low <= it <= lengths.high
+pub type Diameter = Mm where diameters.low <= it <= diameters.high
+pub type Position = Mm where positions.low <= it <= positions.high
+pub type Offset = Mm where offsets.low <= it <= offsets.high
+pub type Overlap = Mm where overlaps.low <= it <= overlaps.high
+pub type Tolerance = Mm where tolerances.low <= it <= tolerances.high
 
 pub type Degrees = Decimal(2)
 
