@@ -32,6 +32,10 @@ pub data Upright {
   seam: Bearing = 180,  // From the front, counterclockwise as seen from above.
 }
 
+pub fn Upright.is_between_ends(self, boiler_length: Mm) -> Bool {
+  min(@position, boiler_length - @position) * 2 >= @diameter
+}
+
 // Whether the two would take up some of the same space. They may touch.
 pub fn Upright.clashes(self, other: Upright) -> Bool {
   along = (@position - other.position).units

@@ -38,8 +38,7 @@ pub type Tube {
 // Fails with a Flaw if the upright doesn't stand wholly on the boiler.
 pub fn Tube.new(design: Design, index: Size, all_panels: [Panel]) -> Tube {
   upright = design.uprights[index]
-  to_nearer_end = min(upright.position, design.length() - upright.position)
-  if to_nearer_end * 2 < upright.diameter { fail Flaw.past_the_end }
+  if not upright.is_between_ends(design.length()) { fail Flaw.past_the_end }
 
   center = vec2(to_float(upright.position), to_float(upright.offset))
   radius = to_float(upright.diameter) / 2.0

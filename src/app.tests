@@ -1,0 +1,62 @@
+fn names(app: App) -> List<Text> { app.jacket.pieces.map(piece => piece.name) }
+
+test "a section goes behind the selected one, and takes its diameter" {
+  var app = App(Design.sample())
+  app.add(:cone)
+  expect names(app) == ["Barrel 1", "Cone 2", "Cone 3", "Dome 1"] and app.part == :section(1)
+  expect [1, 2, 3].map(ring => app.design().ring_diameter(ring)) == [640, 736, 760]
+}
+
+test "a new upright finds room for itself" {
+  var app = App(Design.sample())
+  for kind in [parts.Kind.pipe, :dome, :pipe] { app.add(kind) }
+  expect app.jacket.pieces.size == 6 and app.jacket.faults.is_empty()
+}
+
+test "removing the first section leaves the others their size, and the last can't be removed" {
+  var app = App(Design.sample())
+  app.remove()
+  app.add(:barrel)
+  app.step_part(-1)
+  app.remove()
+  expect names(app) == ["Barrel 1", "Dome 1"] and app.design().front_diameter == 760
+  expect app.remove() fails parts.OnlySection {}
+}
+
+type Action =
+  | step_part(i8)
+  | step_field(i8)
+  | nudge(i8)
+  | set(Mm)
+  | add(parts.Kind)
+  | remove
+  | undo
+  | redo
+
+fn App.act(edit self, action: Action) {
+  match action {
+    :step_part(step) => @step_part(step)
+    :step_field(step) => @step_field(step)
+    :nudge(step) => @nudge(Mm.units(Int(step) * 100))
+    :set(number) => @set(number)
+    :add(kind) => @add(kind)
+    :remove => @remove()
+    :undo => @undo()
+    :redo => @redo()
+  }
+}
+
+test "whatever is done, the selection exists, and it can all be undone" (actions: [Action; 12]) {
+  var app = App(Design.sample())
+  for action in actions {
+    before = copy app.design()
+    app.act(action) catch _ { expect app.design() == before }
+    expect app.design().parts().has(app.part) and app.fields().has(app.field)
+  }
+
+  (latest, changes) = (copy app.design(), app.past.size)
+  for _ in 0..changes { app.undo() }
+  expect app.design() == Design.sample()
+  for _ in 0..changes { app.redo() }
+  expect app.jacket.value == Jacket(latest)
+}
