@@ -109,3 +109,8 @@ pub fn Jacket.flags(self) -> List<Flag> {
 }
 
 pub fn Jacket.describe(self, flag: Flag) -> Text { "{@design.name_of(flag.part)} {flag.message}" }
+
+// An upright that can't stand on the boiler has no piece.
+pub fn Jacket.piece(self, part: Part) -> read Piece? {
+  @pieces.first_where(piece => piece.part == part)
+}

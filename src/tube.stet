@@ -28,9 +28,9 @@ pub type Tube {
   pub readonly part: Part,
   pub readonly name: Text,
   pub readonly panels: List<Panel>,  // Those that it stands on, from front to rear.
+  pub readonly top: F64,
   center: Vec2<F64>,
   radius: F64,
-  top: F64,
   seam_angle: F64,
   lap_angle: F64,
 }

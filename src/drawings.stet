@@ -1,0 +1,141 @@
+// The two pictures on the screen: the boiler from its left side, and one piece laid flat.
+import math { pi, tau }
+import vectors { Vec2, vec2 }
+import extra/tui { Frame, Style }
+import ./design { Design, Part }
+import ./measure { to_float }
+import ./panel { Panel }
+import ./pattern { Piece, Role }
+import ./plot { Pen, Plot, Window }
+import ./tube { Tube }
+import ./wrap
+
+const foot_steps = 48
+
+const plain_pen = Pen { style: Style {} }
+const selected_pen = Pen { style: Style { color: :cyan, bold: true } }
+const flawed_pen = Pen { style: Style { color: :red } }
+const seam_style = Style { color: :yellow }
+const mark_style = Style { color: :green }
+
+table pen_for(role: Role) -> Pen {
+  :outline => selected_pen
+  :hole    => Pen { style: Style { color: :magenta } }
+  :guide   => Pen { style: seam_style, is_dashed: true }
+}
+
+data Stroke { points: List<Vec2<F64>>, pen: Pen }
+
+// One part in side view.
+data Figure { part: Part, strokes: List<Stroke>, middle: Vec2<F64> }
+
+fn side(x: F64, z: F64) -> Vec2<F64> { vec2(x, -z) }
+
+fn section_figure(sheet: Panel, pen: Pen) -> Figure {
+  (top, bottom) = (line_along(sheet, 0.0), line_along(sheet, pi))
+  seam = wrap.to_radians(sheet.wrap.seam)
+  is_far_side = 0 < sheet.wrap.seam < wrap.full_turn / 2
+  Figure {
+    part: sheet.part,
+    strokes: [
+      Stroke { points: [top[0], top[1], bottom[1], bottom[0], top[0]], pen },
+      Stroke {
+        points: line_along(sheet, seam),
+        pen: Pen { style: seam_style, is_dashed: is_far_side },
+      },
+    ],
+    middle: top[0].mix(bottom[1], 0.5),
+  }
+}
+
+fn line_along(sheet: Panel, angle: F64) -> List<Vec2<F64>> {
+  shell = sheet.shell
+  [shell.front, shell.rear].map(x => side(x, shell.axis_at(x) + shell.radius_at(x) * angle.cos()))
+}
+
+fn upright_figure(design: Design, index: Size, panels: [Panel], pen: Pen) -> Figure {
+  standing = Tube(design, index, panels) catch _ { return flawed_figure(design, index, panels) }
+  bearing = design.uprights[index].seam
+  to_front = -wrap.to_radians(wrap.from_bearing(bearing))
+  foot = List.filled_by(foot_steps + 1, step => {
+    point = standing.foot(to_front + tau * F64(step) / F64(foot_steps))
+    side(point.x, point.z)
+  })
+
+  (front, rear, seam) = (foot[0], foot[foot_steps / 2], standing.foot(0.0))
+  Figure {
+    part: standing.part,
+    strokes: [
+      Stroke {
+        points: [front, side(front.x, standing.top), side(rear.x, standing.top), rear],
+        pen,
+      },
+      Stroke { points: foot, pen },
+      Stroke {
+        points: [side(seam.x, seam.z), side(seam.x, standing.top)],
+        pen: Pen { style: seam_style, is_dashed: bearing > 180 },
+      },
+    ],
+    middle: front.mix(side(rear.x, standing.top), 0.5),
+  }
+}
+
+// An upright that can't stand has no foot, so it's a box at the height of the nearest top line.
+fn flawed_figure(design: Design, index: Size, panels: [Panel]) -> Figure {
+  upright = design.uprights[index]
+  (x, radius) = (to_float(upright.position), to_float(upright.diameter) / 2.0)
+  shell = panels[panel.index_at(panels, x)].shell
+  base = shell.top_at(min(x, shell.rear))
+  (a, b) = (side(x - radius, base), side(x + radius, base + to_float(upright.height)))
+  box = Stroke { points: [a, vec2(a.x, b.y), b, vec2(b.x, a.y), a], pen: flawed_pen }
+  Figure { part: :upright(index), strokes: [box], middle: a.mix(b, 0.5) }
+}
+
+pub fn side_view(edit frame: Frame, design: Design, selected: Part) {
+  panels = panel.panels_of(design)
+
+  // The selected part comes last, so that its lines are on top.
+  figures = design.parts().sorted_by(part => part == selected).map(part => {
+    pen = if part == selected { selected_pen } else { plain_pen }
+    match part {
+      :section(index) => section_figure(panels[index], pen)
+      :upright(index) => upright_figure(design, index, panels, pen)
+    }
+  })
+
+  strokes = figures.flat_map(figure => figure.strokes)
+  var low = Vec2.zero<F64>(), high = Vec2.zero<F64>()
+  for point in strokes.flat_map(stroke => stroke.points) {
+    (low, high) = (low.min(point), high.max(point))
+  }
+
+  var picture =
+    Plot(frame.columns, frame.rows, Window { center: low.mix(high, 0.5), size: high - low })
+  for stroke in strokes { picture.line(stroke.points, stroke.pen) }
+  for figure in reverse figures {
+    style = if figure.part == selected { selected_pen.style } else { Style { dim: true } }
+    picture.label(figure.middle, design.name_of(figure.part), style)
+  }
+
+  picture.paint(edit frame)
+}
+
+// How closely a pattern is looked at, and where, as a fraction of its blank.
+pub data Lens { zoom: F64 = 1.0, focus: Vec2<F64> = vec2(0.5, 0.5) }
+
+pub fn flat_view(edit frame: Frame, piece: Piece, lens: Lens, shows_marks: Bool) {
+  size = vec2(to_float(piece.blank.across), to_float(piece.blank.down))
+  window = Window { center: size.times(lens.focus), size: size * (1.0 / lens.zoom) }
+  var picture = Plot(frame.columns, frame.rows, window)
+  for line in piece.lines {
+    picture.line(line.points.map(point => point.vector()), pen_for(line.role))
+  }
+
+  if shows_marks {
+    for point in piece.lines.flat_map(line => line.points) {
+      if point.label is :mark(number) { picture.label(point.vector(), "{number}", mark_style) }
+    }
+  }
+
+  picture.paint(edit frame)
+}
