@@ -1,16 +1,149 @@
 // What the screen shows, and what each key does.
 import extra/term_ui as ui
+import extra/tui { Key, Mods, Style }
 import ./app { App }
 import ./drawings { Lens }
+import ./field { Field }
+import ./measure { Mm }
+import ./parts
 
-pub fn show(app: App) {
-  ui.panel("Side view, front at left", height: :fill, () => {
-    ui.canvas((edit frame) => drawings.side_view(edit frame, app.design(), app.part))
+const sidebar_width = 29
+const steps: [Mm; 4] = [10, 1, 0.1, 100]
+const warning_style = Style { color: :red, bold: true }
+
+const add_keys: [(Char, parts.Kind); 4] = [('b', :barrel), ('c', :cone), ('d', :dome), ('p', :pipe)]
+
+pub data Screen {
+  app: App,
+  step: Size = 0,     // Which of `steps` an arrow moves by.
+  typed: Text = "",   // A number that hasn't been entered yet.
+  notice: Text = "",  // The answer to the last key.
+}
+
+// Any command dismisses the notice, and a number that's half typed.
+fn Screen.command(edit self, key: Key, mods: Mods = :plain) -> Bool {
+  if not ui.is_pressed(key, mods) { return false }
+  @typed.clear()
+  @notice.clear()
+  true
+}
+
+pub fn show(edit screen: Screen) {
+  drawing_page(edit screen)
+  status_line(screen)
+  ui.label("Tab piece  ↑↓ pick  ←→ change  b c d p add  q quit", style: Style { dim: true })
+
+  if screen.command(:tab) { screen.app.step_part(1) }
+  if screen.command(:tab, :shift) { screen.app.step_part(-1) }
+  if screen.command(:char('q')) { ui.quit() }
+}
+
+fn drawing_page(edit screen: Screen) {
+  ui.row(height: :fill, () => {
+    ui.column(width: :fixed(sidebar_width), () => {
+      piece_list(screen.app)
+      field_panel(screen)
+    })
+
+    ui.column(width: :fill, () => {
+      ui.panel("Side view, front at left", height: :fill, () => {
+        ui.canvas(
+          (edit frame) => drawings.side_view(edit frame, screen.app.design(), screen.app.part)
+        )
+      })
+
+      pattern_panel(screen.app, Lens {}, false)
+    })
   })
 
-  pattern_panel(app, Lens {}, false)
-  if ui.is_pressed(:char('q'), help: "quit") { ui.quit() }
-  ui.key_help()
+  part_keys(edit screen)
+  field_keys(edit screen) catch refusal {
+    screen.notice = "{field.label(screen.app.field)} {refusal.message}."
+  }
+}
+
+fn part_keys(edit screen: Screen) {
+  for (letter, kind) in add_keys {
+    if screen.command(:char(letter)) { screen.app.add(kind) }
+  }
+
+  if screen.command(:char('x')) {
+    screen.app.remove() catch _ { screen.notice = "A boiler needs at least one section." }
+  }
+
+  if screen.command(:char('u')) { screen.app.undo() }
+  if screen.command(:char('r')) { screen.app.redo() }
+}
+
+fn field_keys(edit screen: Screen) {
+  if screen.command(:up) { screen.app.step_field(-1) }
+  if screen.command(:down) { screen.app.step_field(1) }
+  if screen.command(:char('s')) { screen.step = (screen.step + 1) % steps.size }
+  if screen.command(:left) { screen.app.nudge(-steps[screen.step]) }
+  if screen.command(:right) { screen.app.nudge(steps[screen.step]) }
+
+  for char in "0123456789.-".chars {
+    if ui.is_pressed(:char(char)) { screen.typed.push_char(char) }
+  }
+
+  if screen.typed.is_empty() { return }
+  if ui.is_pressed(:backspace) { _ = screen.typed.pop() }
+  if ui.is_pressed(:escape) { screen.typed.clear() }
+
+  number = Mm.read(screen.typed)
+  if screen.command(:enter) {
+    screen.app.set(number
+      else fail field.Refusal { message: "needs a number, with up to 2 decimals" })
+  }
+}
+
+// The arrows belong to the fields, so this isn't a `ui.list`.
+fn piece_list(app: App) {
+  all = app.design().parts()
+  selected = all.find(app.part) else panic("what's selected is in the design")
+  flags = app.jacket.flags()
+  ui.panel("Piece {selected + 1} of {all.size}", height: :fill, () => ui.with_size((_, rows) => {
+    first = min(max(selected - rows / 2, 0), max(all.size - rows, 0))
+    for part in all[first..].first_items(rows) {
+      verdict = if app.jacket.faults.any(fault => fault.part == part) {
+        "! FAULT"
+      } else if flags.any(flag => flag.part == part) {
+        "! TOO LARGE"
+      } else {
+        ""
+      }
+
+      style = Style {
+        color: if verdict.is_empty() { :usual } else { :red },
+        reverse: part == app.part,
+      }
+
+      pair(app.design().name_of(part), verdict, style)
+    }
+  }))
+}
+
+fn field_panel(screen: Screen) {
+  app = screen.app
+  ui.panel("{app.design().name_of(app.part)}, step {measure.brief(steps[screen.step])}", () => {
+    for shown in field.part_fields(app.design(), app.part) { field_row(screen, shown) }
+    ui.separator()
+    for shown in field.job_fields { field_row(screen, shown) }
+  })
+}
+
+fn field_row(screen: Screen, shown: Field) {
+  is_selected = shown == screen.app.field
+  is_typing = is_selected and not screen.typed.is_empty()
+  value = if is_typing { "{screen.typed}_" } else { shown.show(screen.app.design()) }
+  pair(field.label(shown), value, Style { reverse: is_selected })
+}
+
+fn pair(left: Str, right: Str, style: Style) {
+  ui.row(() => {
+    ui.label(left, style: style)
+    ui.label(right, style: style, align: :right, width: :fill)
+  })
 }
 
 fn pattern_panel(app: App, lens: Lens, shows_marks: Bool) {
@@ -26,4 +159,22 @@ fn pattern_panel(app: App, lens: Lens, shows_marks: Bool) {
       ui.canvas((edit frame) => drawings.flat_view(edit frame, piece, lens, shows_marks))
     },
   )
+}
+
+// Of several flags, it shows one that's on the selected piece.
+fn status_line(screen: Screen) {
+  if not screen.notice.is_empty() { return ui.text(screen.notice, style: Style { bold: true }) }
+
+  jacket = screen.app.jacket
+  flags = jacket.flags()
+  flag = flags.min_by(other => other.part != screen.app.part) else {
+    tolerance = measure.brief(jacket.design.tolerance)
+    return ui.label(
+      "Every piece fits the sheet, and edges agree within {tolerance} mm.",
+      style: Style { color: :green },
+    )
+  }
+
+  more = if flags.size > 1 { " (+{flags.size - 1} more)" } else { "" }
+  ui.text("{jacket.describe(flag)}.{more}", style: warning_style)
 }

@@ -1,8 +1,74 @@
 import ./design { Design }
 
-test "the screen lists the pieces" {
-  var session = ui.Session.new((80, 24))
-  app = App.new(Design.sample())
-  frame = session.render((edit provider) => with ui.View = edit provider { show(app) })
-  expect frame.text().contains(each("Barrel 1", "Cone 2", "Dome 1", "quit"))
+const up = "\x1b[A"
+const down = "\x1b[B"
+const right = "\x1b[C"
+const left = "\x1b[D"
+const back_tab = "\x1b[Z"
+const escape = "\x1b"
+
+fn render(edit session: ui.Session, edit screen: Screen) -> Text {
+  session.render((edit provider) => with ui.View = edit provider { show(edit screen) }).text()
+}
+
+fn typing(keys: Str) -> (Screen, Text) {
+  var screen = Screen { app: App(Design.sample()) }, session = ui.Session.new((80, 24))
+  session.send_keys(keys, uses_alt: false)
+  text = render(edit session, edit screen)
+  (screen, text)
+}
+
+fn text_after(keys: Str) -> Text { typing(keys).1 }
+
+fn design_after(keys: Str) -> Design { typing(keys).0.app.design() }
+
+test "the screen shows the pieces, the measurements and the pattern's size" {
+  expect text_after("").contains(each("Cone 2", "Dome 1", "bottom 180°", "2035.62 x 1000.00 mm"))
+  expect text_after("").contains("Every piece fits the sheet, and edges agree within 1 mm.")
+  expect text_after(each("\t\t", back_tab)).contains("Dome 1, flat: 1093.14 x 308.89 mm")
+}
+
+test "the arrows move a measurement by the step, and the pattern follows" {
+  expect text_after("{right}{right}s{left}").contains("2035.62 x 1019.00 mm")
+  expect design_after("{up}sss{left}").sheet.width == 1150
+}
+
+test "a number can be typed, corrected or abandoned" {
+  expect design_after("812.59\x7f\r").sections[0].length == 812.5
+  expect design_after("{up}{up}{up}.5\r").tolerance == 0.5
+  expect design_after("812{each(escape, down, "\t")}\r") == Design.sample()
+  expect text_after("0\r").contains("Length must be from 1 to 50000.")
+  expect text_after(each("1-2\r", "1.234\r", "99999999999999999999\r"))
+    .contains("Length needs a number, with up to 2 decimals.")
+}
+
+test "letters add and remove pieces, and undo" {
+  expect text_after("bcdp").contains(each("Barrel 2", "Cone 3", "Cone 4", "Dome 2", "Pipe 3"))
+  expect design_after("dx") == Design.sample() and design_after("xcuu") == Design.sample()
+  expect design_after("cur") == design_after("c")
+  expect text_after("xx").contains("A boiler needs at least one section.")
+}
+
+test "a piece is flagged as soon as it's too large" {
+  text = text_after("1251\r")
+  expect text.lines().any(line => line.contains("Barrel 1") and line.contains("! TOO LARGE"))
+  expect text.contains("Barrel 1 is too large for the sheet: it needs 2035.62 x 1251.00.")
+  expect not text_after("1250\r").contains("TOO LARGE")
+}
+
+test "a dome that's moved off the end is flagged, and has no pattern" {
+  text = text_after("1251\r\t\t0\r")
+  expect text.contains("Dome 1 runs past the end of the boiler. (+1 more)")
+  expect text.contains("! FAULT") and text.contains("It has no pattern")
+}
+
+test "any keys can be pressed, on a screen of any size" (choices: [u8; 20], columns: u8, rows: u8) {
+  var screen = Screen { app: App(Design.sample()) }
+  var session = ui.Session.new((Int(columns), Int(rows) / 4))
+  _ = render(edit session, edit screen)
+  for choice in choices {
+    events = session.active_events()
+    session.send_event(events[choice % events.size])
+    _ = render(edit session, edit screen)
+  }
 }
