@@ -11,6 +11,7 @@ import ./tube { Tube }
 import ./wrap
 
 const foot_steps = 48
+const max_zoom = 64.0
 
 const plain_pen = Pen { style: Style {} }
 const selected_pen = Pen { style: Style { color: :cyan, bold: true } }
@@ -122,6 +123,17 @@ pub fn side_view(edit frame: Frame, design: Design, selected: Part) {
 
 // How closely a pattern is looked at, and where, as a fraction of its blank.
 pub data Lens { zoom: F64 = 1.0, focus: Vec2<F64> = vec2(0.5, 0.5) }
+
+pub fn Lens.magnify(edit self, factor: F64) {
+  @zoom = (@zoom * factor).clamp(1.0, max_zoom)
+  @pan(0.0, 0.0)
+}
+
+// Moves by quarters of the view, and stops at the edges of the blank.
+pub fn Lens.pan(edit self, right: F64, down: F64) {
+  margin = 0.5 / @zoom
+  @focus = (@focus + vec2(right, down) * (0.25 / @zoom)).map(at => at.clamp(margin, 1.0 - margin))
+}
 
 pub fn flat_view(edit frame: Frame, piece: Piece, lens: Lens, shows_marks: Bool) {
   size = vec2(to_float(piece.blank.across), to_float(piece.blank.down))

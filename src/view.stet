@@ -6,15 +6,28 @@ import ./drawings { Lens }
 import ./field { Field }
 import ./measure { Mm }
 import ./parts
+import ./tables
 
+const help_text: Str = embed "help.txt"
+const no_pattern = "It has no pattern until it's mended."
 const sidebar_width = 29
 const steps: [Mm; 4] = [10, 1, 0.1, 100]
 const warning_style = Style { color: :red, bold: true }
 
 const add_keys: [(Char, parts.Kind); 4] = [('b', :barrel), ('c', :cone), ('d', :dome), ('p', :pipe)]
 
+pub table Page | key: Key   | hint: Str {
+  drawing      | :escape    | "↑↓←→ edit  b c d p add  t tables  z zoom"
+  close_up     | :char('z') | "+ - zoom  ↑↓←→ move  Esc back"
+  tables       | :char('t') | "↑↓ PgUp PgDn scroll  Esc back"
+  joints       | :char('j') | "↑↓ PgUp PgDn scroll  Esc back"
+  help         | :char('?') | "↑↓ PgUp PgDn scroll  Esc back"
+}
+
 pub data Screen {
   app: App,
+  page: Page = :drawing,
+  lens: Lens = Lens {},
   step: Size = 0,     // Which of `steps` an arrow moves by.
   typed: Text = "",   // A number that hasn't been entered yet.
   notice: Text = "",  // The answer to the last key.
@@ -29,9 +42,22 @@ fn Screen.command(edit self, key: Key, mods: Mods = :plain) -> Bool {
 }
 
 pub fn show(edit screen: Screen) {
-  drawing_page(edit screen)
+  match screen.page {
+    :drawing => drawing_page(edit screen)
+    :close_up => close_up_page(edit screen)
+    :tables => tables_page(screen.app)
+    :joints => text_page("Joints", tables.summary(screen.app.jacket))
+    :help => text_page("Keys", help_text)
+  }
+
   status_line(screen)
-  ui.label("Tab piece  ↑↓ pick  ←→ change  b c d p add  q quit", style: Style { dim: true })
+  ui.label("Tab piece  {screen.page.hint}  ? help  q quit", style: Style { dim: true })
+
+  for page in Page.all {
+    if screen.command(page.key) {
+      screen.page = if page == screen.page { :drawing } else { page }
+    }
+  }
 
   if screen.command(:tab) { screen.app.step_part(1) }
   if screen.command(:tab, :shift) { screen.app.step_part(-1) }
@@ -60,6 +86,29 @@ fn drawing_page(edit screen: Screen) {
   field_keys(edit screen) catch refusal {
     screen.notice = "{field.label(screen.app.field)} {refusal.message}."
   }
+}
+
+fn close_up_page(edit screen: Screen) {
+  pattern_panel(screen.app, screen.lens, true)
+  if screen.command(:char('+')) or screen.command(:char('=')) { screen.lens.magnify(2.0) }
+  if screen.command(:char('-')) { screen.lens.magnify(0.5) }
+  if screen.command(:left) { screen.lens.pan(-1.0, 0.0) }
+  if screen.command(:right) { screen.lens.pan(1.0, 0.0) }
+  if screen.command(:up) { screen.lens.pan(0.0, -1.0) }
+  if screen.command(:down) { screen.lens.pan(0.0, 1.0) }
+}
+
+fn tables_page(app: App) {
+  title = "Tables for {app.design().name_of(app.part)}"
+  piece = app.jacket.piece(app.part) else return text_page(title, no_pattern)
+  text_page(title, tables.for_piece(app.jacket, piece))
+}
+
+fn text_page(title: Str, text: Str) {
+  lines = text.lines()
+  ui.panel(title, padding: (1, 0), () => {
+    ui.scroll_list(title, lines.size, index => ui.label(lines[index]))
+  })
 }
 
 fn part_keys(edit screen: Screen) {
@@ -149,7 +198,7 @@ fn pair(left: Str, right: Str, style: Style) {
 fn pattern_panel(app: App, lens: Lens, shows_marks: Bool) {
   piece = app.jacket.piece(app.part)
     else return ui.panel(app.design().name_of(app.part), height: :fill, () => {
-      ui.text("It has no pattern until it's mended.")
+      ui.text(no_pattern)
     })
 
   ui.panel(

@@ -62,6 +62,26 @@ test "a dome that's moved off the end is flagged, and has no pattern" {
   expect text.contains("! FAULT") and text.contains("It has no pattern")
 }
 
+test "t shows the selected piece's tables, which scroll" {
+  expect text_after("t").contains("Barrel 1: blank 2035.62 across x 1000.00 down")
+  expect not text_after("t{down}").contains("Barrel 1: blank")
+  expect text_after("t{down}\t\t").contains(each("Dome 1: blank", "Foot (cut)"))
+  expect text_after("t{each("t", escape)}") == text_after("")
+}
+
+test "j compares the edges, and ? lists the keys" {
+  expect text_after("j").contains(each("Barrel 1 to Cone 2", "Dome 1 to its hole"))
+  expect text_after("?").contains("add a dome or a pipe")
+}
+
+test "z shows the marks, and its keys move the view and not the design" {
+  expect text_after("z").contains(each("25", "61"))
+  corner = "z++{left.repeat(9)}{down.repeat(9)}"
+  expect text_after(corner).contains("25") and not text_after(corner).contains("61")
+  expect text_after("{corner}---") == text_after("z")
+  expect design_after("{corner}xb") == Design.sample()
+}
+
 test "any keys can be pressed, on a screen of any size" (choices: [u8; 20], columns: u8, rows: u8) {
   var screen = Screen { app: App(Design.sample()) }
   var session = ui.Session.new((Int(columns), Int(rows) / 4))

@@ -1,0 +1,57 @@
+// The measurements for marking out, as plain text for the screen or a file.
+import unicode
+import ./jacket { Jacket }
+import ./measure { brief, to_mm }
+import ./pattern { Line, Piece }
+
+pub fn for_piece(jacket: Jacket, piece: Piece) -> Text {
+  var text = "{piece.name}: blank {piece.blank.across} across x {piece.blank.down} down\n"
+  text.add("Measure in mm from the blank's top left corner, on its outside face.\n")
+  for flag in jacket.flags() {
+    if flag.part == piece.part { text.add("! {jacket.describe(flag)}\n") }
+  }
+
+  for line in piece.lines { text.add("\n{for_line(line)}") }
+  text
+}
+
+fn for_line(line: Line) -> Text {
+  var rows: List<List<Text>> = [["Mark", "Across", "Down", "From last"]]
+  points = line.measured_points()
+  for index, point in points {
+    name = if point.label is :mark(number) { "{number}" } else { "-" }
+    var row: List<Text> = [name, "{point.across}", "{point.down}"]
+    if index > 0 {
+      row.push("{to_mm((point.vector() - points[index - 1].vector()).length())}")
+    }
+
+    rows.push(row)
+  }
+
+  action = if line.role is :guide { "scribe, don't cut" } else { "cut" }
+  "{line.title} ({action})\n{unicode.format_table(rows, [:right, :right, :right, :right])}"
+}
+
+// The job's settings, everything that's flagged, and how well each pair of edges agrees.
+pub fn summary(jacket: Jacket) -> Text {
+  design = jacket.design
+  var text = "Sheet {brief(design.sheet.length)} x {brief(design.sheet.width)} mm, "
+  text.add("overlap {brief(design.overlap)} mm, tolerance {brief(design.tolerance)} mm\n")
+  for flag in jacket.flags() { text.add("! {jacket.describe(flag)}\n") }
+
+  var rows: List<List<Text>> = [["Joint", "Marks", "One edge", "The other", "Difference"]]
+  for joint in jacket.joints {
+    (one, other) = joint.lengths
+    rows.push([joint.title, joint.marks, "{one}", "{other}", "{joint.difference()}"])
+  }
+
+  text.add("\n{unicode.format_table(rows, [:left, :left, :right, :right, :right])}\n")
+  text.add("Edges are measured in straight lines from mark to mark.\n")
+  text + "An end of the boiler is compared with its true girth.\n"
+}
+
+pub fn for_jacket(jacket: Jacket) -> Text {
+  var text = summary(jacket)
+  for piece in jacket.pieces { text.add("\n{"=".repeat(70)}\n{for_piece(jacket, piece)}") }
+  text
+}
