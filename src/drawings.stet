@@ -28,7 +28,7 @@ table pen_for(role: Role) -> Pen {
 data Stroke { points: List<Vec2<F64>>, pen: Pen }
 
 // One part in side view.
-data Figure { part: Part, strokes: List<Stroke>, middle: Vec2<F64> }
+data Figure { part: Part, strokes: List<Stroke>, middle: Vec2<F64>, width: F64 }
 
 fn side(x: F64, z: F64) -> Vec2<F64> { vec2(x, -z) }
 
@@ -46,6 +46,7 @@ fn section_figure(sheet: Panel, pen: Pen) -> Figure {
       },
     ],
     middle: top[0].mix(bottom[1], 0.5),
+    width: sheet.shell.length(),
   }
 }
 
@@ -78,6 +79,7 @@ fn upright_figure(design: Design, index: Size, panels: [Panel], pen: Pen) -> Fig
       },
     ],
     middle: front.mix(side(rear.x, standing.top), 0.5),
+    width: rear.x - front.x,
   }
 }
 
@@ -89,7 +91,7 @@ fn flawed_figure(design: Design, index: Size, panels: [Panel]) -> Figure {
   base = shell.top_at(min(x, shell.rear))
   (a, b) = (side(x - radius, base), side(x + radius, base + to_float(upright.height)))
   box = Stroke { points: [a, vec2(a.x, b.y), b, vec2(b.x, a.y), a], pen: flawed_pen }
-  Figure { part: :upright(index), strokes: [box], middle: a.mix(b, 0.5) }
+  Figure { part: :upright(index), strokes: [box], middle: a.mix(b, 0.5), width: b.x - a.x }
 }
 
 pub fn side_view(edit frame: Frame, design: Design, selected: Part) {
@@ -115,7 +117,8 @@ pub fn side_view(edit frame: Frame, design: Design, selected: Part) {
   for stroke in strokes { picture.line(stroke.points, stroke.pen) }
   for figure in reverse figures {
     style = if figure.part == selected { selected_pen.style } else { Style { dim: true } }
-    picture.label(figure.middle, design.name_of(figure.part), style)
+    name = design.name_of(figure.part)
+    if picture.has_room(name, figure.width) { picture.label(figure.middle, name, style) }
   }
 
   picture.paint(edit frame)

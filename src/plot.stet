@@ -63,6 +63,11 @@ fn Plot.dot(edit self, x: Int, y: Int, style: Style) {
   cell.style = style
 }
 
+// Whether a label fits between two lines that are `width` apart.
+pub fn Plot.has_room(self, text: Str, width: F64) -> Bool {
+  F64((text.size + 2) * 2) <= width * @dots_per_unit
+}
+
 // Centers ASCII text on a point, unless it would crowd an earlier label. Draw the lines first.
 pub fn Plot.label(edit self, point: Vec2<F64>, text: Str, style: Style) {
   (x, y) = @dot_at(point)

@@ -82,6 +82,11 @@ test "z shows the marks, and its keys move the view and not the design" {
   expect design_after("{corner}xb") == Design.sample()
 }
 
+test "the side view names a piece only if the name wouldn't hide it" {
+  text = text_after("p\t")
+  expect text.count("Cone 2") == 2 and text.count("Pipe 2") == 1
+}
+
 test "any keys can be pressed, on a screen of any size" (choices: [u8; 20], columns: u8, rows: u8) {
   var screen = Screen { app: App(Design.sample()) }
   var session = ui.Session.new((Int(columns), Int(rows) / 4))
