@@ -1,4 +1,5 @@
 // What the fitter draws: a row of sections from front to rear, and the uprights that stand on them.
+import json { Json }
 import ./measure { Bearing, Diameter, Length, Mm, Offset, Overlap, Position, Tolerance }
 
 // How a cone lies in side view. Its axis climbs by `rise` for each unit that its radius grows.
@@ -56,6 +57,8 @@ pub data Design {
   tolerance: Tolerance = 1,
   sheet: Sheet = Sheet {},
 }
+
+pub Design is Json { is_saved = true }
 
 // A section or an upright, by its index in the design.
 pub type Part = section(Size) | upright(Size)

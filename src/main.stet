@@ -1,26 +1,44 @@
-// cladding
+// cladding FILE
 //
-// Shows a screen on the terminal until the user quits.
+// Draws a boiler in side view, and unrolls its jacket into flat patterns.
 import cli
 import io
+import json
 import screen_io { ScreenIo }
 import terminal
 import extra/term_ui as ui
 import ./app { App }
 import ./design { Design }
-import ./view
+import ./design_file { DesignFile }
+import ./view { Screen }
 
-// Unrolls the jacket of a boiler into flat patterns.
-data Options is cli.Cli {}
+// Unrolls the jacket of a boiler into flat patterns. The design is kept in FILE, which is created
+// if it's missing. Press ? for the keys.
+data Options { file: cli.File }
+
+Options is cli.Cli { file as "FILE" }
 
 // How long the program has to finish after a signal such as SIGTERM.
 const time_to_stop = 5s
+const save_interval = 1s
+
+type State { screen: Screen, file: DesignFile }
+
+// After a failure the fitter can carry on, and the save is tried again.
+fn State.autosave(edit self) {
+  if @file.design == @screen.app.design() { return @screen.save_error.clear() }
+  if ui.every("save", save_interval) {
+    @file.save(@screen.app.design()) catch e { @screen.save_error = "Not saved: {e}" }
+  }
+}
 
 // Takes over the terminal, runs the view until it ends, and then puts the terminal back.
-fn run_on_screen(edit shown: view.Screen) -> ui.Ending {
+fn run_on_screen(edit state: State) -> ui.Ending {
+  options = ui.Options { uses_mouse: false, uses_alt: false }
   (ending, received) = terminal.full_screen(time_to_stop, screen => with ScreenIo = screen.io() {
-    ui.run(edit shown, (edit draft, edit provider) => with ui.View = edit provider {
-      view.show(edit draft)
+    ui.run(edit state, options, (edit draft, edit provider) => with ui.View = edit provider {
+      view.show(edit draft.screen)
+      draft.autosave()
     })
   })
 
@@ -30,13 +48,22 @@ fn run_on_screen(edit shown: view.Screen) -> ui.Ending {
 }
 
 fn main() -> u8 {
-  _ = cli.read<Options>("cladding") catch e { return cli.report(e) }
-  var shown = view.Screen { app: App(Design.sample()) }
-  ending = run_on_screen(edit shown) catch e {
+  options = cli.read<Options>("cladding") catch e { return cli.report(e) }
+  file = DesignFile.open(options.file.path()) catch e {
+    return io.report(1, "cladding: can't read the design in {options.file}: {e}")
+  }
+
+  var state = State { screen: Screen { app: App(file.design else Design.sample()) }, file }
+  ending = run_on_screen(edit state) catch e {
     return io.report(1, "cladding: can't use the terminal: {e}")
   }
 
-  // Save the user's work however it ended, but act on what they chose only after a quit.
+  latest = state.screen.app.design()
+  state.file.save(latest) catch e {
+    Console.print(json.encode(latest))
+    return io.report(1, "cladding: can't save the design, so it's printed above: {e}")
+  }
+
   match ending {
     :quit => 0
     :interrupted => 130  // as a shell reports Ctrl-C

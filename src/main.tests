@@ -1,34 +1,64 @@
 // These tests run the real main on a fake terminal. Time is simulated, so waiting takes no time.
 import sockets { FakeSignals }
-import system { FakeEnv, FakeLog, FakeStdin, FakeStdout }
+import system { FakeDisk, FakeEnv, FakeLog, FakeStdin, FakeStdout }
 import unix { FakeTerminal }
 
-with Env = FakeEnv.new(),
+with Env = FakeEnv { vars: Map(), arguments: ["engine.json"] },
+  Fs, Disk, FileInfo, FileControl = FakeDisk.new(),
   Log = FakeLog.new(),
   Signals = FakeSignals.new(),
   Stdin = FakeStdin { input: [], stays_open: true },
   Stdout, Console = FakeStdout.new(),
   Terminal = FakeTerminal.new()
 
-test "q quits, and the terminal is put back" {
+fn saved() -> Design { json.decode<Design>(Fs.files["engine.json"]) }
+
+test "a design is saved at quitting, and carried on with the next time" {
   // If the q were lost, the program would rightly keep running.
   run_as_written()
-  Stdin.after(2s, "q")
+  Stdin.after(1s, "900\rq")
   expect main() == 0 and Terminal.mode is :normal
-  expect Stdout.out.contains("Barrel 1")
+
+  Stdin.after(1s, "pq")
+  expect main() == 0
+  expect saved().sections[0].length == 900 and saved().uprights.size == 2
 }
 
-test "Ctrl-C isn't a success" {
+test "Ctrl-C saves, but isn't a success" {
   run_as_written()
-  Stdin.after(1s, "\x03")
-  expect main() == 130
+  Stdin.after(1s, "p\x03")
+  expect main() == 130 and saved().uprights.size == 2
 }
 
-test "the terminal is put back after SIGTERM" {
-  run_as_written()  // If the signal were lost, the program would rightly keep running.
-  Signals.after(1s, :term)
+test "SIGTERM saves, and the terminal is put back" {
+  run_as_written()
+  Stdin.after(400ms, "p")
+  Signals.after(500ms, :term)
   _ = main()
   expect Terminal.mode is :normal and Signals.exit_signal == :term
+  expect saved().uprights.size == 2
+}
+
+test "a design that can't be saved is reported, and printed at the end" {
+  run_as_written()
+  Fs.free_bytes = 0
+  Stdin.after(1s, "987\r")
+  Stdin.after(3s, "q")
+  expect main() == 1
+  expect Stdout.out.contains("Not saved") and Stdout.out.contains(`"length":987`)
+}
+
+test "a file that isn't a design is left alone" {
+  contents = each(
+    "shopping list",
+    `{"front_diameter":600,"sections":[]}`,
+    `{"front_diameter":0,"sections":[{"length":900}]}`,
+    `{"front_diameter":600,"sections":[{"length":900,"seem":90}]}`,
+  )
+  Fs.files["engine.json"] = copy contents.bytes
+  Stdin.after(1s, "q")
+  expect main() == 1 and Fs.files["engine.json"] == contents
+  expect Log.lines.any(line => line.contains("can't read the design"))
 }
 
 test "it says so if there's no terminal" {

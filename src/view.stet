@@ -31,6 +31,7 @@ pub data Screen {
   step: Size = 0,     // Which of `steps` an arrow moves by.
   typed: Text = "",   // A number that hasn't been entered yet.
   notice: Text = "",  // The answer to the last key.
+  save_error: Text = "",
 }
 
 // Any command dismisses the notice, and a number that's half typed.
@@ -212,6 +213,7 @@ fn pattern_panel(app: App, lens: Lens, shows_marks: Bool) {
 
 // Of several flags, it shows one that's on the selected piece.
 fn status_line(screen: Screen) {
+  if not screen.save_error.is_empty() { ui.text(screen.save_error, style: warning_style) }
   if not screen.notice.is_empty() { return ui.text(screen.notice, style: Style { bold: true }) }
 
   jacket = screen.app.jacket

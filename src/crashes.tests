@@ -1,0 +1,33 @@
+// These tests run whole copies of the program on a simulated machine.
+import server/scenarios { becomes_true, read_file, start_command }
+import ./main
+
+fn file_has(text: Str) -> Bool {
+  read_file("engine.json") is some(saved) and saved.contains(text)
+}
+
+test "a change is saved without quitting, so it outlives a kill" with scenarios {
+  scenarios.run(main.main, autostart: false, () => {
+    first = start_command("engine.json", has_terminal: true)
+    first.type_text("987\r")
+    expect becomes_true(2s, () => file_has("987"))
+    first.signal(:kill)
+
+    second = start_command("engine.json", has_terminal: true)
+    expect becomes_true(1s, () => second.terminal_output().contains("987 mm"))
+  })
+}
+
+test "of two copies that change one file at once, one saves and the other says that it can't"
+    with scenarios {
+  scenarios.run(main.main, autostart: false, () => {
+    first = start_command("engine.json", has_terminal: true)
+    second = start_command("engine.json", has_terminal: true)
+    expect becomes_true(500ms, () => second.terminal_output().contains("Barrel 1"))
+    first.type_text("987\rq")
+    second.type_text("876\rq")
+
+    codes = (first.wait_for_exit(5s), second.wait_for_exit(5s))
+    expect if file_has("987") { codes == (0, 1) } else { codes == (1, 0) and file_has("876") }
+  })
+}
