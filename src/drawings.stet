@@ -20,9 +20,9 @@ const seam_style = Style { color: :yellow }
 const mark_style = Style { color: :green }
 
 table pen_for(role: Role) -> Pen {
-  :outline => selected_pen
-  :hole    => Pen { style: Style { color: :magenta } }
-  :guide   => Pen { style: seam_style, is_dashed: true }
+  :upper_edge or :lower_edge or :side => selected_pen
+  :hole                               => Pen { style: Style { color: :magenta } }
+  :guide                              => Pen { style: seam_style, is_dashed: true }
 }
 
 data Stroke { points: List<Vec2<F64>>, pen: Pen }

@@ -25,7 +25,7 @@ test "a barrel's blank is its girth and the overlap, by its length" {
 test "with no overlap, the seam line is cut" {
   jacket = Jacket(Design { ..Design.sample(), overlap: 0 })
   expect jacket.pieces[0].blank.across == 2010.62
-  expect line_of(jacket, 0, "Far seam edge").role == :outline
+  expect line_of(jacket, 0, "Far seam edge").role == :side
 }
 
 test "a cone's overlap has its stated width at the smaller end" {

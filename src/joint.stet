@@ -58,9 +58,9 @@ pub fn lap_curve(lap: F64, edge: fn(F64) -> Vec2<F64>) -> List<Point> {
 pub data Seam { start: List<Point>, end: List<Point>, overlap: List<Point> }
 
 pub fn Seam.lay_out(self, part: Part, name: Str, new_marks: Size) -> Layout {
-  start = Line { part, title: "Seam edge", role: :outline, points: @start }
+  start = Line { part, title: "Seam edge", role: :side, points: @start }
   end = if @overlap.is_empty() {
-    Line { part, title: "Far seam edge", role: :outline, points: @end }
+    Line { part, title: "Far seam edge", role: :side, points: @end }
   } else {
     Line { part, title: "Seam line", role: :guide, points: @end }
   }
@@ -76,7 +76,7 @@ pub fn Seam.lay_out(self, part: Part, name: Str, new_marks: Size) -> Layout {
 
   var lines: List<Line> = [start, end]
   if not @overlap.is_empty() {
-    lines.push(Line { part, title: "Overlap", role: :outline, points: @overlap })
+    lines.push(Line { part, title: "Overlap", role: :side, points: @overlap })
   }
 
   Layout { joint, lines, mark_count: new_marks }

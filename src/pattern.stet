@@ -18,8 +18,8 @@ pub fn Point.new(at: Vec2<F64>, label: Label) -> Point {
 
 pub fn Point.vector(self) -> Vec2<F64> { vec2(to_float(@across), to_float(@down)) }
 
-// A guide is scribed, and the others are cut.
-pub type Role = outline | hole | guide
+// A guide is scribed, and the others are cut. The upper and lower edges run from left to right.
+pub type Role = upper_edge | lower_edge | side | hole | guide
 
 pub data Line { part: Part, title: Text, role: Role, points: List<Point> }
 

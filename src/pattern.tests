@@ -4,7 +4,7 @@ import math { pi }
 fn arch() -> Line {
   stops: [(F64, Label)] = [(0.0, :mark(1)), (pi / 2.0, :mark(2)), (pi, :mark(3))]
   points = follow(stops, angle => vec2(angle.cos(), angle.sin()) * 100.0)
-  Line { part: :section(0), title: "Arch", role: :outline, points }
+  Line { part: :section(0), title: "Arch", role: :lower_edge, points }
 }
 
 test "a line is measured from mark to mark" {

@@ -3,7 +3,7 @@ import math { tau }
 import ./joint { Joint, Layout }
 import ./measure { to_mm }
 import ./panel { Panel }
-import ./pattern { Label, Line }
+import ./pattern { Label, Line, Role }
 import ./wrap { Angle, Place, Wrap, full_turn }
 
 // A ring's mark, as it lies on one of the edges that meet there.
@@ -36,11 +36,12 @@ fn mark_angles(panels: [Panel], divisions: Size) -> List<Angle> {
   angles
 }
 
-fn edge(panel: Panel, title: Str, x: F64, angles: [Angle], first_mark: Int) -> Line {
+fn edge(panel: Panel, role: Role, x: F64, angles: [Angle], first_mark: Int) -> Line {
   stops = stops_along(panel.wrap, angles)
     .map(stop => (wrap.to_radians(stop.place), Label.mark(first_mark + stop.index)))
   points = pattern.follow(stops, round => panel.unroll(x, round))
-  Line { part: panel.part, title, role: :outline, points }
+  title = if role is :upper_edge { "Front edge" } else { "Rear edge" }
+  Line { part: panel.part, title, role, points }
 }
 
 // Lays out the ring in front of `panels[ring]`, or behind the last panel.
@@ -51,11 +52,11 @@ pub fn lay_out(panels: [Panel], ring: Size, divisions: Size, first_mark: Int) ->
 
   var lines = List<Line>()
   if ring > 0 {
-    lines.push(edge(panels[ring - 1], "Rear edge", x, angles, first_mark))
+    lines.push(edge(panels[ring - 1], :lower_edge, x, angles, first_mark))
   }
 
   if ring < panels.size {
-    lines.push(edge(panels[ring], "Front edge", x, angles, first_mark))
+    lines.push(edge(panels[ring], :upper_edge, x, angles, first_mark))
   }
 
   // An edge at an end meets no other, so it's compared with the girth that was drawn.

@@ -90,7 +90,7 @@ pub fn lay_out(upright: Tube, divisions: Size, first_mark: Int) -> Layout {
   })
 
   points = pattern.follow(stops, round => upright.unroll_foot(round))
-  var lines: List<Line> = [Line { part: upright.part, title: "Foot", role: :outline, points }]
+  var lines: List<Line> = [Line { part: upright.part, title: "Foot", role: :lower_edge, points }]
   var hole_length = 0.0
   for stretch in stretches(upright, stops) {
     line = stretch.line(upright)

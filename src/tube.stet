@@ -112,7 +112,7 @@ pub fn Tube.lay_out_seam(self, foot_mark: Int, top_mark: Int) -> Layout {
   layout.lines.push(Line {
     part: @part,
     title: "Top edge",
-    role: :outline,
+    role: :upper_edge,
     points: [top_start, top_end],
   })
 

@@ -1,0 +1,100 @@
+// Full-size templates, one below another in a single drawing whose unit is the millimeter.
+import markup
+import vectors { Vec2 }
+import ./jacket { Jacket }
+import ./measure { Mm, to_mm }
+import ./pattern { Line, Piece }
+
+const margin: Mm = 20
+const heading_height: Mm = 30
+const heading_width: Mm = 400
+const largest_number = 8.0
+
+pub fn draw(jacket: Jacket) -> Text {
+  var groups = List<Html>(), top = margin + heading_height, width = heading_width
+  for piece in jacket.pieces {
+    top += heading_height
+    groups.push("<g transform='translate({margin} {top})'>\n{draw_piece(jacket, piece)}</g>\n")
+    top += piece.blank.down + margin
+    width = max(width, piece.blank.across)
+  }
+
+  width += margin * 2
+  drawing: Html = """
+    <svg xmlns='http://www.w3.org/2000/svg' width='{width}mm' height='{top}mm'
+      viewBox='0 0 {width} {top}' font-family='sans-serif' font-size='8' stroke-width='0.25'>
+    <g transform='translate({margin} {margin})'>
+    <path d='M0 0v5h100v-5' fill='none' stroke='black'/>
+    <text x='105' y='5'>100 mm: check this after printing</text>
+    <text y='20'>Seen from outside. Cut the black lines, and scribe the blue.</text>
+    </g>
+    {groups}</svg>
+    """
+  "{drawing.text()}\n"
+}
+
+fn draw_piece(jacket: Jacket, piece: Piece) -> List<Html> {
+  heading = "{piece.name}: {piece.blank.across} x {piece.blank.down} mm"
+  var shapes = List<Html>()
+  if piece.fits(jacket.design.sheet) {
+    shapes.push("<text y='-6'>{heading}</text>\n")
+  } else {
+    shapes.push("<text y='-6' fill='red'>{heading}, TOO LARGE FOR THE SHEET</text>\n")
+  }
+
+  for line in piece.lines {
+    shapes.push(draw_line(line))
+
+    // A seam's marks are at its ends, where the edges have them already.
+    if line.role is not (:side | :guide) { shapes.append(draw_marks(line)) }
+  }
+
+  shapes
+}
+
+fn draw_line(line: Line) -> Html {
+  points = line.points.map(point => "{point.across},{point.down}").join(" ")
+  if line.role is :guide {
+    "<polyline points='{points}' fill='none' stroke='blue' stroke-dasharray='6 3'/>\n"
+  } else {
+    "<polyline points='{points}' fill='none' stroke='black'/>\n"
+  }
+}
+
+// Each tick and number is on the metal that's kept, so that it's still there after cutting.
+fn draw_marks(line: Line) -> List<Html> {
+  spacing = line.marked_length() / F64(line.measured_points().size - 1)
+  size = min(spacing / 3.0, largest_number)
+  last = line.points.size - 1
+  is_closed = line.points[0] == line.points[last]
+  var shapes = List<Html>(), previous: Vec2<F64>? = none
+  for index, point in line.points {
+    :mark(number) = point.label else continue
+    if is_closed and index == last { break }
+
+    at = point.vector()
+    before = line.points[if index > 0 { index - 1 } else if is_closed { last - 1 } else { 0 }]
+    after = line.points[min(index + 1, last)]
+    along = (after.vector() - before.vector()).normalize_or_zero() * size
+    inward = along.perpendicular() * if line.role is :lower_edge { -1.0 } else { 1.0 }
+
+    // A number moves in from the end of a line, and further back if it would crowd the last one.
+    var center = at + inward * 1.7
+    if index == 0 and not is_closed { center += along }
+    if index == last { center -= along }
+    if previous is some(other) and (center - other).length() < size * 1.8 { center += inward * 1.8 }
+    previous = center
+    shapes.push(draw_mark(number, at, at + inward * 0.6, center, size))
+  }
+
+  shapes
+}
+
+fn draw_mark(number: Int, at: Vec2<F64>, tip: Vec2<F64>, center: Vec2<F64>, size: F64) -> Html {
+  (x, y) = (to_mm(center.x), to_mm(center.y + size * 0.35))
+  """
+    <path d='M{to_mm(at.x)} {to_mm(at.y)}L{to_mm(tip.x)} {to_mm(tip.y)}' stroke='blue'/>
+    <text x='{x}' y='{y}' font-size='{to_mm(size)}' text-anchor='middle' fill='blue'>{number}</text>
+
+    """
+}
