@@ -13,8 +13,9 @@ Anywhere
   z                look closely at the pattern and its numbered marks
   t                the piece's tables of measurements
   j                how well the joints agree, and all that's flagged
+  e                export full-size templates and the tables
   Esc              back to the drawing
-  q                quit
+  q                quit (the design is saved as you go)
 
 A pattern is seen from outside, with its front or top edge uppermost.
 Seams are yellow. In the side view, one on the far side is dashed.

@@ -1,4 +1,4 @@
-// cladding FILE
+// cladding FILE [--out FOLDER]
 //
 // Draws a boiler in side view, and unrolls its jacket into flat patterns.
 import cli
@@ -10,13 +10,26 @@ import extra/term_ui as ui
 import ./app { App }
 import ./design { Design }
 import ./design_file { DesignFile }
+import ./export { Destination }
 import ./view { Screen }
 
 // Unrolls the jacket of a boiler into flat patterns. The design is kept in FILE, which is created
 // if it's missing. Press ? for the keys.
-data Options { file: cli.File }
+data Options {
+  file: cli.File,
+  out: cli.File?,  // export to this folder, and not to ./patterns
+}
 
-Options is cli.Cli { file as "FILE" }
+Options is cli.Cli { file as "FILE", out as "--out FOLDER" }
+
+// Only .json is dropped from the name, so an export can't overwrite the design.
+fn Options.destination(self) -> Destination {
+  file_name = @file.text().split('/').last() else panic("a split has at least one part")
+  Destination {
+    folder: if @out is some(folder) { folder.path() } else { "patterns" },
+    name: file_name.trim_suffix(".json"),
+  }
+}
 
 // How long the program has to finish after a signal such as SIGTERM.
 const time_to_stop = 5s
@@ -53,7 +66,8 @@ fn main() -> u8 {
     return io.report(1, "cladding: can't read the design in {options.file}: {e}")
   }
 
-  var state = State { screen: Screen { app: App(file.design else Design.sample()) }, file }
+  screen = Screen { app: App(file.design else Design.sample()), destination: options.destination() }
+  var state = State { screen, file }
   ending = run_on_screen(edit state) catch e {
     return io.report(1, "cladding: can't use the terminal: {e}")
   }

@@ -65,3 +65,11 @@ test "it says so if there's no terminal" {
   Terminal.attached = false
   expect main() == 1 and Log.lines.any(line => line.contains("can't use the terminal"))
 }
+
+test "an export is named after the design, and never overwrites it" {
+  run_as_written()
+  Env.arguments = ["./engine.txt", "--out", "."]
+  Stdin.after(2s, "eq")
+  expect main() == 0
+  expect Fs.files.keys().sorted() == ["engine.txt", "engine.txt.svg", "engine.txt.txt"]
+}

@@ -1,8 +1,10 @@
 // What the screen shows, and what each key does.
+import io
 import extra/term_ui as ui
 import extra/tui { Key, Mods, Style }
 import ./app { App }
 import ./drawings { Lens }
+import ./export { Destination }
 import ./field { Field }
 import ./measure { Mm }
 import ./parts
@@ -17,7 +19,7 @@ const warning_style = Style { color: :red, bold: true }
 const add_keys: [(Char, parts.Kind); 4] = [('b', :barrel), ('c', :cone), ('d', :dome), ('p', :pipe)]
 
 pub table Page | key: Key   | hint: Str {
-  drawing      | :escape    | "↑↓←→ edit  b c d p add  t tables  z zoom"
+  drawing      | :escape    | "↑↓←→ edit  b c d p add  t tables  e export"
   close_up     | :char('z') | "+ - zoom  ↑↓←→ move  Esc back"
   tables       | :char('t') | "↑↓ PgUp PgDn scroll  Esc back"
   joints       | :char('j') | "↑↓ PgUp PgDn scroll  Esc back"
@@ -26,6 +28,8 @@ pub table Page | key: Key   | hint: Str {
 
 pub data Screen {
   app: App,
+  destination: Destination,
+  is_confirming_export: Bool = false,
   page: Page = :drawing,
   lens: Lens = Lens {},
   step: Size = 0,     // Which of `steps` an arrow moves by.
@@ -62,7 +66,48 @@ pub fn show(edit screen: Screen) {
 
   if screen.command(:tab) { screen.app.step_part(1) }
   if screen.command(:tab, :shift) { screen.app.step_part(-1) }
+  if screen.command(:char('e')) { screen.export(allows_too_large: false) }
   if screen.command(:char('q')) { ui.quit() }
+  if screen.is_confirming_export { export_dialog(edit screen) }
+}
+
+fn Screen.export(edit self, allows_too_large: Bool) {
+  export.save(@app.jacket.value, @destination, allows_too_large) catch e {
+    match e {
+      export.Refusal(:too_large) => @is_confirming_export = true
+      export.Refusal(:has_faults) => {
+        @notice = "Not exported: {@app.jacket.describe(@app.jacket.faults[0])}."
+      }
+      io.Error(problem) => @notice = "The export failed, so don't cut from its files: {problem}"
+    }
+
+    return
+  }
+
+  files = "{@destination.folder.display()}/{@destination.name}"
+  @notice = "Exported {files}.svg and {files}.txt."
+}
+
+fn export_dialog(edit screen: Screen) {
+  sheet = screen.app.design().sheet
+  title = "Too large for a sheet of {measure.brief(sheet.length)} x {measure.brief(sheet.width)} mm"
+  ui.dialog("export", title, width: :fixed(56), () => {
+    for piece in screen.app.jacket.pieces {
+      if piece.fits(sheet) { continue }
+      pair(piece.name, "needs {piece.blank.across} x {piece.blank.down}", warning_style)
+    }
+
+    ui.separator()
+    ui.key_help()
+    if ui.is_pressed(:char('y'), help: "export anyway") {
+      screen.is_confirming_export = false
+      screen.export(allows_too_large: true)
+    }
+
+    if ui.is_pressed(:char('n'), help: "go back") or ui.is_pressed(:escape) {
+      screen.is_confirming_export = false
+    }
+  })
 }
 
 fn drawing_page(edit screen: Screen) {

@@ -1,3 +1,4 @@
+import system { FakeDisk }
 import ./design { Design }
 
 const up = "\x1b[A"
@@ -7,12 +8,21 @@ const left = "\x1b[D"
 const back_tab = "\x1b[Z"
 const escape = "\x1b"
 
+with Fs, Disk, FileInfo, FileControl = FakeDisk.new()
+
+fn new_screen() -> Screen {
+  Screen {
+    app: App(Design.sample()),
+    destination: Destination { folder: "patterns", name: "engine" },
+  }
+}
+
 fn render(edit session: ui.Session, edit screen: Screen) -> Text {
   session.render((edit provider) => with ui.View = edit provider { show(edit screen) }).text()
 }
 
 fn typing(keys: Str) -> (Screen, Text) {
-  var screen = Screen { app: App(Design.sample()) }, session = ui.Session.new((80, 24))
+  var screen = new_screen(), session = ui.Session.new((80, 24))
   session.send_keys(keys, uses_alt: false)
   text = render(edit session, edit screen)
   (screen, text)
@@ -87,8 +97,33 @@ test "the side view names a piece only if the name wouldn't hide it" {
   expect text.count("Cone 2") == 2 and text.count("Pipe 2") == 1
 }
 
+test "e exports the design as it is now" {
+  expect text_after("e987\re").contains("Exported patterns/engine.svg and patterns/engine.txt.")
+  expect Fs.files["patterns/engine.svg"].contains("Barrel 1: 2035.62 x 987.00 mm")
+  expect Fs.files["patterns/engine.txt"].contains("blank 2035.62 across x 987.00 down")
+}
+
+test "a piece that's too large is exported only after y" {
+  expect text_after("1251\re").contains("Too large for a sheet of 2500 x 1250 mm")
+  _ = text_after("1251\re{each("e", "\r", "ny", "{escape}y")}")
+  expect Fs.files.is_empty()
+
+  expect text_after("1251\rey").contains("Exported")
+  expect Fs.files["patterns/engine.txt"].contains("Barrel 1 is too large")
+}
+
+test "nothing is exported while there's a fault" {
+  expect text_after("\t\t0\rey").contains("Not exported: Dome 1 runs past the end of the boiler.")
+  expect Fs.files.is_empty()
+}
+
+test "an export that fails says so" {
+  Fs.free_bytes = 0
+  expect text_after("e").contains("The export failed")
+}
+
 test "any keys can be pressed, on a screen of any size" (choices: [u8; 20], columns: u8, rows: u8) {
-  var screen = Screen { app: App(Design.sample()) }
+  var screen = new_screen()
   var session = ui.Session.new((Int(columns), Int(rows) / 4))
   _ = render(edit session, edit screen)
   for choice in choices {
