@@ -92,13 +92,14 @@ fn export_dialog(edit screen: Screen) {
   sheet = screen.app.design().sheet
   title = "Too large for a sheet of {measure.brief(sheet.length)} x {measure.brief(sheet.width)} mm"
   ui.dialog("export", title, width: :fixed(56), () => {
+    // The keys come first, where a long list can't push them off the screen.
+    ui.key_help()
+    ui.separator()
     for piece in screen.app.jacket.pieces {
       if piece.fits(sheet) { continue }
       pair(piece.name, "needs {piece.blank.across} x {piece.blank.down}", warning_style)
     }
 
-    ui.separator()
-    ui.key_help()
     if ui.is_pressed(:char('y'), help: "export anyway") {
       screen.is_confirming_export = false
       screen.export(allows_too_large: true)

@@ -29,6 +29,10 @@ fn main() {
   terminal = Exec.stream(child, :input) else panic("it has no terminal")
   var screen = tui.Pane.new(80, 24, 0)
   wait_for(terminal, edit screen, "Barrel 1")
+  terminal.add("900\r".bytes)
+  wait_for(terminal, edit screen, "2035.62 x 900.00 mm")
+  terminal.add("e".bytes)
+  wait_for(terminal, edit screen, "Exported patterns/engine.svg")
   terminal.add("q".bytes)
 
   // Read to the end, since it can't end while the terminal's buffer is full.

@@ -1,0 +1,73 @@
+#!/usr/bin/env python3
+"""Edits and exports the widest boiler at the finest tolerance, out to the farthest position that an
+upright can have, and checks the files as another program reads them."""
+import fcntl
+import json
+import math
+import os
+import pty
+import select
+import struct
+import subprocess
+import termios
+import time
+from xml.etree import ElementTree
+
+SVG = "{http://www.w3.org/2000/svg}"
+
+sections = [
+    {"length": 50000, "seam": 7 * i, "taper": {"rear_diameter": 9000 + i % 2 * 1000, "lie": "flat_bottom"}}
+    for i in range(21)
+]
+uprights = [
+    {"kind": "dome", "position": 50000 * i, "diameter": 8000, "height": 50000} for i in range(1, 21)
+]
+with open("large.json", "w") as file:
+    design = {"front_diameter": 10000, "tolerance": 0.05, "overlap": 500}
+    json.dump(design | {"sections": sections, "uprights": uprights}, file)
+
+terminal, child_side = pty.openpty()
+fcntl.ioctl(terminal, termios.TIOCSWINSZ, struct.pack("4H", 24, 80, 0, 0))
+command = [os.environ["PROGRAM"], "large.json", "--out", "shop"]
+child = subprocess.Popen(command, stdin=child_side, stdout=child_side, start_new_session=True)
+
+
+def press(keys, expected):
+    start, output = time.monotonic(), b""
+    os.write(terminal, keys)
+    while expected not in output:
+        assert select.select([terminal], [], [], 60)[0], f"it didn't show {expected}"
+        output += os.read(terminal, 65536)
+    print(keys, f"took {time.monotonic() - start:.2f} s")
+
+
+try:
+    press(b"", b"TOO LARGE")
+    press(b"\x1b[D", b"49990 mm")
+    press(b"e", b"export anyway")
+    assert not os.path.exists("shop")
+    press(b"y", b"Exported")
+    press(b"q", b"\x1b[?1049l")
+    assert child.wait(60) == 0
+finally:
+    child.kill()
+
+with open("large.json") as file:
+    assert json.load(file)["sections"][0]["length"] == 49990
+with open("shop/large.txt") as file:
+    assert file.read().count(": blank ") == 41
+
+
+def length(polyline):
+    points = [tuple(map(float, point.split(","))) for point in polyline.get("points").split()]
+    return sum(map(math.dist, points, points[1:]))
+
+
+# The first group is the scale bar. A section's first lines are its front and rear edges.
+groups = ElementTree.parse("shop/large.svg").findall(SVG + "g")[1:]
+pieces = [group.findall(SVG + "polyline") for group in groups]
+assert len(pieces) == 41
+for index in range(20):
+    girth = math.pi * sections[index]["taper"]["rear_diameter"]
+    rear, front = length(pieces[index][1]), length(pieces[index + 1][0])
+    assert abs(rear - front) <= 0.05 and abs(rear - girth) <= 0.05, (index, rear, front, girth)
