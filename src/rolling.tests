@@ -259,3 +259,44 @@ test "in any design at all, edges have matching marks and agree" (design: Design
   is_close = mismatches(jacket).all(excess => excess.abs() <= to_float(design.tolerance) + 0.01)
   expect is_close or jacket.joints.any(joint => not joint.agrees(design.tolerance))
 }
+
+test "edges agree on a steep step, under a dome that's nearly as wide as the boiler" {
+  step = Section {
+    length: each(2, 40),
+    seam: each(0, 89.99),
+    taper: Taper { rear_diameter: 800, lie: each(Lie.all) },
+  }
+
+  dome = Upright {
+    kind: :dome,
+    position: 700,
+    diameter: each(200, 599.99),
+    height: 400,
+    seam: 7.77,
+  }
+
+  jacket = Jacket(Design {
+    front_diameter: 600,
+    sections: [Section { length: 720, seam: 0 }, step, Section { length: 600, seam: 270 }],
+    uprights: [dome],
+    overlap: 0,
+    tolerance: 0.1,
+  })
+
+  expect jacket.faults.is_empty()
+  expect mismatches(jacket).all(excess => excess.abs() <= 0.11)
+}
+
+test "the smallest sizes still make patterns whose edges agree" {
+  pipe = Upright { kind: :pipe, position: 1, diameter: 2, height: 1 }
+  jacket = Jacket(Design {
+    front_diameter: 2.01,
+    sections: [Section { length: 1, seam: each(0, 45) }, Section { length: 1 }],
+    uprights: [pipe],
+    overlap: each(0, 0.01, 6.28),
+    tolerance: 0.05,
+  })
+
+  expect jacket.faults.is_empty()
+  expect mismatches(jacket).all(excess => excess.abs() <= 0.06)
+}
