@@ -12,4 +12,19 @@
 4. A hole is cut wherever metal would cover it: on both edges if it straddles a seam, in the overlap, and in both sections if it straddles a joint.
 5. A piece that's too large for my sheet is never exported until I've been told.
 6. The patterns that I see and export are those of the design as it is now.
-7. My design is never lost, and a file that isn't mine is never overwritten.
+7. My design is never lost, and saving it never overwrites something else.
+
+## Other rules
+- A section starts at the diameter where the last one ended, so a step is drawn as a short cone. Changing a barrel's diameter changes the barrels joined to it, and the ends of the cones that they meet. Removing a cone, unless it's the first section, changes the diameter behind it.
+- A cone is centered, or keeps its bottom or its top level.
+- A section's seam is in degrees from the top, clockwise as seen from the rear. An upright's is from the front, counterclockwise as seen from above. Left and right are as seen from the rear.
+- An upright stands on top of the boiler, and may be set to one side. Its position is from the front of the boiler, and stays the same when sections change. Its height is from the boiler's top line at that position. Its hole has no clearance.
+- These are faults, which can be drawn but not exported: an upright that runs past an end, overhangs a side, runs into another or doesn't clear the top line; an overlap that would go right round a piece, or close a nearly flat cone's pattern into a ring; and edges that can't meet the tolerance.
+- One overlap serves every piece. On a cone it has its stated width at the smaller end, and widens with the diameter. The tables give its corners, and a point at least every 15 degrees, whatever the tolerance.
+- A joint has from 12 to 2,880 equal divisions: enough that straight lines between its marks stay within the tolerance of the curve, and give lengths that agree within it. A ring also has a mark at each seam, and a hole has one wherever it crosses a ring, a seam or the edge of an overlap.
+- Marks are numbered through the whole jacket, so a change can renumber them. Don't mix pieces from different exports.
+- Where a hole bites into an edge, the whole edge is still drawn and listed, to mark out from.
+- A blank is tried along the sheet and across it, with no margin, and never at a slant. A cone lies with the ends of its front edge level.
+- An export replaces the last one of the same name in its folder.
+- A changed design is saved within a second, and at the end. If the disk fails, or something else has changed the file, the screen says so, the design is printed at the end, and the exit code is 1.
+- Numbers have up to two decimals. Lengths, heights and sheets are 1 to 50,000 mm, diameters 2 to 10,000, positions 0 to 1,000,000, offsets up to 5,000 either way, the overlap 0 to 500 and the tolerance 0.05 to 50. The arrows always step the tolerance by 0.05.
