@@ -3,7 +3,6 @@
 //
 // In the round, x runs from the front of the boiler to the rear, y to the right as seen from the
 // rear, and z up. An angle is in radians from the top, toward the right.
-import arrays
 import math { pi, tau }
 import vectors { Vec2, vec2 }
 import ./design { Design }
@@ -90,13 +89,15 @@ fn Shell.fan_rate(self, angle: F64) -> F64 {
 // An oblique cone's fan has no closed form, so this is adaptive Simpson's rule.
 fn Shell.integrate_fan(self, from: F64, to: F64) -> F64 {
   width = to - from
-  [a, b, c, d, e] = arrays.map([0.0, 0.25, 0.5, 0.75, 1.0], step => @fan_rate(from + width * step))
-  coarse = width * (a + 4.0 * c + e) / 6.0
-  fine = width * (a + 4.0 * b + 2.0 * c + 4.0 * d + e) / 12.0
+  middle = from + width / 2.0
+  ends = @fan_rate(from) + @fan_rate(to)
+  center = @fan_rate(middle)
+  quarters = @fan_rate(from + width / 4.0) + @fan_rate(to - width / 4.0)
+  coarse = width * (ends + 4.0 * center) / 6.0
+  fine = width * (ends + 4.0 * quarters + 2.0 * center) / 12.0
 
   farthest = (@radius / @growth.abs() + 1.0) * max(@slant(0.0), @slant(pi))
   if (fine - coarse).abs() * farthest <= max_drift { return fine + (fine - coarse) / 15.0 }
 
-  middle = from + width / 2.0
   @integrate_fan(from, middle) + @integrate_fan(middle, to)
 }
