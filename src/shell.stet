@@ -8,8 +8,14 @@ import vectors { Vec2, vec2 }
 import ./design { Design }
 import ./measure { to_float }
 
-// How far numerical integration may move an unrolled point, in millimeters.
-const max_drift = 0.0001
+// The five-point Gauss-Legendre rule: each point from -1 to 1, and its weight.
+const gauss_points = [
+  (-0.906179845938664, 0.23692688505618908),
+  (-0.5384693101056831, 0.47862867049936647),
+  (0.0, 0.5688888888888889),
+  (0.5384693101056831, 0.47862867049936647),
+  (0.906179845938664, 0.23692688505618908),
+]
 
 pub data Shell {
   front: F64,  // The x of each end.
@@ -70,15 +76,21 @@ pub fn Shell.unroll(self, x: F64, angle: F64) -> Vec2<F64> {
   vec2(fan.sin(), fan.cos()) * from_apex
 }
 
-// The angle on the flat sheet between the line along the top and the line at `angle`.
+// The angle of an oblique cone's shortest line, which is its level one.
+fn Shell.level_side(self) -> F64 {
+  if @growth * @rise > 0.0 { pi } else { 0.0 }
+}
+
+// The direction on the flat sheet of the line at `angle`. It's measured from the line along the
+// top, or from an oblique cone's level side.
 pub fn Shell.fan(self, angle: F64) -> F64 {
   if @rise == 0.0 { return angle * @fan_rate(0.0) }
 
-  // The rate can have a narrow peak at the top or the bottom. Integrating no more than half a turn
-  // keeps the peak at an end of the range, where it can't be stepped over.
-  turns = (angle / tau).round()
-  whole = if turns == 0.0 { 0.0 } else { turns * 2.0 * @integrate_fan(0.0, pi) }
-  whole + @integrate_fan(0.0, angle - turns * tau)
+  // The cone is symmetrical about its level side, so half a turn is all that's ever integrated.
+  turns = ((angle - @level_side()) / tau).round()
+  rest = angle - @level_side() - turns * tau
+  whole = if turns == 0.0 { 0.0 } else { turns * 2.0 * @integrate_fan(pi) }
+  if rest < 0.0 { whole - @integrate_fan(-rest) } else { whole + @integrate_fan(rest) }
 }
 
 fn Shell.fan_rate(self, angle: F64) -> F64 {
@@ -86,18 +98,21 @@ fn Shell.fan_rate(self, angle: F64) -> F64 {
   @growth * (slant_squared - (@rise * angle.sin()).powi(2)).sqrt() / slant_squared
 }
 
-// An oblique cone's fan has no closed form, so this is adaptive Simpson's rule.
-fn Shell.integrate_fan(self, from: F64, to: F64) -> F64 {
-  width = to - from
-  middle = from + width / 2.0
-  ends = @fan_rate(from) + @fan_rate(to)
-  center = @fan_rate(middle)
-  quarters = @fan_rate(from + width / 4.0) + @fan_rate(to - width / 4.0)
-  coarse = width * (ends + 4.0 * center) / 6.0
-  fine = width * (ends + 4.0 * quarters + 2.0 * center) / 12.0
+// An oblique cone's fan has no closed form. Its rate has a peak at the level side, which is narrow
+// if the cone is steep, so the strips narrow toward that side. They're chosen by the shape alone,
+// since an adaptive rule stops too soon where its estimates happen to agree.
+fn Shell.integrate_fan(self, from_level_side: F64) -> F64 {
+  narrowest = min(@length() / @growth.abs() / 4.0, 1.0)
+  var total = 0.0, far = from_level_side
+  while far > 0.0 {
+    near = if far > narrowest { far * 0.7 } else { 0.0 }
+    (middle, reach) = (@level_side() + (near + far) / 2.0, (far - near) / 2.0)
+    for (point, weight) in gauss_points {
+      total += reach * weight * @fan_rate(middle + reach * point)
+    }
 
-  farthest = (@radius / @growth.abs() + 1.0) * max(@slant(0.0), @slant(pi))
-  if (fine - coarse).abs() * farthest <= max_drift { return fine + (fine - coarse) / 15.0 }
+    far = near
+  }
 
-  @integrate_fan(from, middle) + @integrate_fan(middle, to)
+  total
 }

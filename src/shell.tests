@@ -55,6 +55,11 @@ test "unrolling stretches nothing" (
   check_strip(cone(front, rear, length, lie), (F64(bearing.units) / 50.0).to_radians())
 }
 
+test "a steep oblique cone has no kink where adaptive integration left one" {
+  check_strip(cone(9761.50, 3271.56, 185.74, :flat_top), 25.0.to_radians())
+  check_strip(cone(4836.32, 1591.90, 185.74, :flat_top), 25.0.to_radians())
+}
+
 test "the edges of the most extreme cones keep their length" {
   shell = cone(each(2, 9999.99), 10_000, each(1, 50_000), each(Lie.all))
   steps = 7200
