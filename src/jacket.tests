@@ -1,3 +1,4 @@
+import ./boiler { mm }
 import ./design { Upright }
 import ./measure { Mm }
 import ./pattern { Blank }
@@ -139,6 +140,18 @@ test "uprights may touch, but not run into each other" {
   expect flags_of(design).is_empty()
   design.uprights[1].offset = 119.99
   expect flags_of(design) == ["Pipe 2 runs into Dome 1"]
+}
+
+test "any two uprights can run into each other" {
+  var design = Design.sample()
+  for position in [100, 200, 300] {
+    design.uprights.push(Upright { kind: :pipe, position: mm(position), diameter: 60, height: 99 })
+  }
+
+  expect flags_of(design).is_empty()
+  (earlier, later) = each((1, 2), (1, 3), (2, 3))
+  design.uprights[later].position = design.uprights[earlier].position + 10
+  expect flags_of(design) == ["Pipe {later + 1} runs into Pipe {earlier + 1}"]
 }
 
 test "a nearly flat cone has no room for an overlap" {

@@ -5,38 +5,14 @@
 // draftsman would with dividers.
 import math { tau }
 import vectors { Vec2, Vec3, vec2, vec3 }
+import ./boiler { circle_at, mm, on_boiler, radians }
 import ./design { Design, Lie, Part, Section, Taper, Upright }
 import ./jacket { Jacket }
-import ./measure { Bearing, Degrees, Mm, to_float }
+import ./measure { Bearing, Degrees, to_float }
 import ./pattern { Line, Piece }
 
 const strips = 1500
 const slack = 0.06
-
-// The boiler's radius, and the height of its axis, at `x`.
-fn circle_at(design: Design, x: F64) -> (F64, F64) {
-  var radius = to_float(design.front_diameter) / 2.0, axis = 0.0, left = x
-  for section in design.sections {
-    if section.taper is some(taper) and left > 0.0 {
-      gain =
-        (to_float(taper.rear_diameter) / 2.0 - radius) * min(left / to_float(section.length), 1.0)
-      radius += gain
-      if taper.lie is :flat_bottom { axis += gain }
-      if taper.lie is :flat_top { axis -= gain }
-    }
-
-    left -= to_float(section.length)
-  }
-
-  (radius, axis)
-}
-
-fn on_boiler(design: Design, x: F64, angle: F64) -> Vec3<F64> {
-  (radius, axis) = circle_at(design, x)
-  vec3(x, radius * angle.sin(), axis + radius * angle.cos())
-}
-
-fn radians(bearing: Bearing) -> F64 { (F64(bearing.units) / 100.0).to_radians() }
 
 // The point at these distances from `a` and `b`, to the right of a line that runs down the page.
 fn swing_arcs(a: Vec2<F64>, from_a: F64, b: Vec2<F64>, from_b: F64) -> Vec2<F64> {
@@ -208,8 +184,6 @@ fn mismatches(jacket: Jacket) -> List<F64> {
 
   excess
 }
-
-fn mm(whole: Int) -> Mm { Mm.units(whole * 100) }
 
 // Every one of these is within 60 degrees of the top, where the holes are.
 fn near_top(choice: u8) -> Bearing { Degrees.units((Int(choice) % 121 - 60).floor_mod(360) * 100) }

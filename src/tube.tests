@@ -1,5 +1,5 @@
 import math { pi }
-import ./design { Upright }
+import ./design { Section, Taper, Upright }
 import ./measure { Mm, to_mm }
 
 const dome = Design.sample().uprights[0]
@@ -30,6 +30,16 @@ test "an upright has to stand wholly on the boiler" {
   expect stand(Upright { ..dome, diameter: 7.9 }) fails :overlap_too_long
 
   _ = stand(Upright { ..dome, position: each(170, 1530), offset: 149.99, height: 30 })
+}
+
+test "an upright has to clear the top line, whichever way that slopes" {
+  // The top line is 20 higher at one side of the dome than at its center.
+  ends: (Mm, Mm) = each((640, 840), (840, 640))
+  (front_diameter, rear_diameter) = ends
+  taper = Taper { rear_diameter, lie: :flat_bottom }
+  cone = Design { front_diameter, sections: [Section { length: 1700, taper }] }
+  expect stand(Upright { ..dome, height: 19.99 }, cone) fails :too_short
+  _ = stand(Upright { ..dome, height: 20.01 }, cone)
 }
 
 test "the foot crosses a ring that it straddles, and not one that it touches" {
