@@ -1,4 +1,6 @@
 // What the fitter draws: a row of sections from front to rear, and the uprights that stand on them.
+part proofs/design
+
 import json { Json }
 import ./measure { Bearing, Diameter, Length, Mm, Offset, Overlap, Position, Tolerance }
 
@@ -34,11 +36,39 @@ pub data Upright {
 }
 
 pub fn Upright.is_between_ends(self, boiler_length: Mm) -> Bool {
+  claim result
+    == (@position * 2 - @diameter >= 0 and @position * 2 + @diameter <= boiler_length * 2)
+
   min(@position, boiler_length - @position) * 2 >= @diameter
+}
+
+// Whether a spot is inside the upright, as seen from above. It's in hundredths of a millimeter.
+pub spec fn Upright.encloses(self, along: Int, across: Int) -> Bool {
+  (x, y) = (along - @position.units, across - @offset.units)
+  4 * (x * x + y * y) < @diameter.units * @diameter.units
 }
 
 // Whether the two would take up some of the same space. They may touch.
 pub fn Upright.clashes(self, other: Upright) -> Bool {
+  claim if not result {
+    every along: Int, across: Int {
+      not (@encloses(along, across) and other.encloses(along, across))
+    }
+  } by {
+    prove every along: Int, across: Int {
+      if @encloses(along, across) and other.encloses(along, across) { result }
+    } by {
+      triangle_inequality(
+        2 * (@position.units - along),
+        2 * (@offset.units - across),
+        @diameter.units,
+        2 * (along - other.position.units),
+        2 * (across - other.offset.units),
+        other.diameter.units,
+      )
+    }
+  }
+
   along = (@position - other.position).units
   across = (@offset - other.offset).units
   diameters = (@diameter + other.diameter).units

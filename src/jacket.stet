@@ -19,6 +19,16 @@ pub type Jacket {
 }
   // Edges that differ by more than the tolerance are always reported.
   claim if @faults.is_empty() { edges_agree(@joints, @design.tolerance) }
+  // So is an upright that runs past an end, or into any other.
+  claim if @faults.is_empty() {
+    every index in 0..@design.uprights.size { has_room(@design, index) }
+  }
+
+pub spec fn has_room(design: Design, index: Size) -> Bool {
+  upright = design.uprights.get(index) else return false
+  upright.is_between_ends(design.length())
+    and every other in design.uprights[..index] { not other.clashes(upright) }
+}
 
 pub spec fn edges_agree(joints: [Joint], tolerance: Tolerance) -> Bool {
   every meeting in joints {
@@ -55,6 +65,8 @@ fn Draft.add_sections(edit self, design: Design, panels: [Panel]) {
 }
 
 fn Draft.add_upright(edit self, design: Design, index: Size, panels: [Panel]) {
+  claim if @faults.is_empty() { (old @faults).is_empty() and has_room(design, index) }
+
   upright = Tube(design, index, panels) catch flaw {
     return @faults.push(Flag { part: :upright(index), message: flaw.message })
   }
@@ -78,7 +90,13 @@ pub fn Jacket.new(take design: Design) -> Jacket {
   var draft = Draft {}
   panels = panel.panels_of(design)
   draft.add_sections(design, panels)
-  for index in 0..design.uprights.size { draft.add_upright(design, index, panels) }
+  for index in 0..design.uprights.size {
+    invariant if draft.faults.is_empty() {
+      every done in 0..index { has_room(design, done) }
+    }
+
+    draft.add_upright(design, index, panels)
+  }
 
   pieces = draft.lines.map((part, lines) => Piece(part, design.name_of(part), lines))
   faults = draft.faults + disagreements(draft.joints, design.tolerance)
