@@ -1,6 +1,6 @@
 // Rolls the patterns back up, and sees whether they make the boiler that was drawn.
 //
-// This is a slow model that shares no geometry with the program. It reads an upright's marks off
+// This is a slow model that shares no geometry with the program. It reads an upright's points off
 // its pattern, bends them round, and then finds them on the sections by triangulation, as a
 // draftsman would with dividers.
 import math { tau }
@@ -8,8 +8,8 @@ import vectors { Vec2, Vec3, vec2, vec3 }
 import ./boiler { circle_at, mm, on_boiler, radians }
 import ./design { Design, Lie, Part, Section, Taper, Upright }
 import ./jacket { Jacket }
-import ./measure { Bearing, Degrees, to_float }
-import ./pattern { Line, Piece }
+import ./measure { Bearing, Degrees, Overlap, to_float, to_mm }
+import ./pattern { Label, Line, Piece, Point }
 
 const strips = 1500
 const slack = 0.06
@@ -23,7 +23,14 @@ fn swing_arcs(a: Vec2<F64>, from_a: F64, b: Vec2<F64>, from_b: F64) -> Vec2<F64>
 }
 
 // A section's pattern, ruled into narrow strips for two turns from its seam edge.
-data Ruled { front: F64, rear: F64, seam: F64, rules: List<(Vec2<F64>, Vec2<F64>)> }
+data Ruled {
+  front: F64,
+  rear: F64,
+  seam: F64,
+  smaller_radius: F64,
+  far_edge: F64,  // How far round the overlap ends.
+  rules: List<(Vec2<F64>, Vec2<F64>)>,
+}
 
 fn rule(design: Design, index: Size, piece: Piece) -> Ruled {
   front = to_float(design.sections[..index].sum(section => section.length))
@@ -48,7 +55,9 @@ fn rule(design: Design, index: Size, piece: Piece) -> Ruled {
     )
   }
 
-  Ruled { front, rear, seam, rules }
+  smaller_radius = min(circle_at(design, front).0, circle_at(design, rear).0)
+  far_edge = tau + to_float(design.overlap) / smaller_radius
+  Ruled { front, rear, seam, smaller_radius, far_edge, rules }
 }
 
 fn Ruled.locate(self, x: F64, round: F64) -> Vec2<F64> {
@@ -77,84 +86,179 @@ fn marks(line: Line) -> List<(Int, Vec2<F64>)> {
   })
 }
 
-// Where each mark of an upright's foot ends up, once its pattern is bent round and stood in place.
-fn stand_up(design: Design, upright: Upright, piece: Piece) -> List<(Int, Vec3<F64>)> {
+// Where a point of an upright's pattern ends up, once that's bent round and stood in place.
+fn stand_up(design: Design, upright: Upright, point: Point) -> Vec3<F64> {
   (x, radius) = (to_float(upright.position), to_float(upright.diameter) / 2.0)
   top = on_boiler(design, x, 0.0).z + to_float(upright.height)
-  marks(titled(piece, "Foot")).map(((number, flat)) => {
-    bearing = radians(upright.seam) + flat.x / radius
-    y = to_float(upright.offset) - radius * bearing.sin()
-    (number, vec3(x - radius * bearing.cos(), y, top - flat.y))
-  })
+  bearing = radians(upright.seam) + point.vector().x / radius
+  y = to_float(upright.offset) - radius * bearing.sin()
+  vec3(x - radius * bearing.cos(), y, top - point.vector().y)
 }
 
-// Each foot mark has to be in a hole wherever the sheet passes under it, and nowhere else.
-fn check_holes(design: Design, ruled: Ruled, piece: Piece, feet: [(Int, Vec3<F64>)]) {
-  cut = piece.lines.filter(line => line.role is :hole).flat_map(line => marks(line))
-  smaller_radius = min(circle_at(design, ruled.front).0, circle_at(design, ruled.rear).0)
-  far_edge = tau + to_float(design.overlap) / smaller_radius
-  var allowed = List<(Int, Vec2<F64>)>()
-  for (number, foot) in feet {
+// The line that the seam edge comes round to. It's cut if there's no overlap beyond it.
+fn far_seam(design: Design, piece: Piece) -> Line {
+  expect piece.lines.count(line => line.title == "Overlap")
+    == if design.overlap > 0 { 1 } else { 0 }
+  line = titled(piece, if design.overlap > 0 { "Seam line" } else { "Far seam edge" })
+  expect piece.lines.all(other => (other.role is :guide) == (other.title == "Seam line"))
+  line
+}
+
+fn ends(line: Line) -> List<Point> { [line.points[0], line.points[line.points.size - 1]] }
+
+// The seam joins the upper edge to the lower at each side, so the piece comes free when it's cut.
+fn check_outline(design: Design, piece: Piece, upper: Line, lower: Line) {
+  expect titled(piece, "Seam edge").points == [ends(upper)[0], ends(lower)[0]]
+  far = far_seam(design, piece).points
+  expect far == [ends(upper)[1], ends(lower)[1]]
+  if design.overlap > 0 {
+    expect ends(titled(piece, "Overlap")).map(end => end.vector()) == far.map(end => end.vector())
+  }
+}
+
+// Its top has to be level, and the rest, overlap and all, has to sit down on the boiler.
+fn check_upright(design: Design, upright: Upright, piece: Piece) {
+  (top, foot) = (titled(piece, "Top edge"), titled(piece, "Foot"))
+  check_outline(design, piece, top, foot)
+  girth = to_float(upright.diameter) * tau / 2.0
+  expect top.points.map(point => (point.across, point.down)) == [(0, 0), (to_mm(girth), 0)]
+  expect ends(foot).map(point => point.across) == [0, to_mm(girth)]
+
+  var lower_edge = copy foot.points
+  if design.overlap > 0 {
+    overlap = titled(piece, "Overlap").points
+    far_edge = to_mm(girth) + design.overlap
+    expect (overlap[1].across, overlap[1].down, overlap[2].across) == (far_edge, 0, far_edge)
+    lower_edge.append(overlap[2..].reversed())
+    check_spacing(overlap[2..].map(point => (point.label, point.vector().x / girth * tau)))
+  }
+
+  expect lower_edge.map(point => point.across).is_sorted()
+  for point in lower_edge {
+    at = stand_up(design, upright, point)
+    (radius, axis) = circle_at(design, at.x)
+    expect at.z > axis and (at.y.hypot(at.z - axis) - radius).abs() < slack
+  }
+}
+
+// The tables give each end of an overlap's edge, and a point at least every 15 degrees.
+fn check_spacing(rounds: [(Label, F64)]) {
+  expect rounds[0].0 is :corner and rounds[rounds.size - 1].0 is :corner
+  listed = rounds.filter(((label, _)) => label is :corner)
+  for index in 1..listed.size {
+    expect (listed[index].1 - listed[index - 1].1).abs().to_degrees() < 15.02
+  }
+}
+
+// Each point of a foot has to be in a hole wherever the sheet passes under it, and nowhere else.
+fn check_holes(design: Design, ruled: Ruled, piece: Piece, feet: [(Label, Vec3<F64>)]) {
+  cut = piece.lines.filter(line => line.role is :hole).flat_map(line => line.points)
+  var allowed = List<(Label, Vec2<F64>)>()
+  for (label, foot) in feet {
     angle = foot.y.atan2(foot.z - circle_at(design, foot.x).1)
     for turn in 0..3 {
       round = angle - ruled.seam + tau * F64(turn)
       depth = min(
         min(foot.x - ruled.front, ruled.rear - foot.x),
-        min(round, far_edge - round) * smaller_radius,
+        min(round, ruled.far_edge - round) * ruled.smaller_radius,
       )
       if depth < -slack { continue }
 
       expected = ruled.locate(foot.x, round)
-      allowed.push((number, expected))
+      allowed.push((label, expected))
       if depth > slack {
-        expect cut.any(((other, at)) => other == number and ruled.is_near(at, expected))
+        expect cut.any(point => point.label == label and ruled.is_near(point.vector(), expected))
       }
     }
   }
 
-  for (number, at) in cut {
-    expect allowed.any(((other, expected)) => other == number and ruled.is_near(at, expected))
+  for point in cut {
+    at = point.vector()
+    expect allowed.any(((label, expected)) => label == point.label and ruled.is_near(at, expected))
   }
 }
 
-// Each mark of a ring has to be on its edge, and at one angle on every piece that has it.
-fn check_ring(ruled: Ruled, edge: Line, x: F64, edit angles: Map<Int, F64>) {
-  for (number, at) in marks(edge) {
-    var round = 0.0
-    for step in [0.1, 0.005, 0.0002, 0.00001] {
-      nearby = List
-        .filled_by(129, index => round + F64(index - 64) * step)
-        .filter(near => -0.001 < near < tau + 0.001)
-      round = nearby.min_by(near => (ruled.locate(x, near) - at).length()) else panic("no angles")
+// The points have to lie on the ring at `x`, in order from `start` to `end`. Returns how far round
+// each one is.
+fn Ruled.walk(self, x: F64, points: [Point], start: F64, end: F64) -> List<(Label, F64)> {
+  expect @is_near(points[0].vector(), @locate(x, start))
+  expect @is_near(points[points.size - 1].vector(), @locate(x, end))
+  var rounds = List<(Label, F64)>(), round = start - 0.001
+  for point in points {
+    at = point.vector()
+    for step in [0.01, 0.0005, 0.00001] {
+      while (@locate(x, round + step) - at).length() < (@locate(x, round) - at).length() {
+        round += step
+      }
+
+      if step > 0.00001 {
+        round = max(round - step, rounds.last()?.1 else start - 0.001)
+      }
     }
 
-    expect ruled.is_near(at, ruled.locate(x, round))
-    angle = ruled.seam + round
-    expect ((angles.get_or_insert(number, angle) - angle) / 2.0).sin().abs() < 0.0005
+    expect @is_near(at, @locate(x, round))
+    rounds.push((point.label, round))
   }
+
+  rounds
+}
+
+// Its edges have to go once round its rings, and the overlap has to carry on round them. Returns
+// where the points of its edges end up.
+fn check_section(design: Design, ruled: Ruled, piece: Piece) -> List<(Label, Vec3<F64>)> {
+  (front, rear) = (titled(piece, "Front edge"), titled(piece, "Rear edge"))
+  check_outline(design, piece, front, rear)
+  if design.overlap > 0 {
+    overlap = titled(piece, "Overlap").points
+    half = overlap.size / 2
+    check_spacing(ruled.walk(ruled.front, overlap[..half], tau, ruled.far_edge))
+    check_spacing(ruled.walk(ruled.rear, overlap[half..].reversed(), tau, ruled.far_edge))
+  }
+
+  var places = List<(Label, Vec3<F64>)>()
+  for (x, edge) in [(ruled.front, front), (ruled.rear, rear)] {
+    for (label, round) in ruled.walk(x, edge.points, 0.0, tau) {
+      places.push((label, on_boiler(design, x, ruled.seam + round)))
+    }
+  }
+
+  places
+}
+
+// Wherever a number is written, on any piece, it has to come to the same place on the boiler.
+fn check_numbers(places: [(Label, Vec3<F64>)]) {
+  var first_places = Map<Int, Vec3<F64>>()
+  for (label, at) in places {
+    :mark(number) = label else continue
+    expect (first_places.get_or_insert(number, at) - at).length() < 0.3
+  }
+
+  expect first_places.keys().sorted() == List.filled_by(first_places.size, index => index + 1)
 }
 
 fn check_rolled_up(design: Design) {
   jacket = Jacket(design)
-  var feet = List<(Int, Vec3<F64>)>(), ring_angles = Map<Int, F64>()
-  for piece in jacket.pieces {
-    if piece.part is :upright(index) {
-      feet.append(stand_up(design, design.uprights[index], piece))
-    }
-  }
+  expect jacket.pieces.map(piece => piece.part) == design.parts()
 
-  for (_, foot) in feet {
-    (radius, axis) = circle_at(design, foot.x)
-    expect (foot.y.hypot(foot.z - axis) - radius).abs() < slack
+  var feet = List<(Label, Vec3<F64>)>(), places = List<(Label, Vec3<F64>)>()
+  for index, upright in design.uprights {
+    piece = jacket.pieces[design.sections.size + index]
+    check_upright(design, upright, piece)
+    for line in piece.lines {
+      stood = line.points.map(point => (point.label, stand_up(design, upright, point)))
+      if line.title == "Foot" { feet.extend(stood) }
+      places.extend(stood)
+    }
   }
 
   for index in 0..design.sections.size {
     piece = jacket.pieces[index]
     ruled = rule(design, index, piece)
     check_holes(design, ruled, piece, feet)
-    check_ring(ruled, titled(piece, "Front edge"), ruled.front, edit ring_angles)
-    check_ring(ruled, titled(piece, "Rear edge"), ruled.rear, edit ring_angles)
+    places.append(check_section(design, ruled, piece))
   }
+
+  check_numbers(places)
 }
 
 // Each span between two marks has to be on exactly two edges, unless it's at an end of the boiler
@@ -224,6 +328,29 @@ test "crowded designs roll up into their boilers, and their edges agree" (
   design = crowded(sections, uprights, overlap)
   check_rolled_up(design)
   expect mismatches(Jacket(design)).all(excess => excess.abs() <= 1.01)
+}
+
+test "the sample rolls up wherever its seams are, with its dome anywhere along it" (
+  seams: [Bearing; 3],
+  position: u8,
+  overlap: Overlap,
+) {
+  var design = Design { ..Design.sample(), overlap }
+  (design.sections[0].seam, design.sections[1].seam) = (seams[0], seams[1])
+  design.uprights[0].seam = seams[2]
+  design.uprights[0].position = mm(200 + 5 * Int(position))
+  check_rolled_up(design)
+}
+
+test "a hole that's longer than a section is cut through all three" {
+  step = Section {
+    length: 200,
+    seam: each(0, 180),
+    taper: Taper { rear_diameter: 700, lie: :flat_top },
+  }
+
+  sections: List<Section> = [Section { length: 450, seam: 355 }, step, Section { length: 400 }]
+  check_rolled_up(Design { ..Design.sample(), sections })
 }
 
 test "in any design at all, edges have matching marks and agree" (design: Design) {
