@@ -1,7 +1,8 @@
-// The boiler in the round, for the tests' models. It shares no geometry with the program.
+// Boilers for the tests, and their shape in the round, which shares no geometry with the program.
+import random
 import vectors { Vec3, vec3 }
-import ./design { Design }
-import ./measure { Bearing, Mm, to_float }
+import ./design { Design, Lie, Section, Taper, Upright }
+import ./measure { Bearing, Degrees, Mm, to_float }
 
 // The boiler's radius, and the height of its axis, at `x`.
 pub fn circle_at(design: Design, x: F64) -> (F64, F64) {
@@ -29,3 +30,28 @@ pub fn on_boiler(design: Design, x: F64, angle: F64) -> Vec3<F64> {
 pub fn radians(bearing: Bearing) -> F64 { (F64(bearing.units) / 100.0).to_radians() }
 
 pub fn mm(whole: Int) -> Mm { Mm.units(whole * 100) }
+
+// A small, hilly boiler with short pipes all over it, so that faults and broken holes are common.
+pub fn hilly(seed: u64) -> Design {
+  var rng = random.new(seed)
+  sections = List.filled_by(4, _ => Section {
+    length: mm(60 + rng.below(200)),
+    seam: Degrees.units(rng.below(360_00)),
+    taper: if rng.below(4) == 0 {
+      none
+    } else {
+      Taper { rear_diameter: mm(200 + rng.below(200)), lie: Lie.all[rng.below(3)] }
+    },
+  })
+
+  uprights = List.filled_by(8, _ => Upright {
+    kind: :pipe,
+    position: mm(rng.below(650)),
+    diameter: mm(2 + rng.below(160)),
+    height: mm(1 + rng.below(50)),
+    offset: mm(rng.below(240) - 120),
+    seam: Degrees.units(rng.below(360_00)),
+  })
+
+  Design { front_diameter: 300, sections, uprights }
+}

@@ -1,8 +1,7 @@
 // Compares the faults of uprights with a model, which feels its way along each in small steps.
 import math
-import random
-import ./boiler { circle_at, mm, on_boiler }
-import ./design { Design, Lie, Section, Taper, Upright }
+import ./boiler { circle_at, hilly, on_boiler }
+import ./design { Design }
 import ./jacket { Jacket }
 import ./measure { to_float }
 
@@ -41,29 +40,6 @@ fn clearances(design: Design, index: Size) -> List<(Text, F64)> {
   }
 
   found
-}
-
-// A small, hilly boiler with short pipes all over it, so that each fault is common.
-fn hilly(seed: u64) -> Design {
-  var rng = random.new(seed)
-  sections = List.filled_by(4, _ => Section {
-    length: mm(60 + rng.below(200)),
-    taper: if rng.below(4) == 0 {
-      none
-    } else {
-      Taper { rear_diameter: mm(200 + rng.below(200)), lie: Lie.all[rng.below(3)] }
-    },
-  })
-
-  uprights = List.filled_by(8, _ => Upright {
-    kind: :pipe,
-    position: mm(rng.below(650)),
-    diameter: mm(2 + rng.below(160)),
-    height: mm(1 + rng.below(50)),
-    offset: mm(rng.below(240) - 120),
-  })
-
-  Design { front_diameter: 300, sections, uprights }
 }
 
 fn check_faults(design: Design) {

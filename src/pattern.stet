@@ -91,6 +91,7 @@ pub type Piece {
   pub readonly blank: Blank,
 }
   claim lies_within(@lines, @blank.across, @blank.down)
+  claim @blank.across >= 0 and @blank.down >= 0
 
 // Moves the lines into the smallest blank that holds them as they're turned.
 pub fn Piece.new(part: Part, name: Str, lines: [Line]) -> Piece {

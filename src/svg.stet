@@ -10,19 +10,43 @@ const heading_height: Mm = 30
 const heading_width: Mm = 400
 const largest_number = 8.0
 
-pub fn draw(jacket: Jacket) -> Text {
-  var groups = List<Html>(), top = margin + heading_height, width = heading_width
-  for piece in jacket.pieces {
+// The size of the drawing, and how far down it each blank begins.
+data Page { width: Mm, height: Mm, tops: List<Mm> }
+
+fn page_for(pieces: [Piece]) -> Page {
+  // Every blank is on the page, and clear of every other and its heading.
+  claim result.tops.size == pieces.size
+  claim every index, piece in pieces {
+    result.tops[index] >= margin + heading_height * 2
+      and result.tops[index] + piece.blank.down < result.height
+      and margin + piece.blank.across < result.width
+      and every later in index + 1..pieces.size {
+        result.tops[index] + piece.blank.down + heading_height < result.tops[later]
+      }
+  }
+
+  var tops = List<Mm>(), top = margin + heading_height, width = heading_width
+  for piece in pieces {
     top += heading_height
-    groups.push("<g transform='translate({margin} {top})'>\n{draw_piece(jacket, piece)}</g>\n")
+    tops.push(top)
     top += piece.blank.down + margin
     width = max(width, piece.blank.across)
   }
 
-  width += margin * 2
+  Page { width: width + margin * 2, height: top, tops }
+}
+
+pub fn draw(jacket: Jacket) -> Text {
+  Page { width, height, tops } = page_for(jacket.pieces)
+  var groups = List<Html>()
+  for index, piece in jacket.pieces {
+    shapes = draw_piece(jacket, piece)
+    groups.push("<g transform='translate({margin} {tops[index]})'>\n{shapes}</g>\n")
+  }
+
   drawing: Html = """
-    <svg xmlns='http://www.w3.org/2000/svg' width='{width}mm' height='{top}mm'
-      viewBox='0 0 {width} {top}' font-family='sans-serif' font-size='8' stroke-width='0.25'>
+    <svg xmlns='http://www.w3.org/2000/svg' width='{width}mm' height='{height}mm'
+      viewBox='0 0 {width} {height}' font-family='sans-serif' font-size='8' stroke-width='0.25'>
     <g transform='translate({margin} {margin})'>
     <path d='M0 0v5h100v-5' fill='none' stroke='black'/>
     <text x='105' y='5'>100 mm: check this after printing</text>

@@ -1,3 +1,4 @@
+import ./boiler
 import ./design { Design, Section }
 
 const barrel = Design { front_diameter: 640, sections: [Section { length: 1000 }] }
@@ -34,4 +35,68 @@ test "a piece that's too large says so" {
   drawing = draw(Jacket(design))
   expect drawing.lines().filter(line => line.contains("TOO LARGE")) is [only]
     and only.contains("Cone 2")
+}
+
+// What's between `before` and the next `after`.
+fn between(text: Str, before: Str, after: Str) -> Text {
+  (_, some(rest)) = text.cut_text(before) else panic("no {before} in {text}")
+  rest.cut_text(after).0
+}
+
+fn pair(text: Str, separator: Str) -> (Mm, Mm) {
+  [some(first), some(second)] =
+    text.split_text(separator).map(number => Mm.read(number)) else panic("{text} isn't a pair")
+  (first, second)
+}
+
+// Each line has to be drawn point for point, and each number at the tick on its own mark.
+fn check_group(group: Str, piece: Piece) {
+  expect group.contains(">{piece.name}: {piece.blank.across} x {piece.blank.down} mm")
+  polylines = group.lines().filter(row => row.starts_with("<polyline"))
+  expect polylines.size == piece.lines.size
+  var marks = Set<(Int, (Mm, Mm))>()
+  for index, line in piece.lines {
+    drawn = between(polylines[index], "points='", "'").words().map(point => pair(point, ","))
+    expect drawn == line.points.map(point => (point.across, point.down))
+    expect between(polylines[index], "stroke='", "'")
+      == if line.title == "Seam line" { "blue" } else { "black" }
+    for point in line.points {
+      if point.label is :mark(number) { marks.add((number, (point.across, point.down))) }
+    }
+  }
+
+  var numbered = Set<(Int, (Mm, Mm))>()
+  for mark in group.split_text("<path d='M").list()[1..] {
+    tick = pair(mark.cut('L').0, " ")
+    number = between(mark, "fill='blue'>", "<").to_int() else panic("a tick has no number")
+    numbered.add((number, tick))
+    (x, y) = pair(between(mark, "<text x='", "' font-size"), "' y='")
+    expect max((x - tick.0).abs(), (y - tick.1).abs()) < 35
+  }
+
+  expect numbered == marks
+}
+
+test "the templates read back as the pieces, each in a place of its own on the page" (seed: u64) {
+  jacket = Jacket(boiler.hilly(seed))
+  drawing = draw(jacket)
+  (width, height) = pair(between(drawing, "viewBox='0 0 ", "'"), " ")
+  expect drawing.contains("width='{width}mm' height='{height}mm'")
+
+  // The first group is the scale bar, whose caption ends 40 mm down.
+  groups = drawing.split_text("<g transform='translate(").list()[2..]
+  expect groups.size == jacket.pieces.size
+  var bottom: Mm = 40
+  for index, piece in jacket.pieces {
+    (left, top) = pair(groups[index].cut_text(")'>").0, " ")
+    expect left > 0 and left + piece.blank.across < width and top >= bottom + 20
+    bottom = top + piece.blank.down
+    check_group(groups[index], piece)
+  }
+
+  expect bottom < height
+}
+
+test "the scale bar is as long as it says" {
+  expect draw(Jacket(barrel)).contains(each("d='M0 0v5h100v-5'", ">100 mm: check"))
 }
