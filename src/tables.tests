@@ -1,4 +1,6 @@
+import ./boiler
 import ./design { Design }
+import ./measure { to_float }
 
 fn rows(text: Str) -> List<Text> { text.lines().map(line => line.words().list().join(" ")) }
 
@@ -41,4 +43,41 @@ test "the whole report compares the edges, and flags a piece at the top and on i
   expect report.starts_with("Sheet 2100 x 1250 mm, overlap 25 mm, tolerance 1 mm\n! Cone 2 is too")
   expect report.count("too large") == 2 and report.count("scribe, don't cut") == 3
   expect rows(report).has("Barrel 1 seam 7, 25 1000.00 1000.00 0.00")
+}
+
+// A line's table has to give its marks and corners in order, and nothing else.
+fn check_table(listed: [Text], line: Line) {
+  action = if line.title == "Seam line" { "scribe, don't cut" } else { "cut" }
+  points = line.points.filter(point => point.label is not :between)
+  expect listed[0] == "{line.title} ({action})" and listed.size == points.size + 2
+  for index, point in points {
+    cells = listed[index + 2].words().list()
+    name = if point.label is :mark(number) { "{number}" } else { "-" }
+    expect cells[..3].join(" ") == "{name} {point.across} {point.down}"
+    expect cells.size == if index == 0 { 3 } else { 4 }
+    if index > 0 {
+      (across, down) =
+        (point.across - points[index - 1].across, point.down - points[index - 1].down)
+      step = cells[3].to_float() else panic("{cells[3]} isn't a number")
+      expect (step - to_float(across).hypot(to_float(down))).abs() < 0.00501
+    }
+  }
+}
+
+test "the whole report reads back as the joints, and as every line of every piece" (seed: u64) {
+  jacket = Jacket(boiler.hilly(seed))
+  pages = for_jacket(jacket).split_text("\n{"=".repeat(70)}\n").list()
+  expect pages.size == jacket.pieces.size + 1
+  for joint in jacket.joints {
+    (one, other) = joint.lengths
+    expect rows(pages[0]).has("{joint.title} {joint.marks} {one} {other} {(one - other).abs()}")
+  }
+
+  for index, piece in jacket.pieces {
+    blocks = pages[index + 1].split_text("\n\n").map(block => rows(block))
+    expect blocks[0][0]
+      == "{piece.name}: blank {piece.blank.across} across x {piece.blank.down} down"
+    expect blocks.size == piece.lines.size + 1
+    for at, line in piece.lines { check_table(blocks[at + 1], line) }
+  }
 }
