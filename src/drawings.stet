@@ -20,9 +20,10 @@ const seam_style = Style { color: :yellow }
 const mark_style = Style { color: :green }
 
 table pen_for(role: Role) -> Pen {
-  :upper_edge or :lower_edge or :side => selected_pen
-  :hole                               => Pen { style: Style { color: :magenta } }
-  :guide                              => Pen { style: seam_style, is_dashed: true }
+  :upper_edge or :lower_edge               => selected_pen
+  :seam_edge or :far_seam_edge or :overlap => selected_pen
+  :hole(_) or :overlap_hole(_)             => Pen { style: Style { color: :magenta } }
+  :guide                                   => Pen { style: seam_style, is_dashed: true }
 }
 
 data Stroke { points: List<Vec2<F64>>, pen: Pen }
@@ -66,7 +67,7 @@ fn upright_figure(design: Design, index: Size, panels: [Panel], pen: Pen) -> Fig
 
   (front, rear, seam) = (foot[0], foot[foot_steps / 2], standing.foot(0.0))
   Figure {
-    part: standing.part,
+    part: standing.part(),
     strokes: [
       Stroke {
         points: [front, side(front.x, standing.top), side(rear.x, standing.top), rear],

@@ -1,9 +1,11 @@
 // The whole jacket, unrolled: a pattern for each part of a design, and the joints between them.
+part proofs/jacket
+
 import ./design { Design, Part }
 import ./joint { Joint, Layout }
-import ./measure { Tolerance }
+import ./measure { Tolerance, to_mm }
 import ./panel { Panel }
-import ./pattern { Line, Piece }
+import ./pattern { Edge, Line, Piece }
 import ./ring
 import ./saddle
 import ./tube { Flaw, Tube }
@@ -19,7 +21,9 @@ pub type Jacket {
 }
   // Edges that differ by more than the tolerance are always reported.
   claim if @faults.is_empty() { edges_agree(@joints, @design.tolerance) }
-  // So is an upright that runs past an end, or into any other.
+  // That's so of every meeting in the design, as measured on the pieces themselves.
+  claim if @faults.is_empty() { fits_together(@design, pattern.edge_lengths(@pieces)) }
+  // An upright that runs past an end, or into any other, is reported too.
   claim if @faults.is_empty() {
     every index in 0..@design.uprights.size { has_room(@design, index) }
   }
@@ -36,6 +40,28 @@ pub spec fn edges_agree(joints: [Joint], tolerance: Tolerance) -> Bool {
   }
 }
 
+// Each section meets the next, each piece meets itself at its seam, and each upright its hole.
+pub spec fn fits_together(design: Design, lengths: Map<Edge, F64>) -> Bool {
+  every one: Edge, other: Edge {
+    if do_meet(design, one, other) {
+      lengths.get(one) is some(length)
+        and lengths.get(other) is some(other_length)
+        and -design.tolerance <= to_mm(length) - to_mm(other_length) <= design.tolerance
+    }
+  }
+}
+
+pub spec fn do_meet(design: Design, one: Edge, other: Edge) -> Bool {
+  (sections, uprights) = (design.sections.size, design.uprights.size)
+  match (one, other) {
+    (:lower(:section(front)), :upper(:section(rear))) => rear == front + 1 and rear < sections
+    (:seam_start(:section(a)), :seam_end(:section(b))) => a == b and a < sections
+    (:seam_start(:upright(a)), :seam_end(:upright(b))) => a == b and a < uprights
+    (:lower(:upright(a)), :hole(b)) => a == b and a < uprights
+    else => false
+  }
+}
+
 // What has been laid out so far. Marks are numbered through the whole jacket.
 type Draft {
   lines: Map<Part, List<Line>> = Map(),
@@ -45,17 +71,27 @@ type Draft {
 }
 
 fn Draft.add(edit self, take layout: Layout) {
+  claim @joints == old @joints + [layout.joint] and @faults == old @faults
+
   for line in take layout.lines { @lines.get_or_insert(line.part, []).push(line) }
   @joints.push(layout.joint)
   @next_mark += layout.mark_count
 }
 
 fn Draft.add_sections(edit self, design: Design, panels: [Panel]) {
-  for index in 0..=panels.size {
+  claim has_rings(@joints, panels.size)
+  claim every sheet in panels { has_seam(@joints, sheet.part) }
+
+  for index in 0..panels.size + 1 {
+    invariant has_rings(@joints, min(index, panels.size))
+
     @add(joint.refine(design.tolerance, count => ring.lay_out(panels, index, count, @next_mark)))
   }
 
-  for sheet in panels {
+  for at, sheet in panels {
+    invariant has_rings(@joints, panels.size)
+    invariant every done in panels[..at] { has_seam(@joints, done.part) }
+
     some([front, rear]) = @lines.get(sheet.part) else panic("a section lies between two rings")
     @add(sheet.seam(first_mark(front), first_mark(rear)).lay_out(sheet.part, sheet.name, 0))
     if sheet.is_overlap_too_long {
@@ -66,6 +102,13 @@ fn Draft.add_sections(edit self, design: Design, panels: [Panel]) {
 
 fn Draft.add_upright(edit self, design: Design, index: Size, panels: [Panel]) {
   claim if @faults.is_empty() { (old @faults).is_empty() and has_room(design, index) }
+  claim if @faults.is_empty() {
+    has_saddle(@joints, index) and has_seam(@joints, :upright(index))
+  }
+
+  claim every one: Edge, other: Edge {
+    if has_joint(old @joints, one, other) { has_joint(@joints, one, other) }
+  }
 
   upright = Tube(design, index, panels) catch flaw {
     return @faults.push(Flag { part: :upright(index), message: flaw.message })
@@ -73,7 +116,10 @@ fn Draft.add_upright(edit self, design: Design, index: Size, panels: [Panel]) {
 
   if design.uprights[..index].find_where(other => other.clashes(design.uprights[index]))
       is some(hit) {
-    @faults.push(Flag { part: upright.part, message: "runs into {design.name_of(:upright(hit))}" })
+    @faults.push(Flag {
+      part: upright.part(),
+      message: "runs into {design.name_of(:upright(hit))}",
+    })
   }
 
   foot_mark = @next_mark
@@ -95,12 +141,34 @@ pub fn Jacket.new(take design: Design) -> Jacket {
       every done in 0..index { has_room(design, done) }
     }
 
+    invariant has_rings(draft.joints, panels.size)
+    invariant every at in 0..panels.size { has_seam(draft.joints, :section(at)) }
+    invariant if draft.faults.is_empty() {
+      every done in 0..index {
+        has_saddle(draft.joints, done) and has_seam(draft.joints, :upright(done))
+      }
+    }
+
     draft.add_upright(design, index, panels)
   }
 
+  prove every one: Edge, other: Edge {
+    if draft.faults.is_empty() and do_meet(design, one, other) {
+      has_joint(draft.joints, one, other)
+    }
+  } by {
+    meeting_has_joint(design, draft.joints, one, other)
+  }
+
   pieces = draft.lines.map((part, lines) => Piece(part, design.name_of(part), lines))
-  faults = draft.faults + disagreements(draft.joints, design.tolerance)
-  Jacket { design, pieces, joints: draft.joints, faults }
+
+  // The joints are measured again, so that what's checked is what's exported.
+  lengths = pattern.edge_lengths(pieces)
+  joints = draft.joints.map(meeting => meeting.measured(lengths))
+  faults = draft.faults + disagreements(joints, design.tolerance)
+  prove if faults.is_empty() { edges_agree(joints, design.tolerance) }
+  prove if faults.is_empty() { fits_together(design, lengths) }
+  Jacket { design, pieces, joints, faults }
 }
 
 fn disagreements(joints: [Joint], tolerance: Tolerance) -> List<Flag> {

@@ -1,3 +1,4 @@
+import math
 import ./boiler { mm }
 import ./design { Upright }
 import ./measure { Mm }
@@ -26,7 +27,7 @@ test "a barrel's blank is its girth and the overlap, by its length" {
 test "with no overlap, the seam line is cut" {
   jacket = Jacket(Design { ..Design.sample(), overlap: 0 })
   expect jacket.pieces[0].blank.across == 2010.62
-  expect line_of(jacket, 0, "Far seam edge").role == :side
+  expect line_of(jacket, 0, "Far seam edge").role == :far_seam_edge
 }
 
 test "a cone's overlap has its stated width at the smaller end" {
@@ -57,7 +58,7 @@ test "a finer tolerance brings more marks" {
 
 // Each length of hole in a piece: its title, and the marks and places of its two ends.
 fn holes(jacket: Jacket, piece: Size) -> List<Text> {
-  jacket.pieces[piece].lines.filter(line => line.role == :hole).map(line => {
+  jacket.pieces[piece].lines.filter(line => line.role is :hole(_) | :overlap_hole(_)).map(line => {
     (marks, places) = (numbers(line), spots(line))
     last = marks.size - 1
     "{line.title}: {marks[0]} at {places[0]} to {marks[last]} at {places[last]}"
@@ -163,8 +164,65 @@ test "a nearly flat cone has no room for an overlap" {
 }
 
 test "edges that differ by more than the tolerance are a fault" {
-  meeting = Joint { part: :section(0), title: "", marks: "1-12", lengths: (100, 101), stray: 0 }
+  meeting = Joint { ..Jacket(Design.sample()).joints[0], lengths: (100, 101), stray: 0 }
   expect disagreements([meeting], 1).is_empty()
   expect disagreements([meeting], 0.99)
     == [Flag { part: :section(0), message: "can't meet the tolerance at marks 1-12" }]
+}
+
+// Measures the lines with this title, from mark to mark, on one piece or on all.
+fn ruler(jacket: Jacket, part: Part?, title: Str) -> F64 {
+  var length = 0.0
+  for piece in jacket.pieces.filter(piece => part is none or part == piece.part) {
+    for line in piece.lines.filter(line => line.title == title) {
+      marks = line.points.filter(point => point.label is :mark(_))
+      for index in 1..marks.size {
+        length += (marks[index].vector() - marks[index - 1].vector()).length()
+      }
+    }
+  }
+
+  length
+}
+
+test "there's a joint for each meeting and each end, with the lengths that a ruler finds" (
+  seed: u64,
+) {
+  design = boiler.hilly(seed)
+  jacket = Jacket(design)
+  last = design.sections.size - 1
+  girths = [0, last + 1].map(ring => math.pi * measure.to_float(design.ring_diameter(ring)))
+  var expected = Map<Text, (F64, F64)>()
+  for piece in jacket.pieces {
+    (name, part) = (piece.name, piece.part)
+    expected["{name} seam"] = (ruler(jacket, part, "Seam edge"), ruler(jacket, part, "Seam line"))
+    :section(index) = part else {
+      hole = ruler(jacket, none, "Hole for {name}")
+      expected["{name} to its hole"] = (ruler(jacket, part, "Foot"), hole)
+      continue
+    }
+
+    (front, rear) = (ruler(jacket, part, "Front edge"), ruler(jacket, part, "Rear edge"))
+    if index == 0 { expected["{name} front end"] = (front, girths[0]) }
+    if index == last {
+      expected["{name} rear end"] = (rear, girths[1])
+    } else {
+      next = jacket.pieces[index + 1]
+      expected["{name} to {next.name}"] = (rear, ruler(jacket, next.part, "Front edge"))
+    }
+  }
+
+  expect jacket.joints.map(meeting => meeting.title).sorted() == expected.keys().sorted()
+  for meeting in jacket.joints {
+    (one, other) = expected[meeting.title]
+    expect meeting.lengths == (to_mm(one), to_mm(other))
+  }
+}
+
+test "straight lines between the marks stay within the tolerance of every curve" (seed: u64) {
+  tolerance: Tolerance = each(0.1, 1)
+  jacket = Jacket(Design { ..boiler.hilly(seed), tolerance })
+  for line in jacket.pieces.flat_map(piece => piece.lines) {
+    if line.role is not :overlap { expect to_mm(line.stray()) <= tolerance }
+  }
 }

@@ -3,7 +3,7 @@ import math { tau }
 import vectors { Vec2 }
 import ./design { Part }
 import ./measure { Mm, Tolerance, to_mm }
-import ./pattern { Label, Line, Point }
+import ./pattern { Edge, Label, Line, Point }
 
 // Each is a multiple of 12, so that there are marks on the quarters.
 const divisions = [12, 24, 36, 48, 72, 96, 144, 240, 360, 720, 1440, 2880]
@@ -11,17 +11,41 @@ const divisions = [12, 24, 36, 48, 72, 96, 144, 240, 360, 720, 1440, 2880]
 const widest_lap_span = tau / 24.0
 
 pub data Joint {
-  part: Part,  // The one whose edge is first in `lengths`.
+  part: Part,            // The one whose edge is first in `lengths`.
+  edges: (Edge, Edge?),  // An end of the boiler has only one, which is compared with its girth.
   title: Text,
   marks: Text,        // Their numbers, as the tables show them.
   lengths: (Mm, Mm),  // Of each edge, measured on its own pattern from mark to mark.
   stray: Mm,          // The most that a straight line between two marks leaves the curve.
 }
 
+pub spec fn Joint.joins(self, one: Edge, other: Edge) -> Bool {
+  @edges.0 == one and @edges.1 == other
+}
+
+// Takes its lengths from the finished pieces, whose `edge_lengths` are given.
+pub fn Joint.measured(self, lengths: Map<Edge, F64>) -> Joint {
+  claim result.edges == @edges
+  claim if @edges.1 is some(other) {
+    lengths.get(@edges.0) is some(length)
+      and result.lengths.0 == to_mm(length)
+      and lengths.get(other) is some(other_length)
+      and result.lengths.1 == to_mm(other_length)
+  }
+
+  (one, other) = @edges
+  other_length = if other is some(edge) { length_of(edge, lengths) } else { @lengths.1 }
+  Joint { ..self, lengths: (length_of(one, lengths), other_length) }
+}
+
+fn length_of(edge: Edge, lengths: Map<Edge, F64>) -> Mm {
+  to_mm(lengths.get(edge) else panic("a joint's edges are on the pieces"))
+}
+
 pub fn Joint.difference(self) -> Mm { (@lengths.0 - @lengths.1).abs() }
 
 pub fn Joint.agrees(self, tolerance: Tolerance) -> Bool {
-  claim if result { -tolerance <= @lengths.0 - @lengths.1 <= tolerance }
+  claim result == (-tolerance <= @lengths.0 - @lengths.1 <= tolerance and @stray <= tolerance)
 
   @difference() <= tolerance and @stray <= tolerance
 }
@@ -58,9 +82,11 @@ pub fn lap_curve(lap: F64, edge: fn(F64) -> Vec2<F64>) -> List<Point> {
 pub data Seam { start: List<Point>, end: List<Point>, overlap: List<Point> }
 
 pub fn Seam.lay_out(self, part: Part, name: Str, new_marks: Size) -> Layout {
-  start = Line { part, title: "Seam edge", role: :side, points: @start }
+  claim result.joint.joins(:seam_start(part), :seam_end(part))
+
+  start = Line { part, title: "Seam edge", role: :seam_edge, points: @start }
   end = if @overlap.is_empty() {
-    Line { part, title: "Far seam edge", role: :side, points: @end }
+    Line { part, title: "Far seam edge", role: :far_seam_edge, points: @end }
   } else {
     Line { part, title: "Seam line", role: :guide, points: @end }
   }
@@ -68,6 +94,7 @@ pub fn Seam.lay_out(self, part: Part, name: Str, new_marks: Size) -> Layout {
   numbers = @start.filter_map(point => if point.label is :mark(number) { "{number}" } else { none })
   joint = Joint {
     part,
+    edges: (:seam_start(part), :seam_end(part)),
     title: "{name} seam",
     marks: numbers.join(", "),
     lengths: (to_mm(start.marked_length()), to_mm(end.marked_length())),
@@ -76,7 +103,7 @@ pub fn Seam.lay_out(self, part: Part, name: Str, new_marks: Size) -> Layout {
 
   var lines: List<Line> = [start, end]
   if not @overlap.is_empty() {
-    lines.push(Line { part, title: "Overlap", role: :side, points: @overlap })
+    lines.push(Line { part, title: "Overlap", role: :overlap, points: @overlap })
   }
 
   Layout { joint, lines, mark_count: new_marks }

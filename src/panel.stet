@@ -20,6 +20,9 @@ pub type Panel {
 }
 
 pub fn panels_of(design: Design) -> List<Panel> {
+  claim result.size == design.sections.size
+  claim every index, sheet in result { sheet.part == :section(index) }
+
   shells = shell.shells_of(design)
   List.filled_by(shells.size, index => Panel(design, index, shells[index]))
 }

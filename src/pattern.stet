@@ -19,7 +19,31 @@ pub fn Point.new(at: Vec2<F64>, label: Label) -> Point {
 pub fn Point.vector(self) -> Vec2<F64> { vec2(to_float(@across), to_float(@down)) }
 
 // A guide is scribed, and the others are cut. The upper and lower edges run from left to right.
-pub type Role = upper_edge | lower_edge | side | hole | guide
+// A hole has the index of the upright that it's cut for.
+pub type Role =
+  | upper_edge
+  | lower_edge
+  | seam_edge
+  | far_seam_edge
+  | guide
+  | overlap
+  | hole(Size)
+  | overlap_hole(Size)
+
+// One side of a joint. A hole may be made of several lines, on several pieces.
+pub type Edge = upper(Part) | lower(Part) | seam_start(Part) | seam_end(Part) | hole(Size)
+
+// The edge that a line of this part belongs to. What's in the overlap meets nothing.
+fn Role.edge(self, part: Part) -> Edge? {
+  match self {
+    :upper_edge => :upper(part)
+    :lower_edge => :lower(part)
+    :seam_edge => :seam_start(part)
+    :far_seam_edge | :guide => :seam_end(part)
+    :hole(upright) => :hole(upright)
+    :overlap | :overlap_hole(_) => none
+  }
+}
 
 pub data Line { part: Part, title: Text, role: Role, points: List<Point> }
 
@@ -118,6 +142,19 @@ fn blank_for(lines: [Line]) -> Blank {
     across: points.map(point => point.across).max() else panic("a piece has an outline"),
     down: points.map(point => point.down).max() else panic("a piece has an outline"),
   }
+}
+
+// The length of every edge that's on these pieces, from mark to mark.
+pub fn edge_lengths(pieces: [Piece]) -> Map<Edge, F64> {
+  var lengths = Map<Edge, F64>()
+  for piece in pieces {
+    for line in piece.lines {
+      edge = line.role.edge(piece.part) else continue
+      lengths.get_or_insert(edge, 0.0) += line.marked_length()
+    }
+  }
+
+  lengths
 }
 
 // A blank may lie along the sheet or across it.

@@ -3,7 +3,7 @@ import math { tau }
 import ./joint { Joint, Layout }
 import ./measure { to_mm }
 import ./panel { Panel }
-import ./pattern { Label, Line, Role }
+import ./pattern { Edge, Label, Line, Role }
 import ./wrap { Angle, Place, Wrap, full_turn }
 
 // A ring's mark, as it lies on one of the edges that meet there.
@@ -44,8 +44,17 @@ fn edge(panel: Panel, role: Role, x: F64, angles: [Angle], first_mark: Int) -> L
   Line { part: panel.part, title, role, points }
 }
 
+fn edges_at(ring: Size, section_count: Size) -> (Edge, Edge?) {
+  if ring == 0 { return (:upper(:section(0)), none) }
+  (:lower(:section(ring - 1)), if ring < section_count { :upper(:section(ring)) } else { none })
+}
+
 // Lays out the ring in front of `panels[ring]`, or behind the last panel.
 pub fn lay_out(panels: [Panel], ring: Size, divisions: Size, first_mark: Int) -> Layout {
+  claim if 0 < ring < panels.size {
+    result.joint.joins(:lower(:section(ring - 1)), :upper(:section(ring)))
+  }
+
   neighbors = panels[max(ring - 1, 0)..min(ring + 1, panels.size)]
   angles = mark_angles(neighbors, divisions)
   x = if ring == 0 { 0.0 } else { panels[ring - 1].shell.rear }
@@ -69,6 +78,7 @@ pub fn lay_out(panels: [Panel], ring: Size, divisions: Size, first_mark: Int) ->
 
   meeting = Joint {
     part: lines[0].part,
+    edges: edges_at(ring, panels.size),
     title,
     marks: "{first_mark}-{first_mark + angles.size - 1}",
     lengths: (to_mm(lines[0].marked_length()), to_mm(other_length)),

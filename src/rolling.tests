@@ -152,7 +152,9 @@ fn check_spacing(rounds: [(Label, F64)]) {
 
 // Each point of a foot has to be in a hole wherever the sheet passes under it, and nowhere else.
 fn check_holes(design: Design, ruled: Ruled, piece: Piece, feet: [(Label, Vec3<F64>)]) {
-  cut = piece.lines.filter(line => line.role is :hole).flat_map(line => line.points)
+  cut = piece.lines
+    .filter(line => line.role is :hole(_) | :overlap_hole(_))
+    .flat_map(line => line.points)
   var allowed = List<(Label, Vec2<F64>)>()
   for (label, foot) in feet {
     angle = foot.y.atan2(foot.z - circle_at(design, foot.x).1)

@@ -6,7 +6,7 @@ import math { tau }
 import ./joint { Joint, Layout }
 import ./measure { to_mm }
 import ./panel
-import ./pattern { Label, Line }
+import ./pattern { Label, Line, Role }
 import ./tube { Tube }
 import ./wrap { full_turn }
 
@@ -78,11 +78,18 @@ fn Stretch.line(self, upright: Tube) -> Line {
     sheet.unroll(foot.x, foot.angle + wrap.to_radians(@layer.shift))
   })
 
-  suffix = if @layer.is_overlap { ", in the overlap" } else { "" }
-  Line { part: sheet.part, title: "Hole for {upright.name}{suffix}", role: :hole, points }
+  (suffix, role) = if @layer.is_overlap {
+    (", in the overlap", Role.overlap_hole(upright.index))
+  } else {
+    ("", Role.hole(upright.index))
+  }
+
+  Line { part: sheet.part, title: "Hole for {upright.name}{suffix}", role, points }
 }
 
 pub fn lay_out(upright: Tube, divisions: Size, first_mark: Int) -> Layout {
+  claim result.joint.joins(:lower(:upright(upright.index)), :hole(upright.index))
+
   rounds = mark_rounds(upright, divisions)
   mark_count = rounds.size - 1
   stops = List.filled_by(rounds.size, index => {
@@ -90,7 +97,7 @@ pub fn lay_out(upright: Tube, divisions: Size, first_mark: Int) -> Layout {
   })
 
   points = pattern.follow(stops, round => upright.unroll_foot(round))
-  var lines: List<Line> = [Line { part: upright.part, title: "Foot", role: :lower_edge, points }]
+  var lines: List<Line> = [Line { part: upright.part(), title: "Foot", role: :lower_edge, points }]
   var hole_length = 0.0
   for stretch in stretches(upright, stops) {
     line = stretch.line(upright)
@@ -99,7 +106,8 @@ pub fn lay_out(upright: Tube, divisions: Size, first_mark: Int) -> Layout {
   }
 
   meeting = Joint {
-    part: upright.part,
+    part: upright.part(),
+    edges: (:lower(upright.part()), :hole(upright.index)),
     title: "{upright.name} to its hole",
     marks: "{first_mark}-{first_mark + mark_count - 1}",
     lengths: (to_mm(lines[0].marked_length()), to_mm(hole_length)),

@@ -70,7 +70,9 @@ fn draw_piece(jacket: Jacket, piece: Piece) -> List<Html> {
     shapes.push(draw_line(line))
 
     // A seam's marks are at its ends, where the edges have them already.
-    if line.role is not (:side | :guide) { shapes.append(draw_marks(line)) }
+    if line.role is not (:seam_edge | :far_seam_edge | :guide | :overlap) {
+      shapes.append(draw_marks(line))
+    }
   }
 
   shapes

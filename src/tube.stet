@@ -25,7 +25,7 @@ pub table Flaw     | message: Str {
 }
 
 pub type Tube {
-  pub readonly part: Part,
+  pub readonly index: Size,
   pub readonly name: Text,
   pub readonly panels: List<Panel>,  // Those that it stands on, from front to rear.
   pub readonly top: F64,
@@ -37,6 +37,10 @@ pub type Tube {
 
 // Fails with a Flaw if the upright doesn't stand wholly on the boiler.
 pub fn Tube.new(design: Design, index: Size, all_panels: [Panel]) -> Tube {
+  claim if succeeds {
+    result.index == index and design.uprights[index].is_between_ends(design.length())
+  }
+
   upright = design.uprights[index]
   if not upright.is_between_ends(design.length()) { fail Flaw.past_the_end }
 
@@ -46,7 +50,7 @@ pub fn Tube.new(design: Design, index: Size, all_panels: [Panel]) -> Tube {
     panel => panel.shell.rear > center.x - radius and panel.shell.front < center.x + radius
   )
   tube = Tube {
-    part: :upright(index),
+    index,
     name: design.name_of(:upright(index)),
     top: panels[panel.index_at(panels, center.x)].shell.top_at(center.x) + to_float(upright.height),
     panels,
@@ -61,6 +65,8 @@ pub fn Tube.new(design: Design, index: Size, all_panels: [Panel]) -> Tube {
   if tube.lap_angle >= tau { fail Flaw.overlap_too_long }
   tube
 }
+
+pub fn Tube.part(self) -> Part { :upright(@index) }
 
 fn Tube.overhangs(self, shell: Shell) -> Bool {
   center = vec2(@center.x, @center.y.abs())
@@ -99,6 +105,8 @@ pub fn Tube.unroll_foot(self, round: F64) -> Vec2<F64> {
 
 // Lays out the straight edges: the top, and the seam, which takes a new mark at its upper end.
 pub fn Tube.lay_out_seam(self, foot_mark: Int, top_mark: Int) -> Layout {
+  claim result.joint.joins(:seam_start(:upright(@index)), :seam_end(:upright(@index)))
+
   girth = @radius * tau
   top_start = Point(vec2(0.0, 0.0), :mark(top_mark))
   top_end = Point(vec2(girth, 0.0), :mark(top_mark))
@@ -108,9 +116,9 @@ pub fn Tube.lay_out_seam(self, foot_mark: Int, top_mark: Int) -> Layout {
     overlap: if @lap_angle == 0.0 { [] } else { @overlap_outline() },
   }
 
-  var layout = seam.lay_out(@part, @name, 1)
+  var layout = seam.lay_out(@part(), @name, 1)
   layout.lines.push(Line {
-    part: @part,
+    part: @part(),
     title: "Top edge",
     role: :upper_edge,
     points: [top_start, top_end],

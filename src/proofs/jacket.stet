@@ -1,0 +1,41 @@
+part of jacket
+
+spec fn has_joint(joints: [Joint], one: Edge, other: Edge) -> Bool {
+  any meeting in joints { meeting.joins(one, other) }
+}
+
+// Whether the first `count` sections have a joint with the one in front.
+spec fn has_rings(joints: [Joint], count: Int) -> Bool {
+  every rear: Size {
+    if 0 < rear < count {
+      has_joint(joints, :lower(:section(rear - 1)), :upper(:section(rear)))
+    }
+  }
+}
+
+spec fn has_seam(joints: [Joint], part: Part) -> Bool {
+  has_joint(joints, :seam_start(part), :seam_end(part))
+}
+
+spec fn has_saddle(joints: [Joint], index: Size) -> Bool {
+  has_joint(joints, :lower(:upright(index)), :hole(index))
+}
+
+proof fn meeting_has_joint(design: Design, joints: [Joint], one: Edge, other: Edge) {
+  require has_rings(joints, design.sections.size)
+  require every index in 0..design.sections.size { has_seam(joints, :section(index)) }
+  require every index in 0..design.uprights.size {
+    has_saddle(joints, index) and has_seam(joints, :upright(index))
+  }
+
+  require do_meet(design, one, other)
+  claim has_joint(joints, one, other)
+
+  match (one, other) {
+    (:lower(:section(_)), :upper(:section(rear))) => prove has_joint(joints, :lower(:section(rear - 1)), :upper(:section(rear)))
+    (:seam_start(:section(index)), _) => prove has_seam(joints, :section(index))
+    (:seam_start(:upright(index)), _) => prove has_seam(joints, :upright(index))
+    (_, :hole(index)) => prove has_saddle(joints, index)
+    else => {}
+  }
+}
