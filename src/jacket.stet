@@ -69,8 +69,14 @@ type Draft {
   faults: List<Flag> = [],
   next_mark: Int = 1,
 }
+  claim @next_mark >= 1
+  claim every _, lines in @lines {
+    every line in lines { line.is_numbered_within(1, @next_mark) }
+  }
 
 fn Draft.add(edit self, take layout: Layout) {
+  // No number is given out twice.
+  proved require layout.is_numbered_from(@next_mark)
   claim @joints == old @joints + [layout.joint] and @faults == old @faults
 
   for line in take layout.lines { @lines.get_or_insert(line.part, []).push(line) }

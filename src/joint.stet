@@ -53,6 +53,10 @@ pub fn Joint.agrees(self, tolerance: Tolerance) -> Bool {
 // A joint, the lines that it puts on the patterns, and how many new numbers its marks take.
 pub data Layout { joint: Joint, lines: List<Line>, mark_count: Size }
 
+pub spec fn Layout.is_numbered_from(self, first: Int) -> Bool {
+  every line in @lines { line.is_numbered_within(first, first + @mark_count) }
+}
+
 // Divides a joint more and more finely, until its edges agree. If they never do, this returns the
 // finest attempt, which the jacket reports as a fault.
 pub fn refine(tolerance: Tolerance, lay_out: fn(Size) -> Layout) -> Layout {
@@ -83,6 +87,7 @@ pub data Seam { start: List<Point>, end: List<Point>, overlap: List<Point> }
 
 pub fn Seam.lay_out(self, part: Part, name: Str, new_marks: Size) -> Layout {
   claim result.joint.joins(:seam_start(part), :seam_end(part))
+  claim result.mark_count == new_marks and every line in result.lines { line.role.is_seam() }
 
   start = Line { part, title: "Seam edge", role: :seam_edge, points: @start }
   end = if @overlap.is_empty() {

@@ -30,6 +30,9 @@ pub type Role =
   | hole(Size)
   | overlap_hole(Size)
 
+// A seam's marks are at its ends, where the edges have them already.
+pub fn Role.is_seam(self) -> Bool { self is :seam_edge | :far_seam_edge | :guide | :overlap }
+
 // One side of a joint. A hole may be made of several lines, on several pieces.
 pub type Edge = upper(Part) | lower(Part) | seam_start(Part) | seam_end(Part) | hole(Size)
 
@@ -47,13 +50,51 @@ fn Role.edge(self, part: Part) -> Edge? {
 
 pub data Line { part: Part, title: Text, role: Role, points: List<Point> }
 
+pub spec fn Line.has_mark(self, number: Int) -> Bool {
+  any point in @points { point.label is :mark(other) and other == number }
+}
+
+// Whether the numbers that it brings in are all from `first` up to, but not including, `end`.
+pub spec fn Line.is_numbered_within(self, first: Int, end: Int) -> Bool {
+  @role.is_seam() or every point in @points { point.label.is_within(first, end) }
+}
+
+pub spec fn Label.is_within(self, first: Int, end: Int) -> Bool {
+  if self is :mark(number) { first <= number < end }
+}
+
 // Follows a curve through `stops`, each of which is a value of its parameter and a label.
 pub fn follow(stops: [(F64, Label)], curve: fn(F64) -> Vec2<F64>) -> List<Point> {
+  claim every stop in stops {
+    any point in result { point.label == stop.1 }
+  }
+
+  claim every point in result {
+    point.label is :between or any stop in stops { point.label == stop.1 }
+  }
+
   var points = List<Point>()
   for index, (from, label) in stops {
+    invariant every stop in stops[..index] {
+      any point in points { point.label == stop.1 }
+    }
+
+    invariant every point in points {
+      point.label is :between or any stop in stops { point.label == stop.1 }
+    }
+
     points.push(Point(curve(from), label))
+    prove points[points.size - 1].label == stops[index].1
     (to, _) = stops.get(index + 1) else break
     for step in 1..steps_between_marks {
+      invariant every stop in stops[..index + 1] {
+        any point in points { point.label == stop.1 }
+      }
+
+      invariant every point in points {
+        point.label is :between or any stop in stops { point.label == stop.1 }
+      }
+
       points.push(Point(curve(from + (to - from) * F64(step) / F64(steps_between_marks)), :between))
     }
   }

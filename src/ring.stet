@@ -37,6 +37,9 @@ fn mark_angles(panels: [Panel], divisions: Size) -> List<Angle> {
 }
 
 fn edge(panel: Panel, role: Role, x: F64, angles: [Angle], first_mark: Int) -> Line {
+  claim result.is_numbered_within(first_mark, first_mark + angles.size)
+  claim every index in 0..angles.size { result.has_mark(first_mark + index) }
+
   stops = stops_along(panel.wrap, angles)
     .map(stop => (wrap.to_radians(stop.place), Label.mark(first_mark + stop.index)))
   points = pattern.follow(stops, round => panel.unroll(x, round))
@@ -53,6 +56,12 @@ fn edges_at(ring: Size, section_count: Size) -> (Edge, Edge?) {
 pub fn lay_out(panels: [Panel], ring: Size, divisions: Size, first_mark: Int) -> Layout {
   claim if 0 < ring < panels.size {
     result.joint.joins(:lower(:section(ring - 1)), :upper(:section(ring)))
+  }
+
+  // Both edges have every one of the ring's numbers, and no other.
+  claim result.is_numbered_from(first_mark)
+  claim every line in result.lines {
+    every index in 0..result.mark_count { line.has_mark(first_mark + index) }
   }
 
   neighbors = panels[max(ring - 1, 0)..min(ring + 1, panels.size)]

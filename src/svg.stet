@@ -68,11 +68,7 @@ fn draw_piece(jacket: Jacket, piece: Piece) -> List<Html> {
 
   for line in piece.lines {
     shapes.push(draw_line(line))
-
-    // A seam's marks are at its ends, where the edges have them already.
-    if line.role is not (:seam_edge | :far_seam_edge | :guide | :overlap) {
-      shapes.append(draw_marks(line))
-    }
+    if not line.role.is_seam() { shapes.append(draw_marks(line)) }
   }
 
   shapes

@@ -106,6 +106,7 @@ pub fn Tube.unroll_foot(self, round: F64) -> Vec2<F64> {
 // Lays out the straight edges: the top, and the seam, which takes a new mark at its upper end.
 pub fn Tube.lay_out_seam(self, foot_mark: Int, top_mark: Int) -> Layout {
   claim result.joint.joins(:seam_start(:upright(@index)), :seam_end(:upright(@index)))
+  claim result.is_numbered_from(top_mark)
 
   girth = @radius * tau
   top_start = Point(vec2(0.0, 0.0), :mark(top_mark))
