@@ -18,6 +18,26 @@ test "a change is saved without quitting, so it outlives a kill" with scenarios 
   })
 }
 
+test "whatever fails during a save, the design opens as it was before or after" with scenarios {
+  scenarios.run(main.main, autostart: false, () => {
+    first = start_command("engine.json", has_terminal: true)
+    first.type_text("987\rq")
+    expect first.wait_for_exit(5s) == 0
+
+    var is_saved = false
+    simulate(() => {
+      second = start_command("engine.json", has_terminal: true)
+      second.type_text("876\rq")
+      is_saved = second.wait_for_exit(1m) == 0
+    })
+
+    third = start_command("engine.json", has_terminal: true)
+    expect becomes_true(1s, () => third.terminal_output().contains("Barrel 1"))
+    shown = third.terminal_output()
+    expect shown.contains("876 mm") or (shown.contains("987 mm") and not is_saved)
+  })
+}
+
 test "of two copies that change one file at once, one saves and the other says that it can't"
     with scenarios {
   scenarios.run(main.main, autostart: false, () => {

@@ -39,7 +39,7 @@ type State { screen: Screen, file: DesignFile }
 
 // After a failure the fitter can carry on, and the save is tried again.
 fn State.autosave(edit self) {
-  if @file.design == @screen.app.design() { return @screen.save_error.clear() }
+  if @file.has_saved(@screen.app.design()) { return @screen.save_error.clear() }
   if ui.every("save", save_interval) {
     @file.save(@screen.app.design()) catch e { @screen.save_error = "Not saved: {e}" }
   }

@@ -2,6 +2,7 @@
 import sockets { FakeSignals }
 import system { FakeDisk, FakeEnv, FakeLog, FakeStdin, FakeStdout }
 import unix { FakeTerminal }
+import ./measure
 
 with Env = FakeEnv { vars: Map(), arguments: ["engine.json"] },
   Fs, Disk, FileInfo, FileControl = FakeDisk.new(),
@@ -72,4 +73,35 @@ test "an export is named after the design, and never overwrites it" {
   Stdin.after(2s, "eq")
   expect main() == 0
   expect Fs.files.keys().sorted() == ["engine.txt", "engine.txt.svg", "engine.txt.txt"]
+}
+
+// The last of these comes after the file has been replaced.
+const changes_in_a_save = 6
+
+test "after one failure of the disk, at any step of a save, the latest design is still saved" {
+  run_as_written()
+  Fs.files["engine.json"] = json.encode(Design.sample()).into_bytes()
+  Fs.failing_changes = [each(0..changes_in_a_save)]
+  Stdin.after(1s, "987\r")
+  (keys, length) = each(("", "987"), ("u", "1000"), ("876\r", "876"))
+  Stdin.after(2500ms, "{keys}q")
+  expect (main(), measure.brief(saved().sections[0].length)) == (0, length)
+}
+
+test "what something else wrote after a failed save is left alone" {
+  Fs.failing_changes = [each(0..changes_in_a_save)]
+  var file = DesignFile.open("engine.json")
+  _ = file.save(Design.sample()) catch _ {}
+  io.save("engine.json", "shopping list") catch _ { io.save("engine.json", "shopping list") }
+  expect file.save(Design { ..Design.sample(), overlap: 0 }) fails io.Error { reason: :changed, .. }
+  expect Fs.files["engine.json"] == "shopping list"
+}
+
+test "a change that can't be saved needn't be, once it's undone" {
+  run_as_written()
+  Fs.files["engine.json"] = json.encode(Design.sample()).into_bytes()
+  Fs.free_bytes = 0
+  Stdin.after(1s, "987\r")
+  Stdin.after(3s, "uq")
+  expect main() == 0 and saved() == Design.sample()
 }
