@@ -105,3 +105,9 @@ test "a change that can't be saved needn't be, once it's undone" {
   Stdin.after(3s, "uq")
   expect main() == 0 and saved() == Design.sample()
 }
+
+test "any design is opened as it was saved" (design: Design) {
+  var file = DesignFile.open("engine.json")
+  file.save(design)
+  expect DesignFile.open("engine.json").design == design
+}
