@@ -60,3 +60,22 @@ test "whatever is done, the selection exists, and it can all be undone" (actions
   for _ in 0..changes { app.redo() }
   expect app.jacket.value == Jacket(latest)
 }
+
+test "undo and redo agree with a plain list of designs" (actions: [Action; 12]) {
+  var app = App(Design.sample()), history: List<Design> = [Design.sample()], at = 0
+  for action in actions {
+    _ = app.act(action) catch _ {}
+    match action {
+      :undo => at = max(at - 1, 0)
+      :redo => at = min(at + 1, history.size - 1)
+      :step_part(_) | :step_field(_) => {}
+      :nudge(_) | :set(_) | :add(_) | :remove => if app.design() != history[at] {
+        at += 1
+        history.truncate(at)
+        history.push(app.design())
+      }
+    }
+
+    expect app.design() == history[at]
+  }
+}

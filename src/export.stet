@@ -1,6 +1,7 @@
 // Writes the templates and the tables that go to the workshop.
 import io
-import ./jacket { Jacket, edges_agree }
+import ./jacket { Jacket, edges_agree, fits_together }
+import ./pattern
 import ./svg
 import ./tables
 
@@ -13,7 +14,21 @@ pub fn save(patterns: Jacket, to: Destination, allows_too_large: Bool) {
   claim before io.save(_, _) {
     patterns.faults.is_empty()
       and edges_agree(patterns.joints, patterns.design.tolerance)
+      and fits_together(patterns.design, pattern.edge_lengths(patterns.pieces))
       and (allows_too_large or every piece in patterns.pieces { piece.fits(patterns.design.sheet) })
+  }
+
+  // It writes this jacket's drawing and tables, and refuses nothing that's sound.
+  claim if succeeds {
+    io.save.calls.size == 2
+      and any io.save(_, drawing) returned _ { drawing == svg.draw(patterns).bytes }
+      and any io.save(_, report) returned _ { report == tables.for_jacket(patterns).bytes }
+  }
+
+  claim if fails Refusal(_) {
+    not patterns.faults.is_empty()
+      or (not allows_too_large
+        and any piece in patterns.pieces { not piece.fits(patterns.design.sheet) })
   }
 
   claim never uses files except [io.make_folders, io.save]

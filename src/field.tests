@@ -1,4 +1,5 @@
-import ./design { Section }
+import ./boiler
+import ./design { Section, Sheet, Upright }
 
 fn all_fields(design: Design) -> List<Field> {
   design.parts().flat_map(part => part_fields(design, part)) + job_fields
@@ -50,4 +51,25 @@ test "a nudge steps a length, turns a seam and cycles a taper" {
   expect after_nudge(:section_seam(0), -190) == "top 350°"
   expect after_nudge(:upright_seam(0), 100) == "right 280°"
   expect after_nudge(:lie(1), 10) == "flat top" and after_nudge(:lie(1), -10) == "centered"
+}
+
+test "each field sets its own measurement, of its own part" {
+  var design = Design.sample()
+  design.uprights.push(design.uprights[0])
+  for index, field in part_fields(design, :upright(1))
+      + job_fields
+      + [:length(1), :front_diameter(1), :rear_diameter(1), :section_seam(1)] {
+    field.set(edit design, boiler.mm(11 + index))
+  }
+
+  dome = Upright { kind: :dome, position: 11, diameter: 12, height: 13, offset: 14, seam: 15 }
+  cone = Section { length: 20, seam: 23, taper: Taper { rear_diameter: 22, lie: :flat_bottom } }
+  expect design == Design {
+    front_diameter: 21,
+    sections: [Design.sample().sections[0], cone],
+    uprights: [Design.sample().uprights[0], dome],
+    overlap: 16,
+    tolerance: 17,
+    sheet: Sheet { length: 18, width: 19 },
+  }
 }

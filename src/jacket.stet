@@ -139,6 +139,8 @@ fn first_mark(edge: Line) -> Int {
 }
 
 pub fn Jacket.new(take design: Design) -> Jacket {
+  claim result.design == old design
+
   var draft = Draft {}
   panels = panel.panels_of(design)
   draft.add_sections(design, panels)
@@ -190,6 +192,7 @@ pub fn Jacket.flags(self) -> List<Flag> {
     piece.fits(@design.sheet) or any flag in result { flag.part == piece.part }
   }
 
+  claim every fault in @faults { result.has(fault) }
   claim if @faults.is_empty() and @pieces.all(piece => piece.fits(@design.sheet)) {
     result.is_empty()
   }

@@ -47,6 +47,13 @@ fn Screen.command(edit self, key: Key, mods: Mods = :plain) -> Bool {
 }
 
 pub fn show(edit screen: Screen) {
+  // A piece that's too large is exported only in answer to a y.
+  claim before export.save(_, _, allows_too_large) {
+    if allows_too_large {
+      last ui.is_pressed(key, _, _) returned true and key is :char('y')
+    }
+  }
+
   match screen.page {
     :drawing => drawing_page(edit screen)
     :close_up => close_up_page(edit screen)

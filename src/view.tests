@@ -1,5 +1,7 @@
 import system { FakeDisk }
 import ./design { Design }
+import ./jacket
+import ./svg
 
 const up = "\x1b[A"
 const down = "\x1b[B"
@@ -110,6 +112,44 @@ test "a piece that's too large is exported only after y" {
 
   expect text_after("1251\rey").contains("Exported")
   expect Fs.files["patterns/engine.txt"].contains("Barrel 1 is too large")
+}
+
+test "the question names each piece that's too large, and the design can't change behind it" {
+  asked = "{up}{up}1251\re"
+  (screen, text) = typing("{asked}{each("", "b", "u", "\t", right, "900\r")}")
+  expect screen.app.design() == design_after(asked)
+  expect text.contains("needs 2035.62 x 1000.00") and text.count("needs ") == 3
+  expect not text.contains("needs 1093.14")
+}
+
+test "a y is good for one export, and only after the question" {
+  _ = text_after(each("1251\ry", "1251\rye"))
+  expect Fs.files.is_empty()
+  _ = text_after("1251\rey1300\re")
+  expect Fs.files["patterns/engine.txt"].contains("x 1251.00 down")
+}
+
+test "after any edits, e writes the design as it is then, or else leaves the files alone" (
+  choices: [u8; 8],
+) {
+  edits = [up, down, left, right, "\t", "b", "c", "p", "x", "u", "r", "e", "y", "1300\r"]
+  var screen = new_screen(), session = ui.Session.new((80, 24))
+  session.send_keys(
+    "e{choices.map(choice => edits[choice % edits.size]).join("")}n",
+    uses_alt: false,
+  )
+  _ = render(edit session, edit screen)
+  before = copy Fs.files
+  session.send_keys("e", uses_alt: false)
+  _ = render(edit session, edit screen)
+
+  fresh = jacket.Jacket(screen.app.design())
+  if fresh.flags().is_empty() {
+    expect Fs.files["patterns/engine.svg"] == svg.draw(fresh)
+    expect Fs.files["patterns/engine.txt"] == tables.for_jacket(fresh)
+  } else {
+    expect Fs.files == before
+  }
 }
 
 test "nothing is exported while there's a fault" {
