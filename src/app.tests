@@ -79,3 +79,27 @@ test "undo and redo agree with a plain list of designs" (actions: [Action; 12]) 
     expect app.design() == history[at]
   }
 }
+
+test "removing a section behind the first takes just that one" {
+  var app = App(Design.sample())
+  app.step_part(1)
+  app.remove()
+  expect app.design() == Design { ..Design.sample(), sections: [Design.sample().sections[0]] }
+}
+
+test "removing a cone changes the diameter behind it, and not in front" {
+  var app = App(Design.sample())
+  app.add(:cone)
+  app.add(:barrel)
+  app.step_part(-1)
+  app.remove()
+  expect [0, 1, 2, 3].map(ring => app.design().ring_diameter(ring)) == [640, 640, 640, 760]
+}
+
+test "removing the section behind a cone at the front leaves that cone alone" {
+  cone = Design.sample().sections[1]
+  var app = App(Design { front_diameter: 640, sections: [cone] })
+  app.add(:barrel)
+  app.remove()
+  expect app.design() == Design { front_diameter: 640, sections: [cone] }
+}

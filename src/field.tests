@@ -38,6 +38,13 @@ test "changing a barrel's diameter changes the end of the cone that leads to it"
   expect [0, 1, 2, 3].map(ring => design.ring_diameter(ring)) == [640, 640, 800, 800]
 }
 
+test "a diameter belongs to the nearest cone in front of it" {
+  var design = Design.sample()
+  design.sections.push(Section { length: 300, taper: Taper { rear_diameter: 700 } })
+  Field.rear_diameter(2).set(edit design, 800)
+  expect [0, 1, 2, 3].map(ring => design.ring_diameter(ring)) == [640, 640, 760, 800]
+}
+
 fn after_nudge(field: Field, step: Mm) -> Text {
   var design = Design.sample()
   field.nudge(edit design, step)

@@ -1,6 +1,6 @@
 import math
 import ./boiler { mm }
-import ./design { Upright }
+import ./design { Section, Taper, Upright }
 import ./measure { Mm }
 import ./pattern { Blank }
 
@@ -163,6 +163,19 @@ test "a nearly flat cone has no room for an overlap" {
   expect flags_of(design).is_empty()
 }
 
+test "nor has one that narrows, at the front of the boiler" {
+  cone = Section { length: 5, taper: Taper { rear_diameter: 640 } }
+  design = Design { front_diameter: 760, sections: [cone], overlap: 500 }
+  expect flags_of(design) == ["Cone 1 has no room for so wide an overlap"]
+}
+
+test "an overlap can't go right round a barrel" {
+  design = Design { front_diameter: 100, sections: [Section { length: 300 }], overlap: 314.15 }
+  expect flags_of(design).is_empty()
+  expect flags_of(Design { ..design, overlap: 314.16 })
+    == ["Barrel 1 has no room for so wide an overlap"]
+}
+
 test "edges that differ by more than the tolerance are a fault" {
   meeting = Joint { ..Jacket(Design.sample()).joints[0], lengths: (100, 101), stray: 0 }
   expect disagreements([meeting], 1).is_empty()
@@ -225,4 +238,23 @@ test "straight lines between the marks stay within the tolerance of every curve"
   for line in jacket.pieces.flat_map(piece => piece.lines) {
     if line.role is not :overlap { expect to_mm(line.stray()) <= tolerance }
   }
+}
+
+test "a hole gets more marks than its foot needs, if it's the one that strays" {
+  step = Section { length: 40, taper: Taper { rear_diameter: 900 } }
+  var design = Design.sample()
+  design.sections = [Section { length: 530 }, step, Section { length: 500 }]
+  design.tolerance = mm(each(1..30))
+  for line in Jacket(design).pieces.flat_map(piece => piece.lines) {
+    if line.role is :hole(_) { expect to_mm(line.stray()) <= design.tolerance }
+  }
+}
+
+test "a joint lists the numbers that are on its edges" {
+  jacket = Jacket(Design.sample())
+  (title, piece, edge) =
+    each(("Barrel 1 to Cone 2", 0, "Rear edge"), ("Dome 1 to its hole", 2, "Foot"))
+  marks = numbers(line_of(jacket, piece, edge)).sorted()
+  expect jacket.joints.first_where(meeting => meeting.title == title)?.marks
+    == "{marks[0]}-{marks[marks.size - 1]}"
 }

@@ -39,8 +39,8 @@ type State { screen: Screen, file: DesignFile }
 
 // After a failure the fitter can carry on, and the save is tried again.
 fn State.autosave(edit self) {
-  if @file.has_saved(@screen.app.design()) { return @screen.save_error.clear() }
-  if ui.every("save", save_interval) {
+  if not @file.has_saved(@screen.app.design()) and ui.every("save", save_interval) {
+    @screen.save_error.clear()
     @file.save(@screen.app.design()) catch e { @screen.save_error = "Not saved: {e}" }
   }
 }

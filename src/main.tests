@@ -2,6 +2,7 @@
 import sockets { FakeSignals }
 import system { FakeDisk, FakeEnv, FakeLog, FakeStdin, FakeStdout }
 import unix { FakeTerminal }
+import extra/tui
 import ./measure
 
 with Env = FakeEnv { vars: Map(), arguments: ["engine.json"] },
@@ -110,4 +111,26 @@ test "any design is opened as it was saved" (design: Design) {
   var file = DesignFile.open("engine.json")
   file.save(design)
   expect DesignFile.open("engine.json").design == design
+}
+
+test "the warning goes once a save has worked" {
+  run_as_written()
+  Fs.files["engine.json"] = json.encode(Design.sample()).into_bytes()
+  Fs.failing_changes = [changes_in_a_save - 1]
+  Stdin.after(1s, "987\r")
+  Stdin.after(4s, "q")
+  expect main() == 0
+
+  var screen = tui.Pane.new(80, 24, 0)
+  _ = screen.push(Stdout.out.cut_bytes("\x1b[?1049l").0)
+  expect Stdout.out.contains("Not saved")
+  expect screen.frame(0).text().contains("987 mm")
+    and not screen.frame(0).text().contains("Not saved")
+}
+
+test "an export goes to the patterns folder, without the design's .json" {
+  run_as_written()
+  Stdin.after(2s, "eq")
+  expect main() == 0
+  expect Fs.files.keys().sorted() == ["engine.json", "patterns/engine.svg", "patterns/engine.txt"]
 }

@@ -100,3 +100,7 @@ test "the templates read back as the pieces, each in a place of its own on the p
 test "the scale bar is as long as it says" {
   expect draw(Jacket(barrel)).contains(each("d='M0 0v5h100v-5'", ">100 mm: check"))
 }
+
+test "a foot's ticks point up into the dome" {
+  expect draw(Jacket(Design.sample())).contains("M534.07 260.00L534.07 255.")
+}

@@ -32,6 +32,10 @@ test "an upright has to stand wholly on the boiler" {
   _ = stand(Upright { ..dome, position: each(170, 1530), offset: 149.99, height: 30 })
 }
 
+test "a thin pipe that's wholly beside the boiler overhangs it" {
+  expect stand(Upright { ..dome, diameter: 10, offset: each(330, -330, 500) }) fails :overhangs
+}
+
 test "an upright has to clear the top line, whichever way that slopes" {
   // The top line is 20 higher at one side of the dome than at its center.
   ends: (Mm, Mm) = each((640, 840), (840, 640))
