@@ -94,10 +94,7 @@ fn Draft.add_sections(edit self, design: Design, panels: [Panel]) {
     @add(joint.refine(design.tolerance, count => ring.lay_out(panels, index, count, @next_mark)))
   }
 
-  for at, sheet in panels {
-    invariant has_rings(@joints, panels.size)
-    invariant every done in panels[..at] { has_seam(@joints, done.part) }
-
+  for sheet in panels {
     some([front, rear]) = @lines.get(sheet.part) else panic("a section lies between two rings")
     @add(sheet.seam(first_mark(front), first_mark(rear)).lay_out(sheet.part, sheet.name, 0))
     if sheet.is_overlap_too_long {

@@ -62,27 +62,17 @@ fn stretches(upright: Tube, stops: [(F64, Label)]) -> List<Stretch> {
 
   var found = List<Stretch>()
   for index in 1..stops.size {
-    invariant every done in 1..index { is_span_cut(found, upright, stops[done - 1], stops[done]) }
-    invariant keeps_to(found, stops)
-
-    invariant every done in 0..index - 1 { is_in_hole(found, stops[done].1) }
-
     (from, to) = (stops[index - 1], stops[index])
     layers = layers_under(upright, from.0, to.0)
     for at, layer in layers {
-      invariant every done in 1..index { is_span_cut(found, upright, stops[done - 1], stops[done]) }
       invariant every done in layers[..at] {
         is_cut(found, done, from.1) and is_cut(found, done, to.1)
       }
-
-      invariant keeps_to(found, stops)
 
       invariant every done in 0..index - 1 { is_in_hole(found, stops[done].1) }
 
       add_span(edit found, layer, from, to)
     }
-
-    prove is_cut(found, layers[0], from.1)
   }
 
   found
@@ -176,7 +166,6 @@ pub fn lay_out(upright: Tube, divisions: Size, first_mark: Int) -> Layout {
   }
 
   prove every line in holes { line.is_numbered_within(first_mark, first_mark + mark_count) }
-  prove lines[0].is_numbered_within(first_mark, first_mark + mark_count)
 
   hole_length = holes.filter(line => line.role is :hole(_)).sum(line => line.marked_length())
   meeting = Joint {
