@@ -50,6 +50,12 @@ pub spec fn Upright.encloses(self, along: Int, across: Int) -> Bool {
 
 // Whether the two would take up some of the same space. They may touch.
 pub fn Upright.clashes(self, other: Upright) -> Bool {
+  // If they're said to clash, their centers are nearer than the sum of their radii.
+  claim if result {
+    (x, y) = ((@position - other.position).units, (@offset - other.offset).units)
+    4 * (x * x + y * y) < (@diameter.units + other.diameter.units).pow(2)
+  }
+
   claim if not result {
     every along: Int, across: Int {
       not (@encloses(along, across) and other.encloses(along, across))

@@ -6,6 +6,9 @@ proof fn triangle_inequality(a: Int, b: Int, p: Int, c: Int, d: Int, q: Int) {
   claim (a + c) * (a + c) + (b + d) * (b + d) < (p + q) * (p + q)
 
   (dot, cross) = (a * c + b * d, a * d - b * c)
+
+  // This is Lagrange's identity, which is what limits the dot product.
+  prove dot * dot + cross * cross == (a * a + b * b) * (c * c + d * d)
   product_grows(a * a + b * b, c * c + d * d, p * p, q * q)
   leg_is_shorter(dot, cross, p * q)
 }
