@@ -20,9 +20,10 @@ pub fn save(patterns: Jacket, to: Destination, allows_too_large: Bool) {
 
   // It writes this jacket's drawing and tables, and refuses nothing that's sound.
   claim if succeeds {
-    io.save.calls.size == 2
+    io.save.calls.size == 3
       and any io.save(_, drawing) returned _ { drawing == svg.draw(patterns).bytes }
-      and any io.save(_, report) returned _ { report == tables.for_jacket(patterns).bytes }
+      and last io.save(_, report) returned _
+      and report == tables.for_jacket(patterns).bytes
   }
 
   claim if fails Refusal(_) {
@@ -37,6 +38,9 @@ pub fn save(patterns: Jacket, to: Destination, allows_too_large: Bool) {
   if not allows_too_large and not patterns.flags().is_empty() { fail Refusal.too_large }
 
   io.make_folders(to.folder)
+
+  // The old tables go first, so that they're never found beside templates with other numbers.
+  io.save("{to.folder}/{to.name}.txt", "This export didn't finish, so don't cut from it.\n")
   io.save("{to.folder}/{to.name}.svg", svg.draw(patterns))
   io.save("{to.folder}/{to.name}.txt", tables.for_jacket(patterns))
 }

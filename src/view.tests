@@ -162,6 +162,15 @@ test "an export that fails says so" {
   expect text_after("e").contains("The export failed")
 }
 
+test "an export that stops partway never leaves new templates beside old tables" {
+  _ = text_after("e")
+  Fs.failing_changes = [each(0..20)]
+  _ = text_after("987\re")
+  (drawing, report) = (Fs.files["patterns/engine.svg"], Fs.files["patterns/engine.txt"])
+  expect report.starts_with("This export didn't finish")
+    or drawing.contains("x 987.00 mm") == report.contains("x 987.00 down")
+}
+
 test "any keys can be pressed, on a screen of any size" (choices: [u8; 20], columns: u8, rows: u8) {
   var screen = new_screen()
   var session = ui.Session.new((Int(columns), Int(rows) / 4))
