@@ -28,12 +28,19 @@ Each piece is cut from a rectangle, its *blank*. The tables give every mark's di
 
 ## What's proved, and what's tested
 Proved:
-- Every line of a pattern lies within its blank, and a piece that isn't flagged lies within the sheet, one way round or the other. If nothing is at fault and every blank fits, nothing is flagged.
-- An export writes nothing while a fault is flagged, or while a piece is too large unless it's told to go ahead. That the screen asks you first is only tested, as is finding the faults.
-- Each mark between two sections is given a place on both sheets, at the same angle on the boiler, wherever their seams are.
-- For any angle on the boiler, exactly the layers of metal that lie there are found, on either side of a seam and in the overlap. Drawing the hole through those layers is only tested.
-- A design's JSON reads back as the same design. Indenting it and writing the file are only tested.
+- **Edges.** Nothing is exported unless each section meets the next, each piece meets itself at its seam, and each upright meets its hole, on lines of the exported pieces whose lengths agree within the tolerance. That holds because every joint is measured on the finished pieces at each change, and a difference is a fault. The measuring itself is only tested, as is that a sound design passes.
+- **Numbers.** Each ring, each upright's foot and each upright's top is given numbers that nothing else is given. Both edges of a ring have all of its numbers, and so do a foot and its hole. Which numbers a seam repeats, and that moving the lines onto their blanks keeps them, is only tested.
+- **Rings.** Each mark between two sections is given a place on both sheets, at the same angle on the boiler, wherever their seams are. Turning that place into a point is only tested.
+- **Holes.** For any angle on the boiler, exactly the layers of metal that lie there are found, on either side of a seam and in the overlap. Both marks of each span of a hole are kept for every layer that's found under it. Finding the span's section and angle, and drawing it, are only tested.
+- **Faults.** An upright that runs past an end, or shares any space with another, is a fault, and every fault is flagged. Finding an overhang, an upright that's too short or an overlap that's too wide is only tested.
+- **The sheet.** Every line of a pattern lies within its blank, and a piece that isn't flagged lies within the sheet, one way round or the other. If nothing is at fault and every blank fits, nothing is flagged.
+- **Exporting.** An export writes nothing while there's a fault, or while a piece is too large unless you've just pressed `y`, and refuses for no other reason. One that succeeds has written the drawing and the tables of the jacket that it was given. The editor's jacket is always what unrolling its design gives. The question that you answer, the files' names and the text in them are only tested.
+- **Templates.** The places that are chosen for the blanks are on the page, and clear of each other. That the drawing puts them there is only tested.
+- **Saving.** The text that's saved opens as the same design, and a save asks to replace the file only if that still holds what the program read or wrote. When the design is saved, and what happens on the disk, are only tested.
 
-Checked at every change: both edges of each joint are measured on their own patterns, and a difference beyond the tolerance is a fault. It's proved that no export gets past this check.
-
-Only tested: the geometry, which turns those angles into points and numbered marks. Generated designs are rolled back up by a separate model that works by triangulation (src/rolling.tests). The tables, drawings, keys, undo and saving are tested too.
+Only tested:
+- The geometry. A separate model rolls generated designs back up by triangulation (src/rolling.tests). It follows every point of every line, overlaps included, and finds each number at one place on the boiler. Its boilers are near a real engine's size. At other sizes, the tests check that marks match, that edges agree and that unrolling stretches nothing.
+- The faults of uprights, against a model that feels its way along each (src/faults.tests).
+- The drawing and the tables, which are read back and compared with the pieces, point for point.
+- Saving, through a kill, a power loss, a failing disk and a second copy of the program.
+- The keys, the screen and undo.
