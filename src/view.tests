@@ -181,3 +181,10 @@ test "any keys can be pressed, on a screen of any size" (choices: [u8; 20], colu
     _ = render(edit session, edit screen)
   }
 }
+
+test "an export leaves the fitter's own notes alone, and says why" {
+  Fs.files["patterns/engine.txt"] = copy "Lagging is 25 thick.".bytes
+  text = text_after("e")
+  expect Fs.files["patterns/engine.txt"] == "Lagging is 25 thick."
+  expect text.contains("Not exported: patterns/engine.txt isn't an export")
+}
