@@ -12,7 +12,7 @@
 4. A hole is cut wherever metal would cover it: on both edges if it straddles a seam, in the overlap, and in both sections if it straddles a joint.
 5. A piece that's too large for my sheet is never exported until I've been told.
 6. The patterns that I see and export are those of the design as it is now.
-7. My design is never lost, and saving it never overwrites something else.
+7. My design is never lost, and neither a save nor an export overwrites something else.
 
 ## Other rules
 - A section starts at the diameter where the last one ended, so a step is drawn as a short cone. Changing a barrel's diameter changes the barrels joined to it, and the ends of the cones that they meet. Removing a cone, unless it's the first section, changes the diameter behind it.
@@ -25,6 +25,6 @@
 - Marks are numbered through the whole jacket, so a change can renumber them. Don't mix pieces from different exports.
 - Where a hole bites into an edge, the whole edge is still drawn and listed, to mark out from.
 - A blank is tried along the sheet and across it, with no margin, and never at a slant. A cone lies with the ends of its front edge level.
-- An export replaces the last one of the same name in its folder. If it stops partway, its tables say only that it didn't finish.
+- An export replaces the last one of the same name in its folder. If any other file has one of its names, nothing is exported. If it stops partway, its tables say only that it didn't finish.
 - A changed design is saved within a second, and at the end. If the disk fails, or something else has changed the file, the screen says so, and the save is tried again each second. If it still fails at the end, the design is printed, and the exit code is 1.
 - Numbers have up to two decimals. Lengths, heights and sheets are 1 to 50,000 mm, diameters 2 to 10,000, positions 0 to 1,000,000, offsets up to 5,000 either way, the overlap 0 to 500 and the tolerance 0.05 to 50. The arrows always step the tolerance by 0.05.

@@ -10,6 +10,19 @@ pub data Destination { folder: Path, name: Text }
 
 pub type Refusal = has_faults | too_large
 
+// A file that has one of the export's names, and that no export wrote.
+pub data InTheWay { name: Text }
+
+const unfinished = "This export didn't finish, so don't cut from it.\n"
+
+// An export's files are known by a line that they always have. Older ones have to be known too.
+const telltales: [Str; 3] = [svg.scale_caption, tables.how_edges_are_measured, unfinished]
+
+fn check_replaceable(path: Path) {
+  found = io.read(path) catch io.Error { reason: :missing, .. } { return }
+  if not telltales.any(line => found.contains(line)) { fail InTheWay { name: path.display() } }
+}
+
 pub fn save(patterns: Jacket, to: Destination, allows_too_large: Bool) {
   claim before io.save(_, _) {
     patterns.faults.is_empty()
@@ -32,15 +45,20 @@ pub fn save(patterns: Jacket, to: Destination, allows_too_large: Bool) {
         and any piece in patterns.pieces { not piece.fits(patterns.design.sheet) })
   }
 
-  claim never uses files except [io.make_folders, io.save]
+  claim before io.save(replaced, _) { check_replaceable(replaced) returned _ }
+  claim never uses files except [io.read, io.make_folders, io.save]
 
   if not patterns.faults.is_empty() { fail Refusal.has_faults }
   if not allows_too_large and not patterns.flags().is_empty() { fail Refusal.too_large }
 
+  drawing_path: Path = "{to.folder}/{to.name}.svg"
+  tables_path: Path = "{to.folder}/{to.name}.txt"
   io.make_folders(to.folder)
+  check_replaceable(drawing_path)
+  check_replaceable(tables_path)
 
   // The old tables go first, so that they're never found beside templates with other numbers.
-  io.save("{to.folder}/{to.name}.txt", "This export didn't finish, so don't cut from it.\n")
-  io.save("{to.folder}/{to.name}.svg", svg.draw(patterns))
-  io.save("{to.folder}/{to.name}.txt", tables.for_jacket(patterns))
+  io.save(tables_path, unfinished)
+  io.save(drawing_path, svg.draw(patterns))
+  io.save(tables_path, tables.for_jacket(patterns))
 }

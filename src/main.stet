@@ -22,7 +22,7 @@ data Options {
 
 Options is cli.Cli { file as "FILE", out as "--out FOLDER" }
 
-// Only .json is dropped from the name, so an export can't overwrite the design.
+// Only .json is dropped from the name, so an export's names aren't the design's.
 fn Options.destination(self) -> Destination {
   file_name = @file.text().split('/').last() else panic("a split has at least one part")
   Destination {

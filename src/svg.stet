@@ -10,6 +10,8 @@ const heading_height: Mm = 30
 const heading_width: Mm = 400
 const largest_number = 8.0
 
+pub const scale_caption = "100 mm: check this after printing"
+
 // The size of the drawing, and how far down it each blank begins.
 data Page { width: Mm, height: Mm, tops: List<Mm> }
 
@@ -49,7 +51,7 @@ pub fn draw(jacket: Jacket) -> Text {
       viewBox='0 0 {width} {height}' font-family='sans-serif' font-size='8' stroke-width='0.25'>
     <g transform='translate({margin} {margin})'>
     <path d='M0 0v5h100v-5' fill='none' stroke='black'/>
-    <text x='105' y='5'>100 mm: check this after printing</text>
+    <text x='105' y='5'>{scale_caption}</text>
     <text y='20'>Seen from outside. Cut the black lines, and scribe the blue.</text>
     </g>
     {groups}</svg>

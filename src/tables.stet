@@ -4,6 +4,8 @@ import ./jacket { Jacket }
 import ./measure { brief, to_mm }
 import ./pattern { Line, Piece }
 
+pub const how_edges_are_measured = "Edges are measured in straight lines from mark to mark."
+
 pub fn for_piece(jacket: Jacket, piece: Piece) -> Text {
   var text = "{piece.name}: blank {piece.blank.across} across x {piece.blank.down} down\n"
   text.add("Measure in mm from the blank's top left corner, on its outside face.\n")
@@ -46,7 +48,7 @@ pub fn summary(jacket: Jacket) -> Text {
   }
 
   text.add("\n{unicode.format_table(rows, [:left, :left, :right, :right, :right])}\n")
-  text.add("Edges are measured in straight lines from mark to mark.\n")
+  text.add("{how_edges_are_measured}\n")
   text + "An end of the boiler is compared with its true girth.\n"
 }
 

@@ -85,6 +85,9 @@ fn Screen.export(edit self, allows_too_large: Bool) {
       export.Refusal(:has_faults) => {
         @notice = "Not exported: {@app.jacket.describe(@app.jacket.faults[0])}."
       }
+      export.InTheWay(file) => {
+        @notice = "Not exported: {file.name} isn't an export, so move it or use --out."
+      }
       io.Error(problem) => @notice = "The export failed, so don't cut from its files: {problem}"
     }
 
