@@ -1,5 +1,5 @@
 // These tests run whole copies of the program on a simulated machine.
-import server/scenarios { becomes_true, read_file, start_command }
+import server/scenarios { becomes_true, read_file, start_command, write_file }
 import ./main
 
 fn file_has(text: Str) -> Bool {
@@ -49,5 +49,17 @@ test "of two copies that change one file at once, one saves and the other says t
 
     codes = (first.wait_for_exit(5s), second.wait_for_exit(5s))
     expect if file_has("987") { codes == (0, 1) } else { codes == (1, 0) and file_has("876") }
+  })
+}
+
+test "a design that's overwritten after it was saved is printed at the end" with scenarios {
+  scenarios.run(main.main, autostart: false, () => {
+    editor = start_command("engine.json", has_terminal: true)
+    editor.type_text("987\r")
+    expect becomes_true(2s, () => file_has("987"))
+    write_file("engine.json", "shopping list")
+    editor.type_text("q")
+    expect editor.wait_for_exit(5s) == 1 and editor.terminal_output().contains(`"length":987`)
+    expect file_has("shopping list")
   })
 }
