@@ -134,3 +134,42 @@ test "an export goes to the patterns folder, without the design's .json" {
   expect main() == 0
   expect Fs.files.keys().sorted() == ["engine.json", "patterns/engine.svg", "patterns/engine.txt"]
 }
+
+type FileEvent = save(Bool) | overwrite(Bool) | remove | fail_change(u8)
+
+fn one_of_two(is_first: Bool) -> Design {
+  Design { ..Design.sample(), overlap: if is_first { 10 } else { 20 } }
+}
+
+test "whatever happens to the file, a save of the fitter's work succeeds only if it's there" (
+  events: [FileEvent; 8],
+) {
+  Fs.files["engine.json"] = json.encode(Design.sample()).into_bytes()
+  var file = DesignFile.open("engine.json")
+  for event in events {
+    match event {
+      :overwrite(which) => Fs.files["engine.json"] = json.encode(one_of_two(which)).into_bytes()
+      :remove => _ = Fs.files.swap_remove("engine.json")
+      :fail_change(step) => Fs.failing_changes = [Fs.changes_tried + step % changes_in_a_save]
+      :save(which) => {
+        file.save(one_of_two(which)) catch _ { continue }
+        expect Fs.files.has("engine.json") and saved() == one_of_two(which)
+      }
+    }
+  }
+}
+
+test "a design that was only looked at isn't saved, whatever has happened to its file" {
+  Fs.files["engine.json"] = json.encode(Design.sample()).into_bytes()
+  var file = DesignFile.open("engine.json")
+  Fs.files["engine.json"] = copy "shopping list".bytes
+  file.save(Design.sample())
+  expect Fs.files["engine.json"] == "shopping list"
+}
+
+test "a design that's safely saved needs no more room on the disk" {
+  var file = DesignFile.open("engine.json")
+  file.save(Design.sample())
+  Fs.free_bytes = 0
+  file.save(Design.sample())
+}
