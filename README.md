@@ -36,7 +36,7 @@ Proved:
 - **The sheet.** Every line of a pattern lies within its blank, and a piece that isn't flagged lies within the sheet, one way round or the other. If nothing is at fault and every blank fits, nothing is flagged.
 - **Exporting.** An export writes nothing while there's a fault, or while a piece is too large unless you've just pressed `y`, and refuses a design for no other reason. It checks each file before it replaces it. One that succeeds has written the drawing and the tables of the jacket that it was given. The editor's jacket is always what unrolling its design gives. The question that you answer, the files' names, the text in them, and telling an old export from a file of yours are only tested.
 - **Templates.** The places that are chosen for the blanks are on the page, and clear of each other. That the drawing puts them there is only tested.
-- **Saving.** The text that's saved opens as the same design, and a save asks to replace the file only if that still holds what the program read or wrote. When the design is saved, and what happens on the disk, are only tested.
+- **Saving.** The text that's saved opens as the same design, and a save asks to replace the file only if that still holds what the program read or wrote. Once one save has written the file, a later one succeeds only if it has just written the design or seen it in the file. When the design is saved, and what happens on the disk, are only tested.
 
 Only tested:
 - The geometry. A separate model rolls generated designs back up by triangulation (src/rolling.tests). It follows every point of every line, overlaps included, and finds each number at one place on the boiler. Its boilers are near a real engine's size. At other sizes, the tests check that marks match, that edges agree and that unrolling stretches nothing.

@@ -6,8 +6,9 @@ import ./design { Design }
 pub type DesignFile {
   path: Path,
   seen: Snapshot,
-  pub readonly design: Design?,  // What's safely in the file, if anything is yet.
+  pub readonly design: Design?,  // What was last known to be in the file, if anything is yet.
   failed_text: Text? = none,     // What the last save was writing, if that failed.
+  has_written: Bool = false,
 }
   claim if @design is some(saved) { @seen.bytes is some(bytes) and opens_as(bytes, saved) }
 
@@ -63,14 +64,29 @@ pub fn DesignFile.save(edit self, latest: Design) {
     @has_saved(latest) and (old @design == latest or Snapshot.replace_if_unchanged returned _)
   }
 
+  // Once the file has held the fitter's work, no save succeeds without writing it or seeing it
+  // there.
+  claim if Snapshot.replace_if_unchanged returned _ or old @has_written { @has_written }
+  claim if succeeds and @has_written {
+    Snapshot.replace_if_unchanged returned _
+      or (last file_changes.snapshot returned found and found.bytes == @seen.bytes)
+  }
+
   claim if fails { not @has_saved(latest) }
 
   @look_after_failure()
-  if @design == latest { return }
+  if @design == latest and (not @has_written or @is_intact()) { return }
   text = text_for(latest)
   @failed_text = text
   @seen.replace_if_unchanged(@path, text)
   (@seen, @design, @failed_text) = (Snapshot { bytes: text.into_bytes() }, latest, none)
+  @has_written = true
+}
+
+// If the file can't be read, the save that follows says why.
+fn DesignFile.is_intact(self) -> Bool {
+  now = file_changes.snapshot(@path) catch _ { return false }
+  now.bytes == @seen.bytes
 }
 
 // A save can fail after it has replaced the file. That text is then ours to replace, and the design
