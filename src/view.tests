@@ -213,3 +213,9 @@ test "an export replaces that of any other design, finished or not" (seed: u64) 
   Fs.failing_changes = []
   expect text_after("987\re").contains("Exported")
 }
+
+test "a decimal comma doesn't make a number ten times as large" {
+  (screen, text) = typing("812,5\r")
+  expect screen.app.design().sections[0].length == 1000
+  expect text.contains("Length needs a number")
+}
