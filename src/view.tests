@@ -219,3 +219,18 @@ test "a decimal comma doesn't make a number ten times as large" {
   expect screen.app.design().sections[0].length == 1000
   expect text.contains("Length needs a number")
 }
+
+test "Enter never takes a number other than the one that was typed" {
+  commands = "bcdpxursztje?q"
+  stray = Char(u8(each(32..127)))
+  if stray.is_digit() or stray == '.' or commands.chars.any(key => key == stray) { return }
+  expect design_after("12{stray}{each("", "5")}\r") == Design.sample()
+}
+
+test "nor does it take the end of one that began with a comma, or had a fraction" {
+  expect design_after("{each(",5", "12½", "1 1/2")}\r") == Design.sample()
+}
+
+test "a stray key can be rubbed out, and is ignored before a number" {
+  expect design_after(each("812,\x7f.5\r", "k 812.5\r")).sections[0].length == 812.5
+}
