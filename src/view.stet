@@ -75,7 +75,18 @@ pub fn show(edit screen: Screen) {
   if screen.command(:tab, :shift) { screen.app.step_part(-1) }
   if screen.command(:char('e')) { screen.export(allows_too_large: false) }
   if screen.command(:char('q')) { ui.quit() }
+  if not screen.typed.is_empty() { keep_stray_keys(edit screen) }
   if screen.is_confirming_export { export_dialog(edit screen) }
+}
+
+// Once a number is begun, it takes every character that isn't a command, so call this after those.
+// Enter then refuses 1 1/2, which would be 112 if they were dropped.
+fn keep_stray_keys(edit screen: Screen) {
+  ui.on_event(event => {
+    :key(:char(char), :plain | :shift) = event else return false
+    screen.typed.push_char(char)
+    true
+  })
 }
 
 fn Screen.export(edit self, allows_too_large: Bool) {
@@ -188,7 +199,7 @@ fn field_keys(edit screen: Screen) {
   if screen.command(:left) { screen.app.nudge(-steps[screen.step]) }
   if screen.command(:right) { screen.app.nudge(steps[screen.step]) }
 
-  for char in "0123456789.-".chars {
+  for char in "0123456789.,-".chars {
     if ui.is_pressed(:char(char)) { screen.typed.push_char(char) }
   }
 
