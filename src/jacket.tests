@@ -258,3 +258,11 @@ test "a joint lists the numbers that are on its edges" {
   expect jacket.joints.first_where(meeting => meeting.title == title)?.marks
     == "{marks[0]}-{marks[marks.size - 1]}"
 }
+
+test "a dome's overlap follows a step in the boiler" {
+  step = Section { length: 20, taper: Taper { rear_diameter: 760, lie: :flat_bottom } }
+  dome = Upright { kind: :dome, position: 1000, diameter: 340, height: 300, seam: 90 }
+  sections: List<Section> = [Section { length: 1000 }, step, Section { length: 500 }]
+  jacket = Jacket(Design { front_diameter: 640, sections, uprights: [dome], overlap: 40 })
+  expect to_mm(line_of(jacket, 3, "Overlap").stray()) <= 1
+}

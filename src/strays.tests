@@ -1,0 +1,59 @@
+// Joins the points in the tables with a straightedge, and compares that with the true curve.
+import vectors { vec2 }
+import ./boiler { circle_at, on_boiler, radians }
+import ./design { Design, Section, Upright }
+import ./jacket { Jacket }
+import ./measure { to_float }
+import ./pattern { Point }
+
+const steps = 50
+
+// The points, and the stray that the program finds, are each rounded to a hundredth.
+const rounding = 0.015
+
+// How far the lines between these points of an upright's pattern are from where it meets the
+// boiler.
+fn true_stray(design: Design, upright: Upright, points: [Point]) -> F64 {
+  (x, radius) = (to_float(upright.position), to_float(upright.diameter) / 2.0)
+  top = on_boiler(design, x, 0.0).z + to_float(upright.height)
+  var worst = 0.0
+  for index in 1..points.size {
+    (from, to) = (points[index - 1].vector(), points[index].vector())
+    if from.x == to.x { continue }
+    for step in 1..steps {
+      across = from.mix(to, F64(step) / F64(steps)).x
+      bearing = radians(upright.seam) + across / radius
+      (under, axis) = circle_at(design, x - radius * bearing.cos())
+      y = to_float(upright.offset) - radius * bearing.sin()
+      on_curve = vec2(across, top - axis - (under.powi(2) - y.powi(2)).sqrt())
+      worst = max(worst, (on_curve - from).cross(to - from).abs() / (to - from).length())
+    }
+  }
+
+  worst
+}
+
+fn check_strays(design: Design) {
+  for piece in Jacket(design).pieces {
+    :upright(index) = piece.part else continue
+    for line in piece.lines.filter(line => line.title == "Foot") {
+      stray = true_stray(design, design.uprights[index], line.measured_points())
+      expect stray <= to_float(design.tolerance) + rounding
+    }
+  }
+}
+
+const barrel = Design { front_diameter: 600, sections: [Section { length: 1000 }] }
+
+test "a foot that curves sharply, at the boiler's side, is marked within the tolerance" {
+  pipe = Upright {
+    kind: :pipe,
+    position: 500,
+    diameter: 124,
+    height: 300,
+    offset: 237.9,
+    seam: 351,
+  }
+
+  check_strays(Design { ..barrel, uprights: [pipe], tolerance: 2 })
+}
