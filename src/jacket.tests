@@ -236,7 +236,7 @@ test "straight lines between the marks stay within the tolerance of every curve"
   tolerance: Tolerance = each(0.1, 1)
   jacket = Jacket(Design { ..boiler.hilly(seed), tolerance })
   for line in jacket.pieces.flat_map(piece => piece.lines) {
-    if line.role is not :overlap { expect to_mm(line.stray()) <= tolerance }
+    expect to_mm(line.stray()) <= tolerance
   }
 }
 

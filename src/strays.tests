@@ -1,9 +1,9 @@
 // Joins the points in the tables with a straightedge, and compares that with the true curve.
 import vectors { vec2 }
-import ./boiler { circle_at, on_boiler, radians }
+import ./boiler { circle_at, hilly, mm, on_boiler, radians }
 import ./design { Design, Section, Upright }
 import ./jacket { Jacket }
-import ./measure { to_float }
+import ./measure { Degrees, Mm, to_float }
 import ./pattern { Point }
 
 const steps = 50
@@ -19,7 +19,7 @@ fn true_stray(design: Design, upright: Upright, points: [Point]) -> F64 {
   var worst = 0.0
   for index in 1..points.size {
     (from, to) = (points[index - 1].vector(), points[index].vector())
-    if from.x == to.x { continue }
+    if from == to { continue }
     for step in 1..steps {
       across = from.mix(to, F64(step) / F64(steps)).x
       bearing = radians(upright.seam) + across / radius
@@ -36,8 +36,9 @@ fn true_stray(design: Design, upright: Upright, points: [Point]) -> F64 {
 fn check_strays(design: Design) {
   for piece in Jacket(design).pieces {
     :upright(index) = piece.part else continue
-    for line in piece.lines.filter(line => line.title == "Foot") {
-      stray = true_stray(design, design.uprights[index], line.measured_points())
+    for line in piece.lines.filter(line => line.title is "Foot" | "Overlap") {
+      below_top = line.measured_points().filter(point => point.down > 0)
+      stray = true_stray(design, design.uprights[index], below_top)
       expect stray <= to_float(design.tolerance) + rounding
     }
   }
@@ -56,4 +57,24 @@ test "a foot that curves sharply, at the boiler's side, is marked within the tol
   }
 
   check_strays(Design { ..barrel, uprights: [pipe], tolerance: 2 })
+}
+
+test "every foot is marked within the tolerance, and so is its overlap" (seed: u64, overlap: u8) {
+  check_strays(Design { ..hilly(seed), overlap: mm(overlap), tolerance: each(0.1, 1, 5) })
+}
+
+test "so is one that nearly overhangs, wherever its seam is" (radius: u8, gap: u8) {
+  size = 15 + radius % 128
+  offset = mm(300 - size) - Mm.units(1 + Int(gap))
+  seam = Degrees.units(each(0..60) * 6_00)
+  pipe = Upright {
+    kind: :pipe,
+    position: 500,
+    diameter: mm(2 * Int(size)),
+    height: 300,
+    offset,
+    seam,
+  }
+
+  check_strays(Design { ..barrel, uprights: [pipe], overlap: 0, tolerance: each(1, 2, 5) })
 }
