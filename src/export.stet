@@ -15,12 +15,11 @@ pub data InTheWay { name: Text }
 
 const unfinished = "This export didn't finish, so don't cut from it.\n"
 
-// An export's files are known by a line that they always have. Older ones have to be known too.
-const telltales: [Str; 3] = [svg.scale_caption, tables.how_edges_are_measured, unfinished]
-
 fn check_replaceable(path: Path) {
   found = io.read(path) catch io.Error { reason: :missing, .. } { return }
-  if not telltales.any(line => found.contains(line)) { fail InTheWay { name: path.display() } }
+  if not (svg.is_drawing(found) or tables.is_report(found) or found == unfinished.bytes) {
+    fail InTheWay { name: path.display() }
+  }
 }
 
 pub fn save(patterns: Jacket, to: Destination, allows_too_large: Bool) {

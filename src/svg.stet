@@ -10,7 +10,7 @@ const heading_height: Mm = 30
 const heading_width: Mm = 400
 const largest_number = 8.0
 
-pub const scale_caption = "100 mm: check this after printing"
+const scale_caption = "100 mm: check this after printing"
 
 // The size of the drawing, and how far down it each blank begins.
 data Page { width: Mm, height: Mm, tops: List<Mm> }
@@ -58,6 +58,9 @@ pub fn draw(jacket: Jacket) -> Text {
     """
   "{drawing.text()}\n"
 }
+
+// Whether a file is one that `draw` wrote, in this version or an earlier one.
+pub fn is_drawing(file: [u8]) -> Bool { file.starts_with("<svg ") and file.contains(scale_caption) }
 
 fn draw_piece(jacket: Jacket, piece: Piece) -> List<Html> {
   heading = "{piece.name}: {piece.blank.across} x {piece.blank.down} mm"

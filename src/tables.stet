@@ -4,7 +4,7 @@ import ./jacket { Jacket }
 import ./measure { brief, to_mm }
 import ./pattern { Line, Piece }
 
-pub const how_edges_are_measured = "Edges are measured in straight lines from mark to mark."
+const how_edges_are_measured = "Edges are measured in straight lines from mark to mark."
 
 pub fn for_piece(jacket: Jacket, piece: Piece) -> Text {
   var text = "{piece.name}: blank {piece.blank.across} across x {piece.blank.down} down\n"
@@ -56,4 +56,9 @@ pub fn for_jacket(jacket: Jacket) -> Text {
   var text = summary(jacket)
   for piece in jacket.pieces { text.add("\n{"=".repeat(70)}\n{for_piece(jacket, piece)}") }
   text
+}
+
+// Whether a file is one that `for_jacket` wrote, in this version or an earlier one.
+pub fn is_report(file: [u8]) -> Bool {
+  file.starts_with("Sheet ") and file.contains(how_edges_are_measured)
 }

@@ -1,6 +1,4 @@
-import json
 import system { FakeDisk }
-import ./boiler
 import ./design { Design }
 import ./jacket
 import ./svg
@@ -189,29 +187,6 @@ test "an export leaves the fitter's own notes alone, and says why" {
   text = text_after("e")
   expect Fs.files["patterns/engine.txt"] == "Lagging is 25 thick."
   expect text.contains("Not exported: patterns/engine.txt isn't an export")
-}
-
-test "an export changes nothing if either of its names holds some other file" (
-  bytes: List<u8>,
-  design: Design,
-) {
-  _ = text_after(each("", "e"))
-  drawing = "<svg xmlns='http://www.w3.org/2000/svg'><circle r='320'/></svg>"
-  others = [bytes, concat([json.encode(design)]), concat([drawing]), concat(["Sheet 2 of 3"])]
-  Fs.files["patterns/engine.{each("txt", "svg")}"] = others[each(0..4)]
-  before = copy Fs.files
-  expect text_after("987\re").contains("Not exported")
-  expect Fs.files == before
-}
-
-test "an export replaces that of any other design, finished or not" (seed: u64) {
-  earlier = jacket.Jacket(boiler.hilly(seed))
-  Fs.files["patterns/engine.svg"] = svg.draw(earlier).into_bytes()
-  Fs.files["patterns/engine.txt"] = tables.for_jacket(earlier).into_bytes()
-  Fs.failing_changes = [each(0..20)]
-  _ = text_after("e")
-  Fs.failing_changes = []
-  expect text_after("987\re").contains("Exported")
 }
 
 test "a decimal comma doesn't make a number ten times as large" {

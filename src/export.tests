@@ -1,0 +1,53 @@
+import json
+import system { FakeDisk }
+import ./boiler
+import ./design { Design, Section }
+
+with Fs, Disk, FileInfo, FileControl = FakeDisk.new()
+
+const barrel = Design { front_diameter: 640, sections: [Section { length: 1000 }] }
+
+fn export_barrel() {
+  save(Jacket(barrel), Destination { folder: "shop", name: "engine" }, false)
+}
+
+fn check_left_alone(other: [u8]) {
+  if each(false, true) { export_barrel() }
+  Fs.files["shop/engine.{each("txt", "svg")}"] = copy other
+  before = copy Fs.files
+  expect export_barrel() fails InTheWay { .. }
+  expect Fs.files == before
+}
+
+test "an export changes nothing if either of its names holds some other file" (other: List<u8>) {
+  // That one is an export's own.
+  if other != unfinished.bytes { check_left_alone(other) }
+}
+
+test "or a design" (design: Design) { check_left_alone(json.encode(design)) }
+
+test "or something that looks like an export, or quotes one" {
+  check_left_alone(
+    each(
+      "<svg xmlns='http://www.w3.org/2000/svg'><circle r='320'/></svg>",
+      "Sheet 2 of 3",
+      "Ask Jo about this:\n{tables.for_jacket(Jacket(barrel))}",
+      "It says 100 mm: check this after printing",
+    )
+  )
+}
+
+test "an export replaces that of any other design" (seed: u64) {
+  earlier = Jacket(boiler.hilly(seed))
+  Fs.files["shop/engine.svg"] = svg.draw(earlier).into_bytes()
+  Fs.files["shop/engine.txt"] = tables.for_jacket(earlier).into_bytes()
+  export_barrel()
+}
+
+test "an export replaces one that stopped at any step" {
+  if each(false, true) { export_barrel() }
+  Fs.failing_changes = [Fs.changes_tried + each(0..20)]
+  export_barrel() catch _ {}
+  Fs.failing_changes = []
+  export_barrel()
+}
