@@ -20,7 +20,7 @@
 - A section's seam is in degrees from the top, clockwise as seen from the rear. An upright's is from the front, counterclockwise as seen from above. Left and right are as seen from the rear.
 - An upright stands on top of the boiler, and may be set to one side. Its position is from the front of the boiler, and stays the same when sections change. Its height is from the boiler's top line at that position. Its hole has no clearance.
 - These are faults, which can be drawn but not exported: an upright that runs past an end, overhangs a side, runs into another or doesn't clear the top line; an overlap that would go right round a piece, or close a nearly flat cone's pattern into a ring; and edges that can't meet the tolerance.
-- One overlap serves every piece. On a cone it has its stated width at the smaller end, and widens with the diameter. The tables give its corners, and a point at least every 15 degrees, whatever the tolerance.
+- One overlap serves every piece. On a cone it has its stated width along the smaller end's edge, and widens with the diameter. The tables give its corners, a point at least every 15 degrees, one wherever it crosses a ring, and enough more that straight lines between them stay within the tolerance of the curve.
 - A joint has from 12 to 2,880 equal divisions: enough that straight lines between its marks stay within the tolerance of the curve, and give lengths that agree within it. A ring also has a mark at each seam, and a hole has one wherever it crosses a ring, a seam or the edge of an overlap.
 - Marks are numbered through the whole jacket, so a change can renumber them. Don't mix pieces from different exports.
 - Where a hole bites into an edge, the whole edge is still drawn and listed, to mark out from.

@@ -96,7 +96,11 @@ fn Draft.add_sections(edit self, design: Design, panels: [Panel]) {
 
   for sheet in panels {
     some([front, rear]) = @lines.get(sheet.part) else panic("a section lies between two rings")
-    @add(sheet.seam(first_mark(front), first_mark(rear)).lay_out(sheet.part, sheet.name, 0))
+    (front_mark, rear_mark) = (first_mark(front), first_mark(rear))
+    @add(joint.refine(design.tolerance, count => {
+      sheet.seam(front_mark, rear_mark, count).lay_out(sheet.part, sheet.name, 0)
+    }))
+
     if sheet.is_overlap_too_long {
       @faults.push(Flag { part: sheet.part, message: Flaw.overlap_too_long.message })
     }
@@ -127,7 +131,7 @@ fn Draft.add_upright(edit self, design: Design, index: Size, panels: [Panel]) {
 
   foot_mark = @next_mark
   @add(joint.refine(design.tolerance, count => saddle.lay_out(upright, count, foot_mark)))
-  @add(upright.lay_out_seam(foot_mark, @next_mark))
+  @add(joint.refine(design.tolerance, count => upright.lay_out_seam(foot_mark, @next_mark, count)))
 }
 
 fn first_mark(edge: Line) -> Int {

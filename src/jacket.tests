@@ -38,7 +38,7 @@ test "a cone's overlap has its stated width at the smaller end" {
 }
 
 test "both edges of a ring have a mark at each seam, and begin and end at their own" {
-  var design = Design { ..Design.sample(), tolerance: 2 }
+  var design = Design { ..Design.sample(), tolerance: 3 }
   design.sections[1].seam = 45
   jacket = Jacket(design)
   expect numbers(line_of(jacket, 0, "Rear edge"))
@@ -53,7 +53,7 @@ test "a finer tolerance brings more marks" {
   coarse = Jacket(Design.sample()).joints[1]
   fine = Jacket(Design { ..Design.sample(), tolerance: 0.05 }).joints[1]
   expect (coarse.title, coarse.marks) == ("Barrel 1 to Cone 2", "13-36")
-  expect fine.marks == "13-108" and fine.difference() <= 0.05 < coarse.difference()
+  expect fine.marks == "13-156" and fine.difference() <= 0.05 < coarse.difference()
 }
 
 // Each length of hole in a piece: its title, and the marks and places of its two ends.

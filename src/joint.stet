@@ -2,13 +2,17 @@
 import math { tau }
 import vectors { Vec2 }
 import ./design { Part }
-import ./measure { Mm, Tolerance, to_mm }
+import ./measure { Mm, Tolerance, to_float, to_mm }
 import ./pattern { Edge, Label, Line, Point }
 
 // Each is a multiple of 12, so that there are marks on the quarters.
 const divisions = [12, 24, 36, 48, 72, 96, 144, 240, 360, 720, 1440, 2880]
 
-const widest_lap_span = tau / 24.0
+// Two marks that are closer than this, in radians, differ only by rounding.
+pub const same_mark = 1e-9
+
+// An overlap has a point at least every 15 degrees.
+const fewest_lap_divisions = 24
 
 pub data Joint {
   part: Part,            // The one whose edge is first in `lengths`.
@@ -57,12 +61,14 @@ pub spec fn Layout.is_numbered_from(self, first: Int) -> Bool {
   every line in @lines { line.is_numbered_within(first, first + @mark_count) }
 }
 
-// Divides a joint more and more finely, until its edges agree. If they never do, this returns the
-// finest attempt, which the jacket reports as a fault.
+// Divides a joint more and more finely, until its edges agree and its marks surely follow the
+// curve. Failing that, this returns the finest attempt, which the jacket reports as a fault if it
+// disagrees.
 pub fn refine(tolerance: Tolerance, lay_out: fn(Size) -> Layout) -> Layout {
   var layout = lay_out(divisions[0])
   for count in divisions[1..] {
-    if layout.joint.agrees(tolerance) { break }
+    possible_stray = to_float(layout.joint.stray) * pattern.stray_margin
+    if layout.joint.agrees(tolerance) and possible_stray <= to_float(tolerance) { break }
     layout = lay_out(count)
   }
 
@@ -73,12 +79,15 @@ pub fn worst_stray(lines: [Line]) -> Mm {
   lines.map(line => to_mm(line.stray())).max() else panic("a joint has an edge")
 }
 
-// Carries an edge on past a whole turn, by `lap` radians, to the far side of the overlap. A wide
-// overlap gets points to measure along the way.
-pub fn lap_curve(lap: F64, edge: fn(F64) -> Vec2<F64>) -> List<Point> {
-  spans = (lap / widest_lap_span).ceil().to_int() else panic("an overlap is less than a turn")
-  stops = List.filled_by(spans + 1, index => (tau + lap * F64(index) / F64(spans), Label.corner))
-  pattern.follow(stops, edge)
+// Carries an edge on past a whole turn, by `lap` radians, to the far side of the overlap. Its
+// points are as close as `count` to a turn, and there's one at each of the edge's `bends` on the
+// way.
+pub fn lap_curve(lap: F64, count: Size, bends: [F64], edge: fn(F64) -> Vec2<F64>) -> List<Point> {
+  widest_span = tau / F64(max(count, fewest_lap_divisions))
+  spans = (lap / widest_span).ceil().to_int() else panic("an overlap is less than a turn")
+  rounds = List.filled_by(spans + 1, index => lap * F64(index) / F64(spans))
+    + bends.filter(round => same_mark < round < lap - same_mark)
+  pattern.follow(rounds.sorted_by(round => round).map(round => (tau + round, Label.corner)), edge)
 }
 
 // Where a piece meets itself: the edge at its start, the line that this edge comes round to, and
@@ -96,6 +105,11 @@ pub fn Seam.lay_out(self, part: Part, name: Str, new_marks: Size) -> Layout {
     Line { part, title: "Seam line", role: :guide, points: @end }
   }
 
+  var lines: List<Line> = [start, end]
+  if not @overlap.is_empty() {
+    lines.push(Line { part, title: "Overlap", role: :overlap, points: @overlap })
+  }
+
   numbers = @start.filter_map(point => if point.label is :mark(number) { "{number}" } else { none })
   joint = Joint {
     part,
@@ -103,12 +117,7 @@ pub fn Seam.lay_out(self, part: Part, name: Str, new_marks: Size) -> Layout {
     title: "{name} seam",
     marks: numbers.join(", "),
     lengths: (to_mm(start.marked_length()), to_mm(end.marked_length())),
-    stray: 0,
-  }
-
-  var lines: List<Line> = [start, end]
-  if not @overlap.is_empty() {
-    lines.push(Line { part, title: "Overlap", role: :overlap, points: @overlap })
+    stray: worst_stray(lines),
   }
 
   Layout { joint, lines, mark_count: new_marks }

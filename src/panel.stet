@@ -64,7 +64,7 @@ pub fn Panel.unroll(self, x: F64, round: F64) -> Vec2<F64> {
 }
 
 // The seam's ends carry the marks that the front and rear edges have there.
-pub fn Panel.seam(self, front_mark: Int, rear_mark: Int) -> joint.Seam {
+pub fn Panel.seam(self, front_mark: Int, rear_mark: Int, divisions: Size) -> joint.Seam {
   joint.Seam {
     start: [
       Point(@unroll(@shell.front, 0.0), :mark(front_mark)),
@@ -77,11 +77,11 @@ pub fn Panel.seam(self, front_mark: Int, rear_mark: Int) -> joint.Seam {
     overlap: if @wrap.lap == 0 {
       []
     } else {
-      @lap_edge(@shell.front) + @lap_edge(@shell.rear).reversed()
+      @lap_edge(@shell.front, divisions) + @lap_edge(@shell.rear, divisions).reversed()
     },
   }
 }
 
-fn Panel.lap_edge(self, x: F64) -> List<Point> {
-  joint.lap_curve(wrap.to_radians(@wrap.lap), round => @unroll(x, round))
+fn Panel.lap_edge(self, x: F64, divisions: Size) -> List<Point> {
+  joint.lap_curve(wrap.to_radians(@wrap.lap), divisions, [], round => @unroll(x, round))
 }

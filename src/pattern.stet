@@ -6,6 +6,10 @@ import ./measure { Mm, to_float, to_mm }
 // A curve is drawn with this many straight steps from one mark to the next.
 const steps_between_marks = 4
 
+// A line's stray is found at the ends of those steps. A curve that bows one way can peak between
+// two of them, but by no more than this times what's found.
+pub const stray_margin = F64(steps_between_marks) / F64(steps_between_marks - 1)
+
 // The tables list marks and corners. The points between them only make the drawings smooth.
 pub type Label = mark(Int) | corner | between
 

@@ -5,15 +5,12 @@
 part proofs/saddle
 
 import math { tau }
-import ./joint { Joint, Layout }
+import ./joint { Joint, Layout, same_mark }
 import ./measure { to_mm }
 import ./panel
 import ./pattern { Label, Line, Role }
 import ./tube { Tube }
 import ./wrap { full_turn }
-
-// Two marks that are closer than this, in radians, differ only by rounding.
-const same_mark = 1e-9
 
 // Where the marks are round the upright, in order, from its seam to its seam again.
 fn mark_rounds(upright: Tube, divisions: Size) -> List<F64> {

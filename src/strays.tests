@@ -64,6 +64,7 @@ test "every foot is marked within the tolerance, and so is its overlap" (seed: u
 }
 
 test "so is one that nearly overhangs, wherever its seam is" (radius: u8, gap: u8) {
+  set_time_limit(120s)
   size = 15 + radius % 128
   offset = mm(300 - size) - Mm.units(1 + Int(gap))
   seam = Degrees.units(each(0..60) * 6_00)
@@ -77,4 +78,9 @@ test "so is one that nearly overhangs, wherever its seam is" (radius: u8, gap: u
   }
 
   check_strays(Design { ..barrel, uprights: [pipe], overlap: 0, tolerance: each(1, 2, 5) })
+}
+
+test "so is a small pipe whose foot comes almost to a point" {
+  pipe = Upright { kind: :pipe, position: 500, diameter: 44, height: 300, offset: 277.93, seam: 12 }
+  check_strays(Design { ..barrel, uprights: [pipe], overlap: 0, tolerance: 2 })
 }

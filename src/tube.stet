@@ -104,7 +104,7 @@ pub fn Tube.unroll_foot(self, round: F64) -> Vec2<F64> {
 }
 
 // Lays out the straight edges: the top, and the seam, which takes a new mark at its upper end.
-pub fn Tube.lay_out_seam(self, foot_mark: Int, top_mark: Int) -> Layout {
+pub fn Tube.lay_out_seam(self, foot_mark: Int, top_mark: Int, divisions: Size) -> Layout {
   claim result.joint.joins(:seam_start(:upright(@index)), :seam_end(:upright(@index)))
   claim result.is_numbered_from(top_mark)
 
@@ -114,7 +114,7 @@ pub fn Tube.lay_out_seam(self, foot_mark: Int, top_mark: Int) -> Layout {
   seam = Seam {
     start: [top_start, Point(@unroll_foot(0.0), :mark(foot_mark))],
     end: [top_end, Point(@unroll_foot(tau), :mark(foot_mark))],
-    overlap: if @lap_angle == 0.0 { [] } else { @overlap_outline() },
+    overlap: if @lap_angle == 0.0 { [] } else { @overlap_outline(divisions) },
   }
 
   var layout = seam.lay_out(@part(), @name, 1)
@@ -129,10 +129,11 @@ pub fn Tube.lay_out_seam(self, foot_mark: Int, top_mark: Int) -> Layout {
 }
 
 // The overlap repeats the start of the foot, so that it too sits down on the boiler.
-fn Tube.overlap_outline(self) -> List<Point> {
+fn Tube.overlap_outline(self, divisions: Size) -> List<Point> {
   var points: List<Point> = [Point(vec2(@radius * tau, 0.0), :corner)]
   points.push(Point(vec2(@radius * (tau + @lap_angle), 0.0), :corner))
-  points + joint.lap_curve(@lap_angle, round => @unroll_foot(round)).reversed()
+  foot = joint.lap_curve(@lap_angle, divisions, @ring_crossings(), round => @unroll_foot(round))
+  points + foot.reversed()
 }
 
 // Each `round` at which the foot crosses a straight line in the plan.
