@@ -37,11 +37,17 @@ test "or something that looks like an export, or quotes one" {
   )
 }
 
+fn check_replaced() {
+  export_barrel()
+  expect Fs.files["shop/engine.svg"] == svg.draw(Jacket(barrel))
+  expect Fs.files["shop/engine.txt"] == tables.for_jacket(Jacket(barrel))
+}
+
 test "an export replaces that of any other design" (seed: u64) {
   earlier = Jacket(boiler.hilly(seed))
   Fs.files["shop/engine.svg"] = svg.draw(earlier).into_bytes()
   Fs.files["shop/engine.txt"] = tables.for_jacket(earlier).into_bytes()
-  export_barrel()
+  check_replaced()
 }
 
 test "an export replaces one that stopped at any step" {
@@ -49,5 +55,5 @@ test "an export replaces one that stopped at any step" {
   Fs.failing_changes = [Fs.changes_tried + each(0..20)]
   export_barrel() catch _ {}
   Fs.failing_changes = []
-  export_barrel()
+  check_replaced()
 }
