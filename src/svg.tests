@@ -1,5 +1,7 @@
+import vectors { vec2 }
 import ./boiler
 import ./design { Design, Section }
+import ./measure { to_float }
 
 const barrel = Design { front_diameter: 640, sections: [Section { length: 1000 }] }
 
@@ -103,4 +105,24 @@ test "the scale bar is as long as it says" {
 
 test "a foot's ticks point up into the dome" {
   expect draw(Jacket(Design.sample())).contains("M534.07 260.00L534.07 255.")
+}
+
+fn group_for(jacket: Jacket, piece: Size) -> Text {
+  draw(jacket).split_text("<g transform='translate(").list()[piece + 2]
+}
+
+// Where each number's middle is, and the mark whose tick it goes with.
+fn numbers_in(group: Str) -> List<(Vec2<F64>, Vec2<F64>)> {
+  group.split_text("<path d='M").list()[1..].map(mark => {
+    tick = pair(mark.cut('L').0, " ")
+    (x, baseline) = pair(between(mark, "<text x='", "' font-size"), "' y='")
+    size = between(mark, "font-size='", "'").to_float() else panic("a number has a size")
+    (vec2(to_float(x), to_float(baseline) - 0.35 * size), vec2(to_float(tick.0), to_float(tick.1)))
+  })
+}
+
+test "on a narrow band, the front edge's numbers aren't printed by the rear edge" {
+  band = Design { ..barrel, sections: [Section { length: 20 }] }
+  jacket = Jacket(band)
+  for (number, mark) in numbers_in(group_for(jacket, 0)) { expect (number.y - mark.y).abs() < 10.0 }
 }
