@@ -1,7 +1,8 @@
+import arrays
 import vectors { vec2 }
 import ./boiler
-import ./design { Design, Section }
-import ./measure { to_float }
+import ./design { Design, Lie, Section, Taper, Upright }
+import ./measure { Bearing, to_float }
 
 const barrel = Design { front_diameter: 640, sections: [Section { length: 1000 }] }
 
@@ -125,4 +126,55 @@ test "on a narrow band, the front edge's numbers aren't printed by the rear edge
   band = Design { ..barrel, sections: [Section { length: 20 }] }
   jacket = Jacket(band)
   for (number, mark) in numbers_in(group_for(jacket, 0)) { expect (number.y - mark.y).abs() < 10.0 }
+}
+
+fn distance_to(line: Line, at: Vec2<F64>) -> F64 {
+  var nearest = F64.infinity()
+  for index in 1..line.points.size {
+    (start, end) = (line.points[index - 1].vector(), line.points[index].vector())
+    nearest = min(nearest, pattern.distance_to_segment(at, start, end))
+  }
+
+  nearest
+}
+
+// A band, a step and a barrel, with a short pipe near its edge and another near that.
+test "on any strip from 8 mm wide, the line nearest to a number is the one that it marks" (
+  widths: [u8; 5],
+  growth: i8,
+  lie: Lie,
+  seam: Bearing,
+) {
+  [band, step, land, gap, height] = arrays.map(widths, width => boiler.mm(8 + width % 40))
+  taper = Taper { rear_diameter: boiler.mm(640 + growth / 4), lie }
+  pipe = Upright { kind: :pipe, position: band + step + land + 100, diameter: 200, height }
+  jacket = Jacket(Design {
+    ..barrel,
+    sections: [
+      Section { length: band, seam },
+      Section { length: step, taper },
+      Section { length: 600 },
+    ],
+    uprights: [pipe, Upright { ..pipe, position: pipe.position + 200 + gap }],
+  })
+
+  expect jacket.pieces.size == 5
+  for index, piece in jacket.pieces {
+    marked = piece.lines.filter(line => not line.role.is_seam())
+    for (number, mark) in numbers_in(group_for(jacket, index)) {
+      nearest = marked.min_by(line => distance_to(line, number)) else panic("a piece has edges")
+      expect distance_to(nearest, mark) < 0.01
+    }
+  }
+}
+
+test "numbers are full size where there's room, even where a hole bites into an edge" {
+  var design = Design.sample()
+  design.uprights[0].position = each(550, 1000)
+  jacket = Jacket(design)
+  for piece in 0..2 {
+    for (number, mark) in numbers_in(group_for(jacket, piece)) {
+      expect (number - mark).length() > 10.0
+    }
+  }
 }
