@@ -23,6 +23,7 @@
 - One overlap serves every piece. On a cone it has its stated width along the smaller end's edge, and widens with the diameter. The tables give its corners, a point at least every 15 degrees, one wherever it crosses a ring, and enough more that straight lines between them stay within the tolerance of the curve.
 - A joint has from 12 to 2,880 equal divisions: enough that straight lines between its marks stay within the tolerance of the curve, and give lengths that agree within it. A ring also has a mark at each seam, and a hole has one wherever it crosses a ring, a seam or the edge of an overlap.
 - Marks are numbered through the whole jacket, so a change can renumber them. Don't mix pieces from different exports.
+- On a template, a number shrinks to stay on its own side of a narrow strip, down to 1 mm high. On a strip under 8 mm wide, go by the tables.
 - Where a hole bites into an edge, the whole edge is still drawn and listed, to mark out from.
 - A blank is tried along the sheet and across it, with no margin, and never at a slant. A cone lies with the ends of its front edge level.
 - An export replaces the last one of the same name in its folder. If any other file has one of its names, nothing is exported. If it stops partway, its tables say only that it didn't finish.

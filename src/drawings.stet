@@ -143,9 +143,7 @@ pub fn flat_view(edit frame: Frame, piece: Piece, lens: Lens, shows_marks: Bool)
   size = vec2(to_float(piece.blank.across), to_float(piece.blank.down))
   window = Window { center: size.times(lens.focus), size: size * (1.0 / lens.zoom) }
   var picture = Plot(frame.columns, frame.rows, window)
-  for line in piece.lines {
-    picture.line(line.points.map(point => point.vector()), pen_for(line.role))
-  }
+  for line in piece.lines { picture.line(line.vectors(), pen_for(line.role)) }
 
   if shows_marks {
     for point in piece.lines.flat_map(line => line.points) {

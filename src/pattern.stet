@@ -106,6 +106,8 @@ pub fn follow(stops: [(F64, Label)], curve: fn(F64) -> Vec2<F64>) -> List<Point>
   points
 }
 
+pub fn Line.vectors(self) -> List<Vec2<F64>> { @points.map(point => point.vector()) }
+
 // The points that the fitter marks out.
 pub fn Line.measured_points(self) -> List<Point> {
   @points.filter(point => point.label is not :between)

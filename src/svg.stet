@@ -2,13 +2,17 @@
 import markup
 import vectors { Vec2 }
 import ./jacket { Jacket }
-import ./measure { Mm, to_mm }
+import ./measure { Mm, Tolerance, to_float, to_mm }
 import ./pattern { Line, Piece }
 
 const margin: Mm = 20
 const heading_height: Mm = 30
 const heading_width: Mm = 400
 const largest_number = 8.0
+const smallest_number = 1.0  // On a narrow strip.
+
+// A number is within four times its size of its mark, so this keeps it on its own half of a strip.
+const room_per_size = 8.0
 
 const scale_caption = "100 mm: check this after printing"
 
@@ -73,7 +77,8 @@ fn draw_piece(jacket: Jacket, piece: Piece) -> List<Html> {
 
   for line in piece.lines {
     shapes.push(draw_line(line))
-    if not line.role.is_seam() { shapes.append(draw_marks(line)) }
+    if line.role.is_seam() { continue }
+    shapes.append(draw_marks(line, lines_apart_from(line, piece, jacket.design.tolerance)))
   }
 
   shapes
@@ -88,10 +93,35 @@ fn draw_line(line: Line) -> Html {
   }
 }
 
-// Each tick and number is on the metal that's kept, so that it's still there after cutting.
-fn draw_marks(line: Line) -> List<Html> {
+// The other numbered lines, except those that this one runs into, as a hole does an edge.
+fn lines_apart_from(line: Line, piece: Piece, tolerance: Tolerance) -> List<List<Vec2<F64>>> {
+  piece.lines
+    .filter(other => other != line and not other.role.is_seam())
+    .filter(other => not ends_on(line, other, tolerance) and not ends_on(other, line, tolerance))
+    .map(other => other.vectors())
+}
+
+fn ends_on(hole: Line, other: Line, tolerance: Tolerance) -> Bool {
+  ends = [hole.points[0], hole.points[hole.points.size - 1]]
+  hole.role is :hole(_) | :overlap_hole(_)
+    and ends[0] != ends[1]
+    and ends.any(end => distance_to_path(end.vector(), other.vectors()) <= to_float(tolerance))
+}
+
+fn distance_to_path(at: Vec2<F64>, path: [Vec2<F64>]) -> F64 {
+  var nearest = F64.infinity()
+  for index in 1..path.size {
+    nearest = min(nearest, pattern.distance_to_segment(at, path[index - 1], path[index]))
+  }
+
+  nearest
+}
+
+// Each tick and number is on the metal that's kept, so that it's still there after cutting. It
+// shrinks to stay nearer to its own line than to any of the `others`.
+fn draw_marks(line: Line, others: [List<Vec2<F64>>]) -> List<Html> {
   spacing = line.marked_length() / F64(line.measured_points().size - 1)
-  size = min(spacing / 3.0, largest_number)
+  full_size = min(spacing / 3.0, largest_number)
   last = line.points.size - 1
   is_closed = line.points[0] == line.points[last]
   var shapes = List<Html>(), previous: Vec2<F64>? = none
@@ -100,6 +130,8 @@ fn draw_marks(line: Line) -> List<Html> {
     if is_closed and index == last { break }
 
     at = point.vector()
+    room = others.map(path => distance_to_path(at, path)).min() else F64.infinity()
+    size = min(full_size, max(room / room_per_size, smallest_number))
     before = line.points[if index > 0 { index - 1 } else if is_closed { last - 1 } else { 0 }]
     after = line.points[min(index + 1, last)]
     along = (after.vector() - before.vector()).normalize_or_zero() * size
