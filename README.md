@@ -28,7 +28,7 @@ Each piece is cut from a rectangle, its *blank*. The tables give every mark's di
 
 ## What's proved, and what's tested
 Proved:
-- **Edges.** Nothing is exported unless each section meets the next, each piece meets itself at its seam, and each upright meets its hole, on lines of the exported pieces whose lengths agree within the tolerance. That holds because every joint is measured on the finished pieces at each change, and a difference is a fault. The measuring itself is only tested, as is that a sound design passes.
+- **Edges.** Nothing is exported unless each section meets the next, each piece meets itself at its seam, and each upright meets its hole, on lines of the exported pieces whose lengths, in straight steps from mark to mark, agree within the tolerance. That holds because every joint is measured on the finished pieces at each change, and a difference is a fault. The measuring itself is only tested, as is that a sound design passes.
 - **Numbers.** Each ring, each upright's foot and each upright's top is given numbers that nothing else is given. Both edges of a ring have all of its numbers, and so do a foot and its hole. Which numbers a seam repeats, and that moving the lines onto their blanks keeps them, is only tested.
 - **Rings.** Each mark between two sections is given a place on both sheets, at the same angle on the boiler, wherever their seams are. Turning that place into a point is only tested.
 - **Holes.** For any angle on the boiler, exactly the layers of metal that lie there are found, on either side of a seam and in the overlap. Both marks of each span of a hole are kept for every layer that's found under it. Finding the span's section and angle, and drawing it, are only tested.
@@ -40,7 +40,8 @@ Proved:
 
 Only tested:
 - The geometry. A separate model rolls generated designs back up by triangulation (src/rolling.tests). It follows every point of every line, overlaps included, and finds each number at one place on the boiler. Its boilers are near a real engine's size. At other sizes, the tests check that marks match, that edges agree and that unrolling stretches nothing.
+- That straight lines between the tables' points stay within the tolerance of the curve. Feet and their overlaps are compared with the true curve (src/strays.tests), and other lines with the curve as it's drawn.
 - The faults of uprights, against a model that feels its way along each (src/faults.tests).
-- The drawing and the tables, which are read back and compared with the pieces, point for point.
-- Saving, through a kill, a power loss, a failing disk and a second copy of the program.
+- The drawing and the tables, which are read back and compared with the pieces, point for point, and that each number is printed by its own line.
+- Saving, through a kill, a power loss, a failing disk, a file that's removed or overwritten, and a second copy of the program.
 - The keys, the screen and undo.
