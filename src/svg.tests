@@ -1,4 +1,3 @@
-import arrays
 import vectors { vec2 }
 import ./boiler
 import ./design { Design, Lie, Section, Taper, Upright }
@@ -145,7 +144,8 @@ test "on any strip from 8 mm wide, the line nearest to a number is the one that 
   lie: Lie,
   seam: Bearing,
 ) {
-  [band, step, land, gap, height] = arrays.map(widths, width => boiler.mm(8 + width % 40))
+  [band, step, land, gap, height] =
+    widths.map(width => boiler.mm(8 + width % 40)) else panic("there are five")
   taper = Taper { rear_diameter: boiler.mm(640 + growth / 4), lie }
   pipe = Upright { kind: :pipe, position: band + step + land + 100, diameter: 200, height }
   jacket = Jacket(Design {
