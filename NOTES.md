@@ -1,13 +1,8 @@
 # Notes
 
 ## Open questions
-- Does a dome need a cap? The spec calls it an upright cylinder, and a rounded cap can't be unrolled, so only its wall gets a pattern.
-- Should sections overlap each other too? The overlap is added along each piece's seam. Sections butt together, as they do under a boiler band, and an upright butts against its hole.
-- Should a section be made of several panels? Each has one seam, so one whose girth is more than the sheet is flagged, and isn't split.
 - Should a hole that's longer than a section be flagged? It isn't. It parts that section's pattern in two, or if the seam runs through it, cuts away the whole overlap.
 - Should a cone's overlap be measured square to the seam? It's measured along the edge, so it's narrower on a steep flat-bottomed or flat-topped step whose seam is at the side. From 640 to 760 mm over 50, with the seam at 90 degrees, 25 mm gives 19.
-- Should two designs with one file name share an export? They do, so exporting b/engine.json replaces the patterns of a/engine.json without asking.
-- Should holes have a clearance, and blanks a margin? Neither has, so the fitter has to allow for them.
 
 ## Rules that must always hold
 1. A pattern, rolled up, is the shape that I drew, and not its mirror image.
@@ -20,9 +15,11 @@
 
 ## Other rules
 - A section starts at the diameter where the last one ended, so a step is drawn as a short cone. Changing a barrel's diameter changes the barrels joined to it, and the ends of the cones that they meet. Adding a cone changes the diameter behind it, and so does removing one, unless it's the first section.
+- Sections butt together, as they do under a boiler band, and an upright butts against its hole. Each section has one seam, so one whose girth is more than the sheet is flagged, and isn't split.
 - A cone is centered, or keeps its bottom or its top level.
 - A section's seam is in degrees from the top, clockwise as seen from the rear. An upright's is from the front, counterclockwise as seen from above. Left and right are as seen from the rear.
 - An upright stands on top of the boiler, and may be set to one side. Its position is from the front of the boiler, and stays the same when sections change. Its height is from the boiler's top line at that position. Its hole has no clearance.
+- A dome has no cap, so only its wall gets a pattern.
 - These are faults, which can be drawn but not exported: an upright that runs past an end, overhangs a side, runs into another or doesn't clear the top line; an overlap that would go right round a piece, or close a nearly flat cone's pattern into a ring; and edges that can't meet the tolerance.
 - One overlap serves every piece. On a cone it has its stated width along the smaller end's edge, and widens with the diameter. The tables give its corners, a point at least every 15 degrees, one wherever it crosses a ring, and enough more that straight lines between them stay within the tolerance of the curve.
 - A joint has from 12 to 2,880 equal divisions: enough that straight lines between its marks stay within the tolerance of the curve, and give lengths that agree within it. A ring also has a mark at each seam, and a hole has one wherever it crosses a ring, a seam or the edge of an overlap.
@@ -30,7 +27,7 @@
 - On a template, a number shrinks to stay on its own side of a narrow strip, down to 1 mm high. On a strip under 8 mm wide, go by the tables.
 - Where a hole bites into an edge, the whole edge is still drawn and listed, to mark out from.
 - A blank is tried along the sheet and across it, with no margin, and never at a slant. A cone lies with the ends of its front edge level, overlap included.
-- An export replaces the last one of the same name in its folder. If any other file has one of its names, nothing is exported. One that's refused leaves the last one as it was. If it stops partway, its tables say only that it didn't finish.
+- An export replaces the last one of the same name in its folder, without asking, even if that came from another design with the same file name. If any other file has one of its names, nothing is exported. One that's refused leaves the last one as it was. If it stops partway, its tables say only that it didn't finish.
 - A changed design is saved within a second, and at the end. If the disk fails, or something else has changed the file, the screen says so, and the save is tried again each second. If it still fails at the end, the design is printed, and the exit code is 1. The same happens if a changed design was saved, but is no longer in its file at the end.
 - A typed number counts only at Enter, which refuses one that has a comma, a space or a unit in it. A key that's a command drops the number, and does its usual job.
 - Numbers have up to two decimals. Lengths, heights and sheets are 1 to 50,000 mm, diameters 2 to 10,000, positions 0 to 1,000,000, offsets up to 5,000 either way, the overlap 0 to 500 and the tolerance 0.05 to 50. The arrows always step the tolerance by 0.05.

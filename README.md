@@ -21,7 +21,7 @@ The design is saved in that file as you go, and a new one starts as a small samp
 | `e` | Export |
 | `?`, `q` | Help, quit |
 
-To try it, press ↓ twice, type `0` and press Enter. That moves the barrel's seam to the top, and the dome's hole splits between the two edges of the pattern. Then `e` writes full-size templates to patterns/engine.svg, and the tables to patterns/engine.txt. `--out FOLDER` chooses another folder.
+To try it, press ↓ twice, type `0` and press Enter. That moves the barrel's seam to the top, and the dome's hole splits between the two edges of the pattern. Then `e` writes full-size templates to patterns/engine.svg, and the tables to patterns/engine.txt. `--out FOLDER` chooses another folder. Two designs with one file name, such as a/engine.json and b/engine.json, share an export, so use `--out` to keep them apart.
 
 ## Marking out
 Each piece is cut from a rectangle, its *blank*. The tables give every mark's distance across and down from the blank's top left corner, on the face that will be outside. Roll each piece until its seam edge meets the scribed seam line, and put like numbers together. Give diameters to the middle of the jacket's metal, over any lagging.
