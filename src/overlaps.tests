@@ -1,8 +1,13 @@
 // Lays a square on the seam line of a cone's pattern, and measures its overlap.
+import math { tau }
+import ./boiler { circle_at, hilly, mm, on_boiler, radians }
 import ./design { Design, Lie, Section, Taper }
-import ./jacket { Jacket }
-import ./measure { Bearing, Diameter, Length, Mm, to_float }
+import ./jacket { Flag, Jacket }
+import ./measure { Bearing, Diameter, Length, Mm, Overlap, to_float, to_mm }
 import ./pattern { Line, Piece, Point }
+
+const no_room = "has no room for so wide an overlap"
+const steps = 2000
 
 fn cone(front: Diameter, rear: Diameter, length: Length, lie: Lie, seam: Bearing) -> Design {
   taper = Taper { rear_diameter: rear, lie }
@@ -60,4 +65,99 @@ test "a cone whose smaller end is nearer to its apex than the overlap is wide ha
   expect jacket.faults.map(fault => jacket.describe(fault))
     == ["Cone 1 has no room for so wide an overlap"]
   check_pattern(Design { ..funnel, overlap: 15 }, (15.0, 45.0), (108.17, 87.38))
+}
+
+// Each point is rounded to a hundredth. That tilts the seam line, which counts for more the further
+// it's extended.
+fn rounding_at(piece: Piece, point: Point) -> F64 {
+  [front, rear] = titled(piece, "Seam line").vectors() else panic("a seam line is straight")
+  along = (point.vector() - front).dot(rear - front) / (rear - front).length_squared()
+  0.0072 * (1.0 + along.abs() + (1.0 - along).abs())
+}
+
+// Unless a section is at fault, its overlap has to reach the stated width at its smaller end, and
+// go no further. At the other end it's wider, by as much as the diameter is.
+fn check_widths(jacket: Jacket) {
+  design = jacket.design
+  for index, piece in jacket.pieces[..design.sections.size] {
+    if design.overlap == 0 or jacket.faults.has(Flag { part: piece.part, message: no_room }) {
+      continue
+    }
+
+    (front, rear) =
+      (to_float(design.ring_diameter(index)), to_float(design.ring_diameter(index + 1)))
+    outline = titled(piece, "Overlap").points
+    half = outline.size / 2
+    for (diameter, edge) in [(front, copy outline[..half]), (rear, outline[half..].reversed())] {
+      wanted = to_float(design.overlap) * diameter / min(front, rear)
+      corner = edge[half - 1]
+      expect width_at(piece, corner) >= wanted - rounding_at(piece, corner)
+      for point in edge {
+        expect width_at(piece, point) <= wanted + rounding_at(piece, point)
+      }
+    }
+  }
+}
+
+// The widest that a lone cone's overlap gets, before it goes right round or closes the pattern.
+// This feels its way round the smaller end, and adds up the angles that its steps make at the apex.
+fn room_on(design: Design) -> F64 {
+  length = to_float(design.length())
+  (front, rear) = (circle_at(design, 0.0).0, circle_at(design, length).0)
+  apex = on_boiler(design, 0.0, 0.0).mix(on_boiler(design, length, 0.0), front / (front - rear))
+  rays = List.filled_by(steps + 1, step => {
+    angle = radians(design.sections[0].seam) + tau * F64(step) / F64(steps)
+    on_boiler(design, if front < rear { 0.0 } else { length }, angle) - apex
+  })
+
+  wedges = List.filled_by(steps, step => {
+    rays[step].cross(rays[step + 1]).length().atan2(rays[step].dot(rays[step + 1]))
+  })
+
+  gap = tau - wedges.sum()
+  var widest = 0.0, past_seam = 0.0
+  for step, wedge in wedges {
+    past_seam += wedge
+    if past_seam >= gap { break }
+    widest = max(widest, rays[step + 1].length() * past_seam.sin())
+  }
+
+  widest
+}
+
+// Tries the cone's own overlap, and ones that just fit and just don't.
+fn check_cone(design: Design) {
+  check_widths(Jacket(design))
+  if design.ring_diameter(0) == design.ring_diameter(1) { return }
+
+  room = room_on(design)
+  step = to_float(min(design.ring_diameter(0), design.ring_diameter(1))) / 2.0 * tau / F64(steps)
+  for overlap in [design.overlap, to_mm(room - step) - 0.01, to_mm(room + 2.0 * step) + 0.01] {
+    is_too_close_to_call = room - step < to_float(overlap) < room + 2.0 * step
+    if is_too_close_to_call or not (0 < overlap <= measure.overlaps.high) { continue }
+    jacket = Jacket(Design { ..design, overlap })
+    expect jacket.faults.any(fault => fault.message == no_room) == (to_float(overlap) > room)
+    check_widths(jacket)
+  }
+}
+
+test "any cone has its full overlap, or is at fault because it has no room" (
+  diameters: (Diameter, Diameter),
+  length: Length,
+  lie: Lie,
+  seam: Bearing,
+  overlap: Overlap,
+) {
+  check_cone(Design { ..cone(diameters.0, diameters.1, length, lie, seam), overlap })
+}
+
+// On these, the width often peaks and falls again on the way round.
+test "so has a small, steep one" (sizes: [u8; 4], lie: Lie, seam: Bearing) {
+  [front, rear, length, overlap] = sizes.map(size => Int(size)) else panic("there are four")
+  steep = cone(mm(2 + front), mm(2 + rear), mm(1 + length % 64), lie, seam)
+  check_cone(Design { ..steep, overlap: mm(overlap) })
+}
+
+test "so has every section of a hilly boiler" (seed: u64, overlap: u8) {
+  check_widths(Jacket(Design { ..hilly(seed), uprights: [], overlap: mm(overlap) }))
 }

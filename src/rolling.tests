@@ -56,8 +56,19 @@ fn rule(design: Design, index: Size, piece: Piece) -> Ruled {
   }
 
   smaller_radius = min(circle_at(design, front).0, circle_at(design, rear).0)
-  far_edge = tau + to_float(design.overlap) / smaller_radius
+  far_edge = tau + lap_on(rules[strips..], to_float(design.overlap))
   Ruled { front, rear, seam, smaller_radius, far_edge, rules }
+}
+
+// How far round it is from the first rule, which is the seam line, until both ends of a rule are
+// `overlap` from that line, square to it.
+fn lap_on(rules: [(Vec2<F64>, Vec2<F64>)], overlap: F64) -> F64 {
+  (start, end) = rules[0]
+  down = (end - start).normalize_or_zero()
+  widths = rules.map(((a, b)) => min((a - start).cross(down), (b - start).cross(down)))
+  strip = widths[1..].find_where(width => width >= overlap) else panic("the overlap has no room")
+  between = (overlap - widths[strip]) / (widths[strip + 1] - widths[strip])
+  tau * (F64(strip) + between) / F64(strips)
 }
 
 fn Ruled.locate(self, x: F64, round: F64) -> Vec2<F64> {
