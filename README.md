@@ -41,6 +41,7 @@ Proved:
 Only tested:
 - The geometry. A separate model rolls generated designs back up by triangulation (src/rolling.tests). It follows every point of every line, overlaps included, and finds each number at one place on the boiler. Its boilers are near a real engine's size. At other sizes, the tests check that marks match, that edges agree and that unrolling stretches nothing.
 - That straight lines between the tables' points stay within the tolerance of the curve. Feet and their overlaps are compared with the true curve (src/strays.tests), and other lines with the curve as it's drawn.
+- That a section's overlap is as wide as you asked, square to its seam, on cones of any size, and that a cone is at fault just when it has no room for that (src/overlaps.tests).
 - The faults of uprights, against a model that feels its way along each (src/faults.tests).
 - The drawing and the tables, which are read back and compared with the pieces, point for point, and that each number is printed by its own line.
 - Saving, through a kill, a power loss, a failing disk, a file that's removed or overwritten, and a second copy of the program.

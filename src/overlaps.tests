@@ -161,3 +161,9 @@ test "so has a small, steep one" (sizes: [u8; 4], lie: Lie, seam: Bearing) {
 test "so has every section of a hilly boiler" (seed: u64, overlap: u8) {
   check_widths(Jacket(Design { ..hilly(seed), uprights: [], overlap: mm(overlap) }))
 }
+
+test "an overlap fits if the cone only just gets that wide" {
+  funnel = cone(20, 60, 30, :centered, 180)  // Its smaller end is 18.028 from its apex.
+  expect Jacket(Design { ..funnel, overlap: 18.02 }).faults.is_empty()
+  expect Jacket(Design { ..funnel, overlap: 18.03 }).faults.size == 1
+}

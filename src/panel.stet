@@ -49,11 +49,12 @@ fn Panel.new(design: Design, index: Size, surface: Shell) -> Panel {
   }
 }
 
-// The overlap carries on round the cone, and has its stated width at the smaller end. Returns none
-// if it would go right round, or if a nearly flat cone's pattern would close up into a ring.
+// The overlap carries on round the cone, until its corner at the smaller end is the stated width
+// from the seam line. Returns none if it would go right round first, or if a nearly flat cone's
+// pattern would close up into a ring.
 fn lap_angle(surface: Shell, seam: Angle, overlap: Overlap) -> Angle? {
-  smaller_radius = min(surface.radius, surface.radius_at(surface.rear))
-  lap = try Angle.of(wrap.from_radians(to_float(overlap) / smaller_radius))
+  round = surface.angle_to_reach(wrap.to_radians(seam), to_float(overlap))
+  lap = try Angle.of(wrap.from_radians(round))
   fan = surface.fan(wrap.to_radians(seam + full_turn + lap)) - surface.fan(wrap.to_radians(seam))
   if lap > 0 and fan.abs() >= tau { none } else { lap }
 }

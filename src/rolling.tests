@@ -366,6 +366,13 @@ test "a hole that's longer than a section is cut through all three" {
   check_rolled_up(Design { ..Design.sample(), sections })
 }
 
+test "a hole is cut in all of a steep step's overlap" {
+  taper = Taper { rear_diameter: 760, lie: each(Lie.all) }
+  step = Section { length: 50, seam: each(5, 20, 325), taper }
+  sections: List<Section> = [Section { length: 520 }, step, Section { length: 400 }]
+  check_rolled_up(Design { ..Design.sample(), sections, overlap: 100 })
+}
+
 test "in any design at all, edges have matching marks and agree" (design: Design) {
   jacket = Jacket(design)
 

@@ -17,6 +17,9 @@ const gauss_points = [
   (0.906179845938664, 0.23692688505618908),
 ]
 
+// A width that's short by no more than this has been reached. It's in millimeters.
+const near_enough = 1e-6
+
 pub data Shell {
   front: F64,  // The x of each end.
   rear: F64,
@@ -74,6 +77,36 @@ pub fn Shell.unroll(self, x: F64, angle: F64) -> Vec2<F64> {
   from_apex = @radius_at(x) / @growth * @slant(angle)
   fan = @fan(angle)
   vec2(fan.sin(), fan.cos()) * from_apex
+}
+
+// How far round from `start` the smaller end first comes to `width` from the line at `start`, on
+// the flat sheet and square to that line. It's a turn or more if it doesn't get there in less.
+pub fn Shell.angle_to_reach(self, start: F64, width: F64) -> F64 {
+  radius = min(@radius, @radius_at(@rear))
+  if @growth == 0.0 { return width / radius }
+
+  // On a cone the width can peak and fall again, so no step may pass over the peak. Unrolling
+  // never bends an edge more than its circle, so the width's rate gains at most `radius` in a
+  // radian. Each step goes as far as would make up the shortfall at that gain.
+  var round = 0.0
+  while round < tau {
+    (reached, rate) = @width_between(start, start + round, radius)
+    shortfall = width - reached
+    if shortfall <= near_enough { break }
+    round += ((rate.powi(2) + 2.0 * radius * shortfall).sqrt() - rate) / radius
+  }
+
+  round
+}
+
+// How far a cone's point at `angle` and `radius` is from the line at `start`, on the flat sheet,
+// and the rate at which that grows with the angle.
+fn Shell.width_between(self, start: F64, angle: F64, radius: F64) -> (F64, F64) {
+  fan = (@fan(angle) - @fan(start)).abs()
+  from_apex = radius / @growth.abs() * @slant(angle)
+  outward = -from_apex * @growth * @rise * angle.sin() / @slant(angle).powi(2)
+  sideways = from_apex * @fan_rate(angle).abs()
+  (from_apex * fan.sin(), outward * fan.sin() + sideways * fan.cos())
 }
 
 // The angle of an oblique cone's shortest line, which is its level one.
