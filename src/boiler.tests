@@ -2,7 +2,7 @@
 import random
 import vectors { Vec3, vec3 }
 import ./design { Design, Lie, Section, Taper, Upright }
-import ./measure { Bearing, Degrees, Mm, to_float }
+import ./measure { Bearing, Degrees, Diameter, Length, Mm, to_float }
 
 // The boiler's radius, and the height of its axis, at `x`.
 pub fn circle_at(design: Design, x: F64) -> (F64, F64) {
@@ -30,6 +30,16 @@ pub fn on_boiler(design: Design, x: F64, angle: F64) -> Vec3<F64> {
 pub fn radians(bearing: Bearing) -> F64 { (F64(bearing.units) / 100.0).to_radians() }
 
 pub fn mm(whole: Int) -> Mm { Mm.units(whole * 100) }
+
+// Three barrels, with a dome on the middle of the second.
+pub fn banded(band: Length, dome: Diameter) -> Design {
+  position = 500 + band.div(2, :down)
+  Design {
+    front_diameter: 640,
+    sections: [Section { length: 500 }, Section { length: band }, Section { length: 500 }],
+    uprights: [Upright { kind: :dome, position, diameter: dome, height: 250 }],
+  }
+}
 
 // A small, hilly boiler with short pipes all over it, so that faults and broken holes are common.
 pub fn hilly(seed: u64) -> Design {

@@ -1,4 +1,5 @@
 import system { FakeDisk }
+import ./boiler { banded }
 import ./design { Design }
 import ./jacket
 import ./svg
@@ -12,25 +13,22 @@ const escape = "\x1b"
 
 with Fs, Disk, FileInfo, FileControl = FakeDisk.new()
 
-fn new_screen() -> Screen {
-  Screen {
-    app: App(Design.sample()),
-    destination: Destination { folder: "patterns", name: "engine" },
-  }
+fn new_screen(design: Design = Design.sample()) -> Screen {
+  Screen { app: App(design), destination: Destination { folder: "patterns", name: "engine" } }
 }
 
 fn render(edit session: ui.Session, edit screen: Screen) -> Text {
   session.render((edit provider) => with ui.View = edit provider { show(edit screen) }).text()
 }
 
-fn typing(keys: Str) -> (Screen, Text) {
-  var screen = new_screen(), session = ui.Session.new((80, 24))
+fn typing(keys: Str, design: Design = Design.sample()) -> (Screen, Text) {
+  var screen = new_screen(design), session = ui.Session.new((80, 24))
   session.send_keys(keys, uses_alt: false)
   text = render(edit session, edit screen)
   (screen, text)
 }
 
-fn text_after(keys: Str) -> Text { typing(keys).1 }
+fn text_after(keys: Str, design: Design = Design.sample()) -> Text { typing(keys, design).1 }
 
 fn design_after(keys: Str) -> Design { typing(keys).0.app.design() }
 
@@ -127,6 +125,50 @@ test "a y is good for one export, and only after the question" {
   expect Fs.files.is_empty()
   _ = text_after("1251\rey1300\re")
   expect Fs.files["patterns/engine.txt"].contains("x 1251.00 down")
+}
+
+const cut_flag = "Barrel 2 is cut through by Dome 1"
+
+test "a section that a hole cuts through is flagged, wherever its seam is" {
+  var design = banded(each(100, 300), 300)
+  design.sections[1].seam = each(180, 0)
+  text = text_after("", design)
+  expect text.lines().filter(line => line.contains("! ")) is [only]
+    and only.contains("Barrel 2")
+    and only.contains("! CUT THROUGH")
+  expect text.contains("{cut_flag}.") and not text.contains("more)")
+  expect text_after(each("j", "\tt"), design).contains("! {cut_flag}")
+}
+
+test "it's exported only after y, and its tables say so" {
+  var design = banded(100, 300)
+  design.sections[1].seam = each(180, 0)
+  asked = text_after("e", design)
+  expect asked.contains("export anyway") and not asked.contains("Too large")
+  _ = text_after("e{each("n", "e", "\r", "ny", "{escape}y")}", design)
+  expect Fs.files.is_empty()
+
+  expect text_after("ey", design).contains("Exported")
+  expect Fs.files["patterns/engine.txt"].utf8_lossy().count("! {cut_flag}\n") == 2
+}
+
+test "one question lists the flags of both kinds, and one y answers it" {
+  var design = banded(100, 300)
+  design.sheet.length = 2000
+  expect text_after("", design).count("! TOO LARGE") == 3
+  expect text_after("", design).count("! TOO LARGE, CUT") == 1
+
+  asked = text_after("e", design)
+  expect asked.contains("Too large for a sheet of 2000 x 1250 mm, and cut through")
+  expect asked.contains(cut_flag)
+  expect asked.contains("Barrel {each(1, 2, 3)} is too large for the sheet: it needs 2035.62 x")
+  expect Fs.files.is_empty()
+  expect text_after("ey", design).contains("Exported")
+}
+
+test "a hole that stops just short of the rings isn't flagged" {
+  expect text_after("", banded(300, 299.99)).contains("Every piece fits the sheet")
+  expect text_after("e", banded(300, 299.99)).contains("Exported")
 }
 
 test "after any edits, e writes the design as it is then, or else leaves the files alone" (
