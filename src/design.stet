@@ -128,6 +128,19 @@ pub fn Design.name_of(self, part: Part) -> Text {
 
 pub fn Design.length(self) -> Mm { @sections.sum(section => section.length) }
 
+// Whether the upright reaches both the front and the rear of the section. Touching counts.
+pub spec fn Design.is_cut_through(self, section: Int, upright: Int) -> Bool {
+  hole = @uprights.get(upright) else return false
+  length = @sections.get(section)?.length else return false
+  front = @sections[..section].sum(earlier => earlier.length)
+  hole.position * 2 - hole.diameter <= front * 2
+    and hole.position * 2 + hole.diameter >= (front + length) * 2
+}
+
+pub spec fn Design.is_uncut(self) -> Bool {
+  every section: Size, upright: Size { not @is_cut_through(section, upright) }
+}
+
 // A ring is where a section begins or ends. Ring 0 is the front of the boiler.
 pub fn Design.ring_diameter(self, ring: Size) -> Diameter {
   for section in reverse @sections[..ring] {

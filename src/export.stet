@@ -30,6 +30,8 @@ pub fn save(patterns: Jacket, to: Destination, allows_too_large: Bool) {
       and (allows_too_large or every piece in patterns.pieces { piece.fits(patterns.design.sheet) })
   }
 
+  claim before io.save(_, _) { allows_too_large or patterns.design.is_uncut() }
+
   // It writes this jacket's drawing and tables, and refuses nothing that's sound.
   claim if succeeds {
     io.save.calls.size == 3

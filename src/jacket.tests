@@ -1,6 +1,6 @@
 import math
 import ./boiler { mm }
-import ./design { Section, Taper, Upright }
+import ./design { Lie, Section, Taper, Upright }
 import ./measure { Mm }
 import ./pattern { Blank }
 
@@ -153,6 +153,42 @@ test "any two uprights can run into each other" {
   (earlier, later) = each((1, 2), (1, 3), (2, 3))
   design.uprights[later].position = design.uprights[earlier].position + 10
   expect flags_of(design) == ["Pipe {later + 1} runs into Pipe {earlier + 1}"]
+}
+
+// Sizes are in steps of 20, so that uprights often just touch a ring.
+test "a section is flagged for each upright that's over the whole of its length" (
+  sections: [(u8, Lie?); 4],
+  uprights: [(u8, u8, i8); 3],
+) {
+  design = Design {
+    front_diameter: 900,
+    sections: sections.map(((length, lie)) => Section {
+      length: mm(20 * (1 + length % 8)),
+      taper: lie.map(chosen => Taper { rear_diameter: mm(900 + Int(length)), lie: chosen }),
+    }),
+    uprights: uprights.map(((position, radius, offset)) => Upright {
+      kind: :pipe,
+      position: mm(20 * Int(position % 24)),
+      diameter: mm(40 * Int(1 + radius % 8)),
+      height: 400,
+      offset: mm(2 * Int(offset)),
+    }),
+    tolerance: 50,
+  }
+
+  var expected = List<Text>(), front: Mm = 0
+  for index, section in design.sections {
+    stations = List.filled_by(section.length.to_int(:down) + 1, step => front + mm(step))
+    for at, pipe in design.uprights {
+      if stations.all(station => (station - pipe.position).abs() * 2 <= pipe.diameter) {
+        expected.push("{design.name_of(:section(index))} is cut through by Pipe {at + 1}")
+      }
+    }
+
+    front += section.length
+  }
+
+  expect flags_of(design).filter(flag => flag.contains("cut through")) == expected
 }
 
 test "a nearly flat cone has no room for an overlap" {

@@ -8,6 +8,7 @@ const up = "\x1b[A"
 const down = "\x1b[B"
 const right = "\x1b[C"
 const left = "\x1b[D"
+const page_down = "\x1b[6~"
 const back_tab = "\x1b[Z"
 const escape = "\x1b"
 
@@ -164,6 +165,27 @@ test "one question lists the flags of both kinds, and one y answers it" {
   expect asked.contains("Barrel {each(1, 2, 3)} is too large for the sheet: it needs 2035.62 x")
   expect Fs.files.is_empty()
   expect text_after("ey", design).contains("Exported")
+}
+
+test "however many flags there are, the question names both kinds, and can show each flag" {
+  bands = each(1..30)
+  var design = banded(10, 600)
+  design.sheet.length = 2000
+  for _ in 1..bands { design.sections.insert(1, design.sections[1]) }
+
+  var screen = new_screen(design), session = ui.Session.new((80, 24)), seen = ""
+  for key in ["e", page_down, page_down, page_down, page_down] {
+    session.send_keys(key, uses_alt: false)
+    text = render(edit session, edit screen)
+    expect text.contains("Too large for a sheet of 2000 x 1250 mm, and cut through")
+    expect text.contains("export anyway")
+    seen.add(text)
+  }
+
+  for barrel in 1..=bands + 2 {
+    expect seen.contains("Barrel {barrel} is too large")
+    expect seen.contains("Barrel {barrel} is cut through by Dome 1") == (1 < barrel < bands + 2)
+  }
 }
 
 test "a hole that stops just short of the rings isn't flagged" {
