@@ -138,7 +138,28 @@ pub spec fn Design.is_cut_through(self, section: Int, upright: Int) -> Bool {
 }
 
 pub spec fn Design.is_uncut(self) -> Bool {
-  every section: Size, upright: Size { not @is_cut_through(section, upright) }
+  every cut: Cut { not @is_cut_through(cut.section, cut.upright) }
+}
+
+// A section, and an upright whose hole cuts right through it.
+pub data Cut { section: Size, upright: Size }
+
+pub fn Design.cuts(self) -> List<Cut> {
+  claim every cut: Cut { result.has(cut) == @is_cut_through(cut.section, cut.upright) }
+
+  var cuts = List<Cut>(), front: Mm = 0
+  for section in 0..@sections.size {
+    rear = front + @sections[section].length
+    for upright, hole in @uprights {
+      if max(hole.position - front, rear - hole.position) * 2 <= hole.diameter {
+        cuts.push(Cut { section, upright })
+      }
+    }
+
+    front = rear
+  }
+
+  cuts
 }
 
 // A ring is where a section begins or ends. Ring 0 is the front of the boiler.

@@ -8,7 +8,7 @@ import ./tables
 // The files are NAME.svg and NAME.txt, so an export leaves nothing behind of the one before it.
 pub data Destination { folder: Path, name: Text }
 
-pub type Refusal = has_faults | too_large
+pub type Refusal = has_faults | has_warnings
 
 // A file that has one of the export's names, and that no export wrote.
 pub data InTheWay { name: Text }
@@ -22,15 +22,15 @@ fn check_replaceable(path: Path) {
   }
 }
 
-pub fn save(patterns: Jacket, to: Destination, allows_too_large: Bool) {
+pub fn save(patterns: Jacket, to: Destination, allows_warnings: Bool) {
   claim before io.save(_, _) {
     patterns.faults.is_empty()
       and edges_agree(patterns.joints, patterns.design.tolerance)
       and fits_together(patterns.design, pattern.edge_lengths(patterns.pieces))
-      and (allows_too_large or every piece in patterns.pieces { piece.fits(patterns.design.sheet) })
+      and (allows_warnings or every piece in patterns.pieces { piece.fits(patterns.design.sheet) })
   }
 
-  claim before io.save(_, _) { allows_too_large or patterns.design.is_uncut() }
+  claim before io.save(_, _) { allows_warnings or patterns.design.is_uncut() }
 
   // It writes this jacket's drawing and tables, and refuses nothing that's sound.
   claim if succeeds {
@@ -42,7 +42,8 @@ pub fn save(patterns: Jacket, to: Destination, allows_too_large: Bool) {
 
   claim if fails Refusal(_) {
     not patterns.faults.is_empty()
-      or (not allows_too_large
+      or (not allows_warnings and not patterns.design.is_uncut())
+      or (not allows_warnings
         and any piece in patterns.pieces { not piece.fits(patterns.design.sheet) })
   }
 
@@ -50,7 +51,7 @@ pub fn save(patterns: Jacket, to: Destination, allows_too_large: Bool) {
   claim never uses files except [io.read, io.make_folders, io.save]
 
   if not patterns.faults.is_empty() { fail Refusal.has_faults }
-  if not allows_too_large and not patterns.flags().is_empty() { fail Refusal.too_large }
+  if not allows_warnings and not patterns.flags().is_empty() { fail Refusal.has_warnings }
 
   drawing_path: Path = "{to.folder}/{to.name}.svg"
   tables_path: Path = "{to.folder}/{to.name}.txt"

@@ -1,7 +1,7 @@
 // The whole jacket, unrolled: a pattern for each part of a design, and the joints between them.
 part proofs/jacket
 
-import ./design { Design, Part }
+import ./design { Cut, Design, Part }
 import ./joint { Joint, Layout }
 import ./measure { Tolerance, to_mm }
 import ./panel { Panel }
@@ -10,15 +10,22 @@ import ./ring
 import ./saddle
 import ./tube { Flaw, Tube }
 
+// A fault stops an export. The others are warnings, which the fitter may accept.
+pub type FlagKind = fault | too_large | cut_through
+
 // Something wrong with a part. The message follows the part's name.
-pub data Flag { part: Part, message: Text }
+pub data Flag { part: Part, message: Text, kind: FlagKind = :fault }
 
 pub type Jacket {
   pub readonly design: Design,
   pub readonly pieces: List<Piece>,
   pub readonly joints: List<Joint>,
   pub readonly faults: List<Flag>,  // What would spoil the jacket, on a sheet of any size.
+  cuts: List<Cut>,
 }
+  claim every cut: Cut {
+    @cuts.has(cut) == @design.is_cut_through(cut.section, cut.upright)
+  }
   // Edges that differ by more than the tolerance are always reported.
   claim if @faults.is_empty() { edges_agree(@joints, @design.tolerance) }
   // That's so of every meeting in the design, as measured on the pieces themselves.
@@ -177,7 +184,7 @@ pub fn Jacket.new(take design: Design) -> Jacket {
   faults = draft.faults + disagreements(joints, design.tolerance)
   prove if faults.is_empty() { edges_agree(joints, design.tolerance) }
   prove if faults.is_empty() { fits_together(design, lengths) }
-  Jacket { design, pieces, joints, faults }
+  Jacket { cuts: design.cuts(), design, pieces, joints, faults }
 }
 
 fn disagreements(joints: [Joint], tolerance: Tolerance) -> List<Flag> {
@@ -187,21 +194,42 @@ fn disagreements(joints: [Joint], tolerance: Tolerance) -> List<Flag> {
   })
 }
 
-// All that the fitter has to be told: the faults, and then each piece that's too large.
+// All that the fitter has to be told: the faults, each piece that's too large, and then each
+// section that a hole cuts through.
 pub fn Jacket.flags(self) -> List<Flag> {
   claim every piece in @pieces {
-    piece.fits(@design.sheet) or any flag in result { flag.part == piece.part }
+    piece.fits(@design.sheet)
+      or any flag in result { flag.part == piece.part and flag.kind is :too_large }
+  }
+
+  claim every cut: Cut {
+    if @design.is_cut_through(cut.section, cut.upright) {
+      any flag in result {
+        flag.part == :section(cut.section) and flag.kind is :cut_through
+      }
+    }
   }
 
   claim every fault in @faults { result.has(fault) }
-  claim if @faults.is_empty() and @pieces.all(piece => piece.fits(@design.sheet)) {
+  claim if @faults.is_empty()
+      and @pieces.all(piece => piece.fits(@design.sheet))
+      and @design.is_uncut() {
     result.is_empty()
   }
 
-  @faults + @pieces.filter(piece => not piece.fits(@design.sheet)).map(piece => Flag {
+  too_large = @pieces.filter(piece => not piece.fits(@design.sheet)).map(piece => Flag {
     part: piece.part,
     message: "is too large for the sheet: it needs {piece.blank.across} x {piece.blank.down}",
+    kind: :too_large,
   })
+
+  cut_through = @cuts.map(cut => Flag {
+    part: :section(cut.section),
+    message: "is cut through by {@design.name_of(:upright(cut.upright))}",
+    kind: :cut_through,
+  })
+
+  @faults + too_large + cut_through
 }
 
 pub fn Jacket.describe(self, flag: Flag) -> Text { "{@design.name_of(flag.part)} {flag.message}" }

@@ -3,15 +3,18 @@ import io
 import extra/term_ui as ui
 import extra/tui { Key, Mods, Style }
 import ./app { App }
+import ./design { Sheet }
 import ./drawings { Lens }
 import ./export { Destination }
 import ./field { Field }
+import ./jacket { Flag }
 import ./measure { Mm }
 import ./parts
 import ./tables
 
 const help_text: Str = embed "help.txt"
 const no_pattern = "It has no pattern until it's mended."
+const question_rows = 12
 const sidebar_width = 29
 const steps: [Mm; 4] = [10, 1, 0.1, 100]
 const warning_style = Style { color: :red, bold: true }
@@ -47,9 +50,9 @@ fn Screen.command(edit self, key: Key, mods: Mods = :plain) -> Bool {
 }
 
 pub fn show(edit screen: Screen) {
-  // A piece that's too large is exported only in answer to a y.
-  claim before export.save(_, _, allows_too_large) {
-    if allows_too_large {
+  // A piece that's too large, or cut through, is exported only in answer to a y.
+  claim before export.save(_, _, allows_warnings) {
+    if allows_warnings {
       last ui.is_pressed(key, _, _) returned true and key is :char('y')
     }
   }
@@ -73,7 +76,7 @@ pub fn show(edit screen: Screen) {
 
   if screen.command(:tab) { screen.app.step_part(1) }
   if screen.command(:tab, :shift) { screen.app.step_part(-1) }
-  if screen.command(:char('e')) { screen.export(allows_too_large: false) }
+  if screen.command(:char('e')) { screen.export(allows_warnings: false) }
   if screen.command(:char('q')) { ui.quit() }
   if not screen.typed.is_empty() { keep_stray_keys(edit screen) }
   if screen.is_confirming_export { export_dialog(edit screen) }
@@ -89,10 +92,10 @@ fn keep_stray_keys(edit screen: Screen) {
   })
 }
 
-fn Screen.export(edit self, allows_too_large: Bool) {
-  export.save(@app.jacket.value, @destination, allows_too_large) catch e {
+fn Screen.export(edit self, allows_warnings: Bool) {
+  export.save(@app.jacket.value, @destination, allows_warnings) catch e {
     match e {
-      export.Refusal(:too_large) => @is_confirming_export = true
+      export.Refusal(:has_warnings) => @is_confirming_export = true
       export.Refusal(:has_faults) => {
         @notice = "Not exported: {@app.jacket.describe(@app.jacket.faults[0])}."
       }
@@ -109,21 +112,29 @@ fn Screen.export(edit self, allows_too_large: Bool) {
   @notice = "Exported {files}.svg and {files}.txt."
 }
 
-fn export_dialog(edit screen: Screen) {
-  sheet = screen.app.design().sheet
+// It names every kind of warning, since a long list shows only some of them at first.
+fn question_title(flags: [Flag], sheet: Sheet) -> Text {
+  if not flags.any(flag => flag.kind is :too_large) { return "Cut through by a hole" }
   title = "Too large for a sheet of {measure.brief(sheet.length)} x {measure.brief(sheet.width)} mm"
-  ui.dialog("export", title, width: :fixed(56), () => {
-    // The keys come first, where a long list can't push them off the screen.
+  if flags.any(flag => flag.kind is :cut_through) { "{title}, and cut through" } else { title }
+}
+
+fn export_dialog(edit screen: Screen) {
+  flags = screen.app.jacket.flags()
+  ui.dialog("export", question_title(flags, screen.app.design().sheet), width: :fixed(76), () => {
     ui.key_help()
-    ui.separator()
-    for piece in screen.app.jacket.pieces {
-      if piece.fits(sheet) { continue }
-      pair(piece.name, "needs {piece.blank.across} x {piece.blank.down}", warning_style)
+    if flags.size > question_rows {
+      ui.label("↑↓ PgUp PgDn scroll through all {flags.size} flags")
     }
+
+    ui.separator()
+    ui.scroll_list("flags", flags.size, height: :fixed(min(flags.size, question_rows)), index => {
+      ui.label(screen.app.jacket.describe(flags[index]), style: warning_style)
+    })
 
     if ui.is_pressed(:char('y'), help: "export anyway") {
       screen.is_confirming_export = false
-      screen.export(allows_too_large: true)
+      screen.export(allows_warnings: true)
     }
 
     if ui.is_pressed(:char('n'), help: "go back") or ui.is_pressed(:escape) {
@@ -214,6 +225,14 @@ fn field_keys(edit screen: Screen) {
   }
 }
 
+table verdict_for(is_at_fault: Bool, is_too_large: Bool, is_cut_through: Bool) -> Str {
+  true  | _     | _     => "! FAULT"
+  false | true  | true  => "! TOO LARGE, CUT"
+  false | true  | false => "! TOO LARGE"
+  false | false | true  => "! CUT THROUGH"
+  false | false | false => ""
+}
+
 // The arrows belong to the fields, so this isn't a `ui.list`.
 fn piece_list(app: App) {
   all = app.design().parts()
@@ -222,14 +241,8 @@ fn piece_list(app: App) {
   ui.panel("Piece {selected + 1} of {all.size}", height: :fill, () => ui.with_size((_, rows) => {
     first = min(max(selected - rows / 2, 0), max(all.size - rows, 0))
     for part in all[first..].first_items(rows) {
-      verdict = if app.jacket.faults.any(fault => fault.part == part) {
-        "! FAULT"
-      } else if flags.any(flag => flag.part == part) {
-        "! TOO LARGE"
-      } else {
-        ""
-      }
-
+      kinds = flags.filter(flag => flag.part == part).map(flag => flag.kind)
+      verdict = verdict_for(kinds.has(:fault), kinds.has(:too_large), kinds.has(:cut_through))
       style = Style {
         color: if verdict.is_empty() { :usual } else { :red },
         reverse: part == app.part,

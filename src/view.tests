@@ -174,8 +174,8 @@ test "however many flags there are, the question names both kinds, and can show 
   for _ in 1..bands { design.sections.insert(1, design.sections[1]) }
 
   var screen = new_screen(design), session = ui.Session.new((80, 24)), seen = ""
-  for key in ["e", page_down, page_down, page_down, page_down] {
-    session.send_keys(key, uses_alt: false)
+  for page in 0..6 {
+    session.send_keys(if page == 0 { "e" } else { page_down }, uses_alt: false)
     text = render(edit session, edit screen)
     expect text.contains("Too large for a sheet of 2000 x 1250 mm, and cut through")
     expect text.contains("export anyway")
