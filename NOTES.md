@@ -30,7 +30,7 @@
 - On a template, a number shrinks to stay on its own side of a narrow strip, down to 1 mm high. On a strip under 8 mm wide, go by the tables.
 - Where a hole bites into an edge, the whole edge is still drawn and listed, to mark out from.
 - A blank is tried along the sheet and across it, with no margin, and never at a slant. A cone lies with the ends of its front edge level, overlap included.
-- An export replaces the last one of the same name in its folder, without asking, even if that came from another design with the same file name. If any other file has one of its names, nothing is exported. One that's refused leaves the last one as it was. If it stops partway, its tables say only that it didn't finish.
+- An export replaces the last one of the same name in its folder, without asking, even if that came from another design with the same file name. If any other file has one of its names, or a file there can't be read, nothing is exported. One that's refused leaves the last one as it was. If it stops partway, its tables say only that it didn't finish.
 - A changed design is saved within a second, and at the end. If the disk fails, or something else has changed the file, the screen says so, and the save is tried again each second. If it still fails at the end, the design is printed, and the exit code is 1. The same happens if a changed design was saved, but is no longer in its file at the end.
 - A typed number counts only at Enter, which refuses one that has a comma, a space or a unit in it. A key that's a command drops the number, and does its usual job.
 - Numbers have up to two decimals. Lengths, heights and sheets are 1 to 50,000 mm, diameters 2 to 10,000, positions 0 to 1,000,000, offsets up to 5,000 either way, the overlap 0 to 500 and the tolerance 0.05 to 50. The arrows always step the tolerance by 0.05.

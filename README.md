@@ -35,7 +35,7 @@ Proved:
 - **Faults.** An upright that runs past an end, or shares any space with another, is a fault, and every fault is flagged. Finding an overhang, an upright that's too short or an overlap that's too wide is only tested.
 - **The sheet.** Every line of a pattern lies within its blank, and a piece that isn't flagged lies within the sheet, one way round or the other. If nothing is at fault, every blank fits and no section is cut through, nothing is flagged.
 - **Cut sections.** A section is flagged as cut through whenever one upright reaches both its front and its rear, or just touches them. That the flag names that upright, and is shown, is only tested.
-- **Exporting.** An export writes nothing while there's a fault, or while a piece is too large or cut through unless you've just pressed `y`, and refuses a design for no other reason. It checks each file before it replaces it. One that succeeds has written the drawing and the tables of the jacket that it was given. The editor's jacket is always what unrolling its design gives. The question that you answer, the files' names, the text in them, and telling an old export from a file of yours are only tested.
+- **Exporting.** An export writes nothing while there's a fault, or while a piece is too large or cut through unless you've just pressed `y`, and refuses a design for no other reason. It checks each file before it replaces it, and stops if one that's there can't be read. One that succeeds has written the drawing and the tables of the jacket that it was given. The editor's jacket is always what unrolling its design gives. The question that you answer, the files' names, the text in them, and telling an old export from a file of yours are only tested.
 - **Templates.** The places that are chosen for the blanks are on the page, and clear of each other. That the drawing puts them there is only tested.
 - **Saving.** The text that's saved opens as the same design, and a save asks to replace the file only if that still holds what the program read or wrote. Once one save has written the file, a later one succeeds only if it has just written the design or seen it in the file. When the design is saved, and what happens on the disk, are only tested.
 

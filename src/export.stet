@@ -16,6 +16,11 @@ pub data InTheWay { name: Text }
 const unfinished = "This export didn't finish, so don't cut from it.\n"
 
 fn check_replaceable(path: Path) {
+  // A file that can't be read may be anybody's.
+  claim if succeeds {
+    every io.read failed problem { problem.reason is :missing }
+  }
+
   found = io.read(path) catch io.Error { reason: :missing, .. } { return }
   if not (svg.is_drawing(found) or tables.is_report(found) or found == unfinished.bytes) {
     fail InTheWay { name: path.display() }

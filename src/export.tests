@@ -1,5 +1,5 @@
 import json
-import system { FakeDisk }
+import system { FakeDisk, FsError }
 import ./boiler
 import ./design { Design, Section }
 
@@ -35,6 +35,19 @@ test "or something that looks like an export, or quotes one" {
       "It says 100 mm: check this after printing",
     )
   )
+}
+
+test "or a file that can't be read, for whatever reason" {
+  reason = each(FsError.all.filter(other => other is not :missing))
+  name = each("svg", "txt")
+  Fs.files["shop/engine.{name}"] = copy "Lagging is 25 thick.".bytes
+  before = copy Fs.files
+
+  // The drawing is read first.
+  if name == "txt" { Fs.read.answer_next(:failed(:missing)) }
+  Fs.read.answer_next(:failed(reason))
+  expect export_barrel() fails io.Error { .. }
+  expect Fs.files == before
 }
 
 fn check_replaced() {

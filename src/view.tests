@@ -253,6 +253,15 @@ test "an export leaves the fitter's own notes alone, and says why" {
   expect text.contains("Not exported: patterns/engine.txt isn't an export")
 }
 
+test "it leaves them alone if the disk fails as they're read" {
+  Fs.files["patterns/engine.txt"] = copy "Lagging is 25 thick.".bytes
+  Fs.read.answer_next(:failed(:missing))  // There's no drawing.
+  Fs.read.answer_next(:failed(:other))
+  expect text_after("e").contains("The export failed")
+  expect Fs.files["patterns/engine.txt"] == "Lagging is 25 thick."
+  expect not Fs.files.has("patterns/engine.svg")
+}
+
 test "a decimal comma doesn't make a number ten times as large" {
   (screen, text) = typing("812,5\r")
   expect screen.app.design().sections[0].length == 1000
