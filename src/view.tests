@@ -272,7 +272,14 @@ test "Enter never takes a number other than the one that was typed" {
   commands = "bcdpxursztje?q"
   stray = Char(u8(each(32..127)))
   if stray.is_digit() or stray == '.' or commands.chars.any(key => key == stray) { return }
-  expect design_after("12{stray}{each("", "5")}\r") == Design.sample()
+  begun = each("1", "12", "123", "1.")
+  expect design_after("{begun}{stray}{each("", "5")}\r") == Design.sample()
+}
+
+test "a space after the first digit isn't dropped" {
+  (screen, text) = typing("1 250\r")
+  expect screen.app.design().sections[0].length == 1000
+  expect text.contains("Length needs a number")
 }
 
 test "nor does it take the end of one that began with a comma, or had a fraction" {
