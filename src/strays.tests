@@ -1,4 +1,5 @@
 // Joins the points in the tables with a straightedge, and compares that with the true curve.
+import math { tau }
 import vectors { vec2 }
 import ./boiler { circle_at, hilly, mm, on_boiler, radians }
 import ./design { Design, Section, Upright }
@@ -83,4 +84,37 @@ test "so is one that nearly overhangs, wherever its seam is" (radius: u8, gap: u
 test "so is a small pipe whose foot comes almost to a point" {
   pipe = Upright { kind: :pipe, position: 500, diameter: 44, height: 300, offset: 277.93, seam: 12 }
   check_strays(Design { ..barrel, uprights: [pipe], overlap: 0, tolerance: 2 })
+}
+
+// How far round an upright it is from its seam to each place where it passes over a ring.
+fn ring_crossings(design: Design, upright: Upright) -> List<F64> {
+  radius = to_float(upright.diameter) / 2.0
+  var crossings = List<F64>(), ring: Mm = 0
+  for section in design.sections {
+    ring += section.length
+    if (upright.position - ring).abs() * 2 >= upright.diameter { continue }
+    bearing = (to_float(upright.position - ring) / radius).acos()
+    for side in [bearing, tau - bearing] {
+      crossings.push((side - radians(upright.seam) + tau) % tau * radius)
+    }
+  }
+
+  crossings
+}
+
+test "every overlap has a point wherever it crosses a ring" (seed: u64, overlap: u8) {
+  design = Design { ..hilly(seed), overlap: mm(1 + Int(overlap)), tolerance: 5 }
+  for piece in Jacket(design).pieces {
+    :upright(index) = piece.part else continue
+    upright = design.uprights[index]
+    girth = to_float(upright.diameter) / 2.0 * tau
+    listed = piece.lines
+      .filter(line => line.title == "Overlap")
+      .flat_map(line => line.measured_points())
+      .filter(point => point.down > 0)
+    for crossing in ring_crossings(design, upright) {
+      if crossing > to_float(design.overlap) { continue }
+      expect listed.any(point => (to_float(point.across) - girth - crossing).abs() < 0.00501)
+    }
+  }
 }

@@ -36,6 +36,15 @@ test "every mark and corner of every piece is in its tables" {
   }
 }
 
+test "a dome's overlap has a point in its table where it crosses a ring" {
+  var design = Design.sample()
+  (design.uprights[0].position, design.uprights[0].seam) = (1000, 85)
+  jacket = Jacket(design)
+  (_, some(overlap)) = for_piece(jacket, jacket.pieces[2]).cut_text("Overlap (cut)")
+    else panic("the dome has an overlap")
+  expect rows(overlap).any(row => row.starts_with("- 1082.98 308.89"))
+}
+
 test "the whole report compares the edges, and flags a piece at the top and on its own page" {
   var design = Design.sample()
   design.sheet.length = 2100
