@@ -1,8 +1,7 @@
 # Notes
 
 ## Open questions
-- Should a section be flagged if two uprights part it between them? It isn't, since a flag needs one upright that reaches both rings. Two that touch each other, and each reach one ring, leave its pattern joined only at a point.
-- Should a template say that its section is cut through, as it does if it's too large? It doesn't, since the patterns weren't to change. The tables say so.
+- Should a panel be flagged if a hole crosses both its seams? That parts it into a front piece and a rear piece. It isn't flagged, since being cut through goes by the section's rings, and the new fault needs all four corners in the hole. `f` can choose such a count.
 
 ## Rules that must always hold
 1. A pattern, rolled up, is the shape that I drew, and not its mirror image.
@@ -14,22 +13,33 @@
 7. My design is never lost, and neither a save nor an export overwrites something else.
 8. An exported section's overlap is never narrower than I asked, square to its seam, except where a hole cuts it.
 9. A section that a hole cuts through is never exported until I've been told.
+10. A section's panels, fastened together, are the shape that I drew. Overlaps and holes aside, they cover every part of it exactly once, and every seam has one overlap of my full width.
+11. Every rule that holds for a piece holds for each panel.
+12. A design with one panel in every section exports exactly as it did before there were panels.
 
 ## Other rules
 - A section starts at the diameter where the last one ended, so a step is drawn as a short cone. Changing a barrel's diameter changes the barrels joined to it, and the ends of the cones that they meet. Adding a cone changes the diameter behind it, and so does removing one, unless it's the first section.
-- Sections butt together, as they do under a boiler band, and an upright butts against its hole. Each section has one seam, so one whose girth is more than the sheet is flagged, and isn't split.
+- Sections butt together, as they do under a boiler band, and an upright butts against its hole.
+- A section has from 1 to 12 panels, and an upright is one piece. A new section has 1, and so does a saved one without `panels`. The arrows change the count by one, whatever the step. If the selected panel goes, the section's last one is selected.
+- The seams are at equal angles from the section's seam. Panel a begins there and runs clockwise, as seen from the rear, then b, and so on. Each panel's seam line meets the next one's seam edge, and the last meets the first. A section of one panel has no letter.
+- Points are rounded to a hundredth, so a barrel's panels can differ by 0.01 mm. That way their widths add up to its girth.
+- `f` gives the selected section the fewest panels at which none is too large, lacks room for its overlap or lies in a hole. It leaves the seam alone, and heeds no other flag. If the section has that count already, there's nothing to undo.
 - A cone is centered, or keeps its bottom or its top level.
 - A section's seam is in degrees from the top, clockwise as seen from the rear. An upright's is from the front, counterclockwise as seen from above. Left and right are as seen from the rear.
 - An upright stands on top of the boiler, and may be set to one side. Its position is from the front of the boiler, and stays the same when sections change. Its height is from the boiler's top line at that position. Its hole has no clearance.
 - A dome has no cap, so only its wall gets a pattern.
-- These are faults, which can be drawn but not exported: an upright that runs past an end, overhangs a side, runs into another or doesn't clear the top line; an overlap that can't reach its width before it goes right round a piece, or closes a cone's pattern into a ring; and edges that can't meet the tolerance.
+- These are faults, which can be drawn but not exported: an upright that runs past an end, overhangs a side, runs into another or doesn't clear the top line; an overlap that can't reach its width before the next panel's seam line, which on a lone piece is right round, or that closes its own pattern into a ring; a panel that lies in a hole; and edges that can't meet the tolerance.
+- A panel lies in a hole if its section has several, and its four corners, overlap aside, are all in one hole or on its edge. An upright that can't stand has no hole.
+- Being too large, lacking room for an overlap and lying in a hole are flags on a panel. Being cut through and missing the tolerance are flags on the section, which are listed once, and show with each of its panels.
 - A section is flagged as cut through by each upright that reaches both its front and its rear, where just touching counts. That goes by the upright's position and diameter alone, even if it's at fault. The flag isn't a fault: like a piece that's too large, it shows on the screen, under `j` and in the tables, and `e` asks first. One question lists every flag of both kinds, scrolling if need be, and one `y` answers it.
-- One overlap serves every piece. On a cone it carries on round, and widens with the diameter. It goes just far enough that its corner at the smaller end is the stated width from the seam line, measured on the flat pattern, square to that line, which is extended if need be. The tables give its corners, a point at least every 15 degrees, one wherever it crosses a ring, and enough more that straight lines between them stay within the tolerance of the curve.
-- A joint has from 12 to 2,880 equal divisions: enough that straight lines between its marks stay within the tolerance of the curve, and give lengths that agree within it. A ring also has a mark at each seam, and a hole has one wherever it crosses a ring, a seam or the edge of an overlap.
+- Two uprights that touch each other, and each reach one ring, don't flag a section as cut through, though they leave its pattern joined only at a point.
+- A template says if its piece is too large, but not if its section is cut through. The tables say both.
+- One overlap serves every piece, and each panel has it beyond its own seam line. On a cone it carries on round, and widens with the diameter. It goes just far enough that its corner at the smaller end is the stated width from the seam line, measured on the flat pattern, square to that line, which is extended if need be. The tables give its corners, a point at least every 15 degrees, one wherever it crosses a ring, and enough more that straight lines between them stay within the tolerance of the curve.
+- A joint has from 12 to 2,880 equal divisions: enough that straight lines between its marks stay within the tolerance of the curve, and give lengths that agree within it. A ring also has a mark at every seam of both its sections, and a hole has one wherever it crosses a ring, a seam or the edge of an overlap. Each side of a ring, and each hole, is measured over all its panels, without the overlaps.
 - Marks are numbered through the whole jacket, so a change can renumber them. Don't mix pieces from different exports.
 - On a template, a number shrinks to stay on its own side of a narrow strip, down to 1 mm high. On a strip under 8 mm wide, go by the tables.
 - Where a hole bites into an edge, the whole edge is still drawn and listed, to mark out from.
-- A blank is tried along the sheet and across it, with no margin, and never at a slant. A cone lies with the ends of its front edge level, overlap included.
+- A blank is tried along the sheet and across it, with no margin, and never at a slant. A cone, or a panel of one, lies with the ends of its front edge level, overlap included.
 - An export replaces the last one of the same name in its folder, without asking, even if that came from another design with the same file name. If any other file has one of its names, or a file there can't be read, nothing is exported. One that's refused leaves the last one as it was. If it stops partway, its tables say only that it didn't finish.
 - A changed design is saved within a second, and at the end. If the disk fails, or something else has changed the file, the screen says so, and the save is tried again each second. If it still fails at the end, the design is printed, and the exit code is 1. The same happens if a changed design was saved, but is no longer in its file at the end.
 - A typed number counts only at Enter, which refuses one that has a comma, a space or a unit in it. A key that's a command drops the number, and does its usual job.
