@@ -1,4 +1,6 @@
+import codec
 import json
+import sha256
 import system { FakeDisk, FsError }
 import ./boiler
 import ./design { Design, Section }
@@ -69,4 +71,17 @@ test "an export replaces one that stopped at any step" {
   export_barrel() catch _ {}
   Fs.failing_changes = []
   check_replaced()
+}
+
+// The digest is of what the program wrote before a section could have several panels.
+test "designs with one panel in every section are exported as they always were" {
+  var exports = sha256.Sha256.new()
+  for design in [Design.sample()] + List.filled_by(20, seed => boiler.hilly(u64(seed))) {
+    patterns = Jacket(design)
+    exports.add(svg.draw(patterns))
+    exports.add(tables.for_jacket(patterns))
+  }
+
+  expect codec.hex(exports.digest())
+    == "32895bb3d981e741d030acb4ef593a2886f9ed968aefcd67f412ee169b2d8aea"
 }
