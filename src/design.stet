@@ -99,6 +99,9 @@ pub Design is Json { is_saved = true }
 // A section or an upright, by its index in the design.
 pub type Part = section(Size) | upright(Size)
 
+// One piece of metal: a part, and which of its panels it is. An upright has only panel 0.
+pub data PieceId { part: Part, panel: Size = 0 }
+
 // A traction engine's boiler, for a new design to start from.
 pub fn Design.sample() -> Design {
   Design {

@@ -38,7 +38,7 @@ fn section_figure(sheet: Panel, pen: Pen) -> Figure {
   seam = wrap.to_radians(sheet.wrap.seam)
   is_far_side = 0 < sheet.wrap.seam < wrap.full_turn / 2
   Figure {
-    part: sheet.part,
+    part: sheet.id.part,
     strokes: [
       Stroke { points: [top[0], top[1], bottom[1], bottom[0], top[0]], pen },
       Stroke {

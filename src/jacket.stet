@@ -1,7 +1,7 @@
 // The whole jacket, unrolled: a pattern for each part of a design, and the joints between them.
 part proofs/jacket
 
-import ./design { Cut, Design, Part }
+import ./design { Cut, Design, Part, PieceId }
 import ./joint { Joint, Layout }
 import ./measure { Tolerance, to_mm }
 import ./panel { Panel }
@@ -62,8 +62,10 @@ pub spec fn do_meet(design: Design, one: Edge, other: Edge) -> Bool {
   (sections, uprights) = (design.sections.size, design.uprights.size)
   match (one, other) {
     (:lower(:section(front)), :upper(:section(rear))) => rear == front + 1 and rear < sections
-    (:seam_start(:section(a)), :seam_end(:section(b))) => a == b and a < sections
-    (:seam_start(:upright(a)), :seam_end(:upright(b))) => a == b and a < uprights
+    (:seam_start(a), :seam_end(b)) => a == b and a.panel == 0 and match a.part {
+      :section(index) => index < sections
+      :upright(index) => index < uprights
+    }
     (:lower(:upright(a)), :hole(b)) => a == b and a < uprights
     else => false
   }
@@ -71,7 +73,7 @@ pub spec fn do_meet(design: Design, one: Edge, other: Edge) -> Bool {
 
 // What has been laid out so far. Marks are numbered through the whole jacket.
 type Draft {
-  lines: Map<Part, List<Line>> = Map(),
+  lines: Map<PieceId, List<Line>> = Map(),
   joints: List<Joint> = [],
   faults: List<Flag> = [],
   next_mark: Int = 1,
@@ -86,14 +88,14 @@ fn Draft.add(edit self, take layout: Layout) {
   proved require layout.is_numbered_from(@next_mark)
   claim @joints == old @joints + [layout.joint] and @faults == old @faults
 
-  for line in take layout.lines { @lines.get_or_insert(line.part, []).push(line) }
+  for line in take layout.lines { @lines.get_or_insert(line.piece, []).push(line) }
   @joints.push(layout.joint)
   @next_mark += layout.mark_count
 }
 
 fn Draft.add_sections(edit self, design: Design, panels: [Panel]) {
   claim has_rings(@joints, panels.size)
-  claim every sheet in panels { has_seam(@joints, sheet.part) }
+  claim every sheet in panels { has_seam(@joints, sheet.id.part) }
 
   for index in 0..panels.size + 1 {
     invariant has_rings(@joints, min(index, panels.size))
@@ -102,14 +104,14 @@ fn Draft.add_sections(edit self, design: Design, panels: [Panel]) {
   }
 
   for sheet in panels {
-    some([front, rear]) = @lines.get(sheet.part) else panic("a section lies between two rings")
+    some([front, rear]) = @lines.get(sheet.id) else panic("a section lies between two rings")
     (front_mark, rear_mark) = (first_mark(front), first_mark(rear))
     @add(joint.refine(design.tolerance, count => {
-      sheet.seam(front_mark, rear_mark, count).lay_out(sheet.part, sheet.name, 0)
+      sheet.seam(front_mark, rear_mark, count).lay_out(sheet.id, sheet.name, 0)
     }))
 
     if sheet.is_overlap_too_long {
-      @faults.push(Flag { part: sheet.part, message: Flaw.overlap_too_long.message })
+      @faults.push(Flag { part: sheet.id.part, message: Flaw.overlap_too_long.message })
     }
   }
 }
@@ -176,7 +178,7 @@ pub fn Jacket.new(take design: Design) -> Jacket {
     meeting_has_joint(design, draft.joints, one, other)
   }
 
-  pieces = draft.lines.map((part, lines) => Piece(part, design.name_of(part), lines))
+  pieces = draft.lines.map((id, lines) => Piece(id, design.name_of(id.part), lines))
 
   // The joints are measured again, so that what's checked is what's exported.
   lengths = pattern.edge_lengths(pieces)
@@ -199,7 +201,7 @@ fn disagreements(joints: [Joint], tolerance: Tolerance) -> List<Flag> {
 pub fn Jacket.flags(self) -> List<Flag> {
   claim every piece in @pieces {
     piece.fits(@design.sheet)
-      or any flag in result { flag.part == piece.part and flag.kind is :too_large }
+      or any flag in result { flag.part == piece.id.part and flag.kind is :too_large }
   }
 
   claim every cut: Cut {
@@ -218,7 +220,7 @@ pub fn Jacket.flags(self) -> List<Flag> {
   }
 
   too_large = @pieces.filter(piece => not piece.fits(@design.sheet)).map(piece => Flag {
-    part: piece.part,
+    part: piece.id.part,
     message: "is too large for the sheet: it needs {piece.blank.across} x {piece.blank.down}",
     kind: :too_large,
   })
@@ -236,5 +238,5 @@ pub fn Jacket.describe(self, flag: Flag) -> Text { "{@design.name_of(flag.part)}
 
 // An upright that can't stand on the boiler has no piece.
 pub fn Jacket.piece(self, part: Part) -> read Piece? {
-  @pieces.first_where(piece => piece.part == part)
+  @pieces.first_where(piece => piece.id.part == part)
 }

@@ -222,7 +222,7 @@ test "edges that differ by more than the tolerance are a fault" {
 // Measures the lines with this title, from mark to mark, on one piece or on all.
 fn ruler(jacket: Jacket, part: Part?, title: Str) -> F64 {
   var length = 0.0
-  for piece in jacket.pieces.filter(piece => part is none or part == piece.part) {
+  for piece in jacket.pieces.filter(piece => part is none or part == piece.id.part) {
     for line in piece.lines.filter(line => line.title == title) {
       marks = line.points.filter(point => point.label is :mark(_))
       for index in 1..marks.size {
@@ -243,7 +243,7 @@ test "there's a joint for each meeting and each end, with the lengths that a rul
   girths = [0, last + 1].map(ring => math.pi * measure.to_float(design.ring_diameter(ring)))
   var expected = Map<Text, (F64, F64)>()
   for piece in jacket.pieces {
-    (name, part) = (piece.name, piece.part)
+    (name, part) = (piece.name, piece.id.part)
     expected["{name} seam"] = (ruler(jacket, part, "Seam edge"), ruler(jacket, part, "Seam line"))
     :section(index) = part else {
       hole = ruler(jacket, none, "Hole for {name}")
@@ -257,7 +257,7 @@ test "there's a joint for each meeting and each end, with the lengths that a rul
       expected["{name} rear end"] = (rear, girths[1])
     } else {
       next = jacket.pieces[index + 1]
-      expected["{name} to {next.name}"] = (rear, ruler(jacket, next.part, "Front edge"))
+      expected["{name} to {next.name}"] = (rear, ruler(jacket, next.id.part, "Front edge"))
     }
   }
 

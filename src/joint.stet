@@ -1,7 +1,7 @@
 // Where two edges meet, and how many marks they need to agree.
 import math { tau }
 import vectors { Vec2 }
-import ./design { Part }
+import ./design { Part, PieceId }
 import ./measure { Mm, Tolerance, to_float, to_mm }
 import ./pattern { Edge, Label, Line, Point }
 
@@ -94,26 +94,26 @@ pub fn lap_curve(lap: F64, count: Size, bends: [F64], edge: fn(F64) -> Vec2<F64>
 // the outline of the overlap beyond that, which is empty if there's none.
 pub data Seam { start: List<Point>, end: List<Point>, overlap: List<Point> }
 
-pub fn Seam.lay_out(self, part: Part, name: Str, new_marks: Size) -> Layout {
-  claim result.joint.joins(:seam_start(part), :seam_end(part))
+pub fn Seam.lay_out(self, piece: PieceId, name: Str, new_marks: Size) -> Layout {
+  claim result.joint.joins(:seam_start(piece), :seam_end(piece))
   claim result.mark_count == new_marks and every line in result.lines { line.role.is_seam() }
 
-  start = Line { part, title: "Seam edge", role: :seam_edge, points: @start }
+  start = Line { piece, title: "Seam edge", role: :seam_edge, points: @start }
   end = if @overlap.is_empty() {
-    Line { part, title: "Far seam edge", role: :far_seam_edge, points: @end }
+    Line { piece, title: "Far seam edge", role: :far_seam_edge, points: @end }
   } else {
-    Line { part, title: "Seam line", role: :guide, points: @end }
+    Line { piece, title: "Seam line", role: :guide, points: @end }
   }
 
   var lines: List<Line> = [start, end]
   if not @overlap.is_empty() {
-    lines.push(Line { part, title: "Overlap", role: :overlap, points: @overlap })
+    lines.push(Line { piece, title: "Overlap", role: :overlap, points: @overlap })
   }
 
   numbers = @start.filter_map(point => if point.label is :mark(number) { "{number}" } else { none })
   joint = Joint {
-    part,
-    edges: (:seam_start(part), :seam_end(part)),
+    part: piece.part,
+    edges: (:seam_start(piece), :seam_end(piece)),
     title: "{name} seam",
     marks: numbers.join(", "),
     lengths: (to_mm(start.marked_length()), to_mm(end.marked_length())),

@@ -80,7 +80,7 @@ fn rounding_at(piece: Piece, point: Point) -> F64 {
 fn check_widths(jacket: Jacket) {
   design = jacket.design
   for index, piece in jacket.pieces[..design.sections.size] {
-    if design.overlap == 0 or jacket.faults.has(Flag { part: piece.part, message: no_room }) {
+    if design.overlap == 0 or jacket.faults.has(Flag { part: piece.id.part, message: no_room }) {
       continue
     }
 

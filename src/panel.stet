@@ -1,7 +1,7 @@
 // The sheet that wraps one section: its shell, opened at the seam, with the overlap added.
 import math { tau }
 import vectors { Vec2, vec2 }
-import ./design { Design, Part }
+import ./design { Design, PieceId }
 import ./measure { Overlap, to_float }
 import ./pattern { Line, Point }
 import ./shell { Shell }
@@ -9,7 +9,7 @@ import ./wrap { Angle, Wrap, full_turn }
 import ./joint
 
 pub type Panel {
-  pub readonly part: Part,
+  pub readonly id: PieceId,
   pub readonly name: Text,
   pub readonly shell: Shell,
   pub readonly wrap: Wrap,
@@ -21,7 +21,7 @@ pub type Panel {
 
 pub fn panels_of(design: Design) -> List<Panel> {
   claim result.size == design.sections.size
-  claim every index, sheet in result { sheet.part == :section(index) }
+  claim every index, sheet in result { sheet.id == PieceId { part: :section(index) } }
 
   shells = shell.shells_of(design)
   List.filled_by(shells.size, index => Panel(design, index, shells[index]))
@@ -40,7 +40,7 @@ fn Panel.new(design: Design, index: Size, surface: Shell) -> Panel {
   chord = surface.unroll(surface.front, wrap.to_radians(seam + wrapping.end())) - start
   tilt = chord.y.atan2(chord.x)
   Panel {
-    part: :section(index),
+    id: PieceId { part: :section(index) },
     name: design.name_of(:section(index)),
     shell: surface,
     wrap: wrapping,

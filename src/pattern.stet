@@ -1,6 +1,6 @@
 // Flat patterns: the lines to mark on the metal, and the blank that holds them.
 import vectors { Vec2, vec2 }
-import ./design { Part, Sheet }
+import ./design { Part, PieceId, Sheet }
 import ./measure { Mm, to_float, to_mm }
 
 // A curve is drawn with this many straight steps from one mark to the next.
@@ -37,22 +37,22 @@ pub type Role =
 // A seam's marks are at its ends, where the edges have them already.
 pub fn Role.is_seam(self) -> Bool { self is :seam_edge | :far_seam_edge | :guide | :overlap }
 
-// One side of a joint. A hole may be made of several lines, on several pieces.
-pub type Edge = upper(Part) | lower(Part) | seam_start(Part) | seam_end(Part) | hole(Size)
+// One side of a joint. A hole, or a side of a ring, may be made of several lines on several pieces.
+pub type Edge = upper(Part) | lower(Part) | seam_start(PieceId) | seam_end(PieceId) | hole(Size)
 
-// The edge that a line of this part belongs to. What's in the overlap meets nothing.
-fn Role.edge(self, part: Part) -> Edge? {
+// The edge that a line of this piece belongs to. What's in the overlap meets nothing.
+fn Role.edge(self, piece: PieceId) -> Edge? {
   match self {
-    :upper_edge => :upper(part)
-    :lower_edge => :lower(part)
-    :seam_edge => :seam_start(part)
-    :far_seam_edge | :guide => :seam_end(part)
+    :upper_edge => :upper(piece.part)
+    :lower_edge => :lower(piece.part)
+    :seam_edge => :seam_start(piece)
+    :far_seam_edge | :guide => :seam_end(piece)
     :hole(upright) => :hole(upright)
     :overlap | :overlap_hole(_) => none
   }
 }
 
-pub data Line { part: Part, title: Text, role: Role, points: List<Point> }
+pub data Line { piece: PieceId, title: Text, role: Role, points: List<Point> }
 
 pub spec fn Line.has_mark(self, number: Int) -> Bool {
   any point in @points { point.label is :mark(other) and other == number }
@@ -156,7 +156,7 @@ pub spec fn lies_within(lines: [Line], across: Mm, down: Mm) -> Bool {
 }
 
 pub type Piece {
-  pub readonly part: Part,
+  pub readonly id: PieceId,
   pub readonly name: Text,
   pub readonly lines: List<Line>,
   pub readonly blank: Blank,
@@ -165,12 +165,12 @@ pub type Piece {
   claim @blank.across >= 0 and @blank.down >= 0
 
 // Moves the lines into the smallest blank that holds them as they're turned.
-pub fn Piece.new(part: Part, name: Str, lines: [Line]) -> Piece {
+pub fn Piece.new(id: PieceId, name: Str, lines: [Line]) -> Piece {
   points = lines.flat_map(line => line.points)
   left = points.map(point => point.across).min() else panic("a piece has an outline")
   top = points.map(point => point.down).min() else panic("a piece has an outline")
   moved = lines.map(line => line.measured_from(left, top))
-  Piece { part, name, blank: blank_for(moved), lines: moved }
+  Piece { id, name, blank: blank_for(moved), lines: moved }
 }
 
 fn Line.measured_from(self, left: Mm, top: Mm) -> Line {
@@ -196,7 +196,7 @@ pub fn edge_lengths(pieces: [Piece]) -> Map<Edge, F64> {
   var lengths = Map<Edge, F64>()
   for piece in pieces {
     for line in piece.lines {
-      edge = line.role.edge(piece.part) else continue
+      edge = line.role.edge(piece.id) else continue
       lengths.get_or_insert(edge, 0.0) += line.marked_length()
     }
   }

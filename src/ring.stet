@@ -44,7 +44,7 @@ fn edge(panel: Panel, role: Role, x: F64, angles: [Angle], first_mark: Int) -> L
     .map(stop => (wrap.to_radians(stop.place), Label.mark(first_mark + stop.index)))
   points = pattern.follow(stops, round => panel.unroll(x, round))
   title = if role is :upper_edge { "Front edge" } else { "Rear edge" }
-  Line { part: panel.part, title, role, points }
+  Line { piece: panel.id, title, role, points }
 }
 
 fn edges_at(ring: Size, section_count: Size) -> (Edge, Edge?) {
@@ -86,7 +86,7 @@ pub fn lay_out(panels: [Panel], ring: Size, divisions: Size, first_mark: Int) ->
   }
 
   meeting = Joint {
-    part: lines[0].part,
+    part: lines[0].piece.part,
     edges: edges_at(ring, panels.size),
     title,
     marks: "{first_mark}-{first_mark + angles.size - 1}",

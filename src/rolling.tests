@@ -251,7 +251,7 @@ fn check_numbers(places: [(Label, Vec3<F64>)]) {
 
 fn check_rolled_up(design: Design) {
   jacket = Jacket(design)
-  expect jacket.pieces.map(piece => piece.part) == design.parts()
+  expect jacket.pieces.map(piece => piece.id.part) == design.parts()
 
   var feet = List<(Label, Vec3<F64>)>(), places = List<(Label, Vec3<F64>)>()
   for index, upright in design.uprights {
@@ -281,8 +281,8 @@ fn mismatches(jacket: Jacket) -> List<F64> {
   var spans = Map<(Int, Int), List<(Size, F64)>>(), edge_count = 0
   for line in jacket.pieces.flat_map(piece => piece.lines) {
     if line.title.contains("overlap") or line.title == "Top edge" { continue }
-    if line.title == "Front edge" and line.part == :section(0) { continue }
-    if line.title == "Rear edge" and line.part == last { continue }
+    if line.title == "Front edge" and line.piece.part == :section(0) { continue }
+    if line.title == "Rear edge" and line.piece.part == last { continue }
     along = marks(line)
     for index in 1..along.size {
       ((a, from), (b, to)) = (along[index - 1], along[index])

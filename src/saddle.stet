@@ -121,7 +121,7 @@ fn Stretch.line(self, upright: Tube) -> Line {
     ("", Role.hole(upright.index))
   }
 
-  Line { part: sheet.part, title: "Hole for {upright.name}{suffix}", role, points }
+  Line { piece: sheet.id, title: "Hole for {upright.name}{suffix}", role, points }
 }
 
 pub fn lay_out(upright: Tube, divisions: Size, first_mark: Int) -> Layout {
@@ -148,7 +148,7 @@ pub fn lay_out(upright: Tube, divisions: Size, first_mark: Int) -> Layout {
   })
 
   points = pattern.follow(stops, round => upright.unroll_foot(round))
-  foot = Line { part: upright.part(), title: "Foot", role: :lower_edge, points }
+  foot = Line { piece: upright.piece(), title: "Foot", role: :lower_edge, points }
   found = stretches(upright, stops)
   holes = found.map(stretch => stretch.line(upright))
   lines = [foot] + holes

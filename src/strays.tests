@@ -36,7 +36,7 @@ fn true_stray(design: Design, upright: Upright, points: [Point]) -> F64 {
 
 fn check_strays(design: Design) {
   for piece in Jacket(design).pieces {
-    :upright(index) = piece.part else continue
+    :upright(index) = piece.id.part else continue
     for line in piece.lines.filter(line => line.title is "Foot" | "Overlap") {
       below_top = line.measured_points().filter(point => point.down > 0)
       stray = true_stray(design, design.uprights[index], below_top)
@@ -105,7 +105,7 @@ fn ring_crossings(design: Design, upright: Upright) -> List<F64> {
 test "every overlap has a point wherever it crosses a ring" (seed: u64, overlap: u8) {
   design = Design { ..hilly(seed), overlap: mm(1 + Int(overlap)), tolerance: 5 }
   for piece in Jacket(design).pieces {
-    :upright(index) = piece.part else continue
+    :upright(index) = piece.id.part else continue
     upright = design.uprights[index]
     girth = to_float(upright.diameter) / 2.0 * tau
     listed = piece.lines

@@ -4,7 +4,7 @@
 // from above, with the x and y of shell.stet.
 import math { tau }
 import vectors { Vec2, vec2 }
-import ./design { Design, Part }
+import ./design { Design, Part, PieceId }
 import ./joint { Layout, Seam }
 import ./measure { to_float }
 import ./panel { Panel }
@@ -68,6 +68,8 @@ pub fn Tube.new(design: Design, index: Size, all_panels: [Panel]) -> Tube {
 
 pub fn Tube.part(self) -> Part { :upright(@index) }
 
+pub fn Tube.piece(self) -> PieceId { PieceId { part: @part() } }
+
 fn Tube.overhangs(self, shell: Shell) -> Bool {
   center = vec2(@center.x, @center.y.abs())
   if shell.front <= center.x <= shell.rear and center.y >= shell.radius_at(center.x) { return true }
@@ -105,7 +107,7 @@ pub fn Tube.unroll_foot(self, round: F64) -> Vec2<F64> {
 
 // Lays out the straight edges: the top, and the seam, which takes a new mark at its upper end.
 pub fn Tube.lay_out_seam(self, foot_mark: Int, top_mark: Int, divisions: Size) -> Layout {
-  claim result.joint.joins(:seam_start(:upright(@index)), :seam_end(:upright(@index)))
+  claim result.joint.joins(:seam_start(@piece()), :seam_end(@piece()))
   claim result.is_numbered_from(top_mark)
 
   girth = @radius * tau
@@ -117,9 +119,9 @@ pub fn Tube.lay_out_seam(self, foot_mark: Int, top_mark: Int, divisions: Size) -
     overlap: if @lap_angle == 0.0 { [] } else { @overlap_outline(divisions) },
   }
 
-  var layout = seam.lay_out(@part(), @name, 1)
+  var layout = seam.lay_out(@piece(), @name, 1)
   layout.lines.push(Line {
-    part: @part(),
+    piece: @piece(),
     title: "Top edge",
     role: :upper_edge,
     points: [top_start, top_end],

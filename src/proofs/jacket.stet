@@ -14,7 +14,7 @@ spec fn has_rings(joints: [Joint], count: Int) -> Bool {
 }
 
 spec fn has_seam(joints: [Joint], part: Part) -> Bool {
-  has_joint(joints, :seam_start(part), :seam_end(part))
+  has_joint(joints, :seam_start(PieceId { part }), :seam_end(PieceId { part }))
 }
 
 spec fn has_saddle(joints: [Joint], index: Size) -> Bool {
@@ -33,8 +33,7 @@ proof fn meeting_has_joint(design: Design, joints: [Joint], one: Edge, other: Ed
 
   match (one, other) {
     (:lower(:section(_)), :upper(:section(rear))) => prove has_joint(joints, :lower(:section(rear - 1)), :upper(:section(rear)))
-    (:seam_start(:section(index)), _) => prove has_seam(joints, :section(index))
-    (:seam_start(:upright(index)), _) => prove has_seam(joints, :upright(index))
+    (:seam_start(piece), _) => prove has_seam(joints, piece.part)
     (_, :hole(index)) => prove has_saddle(joints, index)
     else => {}
   }
