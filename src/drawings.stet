@@ -2,9 +2,9 @@
 import math { pi, tau }
 import vectors { Vec2, vec2 }
 import extra/tui { Frame, Style }
+import ./course { Course }
 import ./design { Design, Part }
 import ./measure { to_float }
-import ./panel { Panel }
 import ./pattern { Piece, Role }
 import ./plot { Pen, Plot, Window }
 import ./tube { Tube }
@@ -33,31 +33,28 @@ data Figure { part: Part, strokes: List<Stroke>, middle: Vec2<F64>, width: F64 }
 
 fn side(x: F64, z: F64) -> Vec2<F64> { vec2(x, -z) }
 
-fn section_figure(sheet: Panel, pen: Pen) -> Figure {
-  (top, bottom) = (line_along(sheet, 0.0), line_along(sheet, pi))
-  seam = wrap.to_radians(sheet.wrap.seam)
-  is_far_side = 0 < sheet.wrap.seam < wrap.full_turn / 2
+fn section_figure(section: Course, pen: Pen) -> Figure {
+  (top, bottom) = (line_along(section, 0.0), line_along(section, pi))
+  seams = section.panels.map(sheet => Stroke {
+    points: line_along(section, wrap.to_radians(sheet.wrap.seam)),
+    pen: Pen { style: seam_style, is_dashed: 0 < sheet.wrap.seam < wrap.full_turn / 2 },
+  })
+
   Figure {
-    part: sheet.id.part,
-    strokes: [
-      Stroke { points: [top[0], top[1], bottom[1], bottom[0], top[0]], pen },
-      Stroke {
-        points: line_along(sheet, seam),
-        pen: Pen { style: seam_style, is_dashed: is_far_side },
-      },
-    ],
+    part: section.part,
+    strokes: [Stroke { points: [top[0], top[1], bottom[1], bottom[0], top[0]], pen }] + seams,
     middle: top[0].mix(bottom[1], 0.5),
-    width: sheet.shell.length(),
+    width: section.shell.length(),
   }
 }
 
-fn line_along(sheet: Panel, angle: F64) -> List<Vec2<F64>> {
-  shell = sheet.shell
+fn line_along(section: Course, angle: F64) -> List<Vec2<F64>> {
+  shell = section.shell
   [shell.front, shell.rear].map(x => side(x, shell.axis_at(x) + shell.radius_at(x) * angle.cos()))
 }
 
-fn upright_figure(design: Design, index: Size, panels: [Panel], pen: Pen) -> Figure {
-  standing = Tube(design, index, panels) catch _ { return flawed_figure(design, index, panels) }
+fn upright_figure(design: Design, index: Size, courses: [Course], pen: Pen) -> Figure {
+  standing = Tube(design, index, courses) catch _ { return flawed_figure(design, index, courses) }
   bearing = design.uprights[index].seam
   to_front = -wrap.to_radians(wrap.from_bearing(bearing))
   foot = List.filled_by(foot_steps + 1, step => {
@@ -85,10 +82,10 @@ fn upright_figure(design: Design, index: Size, panels: [Panel], pen: Pen) -> Fig
 }
 
 // An upright that can't stand has no foot, so it's a box at the height of the nearest top line.
-fn flawed_figure(design: Design, index: Size, panels: [Panel]) -> Figure {
+fn flawed_figure(design: Design, index: Size, courses: [Course]) -> Figure {
   upright = design.uprights[index]
   (x, radius) = (to_float(upright.position), to_float(upright.diameter) / 2.0)
-  shell = panels[panel.index_at(panels, x)].shell
+  shell = courses[course.index_at(courses, x)].shell
   base = shell.top_at(min(x, shell.rear))
   (a, b) = (side(x - radius, base), side(x + radius, base + to_float(upright.height)))
   box = Stroke { points: [a, vec2(a.x, b.y), b, vec2(b.x, a.y), a], pen: flawed_pen }
@@ -96,14 +93,14 @@ fn flawed_figure(design: Design, index: Size, panels: [Panel]) -> Figure {
 }
 
 pub fn side_view(edit frame: Frame, design: Design, selected: Part) {
-  panels = panel.panels_of(design)
+  courses = course.courses_of(design)
 
   // The selected part comes last, so that its lines are on top.
   figures = design.parts().sorted_by(part => part == selected).map(part => {
     pen = if part == selected { selected_pen } else { plain_pen }
     match part {
-      :section(index) => section_figure(panels[index], pen)
-      :upright(index) => upright_figure(design, index, panels, pen)
+      :section(index) => section_figure(courses[index], pen)
+      :upright(index) => upright_figure(design, index, courses, pen)
     }
   })
 

@@ -1,10 +1,10 @@
 // The whole jacket, unrolled: a pattern for each part of a design, and the joints between them.
 part proofs/jacket
 
+import ./course { Course }
 import ./design { Cut, Design, Part, PieceId }
 import ./joint { Joint, Layout }
 import ./measure { Tolerance, to_mm }
-import ./panel { Panel }
 import ./pattern { Edge, Line, Piece }
 import ./ring
 import ./saddle
@@ -93,21 +93,25 @@ fn Draft.add(edit self, take layout: Layout) {
   @next_mark += layout.mark_count
 }
 
-fn Draft.add_sections(edit self, design: Design, panels: [Panel]) {
-  claim has_rings(@joints, panels.size)
-  claim every sheet in panels { has_seam(@joints, sheet.id.part) }
+fn Draft.add_sections(edit self, design: Design, courses: [Course]) {
+  claim has_rings(@joints, courses.size)
+  claim every section in courses { has_seam(@joints, section.part) }
 
-  for index in 0..panels.size + 1 {
-    invariant has_rings(@joints, min(index, panels.size))
+  for index in 0..courses.size + 1 {
+    invariant has_rings(@joints, min(index, courses.size))
 
-    @add(joint.refine(design.tolerance, count => ring.lay_out(panels, index, count, @next_mark)))
+    @add(joint.refine(design.tolerance, count => ring.lay_out(courses, index, count, @next_mark)))
   }
 
-  for sheet in panels {
+  for section in courses { @add_seams(design, section) }
+}
+
+fn Draft.add_seams(edit self, design: Design, section: Course) {
+  for sheet in section.panels {
     some([front, rear]) = @lines.get(sheet.id) else panic("a section lies between two rings")
     (front_mark, rear_mark) = (first_mark(front), first_mark(rear))
     @add(joint.refine(design.tolerance, count => {
-      sheet.seam(front_mark, rear_mark, count).lay_out(sheet.id, sheet.name, 0)
+      sheet.seam(front_mark, rear_mark, count).lay_out(sheet.id, section.name, 0)
     }))
 
     if sheet.is_overlap_too_long {
@@ -116,7 +120,7 @@ fn Draft.add_sections(edit self, design: Design, panels: [Panel]) {
   }
 }
 
-fn Draft.add_upright(edit self, design: Design, index: Size, panels: [Panel]) {
+fn Draft.add_upright(edit self, design: Design, index: Size, courses: [Course]) {
   claim if @faults.is_empty() { (old @faults).is_empty() and has_room(design, index) }
   claim if @faults.is_empty() {
     has_saddle(@joints, index) and has_seam(@joints, :upright(index))
@@ -126,7 +130,7 @@ fn Draft.add_upright(edit self, design: Design, index: Size, panels: [Panel]) {
     if has_joint(old @joints, one, other) { has_joint(@joints, one, other) }
   }
 
-  upright = Tube(design, index, panels) catch flaw {
+  upright = Tube(design, index, courses) catch flaw {
     return @faults.push(Flag { part: :upright(index), message: flaw.message })
   }
 
@@ -152,22 +156,22 @@ pub fn Jacket.new(take design: Design) -> Jacket {
   claim result.design == old design
 
   var draft = Draft {}
-  panels = panel.panels_of(design)
-  draft.add_sections(design, panels)
+  courses = course.courses_of(design)
+  draft.add_sections(design, courses)
   for index in 0..design.uprights.size {
     invariant if draft.faults.is_empty() {
       every done in 0..index { has_room(design, done) }
     }
 
-    invariant has_rings(draft.joints, panels.size)
-    invariant every at in 0..panels.size { has_seam(draft.joints, :section(at)) }
+    invariant has_rings(draft.joints, courses.size)
+    invariant every at in 0..courses.size { has_seam(draft.joints, :section(at)) }
     invariant if draft.faults.is_empty() {
       every done in 0..index {
         has_saddle(draft.joints, done) and has_seam(draft.joints, :upright(done))
       }
     }
 
-    draft.add_upright(design, index, panels)
+    draft.add_upright(design, index, courses)
   }
 
   prove every one: Edge, other: Edge {

@@ -1,16 +1,15 @@
-// The sheet that wraps one section: its shell, opened at the seam, with the overlap added.
+// A sheet that wraps a section, or a share of one: the shell from seam to seam, and the overlap.
 import math { tau }
 import vectors { Vec2, vec2 }
-import ./design { Design, PieceId }
+import ./design { PieceId }
 import ./measure { Overlap, to_float }
 import ./pattern { Line, Point }
 import ./shell { Shell }
-import ./wrap { Angle, Wrap, full_turn }
+import ./wrap { Angle, Span, Wrap }
 import ./joint
 
 pub type Panel {
   pub readonly id: PieceId,
-  pub readonly name: Text,
   pub readonly shell: Shell,
   pub readonly wrap: Wrap,
   // If so, the panel has no overlap, and the jacket reports a fault.
@@ -19,29 +18,15 @@ pub type Panel {
   rotation: Vec2<F64>,
 }
 
-pub fn panels_of(design: Design) -> List<Panel> {
-  claim result.size == design.sections.size
-  claim every index, sheet in result { sheet.id == PieceId { part: :section(index) } }
-
-  shells = shell.shells_of(design)
-  List.filled_by(shells.size, index => Panel(design, index, shells[index]))
-}
-
-// Which of these neighboring panels is at `x`, or nearest to it.
-pub fn index_at(panels: [Panel], x: F64) -> Size {
-  panels[1..].partition_point(panel => panel.shell.front <= x)
-}
-
-fn Panel.new(design: Design, index: Size, surface: Shell) -> Panel {
-  seam = wrap.from_bearing(design.sections[index].seam)
-  lap = lap_angle(surface, seam, design.overlap)
-  wrapping = Wrap { seam, lap: lap else 0 }
-  start = surface.unroll(surface.front, wrap.to_radians(seam))
-  chord = surface.unroll(surface.front, wrap.to_radians(seam + wrapping.end())) - start
+// `room` is how far round the next panel goes, which the overlap lies on.
+pub fn Panel.new(id: PieceId, surface: Shell, share: Wrap, overlap: Overlap, room: Span) -> Panel {
+  lap = lap_angle(surface, share, overlap, room)
+  wrapping = Wrap { ..share, lap: lap else 0 }
+  start = surface.unroll(surface.front, wrap.to_radians(share.seam))
+  chord = surface.unroll(surface.front, wrap.to_radians(share.seam + wrapping.end())) - start
   tilt = chord.y.atan2(chord.x)
   Panel {
-    id: PieceId { part: :section(index) },
-    name: design.name_of(:section(index)),
+    id,
     shell: surface,
     wrap: wrapping,
     is_overlap_too_long: lap is none,
@@ -50,12 +35,15 @@ fn Panel.new(design: Design, index: Size, surface: Shell) -> Panel {
 }
 
 // The overlap carries on round the cone, until its corner at the smaller end is the stated width
-// from the seam line. Returns none if it would go right round first, or if a nearly flat cone's
-// pattern would close up into a ring.
-fn lap_angle(surface: Shell, seam: Angle, overlap: Overlap) -> Angle? {
-  round = surface.angle_to_reach(wrap.to_radians(seam), to_float(overlap))
-  lap = try Angle.of(wrap.from_radians(round))
-  fan = surface.fan(wrap.to_radians(seam + full_turn + lap)) - surface.fan(wrap.to_radians(seam))
+// from the seam line. Returns none if it would come to the next seam line first, or if a nearly
+// flat cone's pattern would close up into a ring.
+fn lap_angle(surface: Shell, share: Wrap, overlap: Overlap, room: Span) -> Angle? {
+  round = surface.angle_to_reach(wrap.to_radians(share.seam_line()), to_float(overlap))
+  lap = wrap.from_radians(round)
+  if lap >= room { return none }
+
+  fan = surface.fan(wrap.to_radians(share.seam + share.span + lap))
+    - surface.fan(wrap.to_radians(share.seam))
   if lap > 0 and fan.abs() >= tau { none } else { lap }
 }
 

@@ -5,9 +5,9 @@
 part proofs/saddle
 
 import math { tau }
+import ./course
 import ./joint { Joint, Layout, same_mark }
 import ./measure { to_mm }
-import ./panel
 import ./pattern { Label, Line, Role }
 import ./tube { Tube }
 import ./wrap { full_turn }
@@ -24,6 +24,7 @@ fn mark_rounds(upright: Tube, divisions: Size) -> List<F64> {
 
 // One thickness of metal under the upright.
 data Layer {
+  course: Size,
   panel: Size,
   shift: Int,  // Turns an angle on the boiler into a place on that panel.
   is_overlap: Bool,
@@ -31,14 +32,19 @@ data Layer {
 
 // The layers that have to be cut along the span between two marks.
 fn layers_under(upright: Tube, from: F64, to: F64) -> List<Layer> {
-  claim result.size > 0 and not result[0].is_overlap
+  claim any layer in result { not layer.is_overlap }
 
   // Any one point of a span might just touch a seam or a ring, so this goes by the mean of three.
   feet = [from, (from + to) / 2.0, to].map(round => upright.foot(round))
-  index = panel.index_at(upright.panels, feet.sum(foot => foot.x) / 3.0)
+  index = course.index_at(upright.courses, feet.sum(foot => foot.x) / 3.0)
   angle = wrap.from_radians(feet.sum(foot => foot.angle) / 3.0)
-  places = upright.panels[index].wrap.layers_at(angle.floor_mod(full_turn))
-  places.map(place => Layer { panel: index, shift: place - angle, is_overlap: place >= full_turn })
+  under = upright.courses[index]
+  under.layers_at(angle.floor_mod(full_turn)).map(((panel, place)) => Layer {
+    course: index,
+    panel,
+    shift: place - angle,
+    is_overlap: place >= under.panels[panel].wrap.span,
+  })
 }
 
 // An unbroken length of the hole's edge in one layer.
@@ -109,7 +115,7 @@ fn Stretch.line(self, upright: Tube) -> Line {
     point.label is :between or any stop in @stops { point.label == stop.1 }
   }
 
-  sheet = upright.panels[@layer.panel]
+  sheet = upright.courses[@layer.course].panels[@layer.panel]
   points = pattern.follow(@stops, round => {
     foot = upright.foot(round)
     sheet.unroll(foot.x, foot.angle + wrap.to_radians(@layer.shift))

@@ -4,10 +4,10 @@
 // from above, with the x and y of shell.stet.
 import math { tau }
 import vectors { Vec2, vec2 }
+import ./course { Course }
 import ./design { Design, Part, PieceId }
 import ./joint { Layout, Seam }
 import ./measure { to_float }
-import ./panel { Panel }
 import ./pattern { Line, Point }
 import ./shell { Shell }
 import ./wrap
@@ -27,7 +27,7 @@ pub table Flaw     | message: Str {
 pub type Tube {
   pub readonly index: Size,
   pub readonly name: Text,
-  pub readonly panels: List<Panel>,  // Those that it stands on, from front to rear.
+  pub readonly courses: List<Course>,  // Those that it stands on, from front to rear.
   pub readonly top: F64,
   center: Vec2<F64>,
   radius: F64,
@@ -36,7 +36,7 @@ pub type Tube {
 }
 
 // Fails with a Flaw if the upright doesn't stand wholly on the boiler.
-pub fn Tube.new(design: Design, index: Size, all_panels: [Panel]) -> Tube {
+pub fn Tube.new(design: Design, index: Size, all_courses: [Course]) -> Tube {
   claim if succeeds {
     result.index == index and design.uprights[index].is_between_ends(design.length())
   }
@@ -46,22 +46,23 @@ pub fn Tube.new(design: Design, index: Size, all_panels: [Panel]) -> Tube {
 
   center = vec2(to_float(upright.position), to_float(upright.offset))
   radius = to_float(upright.diameter) / 2.0
-  panels = all_panels.filter(
-    panel => panel.shell.rear > center.x - radius and panel.shell.front < center.x + radius
+  courses = all_courses.filter(
+    under => under.shell.rear > center.x - radius and under.shell.front < center.x + radius
   )
   tube = Tube {
     index,
     name: design.name_of(:upright(index)),
-    top: panels[panel.index_at(panels, center.x)].shell.top_at(center.x) + to_float(upright.height),
-    panels,
+    top: courses[course.index_at(courses, center.x)].shell.top_at(center.x)
+      + to_float(upright.height),
+    courses,
     center,
     radius,
     seam_angle: wrap.to_radians(wrap.from_bearing(upright.seam)),
     lap_angle: to_float(design.overlap) / radius,
   }
 
-  if tube.panels.any(under => tube.overhangs(under.shell)) { fail Flaw.overhangs }
-  if tube.panels.any(under => tube.is_buried_in(under.shell)) { fail Flaw.too_short }
+  if tube.courses.any(under => tube.overhangs(under.shell)) { fail Flaw.overhangs }
+  if tube.courses.any(under => tube.is_buried_in(under.shell)) { fail Flaw.too_short }
   if tube.lap_angle >= tau { fail Flaw.overlap_too_long }
   tube
 }
@@ -95,7 +96,7 @@ pub data Foot { x: F64, angle: F64, z: F64 }
 pub fn Tube.foot(self, round: F64) -> Foot {
   bearing = @seam_angle + round
   plan = @center - vec2(bearing.cos(), bearing.sin()) * @radius
-  shell = @panels[panel.index_at(@panels, plan.x)].shell
+  shell = @courses[course.index_at(@courses, plan.x)].shell
   angle = (plan.y / shell.radius_at(plan.x)).asin()
   Foot { x: plan.x, angle, z: shell.axis_at(plan.x) + shell.radius_at(plan.x) * angle.cos() }
 }
@@ -157,21 +158,23 @@ fn Tube.crossings(self, start: Vec2<F64>, end: Vec2<F64>) -> List<F64> {
 
 // Each `round` at which the foot passes from one section to the next.
 pub fn Tube.ring_crossings(self) -> List<F64> {
-  @panels[1..].flat_map(under => {
+  @courses[1..].flat_map(under => {
     shell = under.shell
     @crossings(vec2(shell.front, -shell.radius), vec2(shell.front, shell.radius))
   })
 }
 
-// Each `round` at which the foot crosses a section's seam, or the edge of its overlap.
+// Each `round` at which the foot crosses a seam, or the edge of an overlap.
 pub fn Tube.seam_crossings(self) -> List<F64> {
   var crossings = List<F64>()
-  for under in @panels {
-    for edge in [under.wrap.seam, under.wrap.seam + under.wrap.lap] {
-      angle = wrap.to_radians(edge)
-      if angle.cos() <= 0.0 { continue }  // It runs underneath the boiler.
-      (front, rear) = line_in_plan(under.shell, angle.sin())
-      crossings.append(@crossings(front, rear))
+  for under in @courses {
+    for sheet in under.panels {
+      for edge in [sheet.wrap.seam_line(), sheet.wrap.seam_line() + sheet.wrap.lap] {
+        angle = wrap.to_radians(edge)
+        if angle.cos() <= 0.0 { continue }  // It runs underneath the boiler.
+        (front, rear) = line_in_plan(under.shell, angle.sin())
+        crossings.append(@crossings(front, rear))
+      }
     }
   }
 

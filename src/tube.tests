@@ -5,7 +5,7 @@ import ./measure { Mm, to_mm }
 const dome = Design.sample().uprights[0]
 
 fn stand(upright: Upright, boiler: Design = Design.sample()) -> Tube {
-  Tube(Design { ..boiler, uprights: [upright] }, 0, panel.panels_of(boiler))
+  Tube(Design { ..boiler, uprights: [upright] }, 0, course.courses_of(boiler))
 }
 
 fn degrees(angles: [F64]) -> List<Mm> { angles.map(angle => to_mm(angle.to_degrees())).sorted() }

@@ -1,0 +1,60 @@
+// The metal round one section: its shell, and the panels that go round it.
+import ./design { Design, Part, PieceId }
+import ./panel { Panel }
+import ./shell { Shell }
+import ./wrap { Angle, Place }
+
+pub type Course {
+  pub readonly part: Part,
+  pub readonly name: Text,
+  pub readonly shell: Shell,
+  pub readonly panels: List<Panel>,
+}
+  // The panels leave no gap, and only their overlaps lie over one another.
+  claim every angle: Angle {
+    any sheet in @panels { sheet.wrap.spans(angle) }
+  }
+  claim every angle: Angle, one: Size, other: Size {
+    if one < other < @panels.size {
+      not (@panels[one].wrap.spans(angle) and @panels[other].wrap.spans(angle))
+    }
+  }
+
+pub fn courses_of(design: Design) -> List<Course> {
+  claim result.size == design.sections.size
+  claim every index, made in result { made.part == :section(index) }
+
+  shells = shell.shells_of(design)
+  List.filled_by(shells.size, index => Course(design, index, shells[index]))
+}
+
+// Which of these neighboring courses is at `x`, or nearest to it.
+pub fn index_at(courses: [Course], x: F64) -> Size {
+  courses[1..].partition_point(course => course.shell.front <= x)
+}
+
+fn Course.new(design: Design, index: Size, surface: Shell) -> Course {
+  part: Part = :section(index)
+  shares = wrap.divide(wrap.from_bearing(design.sections[index].seam), 1)
+  panels = List.filled_by(shares.size, at => {
+    room = shares[(at + 1) % shares.size].span
+    Panel(PieceId { part, panel: at }, surface, shares[at], design.overlap, room)
+  })
+
+  Course { part, name: design.name_of(part), shell: surface, panels }
+}
+
+// Each panel to cut, and the place on it, so as to open the boiler at `angle`.
+pub fn Course.layers_at(self, angle: Angle) -> List<(Size, Place)> {
+  // No metal is left over the opening, and none is cut anywhere else.
+  claim every at: Size, place: Place {
+    result.has((at, place)) == (at < @panels.size and @panels[at].wrap.covers(place, angle))
+  }
+
+  var layers = List<(Size, Place)>()
+  for at, sheet in @panels {
+    for place in sheet.wrap.layers_at(angle) { layers.push((at, place)) }
+  }
+
+  layers
+}
