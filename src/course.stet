@@ -10,6 +10,7 @@ pub type Course {
   pub readonly shell: Shell,
   pub readonly panels: List<Panel>,
 }
+  claim every at, sheet in @panels { sheet.id == PieceId { part: @part, panel: at } }
   // The panels leave no gap, and only their overlaps lie over one another.
   claim every angle: Angle {
     any sheet in @panels { sheet.wrap.spans(angle) }
@@ -22,7 +23,9 @@ pub type Course {
 
 pub fn courses_of(design: Design) -> List<Course> {
   claim result.size == design.sections.size
-  claim every index, made in result { made.part == :section(index) }
+  claim every index, made in result {
+    made.part == :section(index) and made.panels.size == design.sections[index].panels
+  }
 
   shells = shell.shells_of(design)
   List.filled_by(shells.size, index => Course(design, index, shells[index]))
@@ -35,7 +38,8 @@ pub fn index_at(courses: [Course], x: F64) -> Size {
 
 fn Course.new(design: Design, index: Size, surface: Shell) -> Course {
   part: Part = :section(index)
-  shares = wrap.divide(wrap.from_bearing(design.sections[index].seam), 1)
+  section = design.sections[index]
+  shares = wrap.divide(wrap.from_bearing(section.seam), section.panels)
   panels = List.filled_by(shares.size, at => {
     room = shares[(at + 1) % shares.size].span
     Panel(PieceId { part, panel: at }, surface, shares[at], design.overlap, room)

@@ -2,7 +2,7 @@
 part proofs/design
 
 import json { Json }
-import ./measure { Bearing, Diameter, Length, Mm, Offset, Overlap, Position, Tolerance }
+import ./measure { Bearing, Diameter, Length, Mm, Offset, Overlap, PanelCount, Position, Tolerance }
 
 // How a cone lies in side view. Its axis climbs by `rise` for each unit that its radius grows.
 pub table Lie | title: Str    | rise: F64 {
@@ -18,6 +18,7 @@ pub data Taper { rear_diameter: Diameter, lie: Lie = :centered }
 pub data Section {
   length: Length,
   seam: Bearing = 180,  // From the top, clockwise as seen from the rear.
+  panels: PanelCount = 1,
   taper: Taper? = none,
 }
 
@@ -127,6 +128,20 @@ pub fn Design.name_of(self, part: Part) -> Text {
     :section(index) => "Cone {index + 1}"
     :upright(index) => "{@uprights[index].kind.title} {index + 1}"
   }
+}
+
+pub fn Design.panel_count(self, part: Part) -> PanelCount {
+  if part is :section(index) { @sections[index].panels } else { 1 }
+}
+
+pub fn Design.pieces(self) -> List<PieceId> {
+  @parts().flat_map(part => List.filled_by(@panel_count(part), panel => PieceId { part, panel }))
+}
+
+// A panel has a letter, unless it's the only one.
+pub fn Design.piece_name(self, piece: PieceId) -> Text {
+  name = @name_of(piece.part)
+  if @panel_count(piece.part) == 1 { name } else { "{name}{Char(u8('a' + piece.panel))}" }
 }
 
 pub fn Design.length(self) -> Mm { @sections.sum(section => section.length) }

@@ -1,9 +1,9 @@
-// The whole jacket, unrolled: a pattern for each part of a design, and the joints between them.
+// The whole jacket, unrolled: a pattern for each piece of a design, and the joints between them.
 part proofs/jacket
 
 import ./course { Course }
 import ./design { Cut, Design, Part, PieceId }
-import ./joint { Joint, Layout }
+import ./joint { Joint, Layout, Seam }
 import ./measure { Tolerance, to_mm }
 import ./pattern { Edge, Line, Piece }
 import ./ring
@@ -13,8 +13,17 @@ import ./tube { Flaw, Tube }
 // A fault stops an export. The others are warnings, which the fitter may accept.
 pub type FlagKind = fault | too_large | cut_through
 
-// Something wrong with a part. The message follows the part's name.
-pub data Flag { part: Part, message: Text, kind: FlagKind = :fault }
+// Something wrong with a whole part, or with one of its panels. The message follows that name.
+pub data Flag { part: Part, panel: Size? = none, message: Text, kind: FlagKind = :fault }
+
+pub fn Flag.on(piece: PieceId, message: Str, kind: FlagKind = :fault) -> Flag {
+  Flag { part: piece.part, panel: piece.panel, message, kind }
+}
+
+// A flag on a whole section shows with each of its panels.
+pub fn Flag.shows_with(self, piece: PieceId) -> Bool {
+  @part == piece.part and (@panel is none or @panel == piece.panel)
+}
 
 pub type Jacket {
   pub readonly design: Design,
@@ -47,7 +56,7 @@ pub spec fn edges_agree(joints: [Joint], tolerance: Tolerance) -> Bool {
   }
 }
 
-// Each section meets the next, each piece meets itself at its seam, and each upright its hole.
+// Each section meets the next, each panel the next one round, and each upright itself and its hole.
 pub spec fn fits_together(design: Design, lengths: Map<Edge, F64>) -> Bool {
   every one: Edge, other: Edge {
     if do_meet(design, one, other) {
@@ -62,9 +71,11 @@ pub spec fn do_meet(design: Design, one: Edge, other: Edge) -> Bool {
   (sections, uprights) = (design.sections.size, design.uprights.size)
   match (one, other) {
     (:lower(:section(front)), :upper(:section(rear))) => rear == front + 1 and rear < sections
-    (:seam_start(a), :seam_end(b)) => a == b and a.panel == 0 and match a.part {
-      :section(index) => index < sections
-      :upright(index) => index < uprights
+    (:seam_start(a), :seam_end(b)) => a.part == b.part and match b.part {
+      :section(index) => design.sections.get(index) is some(section)
+        and b.panel < section.panels
+        and a.panel == (b.panel + 1) % section.panels
+      :upright(index) => index < uprights and a.panel == 0 and b.panel == 0
     }
     (:lower(:upright(a)), :hole(b)) => a == b and a < uprights
     else => false
@@ -107,16 +118,28 @@ fn Draft.add_sections(edit self, design: Design, courses: [Course]) {
 }
 
 fn Draft.add_seams(edit self, design: Design, section: Course) {
-  for sheet in section.panels {
-    some([front, rear]) = @lines.get(sheet.id) else panic("a section lies between two rings")
-    (front_mark, rear_mark) = (first_mark(front), first_mark(rear))
+  seams = section.panels.map(sheet => @seam_of(sheet.id))
+  for at, sheet in section.panels {
+    next = seams[(at + 1) % seams.size]
+    var name = design.piece_name(sheet.id)
+    if next.piece != sheet.id { name.add(" to {design.piece_name(next.piece)}") }
     @add(joint.refine(design.tolerance, count => {
-      sheet.seam(front_mark, rear_mark, count).lay_out(sheet.id, section.name, 0)
+      seams[at].lay_out(next, sheet.overlap(count), name, 0)
     }))
 
     if sheet.is_overlap_too_long {
-      @faults.push(Flag { part: sheet.id.part, message: Flaw.overlap_too_long.message })
+      @faults.push(Flag.on(sheet.id, Flaw.overlap_too_long.message))
     }
+  }
+}
+
+// A panel's sides join the ends of its front and rear edges, and so carry their marks.
+fn Draft.seam_of(self, piece: PieceId) -> Seam {
+  some([front, rear]) = @lines.get(piece) else panic("a panel lies between two rings")
+  Seam {
+    piece,
+    start: [front.points[0], rear.points[0]],
+    end: [front.points[front.points.size - 1], rear.points[rear.points.size - 1]],
   }
 }
 
@@ -145,11 +168,6 @@ fn Draft.add_upright(edit self, design: Design, index: Size, courses: [Course]) 
   foot_mark = @next_mark
   @add(joint.refine(design.tolerance, count => saddle.lay_out(upright, count, foot_mark)))
   @add(joint.refine(design.tolerance, count => upright.lay_out_seam(foot_mark, @next_mark, count)))
-}
-
-fn first_mark(edge: Line) -> Int {
-  :mark(number) = edge.points[0].label else panic("an edge begins with the mark on its seam")
-  number
 }
 
 pub fn Jacket.new(take design: Design) -> Jacket {
@@ -182,7 +200,7 @@ pub fn Jacket.new(take design: Design) -> Jacket {
     meeting_has_joint(design, draft.joints, one, other)
   }
 
-  pieces = draft.lines.map((id, lines) => Piece(id, design.name_of(id.part), lines))
+  pieces = draft.lines.map((id, lines) => Piece(id, design.piece_name(id), lines))
 
   // The joints are measured again, so that what's checked is what's exported.
   lengths = pattern.edge_lengths(pieces)
@@ -204,14 +222,15 @@ fn disagreements(joints: [Joint], tolerance: Tolerance) -> List<Flag> {
 // section that a hole cuts through.
 pub fn Jacket.flags(self) -> List<Flag> {
   claim every piece in @pieces {
-    piece.fits(@design.sheet)
-      or any flag in result { flag.part == piece.id.part and flag.kind is :too_large }
+    piece.fits(@design.sheet) or any flag in result {
+      flag.part == piece.id.part and flag.panel == piece.id.panel and flag.kind is :too_large
+    }
   }
 
   claim every cut: Cut {
     if @design.is_cut_through(cut.section, cut.upright) {
       any flag in result {
-        flag.part == :section(cut.section) and flag.kind is :cut_through
+        flag.part == :section(cut.section) and flag.panel is none and flag.kind is :cut_through
       }
     }
   }
@@ -223,10 +242,9 @@ pub fn Jacket.flags(self) -> List<Flag> {
     result.is_empty()
   }
 
-  too_large = @pieces.filter(piece => not piece.fits(@design.sheet)).map(piece => Flag {
-    part: piece.id.part,
-    message: "is too large for the sheet: it needs {piece.blank.across} x {piece.blank.down}",
-    kind: :too_large,
+  too_large = @pieces.filter(piece => not piece.fits(@design.sheet)).map(piece => {
+    needs = "{piece.blank.across} x {piece.blank.down}"
+    Flag.on(piece.id, "is too large for the sheet: it needs {needs}", :too_large)
   })
 
   cut_through = @cuts.map(cut => Flag {
@@ -238,7 +256,10 @@ pub fn Jacket.flags(self) -> List<Flag> {
   @faults + too_large + cut_through
 }
 
-pub fn Jacket.describe(self, flag: Flag) -> Text { "{@design.name_of(flag.part)} {flag.message}" }
+pub fn Jacket.describe(self, flag: Flag) -> Text {
+  panel = flag.panel else return "{@design.name_of(flag.part)} {flag.message}"
+  "{@design.piece_name(PieceId { part: flag.part, panel })} {flag.message}"
+}
 
 // An upright that can't stand on the boiler has no piece.
 pub fn Jacket.piece(self, part: Part) -> read Piece? {

@@ -79,44 +79,55 @@ pub fn worst_stray(lines: [Line]) -> Mm {
   lines.map(line => to_mm(line.stray())).max() else panic("a joint has an edge")
 }
 
-// Carries an edge on past a whole turn, by `lap` radians, to the far side of the overlap. Its
-// points are as close as `count` to a turn, and there's one at each of the edge's `bends` on the
-// way.
-pub fn lap_curve(lap: F64, count: Size, bends: [F64], edge: fn(F64) -> Vec2<F64>) -> List<Point> {
+// Carries an edge on past its seam line, which is `span` radians round, by `lap` to the far side of
+// the overlap. Its points are as close as `count` to a turn, and there's one at each of the edge's
+// `bends` on the way.
+pub fn lap_curve(
+  span: F64,
+  lap: F64,
+  count: Size,
+  bends: [F64],
+  edge: fn(F64) -> Vec2<F64>,
+) -> List<Point> {
   widest_span = tau / F64(max(count, fewest_lap_divisions))
   spans = (lap / widest_span).ceil().to_int() else panic("an overlap is less than a turn")
   rounds = List.filled_by(spans + 1, index => lap * F64(index) / F64(spans))
     + bends.filter(round => same_mark < round < lap - same_mark)
-  pattern.follow(rounds.sorted_by(round => round).map(round => (tau + round, Label.corner)), edge)
+  pattern.follow(rounds.sorted_by(round => round).map(round => (span + round, Label.corner)), edge)
 }
 
-// Where a piece meets itself: the edge at its start, the line that this edge comes round to, and
-// the outline of the overlap beyond that, which is empty if there's none.
-pub data Seam { start: List<Point>, end: List<Point>, overlap: List<Point> }
+// The straight sides of a piece: the edge where it starts, and the line where it ends.
+pub data Seam { piece: PieceId, start: List<Point>, end: List<Point> }
 
-pub fn Seam.lay_out(self, piece: PieceId, name: Str, new_marks: Size) -> Layout {
-  claim result.joint.joins(:seam_start(piece), :seam_end(piece))
+fn Seam.edge(self) -> Line {
+  Line { piece: @piece, title: "Seam edge", role: :seam_edge, points: @start }
+}
+
+// The line meets the edge of `next`, which is this same piece if it goes right round. `overlap` is
+// the outline beyond the line, and is empty if there's none.
+pub fn Seam.lay_out(self, next: Seam, overlap: [Point], name: Str, new_marks: Size) -> Layout {
+  claim result.joint.joins(:seam_start(next.piece), :seam_end(@piece))
   claim result.mark_count == new_marks and every line in result.lines { line.role.is_seam() }
 
-  start = Line { piece, title: "Seam edge", role: :seam_edge, points: @start }
-  end = if @overlap.is_empty() {
+  piece = @piece
+  end = if overlap.is_empty() {
     Line { piece, title: "Far seam edge", role: :far_seam_edge, points: @end }
   } else {
     Line { piece, title: "Seam line", role: :guide, points: @end }
   }
 
-  var lines: List<Line> = [start, end]
-  if not @overlap.is_empty() {
-    lines.push(Line { piece, title: "Overlap", role: :overlap, points: @overlap })
+  var lines: List<Line> = [@edge(), end]
+  if not overlap.is_empty() {
+    lines.push(Line { piece, title: "Overlap", role: :overlap, points: overlap })
   }
 
-  numbers = @start.filter_map(point => if point.label is :mark(number) { "{number}" } else { none })
+  numbers = @end.filter_map(point => if point.label is :mark(number) { "{number}" } else { none })
   joint = Joint {
     part: piece.part,
-    edges: (:seam_start(piece), :seam_end(piece)),
+    edges: (:seam_start(next.piece), :seam_end(piece)),
     title: "{name} seam",
     marks: numbers.join(", "),
-    lengths: (to_mm(start.marked_length()), to_mm(end.marked_length())),
+    lengths: (to_mm(next.edge().marked_length()), to_mm(end.marked_length())),
     stray: worst_stray(lines),
   }
 

@@ -80,9 +80,7 @@ fn rounding_at(piece: Piece, point: Point) -> F64 {
 fn check_widths(jacket: Jacket) {
   design = jacket.design
   for index, piece in jacket.pieces[..design.sections.size] {
-    if design.overlap == 0 or jacket.faults.has(Flag { part: piece.id.part, message: no_room }) {
-      continue
-    }
+    if design.overlap == 0 or jacket.faults.has(Flag.on(piece.id, no_room)) { continue }
 
     (front, rear) =
       (to_float(design.ring_diameter(index)), to_float(design.ring_diameter(index + 1)))

@@ -3,7 +3,7 @@ import math { tau }
 import vectors { Vec2, vec2 }
 import ./design { PieceId }
 import ./measure { Overlap, to_float }
-import ./pattern { Line, Point }
+import ./pattern { Point }
 import ./shell { Shell }
 import ./wrap { Angle, Span, Wrap }
 import ./joint
@@ -52,25 +52,13 @@ pub fn Panel.unroll(self, x: F64, round: F64) -> Vec2<F64> {
   @shell.unroll(x, wrap.to_radians(@wrap.seam) + round).rotate(@rotation)
 }
 
-// The seam's ends carry the marks that the front and rear edges have there.
-pub fn Panel.seam(self, front_mark: Int, rear_mark: Int, divisions: Size) -> joint.Seam {
-  joint.Seam {
-    start: [
-      Point(@unroll(@shell.front, 0.0), :mark(front_mark)),
-      Point(@unroll(@shell.rear, 0.0), :mark(rear_mark)),
-    ],
-    end: [
-      Point(@unroll(@shell.front, tau), :mark(front_mark)),
-      Point(@unroll(@shell.rear, tau), :mark(rear_mark)),
-    ],
-    overlap: if @wrap.lap == 0 {
-      []
-    } else {
-      @lap_edge(@shell.front, divisions) + @lap_edge(@shell.rear, divisions).reversed()
-    },
-  }
+// The outline of the overlap, which is empty if there's none.
+pub fn Panel.overlap(self, divisions: Size) -> List<Point> {
+  if @wrap.lap == 0 { return [] }
+  @lap_edge(@shell.front, divisions) + @lap_edge(@shell.rear, divisions).reversed()
 }
 
 fn Panel.lap_edge(self, x: F64, divisions: Size) -> List<Point> {
-  joint.lap_curve(wrap.to_radians(@wrap.lap), divisions, [], round => @unroll(x, round))
+  (span, lap) = (wrap.to_radians(@wrap.span), wrap.to_radians(@wrap.lap))
+  joint.lap_curve(span, lap, divisions, [], round => @unroll(x, round))
 }

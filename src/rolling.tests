@@ -275,31 +275,36 @@ fn check_rolled_up(design: Design) {
 }
 
 // Each span between two marks has to be on exactly two edges, unless it's at an end of the boiler
-// or the top of an upright. Returns how much longer each edge is than the spans that it meets.
+// or the top of an upright. Returns how much longer each edge is than the spans that it meets. A
+// side of a ring is one edge, however many panels it's on, and so is a hole.
 fn mismatches(jacket: Jacket) -> List<F64> {
   last: Part = :section(jacket.design.sections.size - 1)
-  var spans = Map<(Int, Int), List<(Size, F64)>>(), edge_count = 0
+  var spans = Map<(Int, Int), List<(Text, F64)>>()
   for line in jacket.pieces.flat_map(piece => piece.lines) {
     if line.title.contains("overlap") or line.title == "Top edge" { continue }
     if line.title == "Front edge" and line.piece.part == :section(0) { continue }
     if line.title == "Rear edge" and line.piece.part == last { continue }
+    edge = match line.title {
+      "Front edge" | "Rear edge" => "{line.title} of {line.piece.part}"
+      title if title.starts_with("Hole") => title
+      title => "{title} of {line.piece}"
+    }
+
     along = marks(line)
     for index in 1..along.size {
       ((a, from), (b, to)) = (along[index - 1], along[index])
-      spans.get_or_insert((a, b), []).push((edge_count, (to - from).length()))
+      spans.get_or_insert((a, b), []).push((edge, (to - from).length()))
     }
-
-    edge_count += 1
   }
 
-  var excess = List.filled(edge_count, 0.0)
+  var excess = Map<Text, F64>()
   for numbers, sides in spans {
     [(a, a_length), (b, b_length)] = sides else panic("{numbers} is on {sides.size} edges")
-    excess[a] += a_length - b_length
-    excess[b] += b_length - a_length
+    excess.get_or_insert(a, 0.0) += a_length - b_length
+    excess.get_or_insert(b, 0.0) += b_length - a_length
   }
 
-  excess
+  excess.values()
 }
 
 // Every one of these is within 60 degrees of the top, where the holes are.

@@ -10,7 +10,7 @@ pub fn for_piece(jacket: Jacket, piece: Piece) -> Text {
   var text = "{piece.name}: blank {piece.blank.across} across x {piece.blank.down} down\n"
   text.add("Measure in mm from the blank's top left corner, on its outside face.\n")
   for flag in jacket.flags() {
-    if flag.part == piece.id.part { text.add("! {jacket.describe(flag)}\n") }
+    if flag.shows_with(piece.id) { text.add("! {jacket.describe(flag)}\n") }
   }
 
   for line in piece.lines { text.add("\n{for_line(line)}") }

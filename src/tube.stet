@@ -115,12 +115,12 @@ pub fn Tube.lay_out_seam(self, foot_mark: Int, top_mark: Int, divisions: Size) -
   top_start = Point(vec2(0.0, 0.0), :mark(top_mark))
   top_end = Point(vec2(girth, 0.0), :mark(top_mark))
   seam = Seam {
+    piece: @piece(),
     start: [top_start, Point(@unroll_foot(0.0), :mark(foot_mark))],
     end: [top_end, Point(@unroll_foot(tau), :mark(foot_mark))],
-    overlap: if @lap_angle == 0.0 { [] } else { @overlap_outline(divisions) },
   }
 
-  var layout = seam.lay_out(@piece(), @name, 1)
+  var layout = seam.lay_out(seam, @overlap_outline(divisions), @name, 1)
   layout.lines.push(Line {
     piece: @piece(),
     title: "Top edge",
@@ -133,9 +133,11 @@ pub fn Tube.lay_out_seam(self, foot_mark: Int, top_mark: Int, divisions: Size) -
 
 // The overlap repeats the start of the foot, so that it too sits down on the boiler.
 fn Tube.overlap_outline(self, divisions: Size) -> List<Point> {
+  if @lap_angle == 0.0 { return [] }
   var points: List<Point> = [Point(vec2(@radius * tau, 0.0), :corner)]
   points.push(Point(vec2(@radius * (tau + @lap_angle), 0.0), :corner))
-  foot = joint.lap_curve(@lap_angle, divisions, @ring_crossings(), round => @unroll_foot(round))
+  foot =
+    joint.lap_curve(tau, @lap_angle, divisions, @ring_crossings(), round => @unroll_foot(round))
   points + foot.reversed()
 }
 

@@ -1,0 +1,173 @@
+// Sections that are made from several panels.
+import math { tau }
+import ./design { Design, Section, Sheet, Taper }
+import ./jacket { Jacket }
+import ./measure { Diameter, Length, Mm, PanelCount, to_float, to_mm }
+import ./pattern { Line, Piece, Point }
+import ./tables
+
+fn barrel(diameter: Diameter, length: Length, panels: PanelCount) -> Design {
+  Design { front_diameter: diameter, sections: [Section { length, panels }] }
+}
+
+fn flags_of(jacket: Jacket) -> List<Text> { jacket.flags().map(flag => jacket.describe(flag)) }
+
+fn titled(piece: Piece, title: Str) -> Line {
+  piece.lines.first_where(line => line.title == title) else panic("{piece.name} has no {title}")
+}
+
+fn is_near(length: Mm, wanted: Mm) -> Bool { (length - wanted).abs() <= 0.02 }
+
+fn is_at(point: Point, across: Mm, down: Mm) -> Bool {
+  is_near(point.across, across) and is_near(point.down, down)
+}
+
+fn has_blank(piece: Piece, across: Mm, down: Mm, within: Mm = 0.02) -> Bool {
+  (piece.blank.across - across).abs() <= within and (piece.blank.down - down).abs() <= within
+}
+
+fn labels(line: Line) -> List<pattern.Label> { line.measured_points().map(point => point.label) }
+
+// The points of the piece's holes, either short of its seam line or in its overlap.
+fn hole(piece: Piece, in_overlap: Bool = false) -> List<Point> {
+  piece.lines
+    .filter(line => if in_overlap { line.role is :overlap_hole(_) } else { line.role is :hole(_) })
+    .flat_map(line => line.measured_points())
+}
+
+fn reach(points: [Point]) -> (Mm, Mm) {
+  across = points.map(point => point.across).sorted()
+  (across[0], across[across.size - 1])
+}
+
+test "a barrel that's too large in one piece fits in two" {
+  expect flags_of(Jacket(barrel(850, 1000, 1)))
+    == ["Barrel 1 is too large for the sheet: it needs 2695.35 x 1000.00"]
+
+  jacket = Jacket(barrel(850, 1000, 2))
+  expect jacket.pieces.map(piece => piece.name) == ["Barrel 1a", "Barrel 1b"]
+  expect flags_of(jacket).is_empty()
+  for piece in jacket.pieces {
+    expect has_blank(piece, 1360.18, 1000)
+    expect titled(piece, "Seam line").points.all(point => is_near(point.across, 1335.18))
+    expect piece.lines.map(line => line.title)
+      == ["Front edge", "Rear edge", "Seam edge", "Seam line", "Overlap"]
+  }
+}
+
+test "a hole across a seam is cut in both panels, and in the overlap" {
+  var design = Design.sample()
+  design.sections[0].panels = 2
+  [a, b, ..] = Jacket(design).pieces else panic("there are two panels")
+  expect has_blank(a, 1030.31, 1000) and has_blank(b, 1030.31, 1000)
+  expect is_near(reach(hole(a)).0, 826.09) and is_near(reach(hole(b)).1, 179.22)
+  leaves: Mm = each(381.84, 718.16)
+  expect hole(a, in_overlap: true).any(point => is_at(point, 1030.31, leaves))
+  expect hole(b, in_overlap: true).is_empty()
+
+  down: Mm = each(380, 720)
+  on_line = hole(a).first_where(point => is_at(point, 1005.31, down)) else panic("a has no mark")
+  expect on_line.label is :mark(_)
+  expect hole(b).first_where(point => is_at(point, 0, down))?.label == on_line.label
+}
+
+test "panel a runs clockwise from the seam, as seen from the rear" {
+  var design = Design.sample()
+  design.sections[0] = Section { length: 1000, seam: 270, panels: 2 }
+  design.uprights[0].offset = 60
+  [a, b, ..] = Jacket(design).pieces else panic("there are two panels")
+  expect is_near(reach(hole(a)).0, 390.36) and is_near(reach(hole(a)).1, 759.30)
+  expect b.lines.all(line => line.role is not :hole(_) | :overlap_hole(_))
+}
+
+fn two_and_three() -> Jacket {
+  var design = Design.sample()
+  (design.sections[0].panels, design.sections[0].seam) = (2, 270)
+  (design.sections[1].panels, design.sections[1].seam) = (3, 100)
+  Jacket(design)
+}
+
+test "each panel of an oblique cone has its own shape, and meets the next" {
+  panels = copy two_and_three().pieces[2..5]
+  expect panels.map(piece => piece.name) == ["Cone 2a", "Cone 2b", "Cone 2c"]
+  sizes: [(Mm, Mm, Mm)] = [
+    (825.56, 702.79, 701.20),
+    (823.83, 724.13, 709.91),
+    (822.44, 734.95, 704.24),
+  ]
+  for at, (across, down, seam) in sizes {
+    expect has_blank(panels[at], across, down, within: 0.2)
+    (line, edge) = (titled(panels[at], "Seam line"), titled(panels[(at + 1) % 3], "Seam edge"))
+    expect is_near(to_mm(line.marked_length()), seam) and is_near(to_mm(edge.marked_length()), seam)
+    expect labels(line) == labels(edge)
+
+    [front, rear] = line.vectors() else panic("a seam line is straight")
+    widths = titled(panels[at], "Overlap")
+      .measured_points()
+      .map(point => to_mm((point.vector() - front).cross(rear - front) / (rear - front).length()))
+    expect is_near(widths[1], 25) and is_near(widths[2], 29.69)
+  }
+}
+
+test "a ring has a mark at every seam of both its sections, and every seam is listed" {
+  jacket = two_and_three()
+  (panel, round) = each((1, 0.0), (1, 10.0), (1, 130.0), (0, 0.0), (0, 70.0))
+  across = to_mm(320.0 * tau * round / 360.0)
+  mark = titled(jacket.pieces[panel], "Rear edge")
+      .measured_points()
+      .first_where(point => is_near(point.across, across))
+    else panic("there's no mark")
+  expect jacket.pieces[2..5].any(piece => labels(titled(piece, "Front edge")).has(mark.label))
+
+  seams = tables.summary(jacket).lines().filter(row => row.contains(" seam"))
+  expect seams.map(row => row.cut_text(" seam").0) == [
+    "Barrel 1a to Barrel 1b",
+    "Barrel 1b to Barrel 1a",
+    "Cone 2a to Cone 2b",
+    "Cone 2b to Cone 2c",
+    "Cone 2c to Cone 2a",
+    "Dome 1",
+  ]
+}
+
+test "a panel that's too large is flagged by its own name, and in its own tables" {
+  taper = Taper { rear_diameter: 1700, lie: :flat_bottom }
+  jacket = Jacket(Design {
+    front_diameter: 1400,
+    sections: [Section { length: 1100, seam: 270, panels: 2, taper }],
+    sheet: Sheet { length: 2800 },
+  })
+
+  expect has_blank(jacket.pieces[0], 2638.89, 1348.96, within: 0.2)
+  expect has_blank(jacket.pieces[1], 2699.67, 1123.44, within: 0.2)
+  expect flags_of(jacket) is [only] and only.starts_with("Cone 1a is too large")
+  expect jacket.pieces.map(piece => tables.for_piece(jacket, piece).count("too large")) == [1, 0]
+}
+
+test "an overlap has to end before the next panel's seam line" {
+  jacket = Jacket(Design { ..barrel(100, 300, 12), overlap: 26.17 })
+  expect flags_of(jacket).is_empty()
+  expect jacket.pieces.count(piece => has_blank(piece, 52.35, 300)) == 12
+
+  crowded = Jacket(Design { ..barrel(100, 300, 12), overlap: 26.18 })
+  expect crowded.faults.map(fault => crowded.describe(fault)) == "abcdefghijkl".char_list()
+    .map(letter => "Barrel 1{letter} has no room for so wide an overlap")
+}
+
+test "a nearly flat cone, which would close into a ring, has room in two panels" {
+  var design = barrel(640, 5, 1)
+  design.sections[0].taper = Taper { rear_diameter: 760 }
+  expect flags_of(Jacket(design)) == ["Cone 1 has no room for so wide an overlap"]
+
+  design.sections[0].panels = 2
+  jacket = Jacket(design)
+  expect flags_of(jacket).is_empty()
+  expect jacket.pieces.count(piece => has_blank(piece, 762.63, 394.11, within: 0.2)) == 2
+}
+
+test "rounding doesn't add up over a barrel's panels" (diameter: Diameter, panels: PanelCount) {
+  jacket = Jacket(Design { ..barrel(diameter, 300, panels), overlap: 0, tolerance: 0.05 })
+  girth = jacket.pieces.sum(piece => piece.blank.across)
+  expect (to_float(girth) - to_float(diameter) * tau / 2.0).abs() <= 0.01
+  expect jacket.faults.is_empty()
+}
