@@ -65,3 +65,10 @@ pub fn hilly(seed: u64) -> Design {
 
   Design { front_diameter: 300, sections, uprights }
 }
+
+// The same boiler, with from 1 to 12 panels in each section.
+pub fn hilly_in_panels(seed: u64) -> Design {
+  var rng = random.new(~seed), design = hilly(seed)
+  for edit section in design.sections { section.panels = 1 + rng.below(12) }
+  design
+}

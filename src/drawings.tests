@@ -40,3 +40,22 @@ test "the side view shows the dome on its barrel, and the cone's level bottom" {
     " ⢸⣀⣀⣀⣀⣀⣀⣀⣀⣀⣀⣀⣀⣀⣀⣀⣀⣀⣀⣀⣀⣀⣀⣀⣸⣀⣀⣀⣀⣀⣀⣀⣀⣀⣀⣀⣀⣀⣀⣀⣀⡇",
   ]
 }
+
+test "the side view shows every seam, and dashes those on the far side" {
+  var design = Design { ..Design.sample(), uprights: [] }
+  (design.sections[0].panels, design.sections[0].seam) = (3, 75)
+  (design.sections[1].panels, design.sections[1].seam) = (2, 310)
+  expect picture((edit frame) => side_view(edit frame, design, :section(0))) == [
+    "                                       ⢀⣀⣀⡠⢤",
+    "                           ⢀⣀⣀⡠⠤⠤⠔⠒⠒⠊⠉⠉⠁   ⢸",
+    "⡏⠉⠉⠉⠉⠉⠉⠉⠉⠉⠉⠉⠉⠉⠉⠉⠉⠉⠉⠉⠉⠉⠉⠉⠉⢹⠉⠁       ⣀⣀⣀⡠⠤⠤⠤⠒⢺",
+    "⡗⠒⠒⠒⠒⠒⠒⠒⠒⠒⠒⠒⠒⠒⠒⠒⠒⠒⠒⠒⠒⠒⠒⠒⠒⢺⠤⠔⠒⠒⠒⠉⠉⠉⠉        ⢸",
+    "⡇                        ⢸                 ⢸",
+    "⡏ ⠉ ⠉ ⠉ ⠉ ⠉ ⠉ ⠉ ⠉ ⠉ ⠉ ⠉ ⠉⢸                 ⢸",
+    "⡇        Barrel 1        ⢸     Cone 2      ⢸",
+    "⡇                        ⢸                 ⢸",
+    "⡇                        ⢸⡀⢀⡀⢀⡀⢀⡀⢀⡀⠠⠄⠠⠄⠠⠄⠠⠄⢸",
+    "⡇                        ⢸                 ⢸",
+    "⠛⠛⠛⠛⠛⠛⠛⠛⠛⠛⠛⠛⠛⠛⠛⠛⠛⠛⠛⠛⠛⠛⠛⠛⠛⠛⠒⠒⠒⠒⠒⠒⠒⠒⠒⠒⠒⠒⠒⠒⠒⠒⠒⠚",
+  ]
+}

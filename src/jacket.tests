@@ -219,10 +219,10 @@ test "edges that differ by more than the tolerance are a fault" {
     == [Flag { part: :section(0), message: "can't meet the tolerance at marks 1-12" }]
 }
 
-// Measures the lines with this title, from mark to mark, on one piece or on all.
-fn ruler(jacket: Jacket, part: Part?, title: Str) -> F64 {
+// Measures the lines with this title, from mark to mark, on all these pieces.
+fn ruler(pieces: [Piece], title: Str) -> F64 {
   var length = 0.0
-  for piece in jacket.pieces.filter(piece => part is none or part == piece.id.part) {
+  for piece in pieces {
     for line in piece.lines.filter(line => line.title == title) {
       marks = line.points.filter(point => point.label is :mark(_))
       for index in 1..marks.size {
@@ -237,27 +237,35 @@ fn ruler(jacket: Jacket, part: Part?, title: Str) -> F64 {
 test "there's a joint for each meeting and each end, with the lengths that a ruler finds" (
   seed: u64,
 ) {
-  design = boiler.hilly(seed)
+  design = each(boiler.hilly(seed), boiler.hilly_in_panels(seed))
   jacket = Jacket(design)
   last = design.sections.size - 1
   girths = [0, last + 1].map(ring => math.pi * measure.to_float(design.ring_diameter(ring)))
   var expected = Map<Text, (F64, F64)>()
-  for piece in jacket.pieces {
-    (name, part) = (piece.name, piece.id.part)
-    expected["{name} seam"] = (ruler(jacket, part, "Seam edge"), ruler(jacket, part, "Seam line"))
+  for part in design.parts() {
+    (name, own) = (design.name_of(part), jacket.pieces.filter(piece => piece.id.part == part))
+    for at, piece in own {
+      next = own[(at + 1) % own.size]
+      title = if own.size == 1 { "{name} seam" } else { "{piece.name} to {next.name} seam" }
+      line = ruler([piece], "Seam line") + ruler([piece], "Far seam edge")
+      expected[title] = (ruler([next], "Seam edge"), line)
+    }
+
+    if own.is_empty() { continue }
     :section(index) = part else {
-      hole = ruler(jacket, none, "Hole for {name}")
-      expected["{name} to its hole"] = (ruler(jacket, part, "Foot"), hole)
+      hole = ruler(jacket.pieces, "Hole for {name}")
+      expected["{name} to its hole"] = (ruler(own, "Foot"), hole)
       continue
     }
 
-    (front, rear) = (ruler(jacket, part, "Front edge"), ruler(jacket, part, "Rear edge"))
+    (front, rear) = (ruler(own, "Front edge"), ruler(own, "Rear edge"))
     if index == 0 { expected["{name} front end"] = (front, girths[0]) }
     if index == last {
       expected["{name} rear end"] = (rear, girths[1])
     } else {
-      next = jacket.pieces[index + 1]
-      expected["{name} to {next.name}"] = (rear, ruler(jacket, next.id.part, "Front edge"))
+      behind: Part = :section(index + 1)
+      next = jacket.pieces.filter(piece => piece.id.part == behind)
+      expected["{name} to {design.name_of(behind)}"] = (rear, ruler(next, "Front edge"))
     }
   }
 
@@ -270,7 +278,7 @@ test "there's a joint for each meeting and each end, with the lengths that a rul
 
 test "straight lines between the marks stay within the tolerance of every curve" (seed: u64) {
   tolerance: Tolerance = each(0.1, 1)
-  jacket = Jacket(Design { ..boiler.hilly(seed), tolerance })
+  jacket = Jacket(Design { ..each(boiler.hilly(seed), boiler.hilly_in_panels(seed)), tolerance })
   for line in jacket.pieces.flat_map(piece => piece.lines) {
     expect to_mm(line.stray()) <= tolerance
   }

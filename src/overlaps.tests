@@ -1,9 +1,9 @@
 // Lays a square on the seam line of a cone's pattern, and measures its overlap.
 import math { tau }
-import ./boiler { circle_at, hilly, mm, on_boiler, radians }
+import ./boiler { circle_at, hilly, hilly_in_panels, mm, on_boiler, radians }
 import ./design { Design, Lie, Section, Taper }
 import ./jacket { Flag, Jacket }
-import ./measure { Bearing, Diameter, Length, Mm, Overlap, to_float, to_mm }
+import ./measure { Bearing, Diameter, Length, Mm, Overlap, PanelCount, to_float, to_mm }
 import ./pattern { Line, Piece, Point }
 
 const no_room = "has no room for so wide an overlap"
@@ -75,11 +75,12 @@ fn rounding_at(piece: Piece, point: Point) -> F64 {
   0.0072 * (1.0 + along.abs() + (1.0 - along).abs())
 }
 
-// Unless a section is at fault, its overlap has to reach the stated width at its smaller end, and
+// Unless a panel is at fault, its overlap has to reach the stated width at its smaller end, and
 // go no further. At the other end it's wider, by as much as the diameter is.
 fn check_widths(jacket: Jacket) {
   design = jacket.design
-  for index, piece in jacket.pieces[..design.sections.size] {
+  for piece in jacket.pieces {
+    :section(index) = piece.id.part else continue
     if design.overlap == 0 or jacket.faults.has(Flag.on(piece.id, no_room)) { continue }
 
     (front, rear) =
@@ -97,25 +98,27 @@ fn check_widths(jacket: Jacket) {
   }
 }
 
-// The widest that a lone cone's overlap gets, before it goes right round or closes the pattern.
-// This feels its way round the smaller end, and adds up the angles that its steps make at the apex.
-fn room_on(design: Design) -> F64 {
+// The widest that the overlap of a lone cone's panel gets, before it comes to the next panel's seam
+// line or closes its pattern. This feels its way round the smaller end, over both panels, and adds
+// up the angles that its steps make at the apex.
+fn room_on(design: Design, panel: Size) -> F64 {
   length = to_float(design.length())
   (front, rear) = (circle_at(design, 0.0).0, circle_at(design, length).0)
   apex = on_boiler(design, 0.0, 0.0).mix(on_boiler(design, length, 0.0), front / (front - rear))
-  rays = List.filled_by(steps + 1, step => {
-    angle = radians(design.sections[0].seam) + tau * F64(step) / F64(steps)
+  span = tau / F64(design.sections[0].panels)
+  rays = List.filled_by(2 * steps + 1, step => {
+    angle = radians(design.sections[0].seam) + span * (F64(panel) + F64(step) / F64(steps))
     on_boiler(design, if front < rear { 0.0 } else { length }, angle) - apex
   })
 
-  wedges = List.filled_by(steps, step => {
+  wedges = List.filled_by(2 * steps, step => {
     rays[step].cross(rays[step + 1]).length().atan2(rays[step].dot(rays[step + 1]))
   })
 
-  gap = tau - wedges.sum()
+  gap = tau - wedges[..steps].sum()
   var widest = 0.0, past_seam = 0.0
-  for step, wedge in wedges {
-    past_seam += wedge
+  for step in steps..2 * steps {
+    past_seam += wedges[step]
     if past_seam >= gap { break }
     widest = max(widest, rays[step + 1].length() * past_seam.sin())
   }
@@ -123,18 +126,20 @@ fn room_on(design: Design) -> F64 {
   widest
 }
 
-// Tries the cone's own overlap, and ones that just fit and just don't.
-fn check_cone(design: Design) {
+// Tries the cone's own overlap, and ones that just fit on this panel and just don't.
+fn check_cone(design: Design, panel: Size = 0) {
   check_widths(Jacket(design))
   if design.ring_diameter(0) == design.ring_diameter(1) { return }
 
-  room = room_on(design)
-  step = to_float(min(design.ring_diameter(0), design.ring_diameter(1))) / 2.0 * tau / F64(steps)
+  room = room_on(design, panel)
+  step = to_float(min(design.ring_diameter(0), design.ring_diameter(1))) / 2.0 * tau
+    / F64(steps * design.sections[0].panels)
   for overlap in [design.overlap, to_mm(room - step) - 0.01, to_mm(room + 2.0 * step) + 0.01] {
     is_too_close_to_call = room - step < to_float(overlap) < room + 2.0 * step
     if is_too_close_to_call or not (0 < overlap <= measure.overlaps.high) { continue }
     jacket = Jacket(Design { ..design, overlap })
-    expect jacket.faults.any(fault => fault.message == no_room) == (to_float(overlap) > room)
+    expect jacket.faults.has(Flag.on(jacket.pieces[panel].id, no_room))
+      == (to_float(overlap) > room)
     check_widths(jacket)
   }
 }
@@ -156,8 +161,33 @@ test "so has a small, steep one" (sizes: [u8; 4], lie: Lie, seam: Bearing) {
   check_cone(Design { ..steep, overlap: mm(overlap) })
 }
 
+test "so has each panel of any cone" (
+  diameters: (Diameter, Diameter),
+  length: Length,
+  lie: Lie,
+  seam: Bearing,
+  overlap: Overlap,
+  panels: PanelCount,
+  choice: u8,
+) {
+  var design = Design { ..cone(diameters.0, diameters.1, length, lie, seam), overlap }
+  design.sections[0].panels = panels
+  check_cone(design, choice % panels)
+}
+
+test "and of a small, steep one" (sizes: [u8; 5], lie: Lie, seam: Bearing, panels: PanelCount) {
+  [front, rear, length, overlap, choice] = sizes.map(size => Int(size)) else panic("there are five")
+  var steep = cone(mm(2 + front), mm(2 + rear), mm(1 + length % 64), lie, seam)
+  steep.sections[0].panels = panels
+  check_cone(Design { ..steep, overlap: mm(overlap) }, choice % panels)
+}
+
 test "so has every section of a hilly boiler" (seed: u64, overlap: u8) {
-  check_widths(Jacket(Design { ..hilly(seed), uprights: [], overlap: mm(overlap) }))
+  check_widths(Jacket(Design {
+    ..each(hilly(seed), hilly_in_panels(seed)),
+    uprights: [],
+    overlap: mm(overlap),
+  }))
 }
 
 test "an overlap fits if the cone only just gets that wide" {

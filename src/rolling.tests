@@ -6,12 +6,12 @@
 import math { tau }
 import vectors { Vec2, Vec3, vec2, vec3 }
 import ./boiler { circle_at, mm, on_boiler, radians }
-import ./design { Design, Lie, Part, Section, Taper, Upright }
+import ./design { Design, Lie, Part, PieceId, Section, Taper, Upright }
 import ./jacket { Jacket }
-import ./measure { Bearing, Degrees, Overlap, to_float, to_mm }
+import ./measure { Bearing, Degrees, Overlap, PanelCount, to_float, to_mm }
 import ./pattern { Label, Line, Piece, Point }
 
-const strips = 1500
+const strips_in_a_turn = 1500
 const slack = 0.06
 
 // The point at these distances from `a` and `b`, to the right of a line that runs down the page.
@@ -22,11 +22,12 @@ fn swing_arcs(a: Vec2<F64>, from_a: F64, b: Vec2<F64>, from_b: F64) -> Vec2<F64>
   a + down * along + vec2(down.y, -down.x) * (from_a.powi(2) - along.powi(2)).sqrt()
 }
 
-// A section's pattern, ruled into narrow strips for two turns from its seam edge.
+// A panel's pattern, ruled into narrow strips from its seam edge to the next panel's seam line.
 data Ruled {
   front: F64,
   rear: F64,
   seam: F64,
+  span: F64,  // How far round its seam line is.
   smaller_radius: F64,
   far_edge: F64,  // How far round the overlap ends.
   rules: List<(Vec2<F64>, Vec2<F64>)>,
@@ -35,12 +36,14 @@ data Ruled {
 fn rule(design: Design, index: Size, piece: Piece) -> Ruled {
   front = to_float(design.sections[..index].sum(section => section.length))
   rear = front + to_float(design.sections[index].length)
-  seam = radians(design.sections[index].seam)
+  panels = design.sections[index].panels
+  (span, strips) = (tau / F64(panels), strips_in_a_turn / panels)
+  seam = radians(design.sections[index].seam) + span * F64(piece.id.panel)
   edge = titled(piece, "Seam edge").points
   var rules: List<(Vec2<F64>, Vec2<F64>)> = [(edge[0].vector(), edge[1].vector())]
   for strip in 0..2 * strips {
-    angle = seam + tau * F64(strip) / F64(strips)
-    next = angle + tau / F64(strips)
+    angle = seam + span * F64(strip) / F64(strips)
+    next = angle + span / F64(strips)
     (a, b) = (on_boiler(design, front, angle), on_boiler(design, rear, angle))
     (c, d) = (on_boiler(design, front, next), on_boiler(design, rear, next))
     (flat_a, toward) = rules[strip]
@@ -56,23 +59,24 @@ fn rule(design: Design, index: Size, piece: Piece) -> Ruled {
   }
 
   smaller_radius = min(circle_at(design, front).0, circle_at(design, rear).0)
-  far_edge = tau + lap_on(rules[strips..], to_float(design.overlap))
-  Ruled { front, rear, seam, smaller_radius, far_edge, rules }
+  far_edge = span * (1.0 + lap_on(rules[strips..], to_float(design.overlap)))
+  Ruled { front, rear, seam, span, smaller_radius, far_edge, rules }
 }
 
-// How far round it is from the first rule, which is the seam line, until both ends of a rule are
-// `overlap` from that line, square to it.
+// What fraction of the rules it takes, from the first, which is the seam line, until both ends of
+// one are `overlap` from that line, square to it.
 fn lap_on(rules: [(Vec2<F64>, Vec2<F64>)], overlap: F64) -> F64 {
   (start, end) = rules[0]
   down = (end - start).normalize_or_zero()
   widths = rules.map(((a, b)) => min((a - start).cross(down), (b - start).cross(down)))
   strip = widths[1..].find_where(width => width >= overlap) else panic("the overlap has no room")
   between = (overlap - widths[strip]) / (widths[strip + 1] - widths[strip])
-  tau * (F64(strip) + between) / F64(strips)
+  (F64(strip) + between) / F64(rules.size - 1)
 }
 
 fn Ruled.locate(self, x: F64, round: F64) -> Vec2<F64> {
-  position = round / tau * F64(strips)
+  strips = @rules.size / 2
+  position = round / @span * F64(strips)
   strip = position.to_int_clamped(0, 2 * strips - 1)
   between = position - F64(strip)
   ((a, b), (c, d)) = (@rules[strip], @rules[strip + 1])
@@ -163,17 +167,32 @@ fn check_spacing(rounds: [(Label, F64)]) {
 
 // Each point of a foot has to be in a hole wherever the sheet passes under it, and nowhere else.
 fn check_holes(design: Design, ruled: Ruled, piece: Piece, feet: [(Label, Vec3<F64>)]) {
-  cut = piece.lines
-    .filter(line => line.role is :hole(_) | :overlap_hole(_))
-    .flat_map(line => line.points)
+  (own, lapped) = (
+    piece.lines.filter(line => line.role is :hole(_)),
+    piece.lines.filter(line => line.role is :overlap_hole(_)),
+  )
+  check_cuts(design, ruled, own, feet, 0.0, ruled.span)
+  check_cuts(design, ruled, lapped, feet, ruled.span, ruled.far_edge)
+}
+
+// Checks the metal that's from `start` to `end` round the sheet.
+fn check_cuts(
+  design: Design,
+  ruled: Ruled,
+  holes: [Line],
+  feet: [(Label, Vec3<F64>)],
+  start: F64,
+  end: F64,
+) {
+  cut = holes.flat_map(line => line.points)
   var allowed = List<(Label, Vec2<F64>)>()
   for (label, foot) in feet {
     angle = foot.y.atan2(foot.z - circle_at(design, foot.x).1)
-    for turn in 0..3 {
+    for turn in 0..4 {
       round = angle - ruled.seam + tau * F64(turn)
       depth = min(
         min(foot.x - ruled.front, ruled.rear - foot.x),
-        min(round, ruled.far_edge - round) * ruled.smaller_radius,
+        min(round - start, end - round) * ruled.smaller_radius,
       )
       if depth < -slack { continue }
 
@@ -216,21 +235,31 @@ fn Ruled.walk(self, x: F64, points: [Point], start: F64, end: F64) -> List<(Labe
   rounds
 }
 
-// Its edges have to go once round its rings, and the overlap has to carry on round them. Returns
+// Its edges have to go their share of the way round, and the overlap has to carry on. Returns
 // where the points of its edges end up.
-fn check_section(design: Design, ruled: Ruled, piece: Piece) -> List<(Label, Vec3<F64>)> {
+fn check_panel(design: Design, ruled: Ruled, piece: Piece) -> List<(Label, Vec3<F64>)> {
   (front, rear) = (titled(piece, "Front edge"), titled(piece, "Rear edge"))
   check_outline(design, piece, front, rear)
   if design.overlap > 0 {
     overlap = titled(piece, "Overlap").points
     half = overlap.size / 2
-    check_spacing(ruled.walk(ruled.front, overlap[..half], tau, ruled.far_edge))
-    check_spacing(ruled.walk(ruled.rear, overlap[half..].reversed(), tau, ruled.far_edge))
+    check_spacing(ruled.walk(ruled.front, overlap[..half], ruled.span, ruled.far_edge))
+    check_spacing(ruled.walk(ruled.rear, overlap[half..].reversed(), ruled.span, ruled.far_edge))
   }
+
+  // It lies with the ends of its front edge level, overlap included.
+  far_corner = if design.overlap > 0 {
+    overlap = titled(piece, "Overlap").points
+    overlap[overlap.size / 2 - 1]
+  } else {
+    ends(front)[1]
+  }
+
+  expect (far_corner.down - ends(front)[0].down).abs() <= 0.01
 
   var places = List<(Label, Vec3<F64>)>()
   for (x, edge) in [(ruled.front, front), (ruled.rear, rear)] {
-    for (label, round) in ruled.walk(x, edge.points, 0.0, tau) {
+    for (label, round) in ruled.walk(x, edge.points, 0.0, ruled.span) {
       places.push((label, on_boiler(design, x, ruled.seam + round)))
     }
   }
@@ -251,11 +280,18 @@ fn check_numbers(places: [(Label, Vec3<F64>)]) {
 
 fn check_rolled_up(design: Design) {
   jacket = Jacket(design)
-  expect jacket.pieces.map(piece => piece.id.part) == design.parts()
+  var ids = List<PieceId>()
+  for index, section in design.sections {
+    for panel in 0..section.panels { ids.push(PieceId { part: :section(index), panel }) }
+  }
+
+  panel_count = ids.size
+  for index in 0..design.uprights.size { ids.push(PieceId { part: :upright(index) }) }
+  expect jacket.pieces.map(piece => piece.id) == ids
 
   var feet = List<(Label, Vec3<F64>)>(), places = List<(Label, Vec3<F64>)>()
   for index, upright in design.uprights {
-    piece = jacket.pieces[design.sections.size + index]
+    piece = jacket.pieces[panel_count + index]
     check_upright(design, upright, piece)
     for line in piece.lines {
       stood = line.points.map(point => (point.label, stand_up(design, upright, point)))
@@ -264,11 +300,11 @@ fn check_rolled_up(design: Design) {
     }
   }
 
-  for index in 0..design.sections.size {
-    piece = jacket.pieces[index]
+  for piece in jacket.pieces {
+    :section(index) = piece.id.part else continue
     ruled = rule(design, index, piece)
     check_holes(design, ruled, piece, feet)
-    places.append(check_section(design, ruled, piece))
+    places.append(check_panel(design, ruled, piece))
   }
 
   check_numbers(places)
@@ -346,6 +382,28 @@ test "crowded designs roll up into their boilers, and their edges agree" (
   design = crowded(sections, uprights, overlap)
   check_rolled_up(design)
   expect mismatches(Jacket(design)).all(excess => excess.abs() <= 1.01)
+}
+
+test "so do crowded designs in panels" (
+  sections: [(u8, u8?, Lie, u8); 3],
+  counts: [PanelCount; 3],
+  uprights: [(u8, u8, i8, Bearing); 2],
+  overlap: u8,
+) {
+  // Twelve panels have room for this much. The overlaps' own tests go further.
+  var design = crowded(sections, uprights, overlap % 100)
+  for index, count in counts { design.sections[index].panels = count }
+  check_rolled_up(design)
+  expect mismatches(Jacket(design)).all(excess => excess.abs() <= 1.01)
+}
+
+test "the sample rolls up in any number of panels, with its dome across the ring" {
+  var design = Design { ..Design.sample(), overlap: each(0, 150) }
+  count = each(1..13)
+  (design.sections[0].panels, design.sections[0].seam) = (count, 0)
+  (design.sections[1].panels, design.sections[1].seam) = (13 - count, 345)
+  design.uprights[0].position = 1000
+  check_rolled_up(design)
 }
 
 test "the sample rolls up wherever its seams are, with its dome anywhere along it" (

@@ -1,7 +1,7 @@
 // Joins the points in the tables with a straightedge, and compares that with the true curve.
 import math { tau }
 import vectors { vec2 }
-import ./boiler { circle_at, hilly, mm, on_boiler, radians }
+import ./boiler { circle_at, hilly, hilly_in_panels, mm, on_boiler, radians }
 import ./design { Design, Section, Upright }
 import ./jacket { Jacket }
 import ./measure { Degrees, Mm, to_float }
@@ -61,7 +61,8 @@ test "a foot that curves sharply, at the boiler's side, is marked within the tol
 }
 
 test "every foot is marked within the tolerance, and so is its overlap" (seed: u64, overlap: u8) {
-  check_strays(Design { ..hilly(seed), overlap: mm(overlap), tolerance: each(0.1, 1, 5) })
+  boiler = each(hilly(seed), hilly_in_panels(seed))
+  check_strays(Design { ..boiler, overlap: mm(overlap), tolerance: each(0.1, 1, 5) })
 }
 
 test "so is one that nearly overhangs, wherever its seam is" (radius: u8, gap: u8) {

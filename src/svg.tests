@@ -80,7 +80,7 @@ fn check_group(group: Str, piece: Piece) {
 }
 
 test "the templates read back as the pieces, each in a place of its own on the page" (seed: u64) {
-  jacket = Jacket(boiler.hilly(seed))
+  jacket = Jacket(each(boiler.hilly(seed), boiler.hilly_in_panels(seed)))
   drawing = draw(jacket)
   (width, height) = pair(between(drawing, "viewBox='0 0 ", "'"), " ")
   expect drawing.contains("width='{width}mm' height='{height}mm'")

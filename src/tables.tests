@@ -74,7 +74,7 @@ fn check_table(listed: [Text], line: Line) {
 }
 
 test "the whole report reads back as the joints, and as every line of every piece" (seed: u64) {
-  jacket = Jacket(boiler.hilly(seed))
+  jacket = Jacket(each(boiler.hilly(seed), boiler.hilly_in_panels(seed)))
   pages = for_jacket(jacket).split_text("\n{"=".repeat(70)}\n").list()
   expect pages.size == jacket.pieces.size + 1
   for joint in jacket.joints {
