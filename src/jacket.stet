@@ -165,6 +165,10 @@ fn Draft.add_upright(edit self, design: Design, index: Size, courses: [Course]) 
     })
   }
 
+  for piece in upright.panels_in_hole() {
+    @faults.push(Flag.on(piece, "lies in the hole of {upright.name}"))
+  }
+
   foot_mark = @next_mark
   @add(joint.refine(design.tolerance, count => saddle.lay_out(upright, count, foot_mark)))
   @add(joint.refine(design.tolerance, count => upright.lay_out_seam(foot_mark, @next_mark, count)))

@@ -1,8 +1,9 @@
 // Sections that are made from several panels.
 import math { tau }
-import ./design { Design, Section, Sheet, Taper }
+import ./boiler { banded, circle_at, hilly_in_panels, mm, on_boiler, radians }
+import ./design { Design, Section, Sheet, Taper, Upright }
 import ./jacket { Jacket }
-import ./measure { Diameter, Length, Mm, PanelCount, to_float, to_mm }
+import ./measure { Bearing, Diameter, Length, Mm, PanelCount, to_float, to_mm }
 import ./pattern { Line, Piece, Point }
 import ./tables
 
@@ -170,4 +171,91 @@ test "rounding doesn't add up over a barrel's panels" (diameter: Diameter, panel
   girth = jacket.pieces.sum(piece => piece.blank.across)
   expect (to_float(girth) - to_float(diameter) * tau / 2.0).abs() <= 0.01
   expect jacket.faults.is_empty()
+}
+
+fn band_under_dome(length: Length, panels: PanelCount, seam: Bearing) -> Design {
+  var design = banded(length, 400)
+  design.sections[1] = Section { length, seam, panels }
+  design
+}
+
+fn faults_of(design: Design) -> List<Text> {
+  jacket = Jacket(design)
+  jacket.faults.map(fault => jacket.describe(fault))
+}
+
+test "a panel that lies in a hole is at fault, and one underneath the boiler isn't" {
+  expect faults_of(band_under_dome(100, 12, 345)) == ["Barrel 2a lies in the hole of Dome 1"]
+  expect faults_of(band_under_dome(100, 12, 165)) == ["Barrel 2g lies in the hole of Dome 1"]
+}
+
+test "a section whose panels all have metal left is only cut through" {
+  jacket = Jacket(band_under_dome(100, 4, 315))
+  expect flags_of(jacket) == ["Barrel 2 is cut through by Dome 1"]
+  for piece in jacket.pieces[1..5] {
+    expect has_blank(piece, 527.65, 100)
+    expect tables.for_piece(jacket, piece).contains("! Barrel 2 is cut through by Dome 1\n")
+  }
+
+  expect tables.summary(jacket).count("cut through") == 1
+  expect faults_of(band_under_dome(100, 1, 0)).is_empty()
+}
+
+// The corners are 120 along and 160 across from the dome's center, and its radius is 200.
+test "corners that are just on the hole's edge count" {
+  var design = band_under_dome(240, 6, 330)
+  expect faults_of(design) == ["Barrel 2a lies in the hole of Dome 1"]
+  match each(0..5) {
+    0 => design.uprights[0].diameter -= 0.01
+    1 => design.uprights[0].position += 0.01
+    2 => design.uprights[0].position -= 0.01
+    3 => design.uprights[0].offset += 0.01
+    else => design.uprights[0].offset -= 0.01
+  }
+
+  expect faults_of(design).is_empty()
+}
+
+// This model looks all over each panel for metal that's outside the hole, and not just at corners.
+test "a panel is at fault just when a hole leaves nothing of it" (seed: u64) {
+  var design = hilly_in_panels(seed)
+  for edit section in design.sections { section.length = mm(section.length.to_int(:down) / 8) }
+  design.sections.insert(0, Section { length: 200 })
+  design.sections.push(Section { length: 200 })
+  for edit pipe in design.uprights {
+    pipe.position = 200 + pipe.position.div(8, :down)
+    (pipe.height, pipe.offset) = (300, pipe.offset.div(2, :down))
+  }
+
+  jacket = Jacket(design)
+  var expected = List<Text>()
+  for hole_piece in jacket.pieces {
+    :upright(at) = hole_piece.id.part else continue
+    for piece in jacket.pieces {
+      :section(index) = piece.id.part else continue
+      if is_all_in_hole(design, index, piece.id.panel, design.uprights[at]) {
+        expected.push("{piece.name} lies in the hole of {hole_piece.name}")
+      }
+    }
+  }
+
+  expect faults_of(design).filter(fault => fault.contains("in the hole")) == expected
+}
+
+fn is_all_in_hole(design: Design, index: Size, panel: Size, pipe: Upright) -> Bool {
+  (section, steps) = (design.sections[index], 8)
+  front = to_float(design.sections[..index].sum(earlier => earlier.length))
+  for along in 0..=steps {
+    for round in 0..=steps {
+      x = front + to_float(section.length) * F64(along) / F64(steps)
+      turn = (F64(panel) + F64(round) / F64(steps)) / F64(section.panels)
+      at = on_boiler(design, x, radians(section.seam) + tau * turn)
+      from_center = (x - to_float(pipe.position)).hypot(at.y - to_float(pipe.offset))
+      if at.z < circle_at(design, x).1 or from_center > to_float(pipe.diameter) / 2.0 {
+        return false
+      }
+    }
+  }
+
+  true
 }

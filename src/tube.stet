@@ -85,6 +85,25 @@ fn Tube.is_buried_in(self, shell: Shell) -> Bool {
   max(shell.top_at(front), shell.top_at(rear)) >= @top
 }
 
+// The panels that have nothing left to cut, since their four corners are in the hole or on its
+// edge. A lone panel goes right round, so it has metal left wherever its corners are.
+pub fn Tube.panels_in_hole(self) -> List<PieceId> {
+  @courses
+    .filter(under => under.panels.size > 1)
+    .flat_map(under => under.panels.filter_map(sheet => {
+      is_in_hole =
+        @covers(under.shell, sheet.wrap.seam) and @covers(under.shell, sheet.wrap.seam_line())
+      if is_in_hole { sheet.id } else { none }
+    }))
+}
+
+// Whether both ends of the line along a shell at this angle are in the hole, or on its edge.
+fn Tube.covers(self, shell: Shell, along: wrap.Angle) -> Bool {
+  angle = wrap.to_radians(along)
+  (front, rear) = line_in_plan(shell, angle.sin())
+  angle.cos() > 0.0 and [front, rear].all(end => (end - @center).length() <= @radius + touching)
+}
+
 // The ends of the line along a shell whose angle from the top has this sine.
 fn line_in_plan(shell: Shell, sine: F64) -> (Vec2<F64>, Vec2<F64>) {
   (vec2(shell.front, shell.radius * sine), vec2(shell.rear, shell.radius_at(shell.rear) * sine))
