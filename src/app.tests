@@ -3,7 +3,8 @@ fn names(app: App) -> List<Text> { app.jacket.pieces.map(piece => piece.name) }
 test "a section goes behind the selected one, and takes its diameter" {
   var app = App(Design.sample())
   app.add(:cone)
-  expect names(app) == ["Barrel 1", "Cone 2", "Cone 3", "Dome 1"] and app.part == :section(1)
+  expect names(app) == ["Barrel 1", "Cone 2", "Cone 3", "Dome 1"]
+    and app.selected.part == :section(1)
   expect [1, 2, 3].map(ring => app.design().ring_diameter(ring)) == [640, 736, 760]
 }
 
@@ -17,14 +18,53 @@ test "removing the first section leaves the others their size, and the last can'
   var app = App(Design.sample())
   app.remove()
   app.add(:barrel)
-  app.step_part(-1)
+  app.step_piece(-1)
   app.remove()
   expect names(app) == ["Barrel 1", "Dome 1"] and app.design().front_diameter == 760
   expect app.remove() fails parts.OnlySection {}
 }
 
+fn in_panels() -> Design {
+  var design = Design.sample()
+  (design.sections[0].panels, design.sections[1].panels) = (3, 2)
+  design
+}
+
+fn selected_name(app: App) -> Text { app.design().piece_name(app.selected) }
+
+test "each panel is selected in turn, and has its section's measurements" {
+  var app = App(in_panels())
+  app.step_field(2)
+  for name in ["Barrel 1a", "Barrel 1b", "Barrel 1c", "Cone 2a", "Cone 2b", "Dome 1", "Barrel 1a"] {
+    expect selected_name(app) == name and app.jacket.piece(app.selected)?.name == name
+    if name is "Barrel 1b" | "Barrel 1c" { expect app.field == :section_seam(0) }
+    app.step_piece(1)
+  }
+}
+
+test "adding and removing act on the whole section, and a new one has one panel" {
+  var app = App(in_panels())
+  app.step_piece(each(0, 1, 2))
+  app.add(:barrel)
+  expect app.design().sections.map(section => section.panels) == [3, 1, 2]
+  expect selected_name(app) == "Barrel 2"
+  app.undo()
+  app.remove()
+  expect app.design().sections == [in_panels().sections[1]] and selected_name(app) == "Cone 1a"
+}
+
+test "if the selected panel goes, the last is selected, until that's undone" {
+  var app = App(in_panels())
+  app.step_piece(2)
+  app.step_field(3)
+  app.nudge(-10)
+  expect selected_name(app) == "Barrel 1b" and app.field == :panels(0)
+  app.undo()
+  expect selected_name(app) == "Barrel 1c"
+}
+
 type Action =
-  | step_part(i8)
+  | step_piece(i8)
   | step_field(i8)
   | nudge(i8)
   | set(Mm)
@@ -35,7 +75,7 @@ type Action =
 
 fn App.act(edit self, action: Action) {
   match action {
-    :step_part(step) => @step_part(step)
+    :step_piece(step) => @step_piece(step)
     :step_field(step) => @step_field(step)
     :nudge(step) => @nudge(Mm.units(Int(step) * 100))
     :set(number) => @set(number)
@@ -47,16 +87,17 @@ fn App.act(edit self, action: Action) {
 }
 
 test "whatever is done, the selection exists, and it can all be undone" (actions: [Action; 12]) {
-  var app = App(Design.sample())
+  start = each(Design.sample(), in_panels())
+  var app = App(start)
   for action in actions {
     before = copy app.design()
     app.act(action) catch _ { expect app.design() == before }
-    expect app.design().parts().has(app.part) and app.fields().has(app.field)
+    expect app.design().pieces().has(app.selected) and app.fields().has(app.field)
   }
 
   (latest, changes) = (copy app.design(), app.past.size)
   for _ in 0..changes { app.undo() }
-  expect app.design() == Design.sample()
+  expect app.design() == start
   for _ in 0..changes { app.redo() }
   expect app.jacket.value == Jacket(latest)
 }
@@ -68,7 +109,7 @@ test "undo and redo agree with a plain list of designs" (actions: [Action; 12]) 
     match action {
       :undo => at = max(at - 1, 0)
       :redo => at = min(at + 1, history.size - 1)
-      :step_part(_) | :step_field(_) => {}
+      :step_piece(_) | :step_field(_) => {}
       :nudge(_) | :set(_) | :add(_) | :remove => if app.design() != history[at] {
         at += 1
         history.truncate(at)
@@ -82,7 +123,7 @@ test "undo and redo agree with a plain list of designs" (actions: [Action; 12]) 
 
 test "removing a section behind the first takes just that one" {
   var app = App(Design.sample())
-  app.step_part(1)
+  app.step_piece(1)
   app.remove()
   expect app.design() == Design { ..Design.sample(), sections: [Design.sample().sections[0]] }
 }
@@ -91,7 +132,7 @@ test "removing a cone changes the diameter behind it, and not in front" {
   var app = App(Design.sample())
   app.add(:cone)
   app.add(:barrel)
-  app.step_part(-1)
+  app.step_piece(-1)
   app.remove()
   expect [0, 1, 2, 3].map(ring => app.design().ring_diameter(ring)) == [640, 640, 640, 760]
 }

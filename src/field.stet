@@ -1,6 +1,6 @@
 // The measurements that the fitter can change, one at a time.
 import ./design { Design, Lie, Part, Taper }
-import ./measure { Bearing, Degrees, Diameter, Length, Mm, Range }
+import ./measure { Bearing, Degrees, Diameter, Length, Mm, PanelCount, Range }
 
 // Each index is that of a section or an upright.
 pub type Field =
@@ -10,6 +10,7 @@ pub type Field =
   | rear_diameter(Size)
   | lie(Size)
   | section_seam(Size)
+  | panels(Size)
   | position(Size)
   | upright_diameter(Size)
   | height(Size)
@@ -27,7 +28,7 @@ const tolerance_step: Mm = 0.05
 pub fn part_fields(design: Design, part: Part) -> List<Field> {
   match part {
     :section(at) if design.sections[at].taper is none => {
-      [:length(at), :barrel_diameter(at), :section_seam(at)]
+      [:length(at), :barrel_diameter(at), :section_seam(at), :panels(at)]
     }
     :section(at) => [
       :length(at),
@@ -35,6 +36,7 @@ pub fn part_fields(design: Design, part: Part) -> List<Field> {
       :rear_diameter(at),
       :lie(at),
       :section_seam(at),
+      :panels(at),
     ]
     :upright(at) => [
       :position(at),
@@ -53,6 +55,7 @@ pub table label(field: Field) -> Str {
   :rear_diameter(_)                           => "Rear diameter"
   :lie(_)                                     => "Taper"
   :section_seam(_) or :upright_seam(_)        => "Seam"
+  :panels(_)                                  => "Panels"
   :position(_)                                => "From front"
   :height(_)                                  => "Height"
   :offset(_)                                  => "To the right"
@@ -62,7 +65,7 @@ pub table label(field: Field) -> Str {
   :sheet_width                                => "Sheet width"
 }
 
-pub type Value = mm(Mm) | bearing(Bearing) | lie(Lie)
+pub type Value = mm(Mm) | bearing(Bearing) | lie(Lie) | count(PanelCount)
 
 pub fn Field.read(self, design: Design) -> Value {
   match self {
@@ -71,6 +74,7 @@ pub fn Field.read(self, design: Design) -> Value {
     :rear_diameter(at) => :mm(design.ring_diameter(at + 1))
     :lie(at) => :lie(design.sections[at].taper?.lie else panic("only a cone has this field"))
     :section_seam(at) => :bearing(design.sections[at].seam)
+    :panels(at) => :count(design.sections[at].panels)
     :position(at) => :mm(design.uprights[at].position)
     :upright_diameter(at) => :mm(design.uprights[at].diameter)
     :height(at) => :mm(design.uprights[at].height)
@@ -87,6 +91,7 @@ pub fn Field.show(self, design: Design) -> Text {
   match @read(design) {
     :mm(length) => "{measure.brief(length)} mm"
     :lie(lie) => lie.title
+    :count(count) => "{count}"
     :bearing(bearing) => {
       sides = if self is :section_seam(_) {
         ["top", "right", "bottom", "left"]
@@ -112,6 +117,11 @@ fn as_length(number: Mm) -> Length { in_range(number, measure.lengths) }
 
 fn as_diameter(number: Mm) -> Diameter { in_range(number, measure.diameters) }
 
+fn as_count(number: Mm) -> PanelCount {
+  if number.units % 100 == 0 and PanelCount.of(number.units / 100) is some(count) { return count }
+  fail Refusal { message: "must be a whole number from 1 to {measure.max_panels}" }
+}
+
 // A seam can go round and round, so -90 is 270.
 fn as_bearing(number: Mm) -> Bearing { Degrees.units(number.units.floor_mod(360_00)) }
 
@@ -122,6 +132,7 @@ pub fn Field.set(self, edit design: Design, number: Mm) {
     :rear_diameter(at) => design.set_ring_diameter(at + 1, as_diameter(number))
     :lie(_) => fail Refusal { message: "is chosen with the left and right arrows" }
     :section_seam(at) => design.sections[at].seam = as_bearing(number)
+    :panels(at) => design.sections[at].panels = as_count(number)
     :position(at) => design.uprights[at].position = in_range(number, measure.positions)
     :upright_diameter(at) => design.uprights[at].diameter = as_diameter(number)
     :height(at) => design.uprights[at].height = as_length(number)
@@ -134,13 +145,14 @@ pub fn Field.set(self, edit design: Design, number: Mm) {
   }
 }
 
-// Adds `step` millimeters or degrees, or moves to the next choice in that direction.
+// Adds `step` millimeters or degrees, or moves to the next count or choice in that direction.
 pub fn Field.nudge(self, edit design: Design, step: Mm) {
   direction = step.units.sign()
   match @read(design) {
     :mm(length) if self is :tolerance => @set(edit design, length + tolerance_step * direction)
     :mm(length) => @set(edit design, length + step)
     :bearing(bearing) => @set(edit design, Mm.units(bearing.units) + step)
+    :count(count) => @set(edit design, Mm.units((count + direction) * 100))
     :lie(lie) => {
       :lie(at) = self else panic("only this field reads as a lie")
       edit taper = design.sections[at].taper else panic("only a cone has this field")

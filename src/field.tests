@@ -17,7 +17,12 @@ test "a field holds what it was set to, or else refuses and changes nothing" (
     return
   }
 
-  expect field.read(design) == :mm(number) or field.read(design) == :bearing(as_bearing(number))
+  expect match field.read(design) {
+    :mm(length) => length == number
+    :bearing(bearing) => bearing == as_bearing(number)
+    :count(count) => boiler.mm(count) == number
+    :lie(_) => false
+  }
 
   // The barrel and the front of the cone are one diameter.
   changed = fields.filter(other => other.read(design) != other.read(Design.sample()))
@@ -29,6 +34,19 @@ test "a refusal gives the range" {
   var design = Design.sample()
   expect Field.length(0).set(edit design, 0.99) fails Refusal { message: "must be from 1 to 50000" }
   Field.length(0).set(edit design, each(1, 50_000))
+}
+
+test "panels are a whole number from 1 to 12, which a nudge changes by one" {
+  var design = Design.sample()
+  expect Field.panels(1).set(edit design, each(0, 13, 2.5, -1, 0.99, 12.01)) fails Refusal {
+    message: "must be a whole number from 1 to 12",
+  }
+
+  expect Field.panels(1).nudge(edit design, -10) fails Refusal { .. }
+  Field.panels(1).set(edit design, 12)
+  expect Field.panels(1).nudge(edit design, 0.1) fails Refusal { .. }
+  Field.panels(1).nudge(edit design, each(-0.1, -1, -10, -100))
+  expect design.sections.map(section => section.panels) == [1, 11]
 }
 
 test "changing a barrel's diameter changes the end of the cone that leads to it" {

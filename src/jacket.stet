@@ -266,6 +266,6 @@ pub fn Jacket.describe(self, flag: Flag) -> Text {
 }
 
 // An upright that can't stand on the boiler has no piece.
-pub fn Jacket.piece(self, part: Part) -> read Piece? {
-  @pieces.first_where(piece => piece.id.part == part)
+pub fn Jacket.piece(self, id: PieceId) -> read Piece? {
+  @pieces.first_where(piece => piece.id == id)
 }

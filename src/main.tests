@@ -26,6 +26,17 @@ test "a design is saved at quitting, and carried on with the next time" {
   expect saved().sections[0].length == 900 and saved().uprights.size == 2
 }
 
+test "a section that was saved without panels has one, and a new count is kept" {
+  run_as_written()
+  Fs.files["engine.json"] = copy `{"front_diameter":850,"sections":[{"length":1000}]}`.bytes
+  expect DesignFile.open("engine.json").design is some(opened) and opened.sections[0].panels == 1
+
+  Stdin.after(1s, "\x1b[B\x1b[B\x1b[B\x1b[Cq")
+  expect main() == 0 and Fs.files["engine.json"].contains(`"panels": 2`)
+  Stdin.after(1s, "eq")
+  expect main() == 0 and Fs.files["patterns/engine.txt"].contains("Barrel 1b: blank")
+}
+
 test "Ctrl-C saves, but isn't a success" {
   run_as_written()
   Stdin.after(1s, "p\x03")
@@ -56,6 +67,9 @@ test "a file that isn't a design is left alone" {
     `{"front_diameter":600,"sections":[]}`,
     `{"front_diameter":0,"sections":[{"length":900}]}`,
     `{"front_diameter":600,"sections":[{"length":900,"seem":90}]}`,
+    `{"front_diameter":600,"sections":[{"length":900,"panels":0}]}`,
+    `{"front_diameter":600,"sections":[{"length":900,"panels":13}]}`,
+    `{"front_diameter":600,"sections":[{"length":900,"panels":2.5}]}`,
   )
   Fs.files["engine.json"] = copy contents.bytes
   Stdin.after(1s, "q")

@@ -74,8 +74,8 @@ pub fn show(edit screen: Screen) {
     }
   }
 
-  if screen.command(:tab) { screen.app.step_part(1) }
-  if screen.command(:tab, :shift) { screen.app.step_part(-1) }
+  if screen.command(:tab) { screen.app.step_piece(1) }
+  if screen.command(:tab, :shift) { screen.app.step_piece(-1) }
   if screen.command(:char('e')) { screen.export(allows_warnings: false) }
   if screen.command(:char('q')) { ui.quit() }
   if not screen.typed.is_empty() { keep_stray_keys(edit screen) }
@@ -153,7 +153,11 @@ fn drawing_page(edit screen: Screen) {
     ui.column(width: :fill, () => {
       ui.panel("Side view, front at left", height: :fill, () => {
         ui.canvas(
-          (edit frame) => drawings.side_view(edit frame, screen.app.design(), screen.app.part)
+          (edit frame) => drawings.side_view(
+            edit frame,
+            screen.app.design(),
+            screen.app.selected.part,
+          )
         )
       })
 
@@ -178,8 +182,8 @@ fn close_up_page(edit screen: Screen) {
 }
 
 fn tables_page(app: App) {
-  title = "Tables for {app.design().name_of(app.part)}"
-  piece = app.jacket.piece(app.part) else return text_page(title, no_pattern)
+  title = "Tables for {app.design().piece_name(app.selected)}"
+  piece = app.jacket.piece(app.selected) else return text_page(title, no_pattern)
   text_page(title, tables.for_piece(app.jacket, piece))
 }
 
@@ -235,28 +239,29 @@ table verdict_for(is_at_fault: Bool, is_too_large: Bool, is_cut_through: Bool) -
 
 // The arrows belong to the fields, so this isn't a `ui.list`.
 fn piece_list(app: App) {
-  all = app.design().parts()
-  selected = all.find(app.part) else panic("what's selected is in the design")
+  all = app.design().pieces()
+  selected = all.find(app.selected) else panic("what's selected is in the design")
   flags = app.jacket.flags()
   ui.panel("Piece {selected + 1} of {all.size}", height: :fill, () => ui.with_size((_, rows) => {
     first = min(max(selected - rows / 2, 0), max(all.size - rows, 0))
-    for part in all[first..].first_items(rows) {
-      kinds = flags.filter(flag => flag.part == part).map(flag => flag.kind)
+    for piece in all[first..].first_items(rows) {
+      kinds = flags.filter(flag => flag.shows_with(piece)).map(flag => flag.kind)
       verdict = verdict_for(kinds.has(:fault), kinds.has(:too_large), kinds.has(:cut_through))
       style = Style {
         color: if verdict.is_empty() { :usual } else { :red },
-        reverse: part == app.part,
+        reverse: piece == app.selected,
       }
 
-      pair(app.design().name_of(part), verdict, style)
+      pair(app.design().piece_name(piece), verdict, style)
     }
   }))
 }
 
 fn field_panel(screen: Screen) {
   app = screen.app
-  ui.panel("{app.design().name_of(app.part)}, step {measure.brief(steps[screen.step])}", () => {
-    for shown in field.part_fields(app.design(), app.part) { field_row(screen, shown) }
+  part = app.selected.part
+  ui.panel("{app.design().name_of(part)}, step {measure.brief(steps[screen.step])}", () => {
+    for shown in field.part_fields(app.design(), part) { field_row(screen, shown) }
     ui.separator()
     for shown in field.job_fields { field_row(screen, shown) }
   })
@@ -277,8 +282,8 @@ fn pair(left: Str, right: Str, style: Style) {
 }
 
 fn pattern_panel(app: App, lens: Lens, shows_marks: Bool) {
-  piece = app.jacket.piece(app.part)
-    else return ui.panel(app.design().name_of(app.part), height: :fill, () => {
+  piece = app.jacket.piece(app.selected)
+    else return ui.panel(app.design().piece_name(app.selected), height: :fill, () => {
       ui.text(no_pattern)
     })
 
@@ -298,7 +303,7 @@ fn status_line(screen: Screen) {
 
   jacket = screen.app.jacket
   flags = jacket.flags()
-  flag = flags.min_by(other => other.part != screen.app.part) else {
+  flag = flags.min_by(other => not other.shows_with(screen.app.selected)) else {
     tolerance = measure.brief(jacket.design.tolerance)
     return ui.label(
       "Every piece fits the sheet, and edges agree within {tolerance} mm.",

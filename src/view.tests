@@ -1,6 +1,6 @@
 import system { FakeDisk }
 import ./boiler { banded }
-import ./design { Design }
+import ./design { Design, Section, Sheet, Taper }
 import ./jacket
 import ./svg
 
@@ -288,4 +288,97 @@ test "nor does it take the end of one that began with a comma, or had a fraction
 
 test "a stray key can be rubbed out, and is ignored before a number" {
   expect design_after(each("812,\x7f.5\r", "k 812.5\r")).sections[0].length == 812.5
+}
+
+const to_panels = "{down}{down}{down}"
+
+fn barrel(diameter: Mm, length: Mm, panels: Int = 1) -> Design {
+  Design { front_diameter: diameter, sections: [Section { length, panels }] }
+}
+
+fn flagged_rows(text: Str) -> List<Text> {
+  text.lines()
+    .filter(line => line.contains("! "))
+    .map(line => line.split_text("│").list()[1].words().list().join(" "))
+}
+
+test "Panels is below Seam, and refuses all but a whole number from 1 to 12" {
+  rows = text_after(each("", "\t")).lines()
+  seam = rows.find_where(row => row.contains("Seam")) else panic("there's no seam")
+  expect rows[seam + 1].contains("Panels") and not text_after("\t\t").contains("Panels")
+
+  (screen, text) = typing("{to_panels}{each("0", "13", "2.5")}\r", barrel(850, 1000))
+  expect screen.app.design() == barrel(850, 1000)
+  expect text.contains("Panels must be a whole number from 1 to 12.")
+}
+
+test "one arrow splits a barrel that's too large, and it's then exported at once" {
+  text = text_after("{to_panels}{right}", barrel(850, 1000))
+  expect text.contains(each("Barrel 1a, flat: 1360.1", "Barrel 1b", "Every piece fits the sheet"))
+  expect text_after("{to_panels}{right}u", barrel(850, 1000)).contains("it needs 2695.35 x 1000.00")
+  expect text_after("{to_panels}{right}e", barrel(850, 1000)).contains("Exported")
+  expect Fs.files["patterns/engine.svg"].contains(">Barrel 1b: 1360.18 x 1000.00 mm")
+}
+
+test "Tab shows each panel's own pattern and tables, with its section's measurements" {
+  text = text_after("\t", barrel(850, 1000, 2))
+  expect text.contains(each("Piece 2 of 2", "Barrel 1b, flat:", "Barrel 1, step 10", "850 mm"))
+  expect text_after("t\t", barrel(850, 1000, 2))
+    .contains(each("Tables for Barrel 1b", "Barrel 1b: blank"))
+}
+
+const wide_cone = Design {
+  front_diameter: 1400,
+  sections: [
+    Section {
+      length: 1100,
+      seam: 270,
+      panels: 2,
+      taper: Taper { rear_diameter: 1700, lie: :flat_bottom },
+    },
+  ],
+  sheet: Sheet { length: 2800 },
+}
+
+test "only the panel that's too large is flagged, and the question names it" {
+  expect flagged_rows(text_after("", wide_cone)) == ["Cone 1a ! TOO LARGE"]
+  asked = text_after("e", wide_cone)
+  expect asked.count("Cone 1a is too large") == 2 and not asked.contains("Cone 1b is")
+  _ = text_after("en", wide_cone)
+  expect Fs.files.is_empty()
+}
+
+test "the status line shows the flag of the selected panel" {
+  expect text_after("\t", barrel(850, 2600, 3)).contains("Barrel 1b is too large")
+}
+
+test "nothing is exported while a panel has no room for its overlap" {
+  design = Design { ..barrel(100, 300, 12), overlap: 26.18 }
+  expect text_after("ey", design).contains("Not exported: Barrel 1a has no room")
+  expect Fs.files.is_empty()
+  expect text_after("e", Design { ..design, overlap: 26.17 }).contains("Exported")
+  expect Fs.files["patterns/engine.txt"].utf8_lossy().count(": blank 52.3") == 12
+}
+
+test "or while one lies in a hole" {
+  var design = banded(100, 400)
+  design.sections[1] = Section { length: 100, seam: 345, panels: 12 }
+  text = text_after("ey", design)
+  expect text.contains("Not exported: Barrel 2a lies in the hole of Dome 1.")
+    and Fs.files.is_empty()
+  expect flagged_rows(text)[..2] == ["Barrel 2a ! FAULT", "Barrel 2b ! CUT THROUGH"]
+}
+
+test "a section that's cut through is listed once, and shows with each of its panels" {
+  var design = banded(100, 400)
+  design.sections[1] = Section { length: 100, seam: 315, panels: 4 }
+  expect flagged_rows(text_after("", design))
+    == ["a", "b", "c", "d"].map(letter => "Barrel 2{letter} ! CUT THROUGH")
+
+  // The status line has it too.
+  asked = text_after("e", design)
+  expect asked.contains("export anyway") and asked.count(cut_flag) == 2
+  expect text_after("j", design).count("! {cut_flag}") == 1 and Fs.files.is_empty()
+  expect text_after("ey", design).contains("Exported")
+  expect Fs.files["patterns/engine.txt"].utf8_lossy().count("x 100.00 down") == 4
 }
