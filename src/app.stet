@@ -1,8 +1,9 @@
 // The state of the editor, and what the fitter can do to it. It knows nothing of keys or files.
 import ./design { Design, PieceId }
 import ./field { Field }
+import ./fitting
 import ./jacket { Jacket }
-import ./measure { Mm }
+import ./measure { Mm, PanelCount }
 import ./parts
 
 type Version { design: Design, selected: PieceId }
@@ -70,6 +71,18 @@ pub fn App.nudge(edit self, step: Mm) {
   var design = copy @design()
   @field.nudge(edit design, step)
   @change_to(design, @selected)
+}
+
+pub type NoFit = upright | no_count
+
+// Gives the selected section the fewest panels that will do, and returns their count.
+pub fn App.fit(edit self) -> PanelCount {
+  :section(index) = @selected.part else fail NoFit.upright
+  count = fitting.fewest_panels(@design(), index) else fail NoFit.no_count
+  var design = copy @design()
+  design.sections[index].panels = count
+  @change_to(design, @selected)
+  count
 }
 
 pub fn App.add(edit self, kind: parts.Kind) {

@@ -70,6 +70,7 @@ type Action =
   | set(Mm)
   | add(parts.Kind)
   | remove
+  | fit
   | undo
   | redo
 
@@ -81,6 +82,7 @@ fn App.act(edit self, action: Action) {
     :set(number) => @set(number)
     :add(kind) => @add(kind)
     :remove => @remove()
+    :fit => _ = @fit()
     :undo => @undo()
     :redo => @redo()
   }
@@ -110,7 +112,7 @@ test "undo and redo agree with a plain list of designs" (actions: [Action; 12]) 
       :undo => at = max(at - 1, 0)
       :redo => at = min(at + 1, history.size - 1)
       :step_piece(_) | :step_field(_) => {}
-      :nudge(_) | :set(_) | :add(_) | :remove => if app.design() != history[at] {
+      :nudge(_) | :set(_) | :add(_) | :remove | :fit => if app.design() != history[at] {
         at += 1
         history.truncate(at)
         history.push(app.design())

@@ -22,7 +22,7 @@ const warning_style = Style { color: :red, bold: true }
 const add_keys: [(Char, parts.Kind); 4] = [('b', :barrel), ('c', :cone), ('d', :dome), ('p', :pipe)]
 
 pub table Page | key: Key   | hint: Str {
-  drawing      | :escape    | "↑↓←→ edit  b c d p add  t tables  e export"
+  drawing      | :escape    | "↑↓←→ edit  b c d p add  f fit  t tables  e export"
   close_up     | :char('z') | "+ - zoom  ↑↓←→ move  Esc back"
   tables       | :char('t') | "↑↓ PgUp PgDn scroll  Esc back"
   joints       | :char('j') | "↑↓ PgUp PgDn scroll  Esc back"
@@ -203,8 +203,27 @@ fn part_keys(edit screen: Screen) {
     screen.app.remove() catch _ { screen.notice = "A boiler needs at least one section." }
   }
 
+  if screen.command(:char('f')) { screen.fit() }
   if screen.command(:char('u')) { screen.app.undo() }
   if screen.command(:char('r')) { screen.app.redo() }
+}
+
+fn Screen.fit(edit self) {
+  part = @app.selected.part
+  (name, had) = (@app.design().name_of(part), @app.design().panel_count(part))
+  count = @app.fit() catch reason {
+    @notice = match reason {
+      :upright => "{name} is an upright, which stays in one piece."
+      :no_count =>
+        "No count fits {name}: at each from 1 to {measure.max_panels}, a panel is too large, "
+          + "lacks room for its overlap or lies in a hole."
+    }
+
+    return
+  }
+
+  when = if count == had { "already" } else { "now" }
+  @notice = "{name} {when} has {count.with_noun("panel", "panels")}, the fewest that fit."
 }
 
 fn field_keys(edit screen: Screen) {

@@ -196,7 +196,7 @@ test "a hole that stops just short of the rings isn't flagged" {
 test "after any edits, e writes the design as it is then, or else leaves the files alone" (
   choices: [u8; 8],
 ) {
-  edits = [up, down, left, right, "\t", "b", "c", "p", "x", "u", "r", "e", "y", "1300\r"]
+  edits = [up, down, left, right, "\t", "b", "c", "p", "x", "f", "u", "r", "e", "y", "1300\r"]
   var screen = new_screen(), session = ui.Session.new((80, 24))
   session.send_keys(
     "e{choices.map(choice => edits[choice % edits.size]).join("")}n",
@@ -269,7 +269,7 @@ test "a decimal comma doesn't make a number ten times as large" {
 }
 
 test "Enter never takes a number other than the one that was typed" {
-  commands = "bcdpxursztje?q"
+  commands = "bcdpxfursztje?q"
   stray = Char(u8(each(32..127)))
   if stray.is_digit() or stray == '.' or commands.chars.any(key => key == stray) { return }
   begun = each("1", "12", "123", "1.")
@@ -381,4 +381,40 @@ test "a section that's cut through is listed once, and shows with each of its pa
   expect text_after("j", design).count("! {cut_flag}") == 1 and Fs.files.is_empty()
   expect text_after("ey", design).contains("Exported")
   expect Fs.files["patterns/engine.txt"].utf8_lossy().count("x 100.00 down") == 4
+}
+
+test "f gives the fewest panels that fit, even if that's fewer, and one u undoes it" {
+  start = barrel(1550, 1200, each(1, 6))
+  (screen, text) = typing("{each("", back_tab)}f", start)
+  expect screen.app.design() == barrel(1550, 1200, 2)
+  expect text.contains("Barrel 1 now has 2 panels") and text.contains("flat: 2459.7")
+  expect typing("fu", start).0.app.design() == start
+  expect text_after("ff", start).contains("Barrel 1 already has 2 panels")
+}
+
+test "f turns the blanks across the sheet, if that's what it takes" {
+  screen = typing("f", barrel(1550, 1400)).0
+  expect screen.app.jacket.pieces.size == 4
+  for piece in screen.app.jacket.pieces {
+    expect (piece.blank.across - 1242.37).abs() <= 0.02 and piece.blank.down == 1400
+  }
+}
+
+test "f leaves a cone's seam where it is, and then nothing is flagged" {
+  app = typing("f", wide_cone).0.app
+  expect app.design().sections == [Section { ..wide_cone.sections[0], panels: 3 }]
+  expect app.jacket.flags().is_empty()
+}
+
+test "f changes nothing if no count will do, or an upright is selected, and says why" {
+  (keys, design, reason) = each(
+    ("f", barrel(1550, 2600, 3), "No count fits Barrel 1"),
+    ("\t\tf", Design.sample(), "Dome 1 is an upright, which stays in one piece."),
+  )
+  (screen, text) = typing(keys, design)
+  expect screen.app.design() == design and text.contains(reason)
+}
+
+test "f acts only on the drawing" {
+  expect typing("{each("z", "t", "j", "?", "e")}f", wide_cone).0.app.design() == wide_cone
 }
