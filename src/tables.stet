@@ -1,15 +1,17 @@
 // The measurements for marking out, as plain text for the screen or a file.
 import unicode
-import ./jacket { Jacket }
+import ./jacket { Flag, Jacket }
 import ./measure { brief, to_mm }
 import ./pattern { Line, Piece }
 
 const how_edges_are_measured = "Edges are measured in straight lines from mark to mark."
 
-pub fn for_piece(jacket: Jacket, piece: Piece) -> Text {
+pub fn for_piece(jacket: Jacket, piece: Piece) -> Text { page(jacket, jacket.flags(), piece) }
+
+fn page(jacket: Jacket, flags: [Flag], piece: Piece) -> Text {
   var text = "{piece.name}: blank {piece.blank.across} across x {piece.blank.down} down\n"
   text.add("Measure in mm from the blank's top left corner, on its outside face.\n")
-  for flag in jacket.flags() {
+  for flag in flags {
     if flag.shows_with(piece.id) { text.add("! {jacket.describe(flag)}\n") }
   }
 
@@ -54,7 +56,8 @@ pub fn summary(jacket: Jacket) -> Text {
 
 pub fn for_jacket(jacket: Jacket) -> Text {
   var text = summary(jacket)
-  for piece in jacket.pieces { text.add("\n{"=".repeat(70)}\n{for_piece(jacket, piece)}") }
+  flags = jacket.flags()
+  for piece in jacket.pieces { text.add("\n{"=".repeat(70)}\n{page(jacket, flags, piece)}") }
   text
 }
 
