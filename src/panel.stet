@@ -16,6 +16,7 @@ pub type Panel {
   pub readonly is_overlap_too_long: Bool,
   // Turns the unrolled shell so that the ends of its front edge are level.
   rotation: Vec2<F64>,
+  stagger: Vec2<F64>,
 }
 
 // `room` is how far round the next panel goes, which the overlap lies on.
@@ -31,7 +32,16 @@ pub fn Panel.new(id: PieceId, surface: Shell, share: Wrap, overlap: Overlap, roo
     wrap: wrapping,
     is_overlap_too_long: lap is none,
     rotation: vec2(tilt.cos(), -tilt.sin()),
+    stagger: stagger_for(id, surface, share),
   }
+}
+
+// Points are rounded to a hundredth. A cone's panels would all round the same way, which adds up
+// round a ring, so each is first moved by its own share of a hundredth. A barrel's lie end to end,
+// so their errors cancel already.
+fn stagger_for(id: PieceId, surface: Shell, share: Wrap) -> Vec2<F64> {
+  if surface.growth == 0.0 { return Vec2.zero<F64>() }
+  vec2(0.01, 0.01) * (F64(id.panel * share.span) / F64(wrap.full_turn))
 }
 
 // The overlap carries on round the cone, until its corner at the smaller end is the stated width
@@ -49,7 +59,7 @@ fn lap_angle(surface: Shell, share: Wrap, overlap: Overlap, room: Span) -> Angle
 
 // `round` is in radians from the edge where the sheet starts.
 pub fn Panel.unroll(self, x: F64, round: F64) -> Vec2<F64> {
-  @shell.unroll(x, wrap.to_radians(@wrap.seam) + round).rotate(@rotation)
+  @shell.unroll(x, wrap.to_radians(@wrap.seam) + round).rotate(@rotation) + @stagger
 }
 
 // The outline of the overlap, which is empty if there's none.

@@ -173,6 +173,18 @@ test "rounding doesn't add up over a barrel's panels" (diameter: Diameter, panel
   expect jacket.faults.is_empty()
 }
 
+test "nor over a centered cone's" (sizes: [u8; 3], panels: PanelCount) {
+  var design = barrel(mm(300 + Int(sizes[0])), mm(50 + Int(sizes[1])), panels)
+  design.sections[0].taper = Taper { rear_diameter: mm(300 + Int(sizes[2])) }
+  expect Jacket(Design { ..design, tolerance: 0.05 }).faults.is_empty()
+}
+
+// Each of these once had a ring that was at fault only because of rounding.
+test "boilers in many panels meet the finest tolerance" {
+  jacket = Jacket(Design { ..hilly_in_panels(each(6, 13, 31, 203)), tolerance: 0.05 })
+  expect jacket.joints.all(meeting => meeting.agrees(0.05))
+}
+
 fn band_under_dome(length: Length, panels: PanelCount, seam: Bearing) -> Design {
   var design = banded(length, 400)
   design.sections[1] = Section { length, seam, panels }
