@@ -1,7 +1,7 @@
 import vectors { vec2 }
 import ./boiler
 import ./design { Design, Lie, Section, Taper, Upright }
-import ./measure { Bearing, to_float }
+import ./measure { Bearing, PanelCount, to_float }
 
 const barrel = Design { front_diameter: 640, sections: [Section { length: 1000 }] }
 
@@ -137,13 +137,25 @@ fn distance_to(line: Line, at: Vec2<F64>) -> F64 {
   nearest
 }
 
+// A hole's edge is one cut, though it's drawn as two lines where it runs on into the overlap.
+fn is_one_cut(line: Line, other: Line) -> Bool {
+  line == other or match (line.role, other.role) {
+    (:hole(_), :overlap_hole(_)) | (:overlap_hole(_), :hole(_)) => {
+      line.points.first() == other.points.last() or line.points.last() == other.points.first()
+    }
+    else => false
+  }
+}
+
 // A band, a step and a barrel, with a short pipe near its edge and another near that.
 test "on any strip from 8 mm wide, the line nearest to a number is the one that it marks" (
   widths: [u8; 5],
   growth: i8,
   lie: Lie,
   seam: Bearing,
+  count: PanelCount,
 ) {
+  panels = each(1, count)
   [band, step, land, gap, height] =
     widths.map(width => boiler.mm(8 + width % 40)) else panic("there are five")
   taper = Taper { rear_diameter: boiler.mm(640 + growth / 4), lie }
@@ -151,19 +163,20 @@ test "on any strip from 8 mm wide, the line nearest to a number is the one that 
   jacket = Jacket(Design {
     ..barrel,
     sections: [
-      Section { length: band, seam },
-      Section { length: step, taper },
-      Section { length: 600 },
+      Section { length: band, seam, panels },
+      Section { length: step, panels, taper },
+      Section { length: 600, panels },
     ],
     uprights: [pipe, Upright { ..pipe, position: pipe.position + 200 + gap }],
   })
 
-  expect jacket.pieces.size == 5
+  expect jacket.pieces.size == 3 * panels + 2
+  groups = draw(jacket).split_text("<g transform='translate(").list()[2..]
   for index, piece in jacket.pieces {
     marked = piece.lines.filter(line => not line.role.is_seam())
-    for (number, mark) in numbers_in(group_for(jacket, index)) {
+    for (number, mark) in numbers_in(groups[index]) {
       nearest = marked.min_by(line => distance_to(line, number)) else panic("a piece has edges")
-      expect distance_to(nearest, mark) < 0.01
+      expect marked.any(line => is_one_cut(line, nearest) and distance_to(line, mark) < 0.01)
     }
   }
 }
