@@ -77,11 +77,17 @@ pub type NoFit = upright | no_count
 
 // Gives the selected section the fewest panels that will do, and returns their count.
 pub fn App.fit(edit self) -> PanelCount {
+  // It changes nothing but that count, and leaves no flag on any of the section's panels.
+  claim if fails { @design() == (old self).design() }
+  claim if succeeds {
+    (old @selected).part is :section(at)
+      and @design() == (old self).design().with_panels(at, result)
+      and fitting.has_sound_panels(@jacket.value, at)
+  }
+
   :section(index) = @selected.part else fail NoFit.upright
   count = fitting.fewest_panels(@design(), index) else fail NoFit.no_count
-  var design = copy @design()
-  design.sections[index].panels = count
-  @change_to(design, @selected)
+  @change_to(@design().with_panels(index, count), @selected)
   count
 }
 

@@ -11,6 +11,11 @@ pub type Course {
   pub readonly panels: List<Panel>,
 }
   claim every at, sheet in @panels { sheet.id == PieceId { part: @part, panel: at } }
+  // Each ends where the next begins, and its overlap lies on that one alone.
+  claim every at, sheet in @panels {
+    next = @panels[(at + 1) % @panels.size].wrap
+    sheet.wrap.seam_line() == next.seam and sheet.wrap.lap < next.span
+  }
   // The panels leave no gap, and only their overlaps lie over one another.
   claim every angle: Angle {
     any sheet in @panels { sheet.wrap.spans(angle) }
@@ -24,7 +29,12 @@ pub type Course {
 pub fn courses_of(design: Design) -> List<Course> {
   claim result.size == design.sections.size
   claim every index, made in result {
-    made.part == :section(index) and made.panels.size == design.sections[index].panels
+    made.part == :section(index)
+      and made.panels.size == design.sections[index].panels
+      and made.panels[0].wrap.seam == wrap.from_bearing(design.sections[index].seam)
+      and every sheet in made.panels {
+        (sheet.wrap.span - wrap.full_turn / made.panels.size).abs() <= 1
+      }
   }
 
   shells = shell.shells_of(design)
@@ -55,9 +65,17 @@ pub fn Course.layers_at(self, angle: Angle) -> List<(Size, Place)> {
     result.has((at, place)) == (at < @panels.size and @panels[at].wrap.covers(place, angle))
   }
 
+  claim any layer in result {
+    layer.0 < @panels.size and layer.1 < @panels[layer.0].wrap.span
+  }
+
   var layers = List<(Size, Place)>()
   for at, sheet in @panels {
     for place in sheet.wrap.layers_at(angle) { layers.push((at, place)) }
+  }
+
+  prove every at, sheet in @panels {
+    if sheet.wrap.spans(angle) { layers.has((at, sheet.wrap.place_of(angle))) }
   }
 
   layers

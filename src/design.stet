@@ -134,6 +134,11 @@ pub fn Design.panel_count(self, part: Part) -> PanelCount {
   if part is :section(index) { @sections[index].panels } else { 1 }
 }
 
+pub fn Design.with_panels(take self, section: Size, count: PanelCount) -> Design {
+  @sections[section].panels = count
+  self
+}
+
 pub fn Design.pieces(self) -> List<PieceId> {
   @parts().flat_map(part => List.filled_by(@panel_count(part), panel => PieceId { part, panel }))
 }

@@ -5,10 +5,12 @@ import ./measure { PanelCount, max_panels }
 
 // Whether none of the section's panels is too large, lacks room for its overlap or lies in a hole.
 // Those are all the flags that a panel can have to itself.
+pub fn has_sound_panels(jacket: Jacket, section: Size) -> Bool {
+  not jacket.flags().any(flag => flag.part == :section(section) and flag.panel is not none)
+}
+
 fn will_do(design: Design, section: Size, count: PanelCount) -> Bool {
-  var trial = copy design
-  trial.sections[section].panels = count
-  not Jacket(trial).flags().any(flag => flag.part == :section(section) and flag.panel is not none)
+  has_sound_panels(Jacket(design.with_panels(section, count)), section)
 }
 
 // More panels can do worse than fewer, so each count is tried in turn.

@@ -106,7 +106,7 @@ fn Draft.add(edit self, take layout: Layout) {
 
 fn Draft.add_sections(edit self, design: Design, courses: [Course]) {
   claim has_rings(@joints, courses.size)
-  claim every section in courses { has_seam(@joints, section.part) }
+  claim every section in courses { has_seams(@joints, section.part, section.panels.size) }
 
   for index in 0..courses.size + 1 {
     invariant has_rings(@joints, min(index, courses.size))
@@ -118,8 +118,25 @@ fn Draft.add_sections(edit self, design: Design, courses: [Course]) {
 }
 
 fn Draft.add_seams(edit self, design: Design, section: Course) {
+  claim has_seams(@joints, section.part, section.panels.size)
+  claim every one: Edge, other: Edge {
+    if has_joint(old @joints, one, other) { has_joint(@joints, one, other) }
+  }
+
   seams = section.panels.map(sheet => @seam_of(sheet.id))
   for at, sheet in section.panels {
+    invariant every done in 0..at {
+      has_joint(
+        @joints,
+        :seam_start(seams[(done + 1) % seams.size].piece),
+        :seam_end(seams[done].piece),
+      )
+    }
+
+    invariant every one: Edge, other: Edge {
+      if has_joint(old @joints, one, other) { has_joint(@joints, one, other) }
+    }
+
     next = seams[(at + 1) % seams.size]
     var name = design.piece_name(sheet.id)
     if next.piece != sheet.id { name.add(" to {design.piece_name(next.piece)}") }
@@ -135,6 +152,8 @@ fn Draft.add_seams(edit self, design: Design, section: Course) {
 
 // A panel's sides join the ends of its front and rear edges, and so carry their marks.
 fn Draft.seam_of(self, piece: PieceId) -> Seam {
+  claim result.piece == piece
+
   some([front, rear]) = @lines.get(piece) else panic("a panel lies between two rings")
   Seam {
     piece,
@@ -146,7 +165,7 @@ fn Draft.seam_of(self, piece: PieceId) -> Seam {
 fn Draft.add_upright(edit self, design: Design, index: Size, courses: [Course]) {
   claim if @faults.is_empty() { (old @faults).is_empty() and has_room(design, index) }
   claim if @faults.is_empty() {
-    has_saddle(@joints, index) and has_seam(@joints, :upright(index))
+    has_saddle(@joints, index) and has_seams(@joints, :upright(index), 1)
   }
 
   claim every one: Edge, other: Edge {
@@ -186,10 +205,13 @@ pub fn Jacket.new(take design: Design) -> Jacket {
     }
 
     invariant has_rings(draft.joints, courses.size)
-    invariant every at in 0..courses.size { has_seam(draft.joints, :section(at)) }
+    invariant every at in 0..courses.size {
+      has_seams(draft.joints, :section(at), design.sections[at].panels)
+    }
+
     invariant if draft.faults.is_empty() {
       every done in 0..index {
-        has_saddle(draft.joints, done) and has_seam(draft.joints, :upright(done))
+        has_saddle(draft.joints, done) and has_seams(draft.joints, :upright(done), 1)
       }
     }
 

@@ -13,8 +13,17 @@ spec fn has_rings(joints: [Joint], count: Int) -> Bool {
   }
 }
 
-spec fn has_seam(joints: [Joint], part: Part) -> Bool {
-  has_joint(joints, :seam_start(PieceId { part }), :seam_end(PieceId { part }))
+// Whether each of a part's `count` panels has a joint with the next one round.
+spec fn has_seams(joints: [Joint], part: Part, count: Int) -> Bool {
+  every panel: Size, next: Size {
+    if panel < count and next == (panel + 1) % count {
+      has_joint(
+        joints,
+        :seam_start(PieceId { part, panel: next }),
+        :seam_end(PieceId { part, panel }),
+      )
+    }
+  }
 }
 
 spec fn has_saddle(joints: [Joint], index: Size) -> Bool {
@@ -23,9 +32,12 @@ spec fn has_saddle(joints: [Joint], index: Size) -> Bool {
 
 proof fn meeting_has_joint(design: Design, joints: [Joint], one: Edge, other: Edge) {
   require has_rings(joints, design.sections.size)
-  require every index in 0..design.sections.size { has_seam(joints, :section(index)) }
+  require every index, section in design.sections {
+    has_seams(joints, :section(index), section.panels)
+  }
+
   require every index in 0..design.uprights.size {
-    has_saddle(joints, index) and has_seam(joints, :upright(index))
+    has_saddle(joints, index) and has_seams(joints, :upright(index), 1)
   }
 
   require do_meet(design, one, other)
@@ -33,7 +45,7 @@ proof fn meeting_has_joint(design: Design, joints: [Joint], one: Edge, other: Ed
 
   match (one, other) {
     (:lower(:section(_)), :upper(:section(rear))) => prove has_joint(joints, :lower(:section(rear - 1)), :upper(:section(rear)))
-    (:seam_start(piece), _) => prove has_seam(joints, piece.part)
+    (:seam_start(piece), _) => prove has_seams(joints, piece.part, design.panel_count(piece.part))
     (_, :hole(index)) => prove has_saddle(joints, index)
     else => {}
   }
