@@ -85,6 +85,12 @@ pub fn App.fit(edit self) -> PanelCount {
       and fitting.has_sound_panels(@jacket.value, at)
   }
 
+  // That's the fewest that will do, and it gives up only if there's none.
+  claim if (old @selected).part is :section(at)
+      and fitting.fewest_panels((old self).design(), at) is some(fewest) {
+    succeeds and result == fewest
+  }
+
   :section(index) = @selected.part else fail NoFit.upright
   count = fitting.fewest_panels(@design(), index) else fail NoFit.no_count
   @change_to(@design().with_panels(index, count), @selected)

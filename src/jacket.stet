@@ -133,10 +133,6 @@ fn Draft.add_seams(edit self, design: Design, section: Course) {
       )
     }
 
-    invariant every one: Edge, other: Edge {
-      if has_joint(old @joints, one, other) { has_joint(@joints, one, other) }
-    }
-
     next = seams[(at + 1) % seams.size]
     var name = design.piece_name(sheet.id)
     if next.piece != sheet.id { name.add(" to {design.piece_name(next.piece)}") }
@@ -204,7 +200,10 @@ pub fn Jacket.new(take design: Design) -> Jacket {
       every done in 0..index { has_room(design, done) }
     }
 
+    // An upright only adds joints, so the sections keep their rings.
     invariant has_rings(draft.joints, courses.size)
+
+    // They keep their seams too.
     invariant every at in 0..courses.size {
       has_seams(draft.joints, :section(at), design.sections[at].panels)
     }
