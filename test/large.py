@@ -1,6 +1,7 @@
 #!/usr/bin/env python3
 """Edits and exports the widest boiler at the finest tolerance, out to the farthest position that an
-upright can have, and checks the files as another program reads them."""
+upright can have, and checks the files as another program reads them. Every other section is in the
+most panels that it can have."""
 import fcntl
 import json
 import math
@@ -19,6 +20,8 @@ sections = [
     {"length": 50000, "seam": 7 * i, "taper": {"rear_diameter": 9000 + i % 2 * 1000, "lie": "flat_bottom"}}
     for i in range(21)
 ]
+for section in sections[1::2]:
+    section["panels"] = 12
 uprights = [
     {"kind": "dome", "position": 50000 * i, "diameter": 8000, "height": 50000} for i in range(1, 21)
 ]
@@ -44,6 +47,7 @@ def press(keys, expected):
 try:
     press(b"", b"TOO LARGE")
     press(b"\x1b[D", b"49990 mm")
+    press(b"f", b"fits")
     press(b"e", b"export anyway")
     assert not os.path.exists("shop")
     press(b"y", b"Exported")
@@ -54,8 +58,9 @@ finally:
 
 with open("large.json") as file:
     assert json.load(file)["sections"][0]["length"] == 49990
+counts = [section.get("panels", 1) for section in sections]
 with open("shop/large.txt") as file:
-    assert file.read().count(": blank ") == 41
+    assert file.read().count(": blank ") == sum(counts) + 20
 
 
 def length(polyline):
@@ -63,11 +68,18 @@ def length(polyline):
     return sum(map(math.dist, points, points[1:]))
 
 
-# The first group is the scale bar. A section's first lines are its front and rear edges.
+# The first group is the scale bar. A panel's first lines are its front and rear edges.
 groups = ElementTree.parse("shop/large.svg").findall(SVG + "g")[1:]
 pieces = [group.findall(SVG + "polyline") for group in groups]
-assert len(pieces) == 41
+assert len(pieces) == sum(counts) + 20
+
+
+def side(section, edge):
+    first = sum(counts[:section])
+    return sum(length(panel[edge]) for panel in pieces[first : first + counts[section]])
+
+
 for index in range(20):
     girth = math.pi * sections[index]["taper"]["rear_diameter"]
-    rear, front = length(pieces[index][1]), length(pieces[index + 1][0])
+    rear, front = side(index, 1), side(index + 1, 0)
     assert abs(rear - front) <= 0.05 and abs(rear - girth) <= 0.05, (index, rear, front, girth)
