@@ -1,7 +1,7 @@
 # Notes
 
 ## Open questions
-- Should a panel be flagged if a hole crosses both its seams? That parts it into a front piece and a rear piece. It isn't flagged, since being cut through goes by the section's rings, and the new fault needs all four corners in the hole. `f` can choose such a count.
+- Should rounded tables be held to the tolerance? They are, since the fitter marks out from them, and rules 3, 8 and 10 outrank rounding to the nearest. Twelve panels of 167.55 would each be 168, which is 5 mm too much round the ring. So some figures take their other multiple, and if that doesn't mend it, nothing is exported. That's likely once the tolerance is finer than Round to. An end of the boiler is held to its true girth in the same way.
 
 ## Rules that must always hold
 1. A pattern, rolled up, is the shape that I drew, and not its mirror image.
@@ -16,6 +16,8 @@
 10. A section's panels, fastened together, are the shape that I drew. Overlaps and holes aside, they cover every part of it exactly once, and every seam has one overlap of my full width.
 11. Every rule that holds for a piece holds for each panel.
 12. A design with one panel in every section exports exactly as it did before there were panels.
+13. Every Across and Down in a piece's tables is a multiple of Round to, and lies on that piece's blank.
+14. At a Round to of 0.01, every design exports exactly as it did before there was one.
 
 ## Other rules
 - A section starts at the diameter where the last one ended, so a step is drawn as a short cone. Changing a barrel's diameter changes the barrels joined to it, and the ends of the cones that they meet. Adding a cone changes the diameter behind it, and so does removing one, unless it's the first section.
@@ -30,12 +32,18 @@
 - A dome has no cap, so only its wall gets a pattern.
 - These are faults, which can be drawn but not exported: an upright that runs past an end, overhangs a side, runs into another or doesn't clear the top line; an overlap that can't reach its width before the next panel's seam line, which on a lone piece is right round, or that closes its own pattern into a ring; a panel that lies in a hole; and edges that can't meet the tolerance.
 - A panel lies in a hole if its section has several, and its four corners, overlap aside, are all in one hole or on its edge. An upright that can't stand has no hole.
+- A panel isn't flagged because a hole crosses both its seams, though that parts it into a front piece and a rear piece. `f` can choose such a count.
 - Being too large, lacking room for an overlap and lying in a hole are flags on a panel. Being cut through and missing the tolerance are flags on the section, which are listed once, and show with each of its panels.
 - A section is flagged as cut through by each upright that reaches both its front and its rear, where just touching counts. That goes by the upright's position and diameter alone, even if it's at fault. The flag isn't a fault: like a piece that's too large, it shows on the screen, under `j` and in the tables, and `e` asks first. One question lists every flag of both kinds, scrolling if need be, and one `y` answers it.
 - Two uprights that touch each other, and each reach one ring, don't flag a section as cut through, though they leave its pattern joined only at a point.
 - A template says if its piece is too large, but not if its section is cut through. The tables say both.
 - One overlap serves every piece, and each panel has it beyond its own seam line. On a cone it carries on round, and widens with the diameter. It goes just far enough that its corner at the smaller end is the stated width from the seam line, measured on the flat pattern, square to that line, which is extended if need be. The tables give its corners, a point at least every 15 degrees, one wherever it crosses a ring, and enough more that straight lines between them stay within the tolerance of the curve.
 - A joint has from 12 to 2,880 equal divisions: enough that straight lines between its marks stay within the tolerance of the curve, and give lengths that agree within it. A ring also has a mark at every seam of both its sections, and a hole has one wherever it crosses a ring, a seam or the edge of an overlap. Each side of a ring, and each hole, is measured over all its panels, without the overlaps.
+- Round to is 0.01, 0.1, 0.5 or 1 mm, for the whole job. A new design has 0.01, and so does a saved one without `round_to`. The arrows move along that list whatever the step, and stop at its ends.
+- An Across or a Down is rounded from its figure at 0.01, to the nearest multiple, and a half goes up. It takes its other multiple only to keep an overlap at its full width, or edges within the tolerance. It's never a whole Round to from its figure. On one piece, equal figures are rounded alike, and no two change places.
+- From last is the distance between the printed points, to the nearest multiple. The templates' lines and the lengths under `j` aren't rounded, and Round to doesn't change the marks. So a rounded point can be off its curve by that rounding as well as by the tolerance.
+- A blank is rounded up to a multiple of Round to. That's its size everywhere: in the tables, on the screen, in its template's heading, and when it's tried on the sheet, as by `f`.
+- At 0.1, 0.5 and 1, edges and overlaps are measured on the rounded tables as well as on the templates. It's a fault if edges then miss the tolerance, or an overlap, even an upright's, is narrower than I asked. Those flags are on the section or the upright, so `f` doesn't heed them.
 - Marks are numbered through the whole jacket, so a change can renumber them. Don't mix pieces from different exports.
 - On a template, a number shrinks to stay on its own side of a narrow strip, down to 1 mm high. On a strip under 8 mm wide, go by the tables.
 - Where a hole bites into an edge, the whole edge is still drawn and listed, to mark out from.
