@@ -3,7 +3,7 @@ import json
 import sha256
 import system { FakeDisk, FsError }
 import ./boiler
-import ./design { Design, Section }
+import ./design { Design, Section, Sheet }
 
 with Fs, Disk, FileInfo, FileControl = FakeDisk.new()
 
@@ -84,4 +84,17 @@ test "designs with one panel in every section are exported as they always were" 
 
   expect codec.hex(exports.digest())
     == "32895bb3d981e741d030acb4ef593a2886f9ed968aefcd67f412ee169b2d8aea"
+}
+
+// This digest is of what it wrote before the tables could be rounded.
+test "designs in panels are too, unless they're rounded" {
+  var exports = sha256.Sha256.new()
+  for seed in 0..20 {
+    patterns = Jacket(Design { ..boiler.hilly_in_panels(u64(seed)), sheet: Sheet { width: 150 } })
+    exports.add(svg.draw(patterns))
+    exports.add(tables.for_jacket(patterns))
+  }
+
+  expect codec.hex(exports.digest())
+    == "8dcd1a0d912280056aacf25c457c6edd6107df4257a0027de18fd53cc51fdc54"
 }
