@@ -2,7 +2,9 @@
 part proofs/design
 
 import json { Json }
-import ./measure { Bearing, Diameter, Length, Mm, Offset, Overlap, PanelCount, Position, Tolerance }
+import ./measure {
+  Bearing, Diameter, Length, Mm, Offset, Overlap, PanelCount, Position, RoundTo, Tolerance,
+}
 
 // How a cone lies in side view. Its axis climbs by `rise` for each unit that its radius grows.
 pub table Lie | title: Str    | rise: F64 {
@@ -92,6 +94,7 @@ pub data Design {
   uprights: List<Upright> = [],
   overlap: Overlap = 25,
   tolerance: Tolerance = 1,
+  round_to: RoundTo = 0.01,
   sheet: Sheet = Sheet {},
 }
 

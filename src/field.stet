@@ -1,6 +1,6 @@
 // The measurements that the fitter can change, one at a time.
 import ./design { Design, Lie, Part, Taper }
-import ./measure { Bearing, Degrees, Diameter, Length, Mm, PanelCount, Range }
+import ./measure { Bearing, Degrees, Diameter, Length, Mm, PanelCount, Range, RoundTo }
 
 // Each index is that of a section or an upright.
 pub type Field =
@@ -18,10 +18,11 @@ pub type Field =
   | upright_seam(Size)
   | overlap
   | tolerance
+  | round_to
   | sheet_length
   | sheet_width
 
-pub const job_fields: List<Field> = [:overlap, :tolerance, :sheet_length, :sheet_width]
+pub const job_fields: List<Field> = [:overlap, :tolerance, :round_to, :sheet_length, :sheet_width]
 
 const tolerance_step: Mm = 0.05
 
@@ -61,6 +62,7 @@ pub table label(field: Field) -> Str {
   :offset(_)                                  => "To the right"
   :overlap                                    => "Overlap"
   :tolerance                                  => "Tolerance"
+  :round_to                                   => "Round to"
   :sheet_length                               => "Sheet length"
   :sheet_width                                => "Sheet width"
 }
@@ -82,6 +84,7 @@ pub fn Field.read(self, design: Design) -> Value {
     :upright_seam(at) => :bearing(design.uprights[at].seam)
     :overlap => :mm(design.overlap)
     :tolerance => :mm(design.tolerance)
+    :round_to => :mm(design.round_to)
     :sheet_length => :mm(design.sheet.length)
     :sheet_width => :mm(design.sheet.width)
   }
@@ -122,6 +125,17 @@ fn as_count(number: Mm) -> PanelCount {
   fail Refusal { message: "must be a whole number from 1 to {measure.max_panels}" }
 }
 
+fn as_round_to(number: Mm) -> RoundTo {
+  RoundTo.of(number) else fail Refusal { message: "must be 0.01, 0.1, 0.5 or 1" }
+}
+
+// It stops at the ends of the list.
+fn next_round_to(current: Mm, direction: Int) -> Mm {
+  choices = measure.round_to_choices
+  at = choices.find_where(choice => choice == current) else panic("every choice is listed")
+  choices.get(at + direction) else current
+}
+
 // A seam can go round and round, so -90 is 270.
 fn as_bearing(number: Mm) -> Bearing { Degrees.units(number.units.floor_mod(360_00)) }
 
@@ -140,6 +154,7 @@ pub fn Field.set(self, edit design: Design, number: Mm) {
     :upright_seam(at) => design.uprights[at].seam = as_bearing(number)
     :overlap => design.overlap = in_range(number, measure.overlaps)
     :tolerance => design.tolerance = in_range(number, measure.tolerances)
+    :round_to => design.round_to = as_round_to(number)
     :sheet_length => design.sheet.length = as_length(number)
     :sheet_width => design.sheet.width = as_length(number)
   }
@@ -150,6 +165,7 @@ pub fn Field.nudge(self, edit design: Design, step: Mm) {
   direction = step.units.sign()
   match @read(design) {
     :mm(length) if self is :tolerance => @set(edit design, length + tolerance_step * direction)
+    :mm(length) if self is :round_to => @set(edit design, next_round_to(length, direction))
     :mm(length) => @set(edit design, length + step)
     :bearing(bearing) => @set(edit design, Mm.units(bearing.units) + step)
     :count(count) => @set(edit design, Mm.units((count + direction) * 100))

@@ -49,6 +49,20 @@ test "panels are a whole number from 1 to 12, which a nudge changes by one" {
   expect design.sections.map(section => section.panels) == [1, 11]
 }
 
+test "Round to takes only its four choices" {
+  var design = Design.sample()
+  number = Mm.units(each(-100..=200))
+  is_taken = {
+    Field.round_to.set(edit design, number)
+    true
+  } catch _ {
+    false
+  }
+
+  expect is_taken == (number.units is 1 | 10 | 50 | 100)
+  expect design.round_to == if is_taken { number } else { 0.01 }
+}
+
 test "changing a barrel's diameter changes the end of the cone that leads to it" {
   var design = Design.sample()
   design.sections.push(Section { length: 300 })
@@ -82,11 +96,12 @@ test "each field sets its own measurement, of its own part" {
   var design = Design.sample()
   design.uprights.push(design.uprights[0])
   for index, field in part_fields(design, :upright(1))
-      + job_fields
+      + job_fields.filter(other => other is not :round_to)
       + [:length(1), :front_diameter(1), :rear_diameter(1), :section_seam(1)] {
     field.set(edit design, boiler.mm(11 + index))
   }
 
+  Field.round_to.set(edit design, 0.5)
   dome = Upright { kind: :dome, position: 11, diameter: 12, height: 13, offset: 14, seam: 15 }
   cone = Section { length: 20, seam: 23, taper: Taper { rear_diameter: 22, lie: :flat_bottom } }
   expect design == Design {
@@ -95,6 +110,7 @@ test "each field sets its own measurement, of its own part" {
     uprights: [Design.sample().uprights[0], dome],
     overlap: 16,
     tolerance: 17,
+    round_to: 0.5,
     sheet: Sheet { length: 18, width: 19 },
   }
 }

@@ -37,6 +37,16 @@ test "a section that was saved without panels has one, and a new count is kept" 
   expect main() == 0 and Fs.files["patterns/engine.txt"].contains("Barrel 1b: blank")
 }
 
+test "a design that was saved without Round to has 0.01, and a new choice is kept" {
+  run_as_written()
+  Fs.files["engine.json"] = copy `{"front_diameter":640,"sections":[{"length":1000}]}`.bytes
+  expect DesignFile.open("engine.json").design?.round_to == 0.01
+
+  Stdin.after(1s, "{"\x1b[A".repeat(3)}{"\x1b[C".repeat(4)}uq")
+  expect main() == 0 and Fs.files["engine.json"].contains(`"round_to": 0.5`)
+  expect DesignFile.open("engine.json").design?.round_to == 0.5
+}
+
 test "Ctrl-C saves, but isn't a success" {
   run_as_written()
   Stdin.after(1s, "p\x03")
@@ -70,6 +80,9 @@ test "a file that isn't a design is left alone" {
     `{"front_diameter":600,"sections":[{"length":900,"panels":0}]}`,
     `{"front_diameter":600,"sections":[{"length":900,"panels":13}]}`,
     `{"front_diameter":600,"sections":[{"length":900,"panels":2.5}]}`,
+    `{"front_diameter":600,"sections":[{"length":900}],"round_to":0.25}`,
+    `{"front_diameter":600,"sections":[{"length":900}],"round_to":0}`,
+    `{"front_diameter":600,"sections":[{"length":900}],"round_to":0.501}`,
   )
   Fs.files["engine.json"] = copy contents.bytes
   Stdin.after(1s, "q")

@@ -21,6 +21,11 @@ pub type Offset = Mm where offsets.low <= it <= offsets.high
 pub type Overlap = Mm where overlaps.low <= it <= overlaps.high
 pub type Tolerance = Mm where tolerances.low <= it <= tolerances.high
 
+// What the tables are rounded to.
+pub type RoundTo = Mm where it == 0.01 or it == 0.1 or it == 0.5 or it == 1
+
+pub const round_to_choices: [RoundTo; 4] = [0.01, 0.1, 0.5, 1]
+
 pub type Degrees = Decimal(2)
 
 // How far round a section or an upright something is.

@@ -46,7 +46,7 @@ test "the arrows move a measurement by the step, and the pattern follows" {
 
 test "a number can be typed, corrected or abandoned" {
   expect design_after("812.59\x7f\r").sections[0].length == 812.5
-  expect design_after("{up}{up}{up}.5\r").tolerance == 0.5
+  expect design_after("{up}{up}{up}{up}.5\r").tolerance == 0.5
   expect design_after("812{each(escape, down, "\t")}\r") == Design.sample()
   expect text_after("0\r").contains("Length must be from 1 to 50000.")
   expect text_after(each("1-2\r", "1.234\r", "99999999999999999999\r"))
@@ -423,4 +423,25 @@ test "the help tells of f, and of panels" {
 
 test "f acts only on the drawing" {
   expect typing("{each("z", "t", "j", "?", "e")}f", wide_cone).0.app.design() == wide_cone
+}
+
+const to_round_to = "{up}{up}{up}"
+
+test "Round to is below Tolerance, and refuses what isn't on its list" {
+  rows = text_after(each("", "\t", "\t\t")).lines()
+  tolerance = rows.find_where(row => row.contains("Tolerance")) else panic("there's no tolerance")
+  expect rows[tolerance + 1].contains("Round to") and rows[tolerance + 1].contains(" 0.01 mm")
+
+  (screen, text) = typing("{to_round_to}{each("0", "0.25", "2")}\r", barrel(640, 1000))
+  expect screen.app.design() == barrel(640, 1000)
+  expect text.contains("Round to must be 0.01, 0.1, 0.5 or 1.")
+}
+
+test "the arrows move Round to along its list, whatever the step, and stop at its ends" {
+  start = "{"s".repeat(each(0..4))}{to_round_to}"
+  expect [0, 1, 2, 3, 4].map(presses => design_after("{start}{right.repeat(presses)}").round_to)
+    == [0.01, 0.1, 0.5, 1, 1]
+  expect [1, 2, 3, 4].map(presses => design_after("{start}1\r{left.repeat(presses)}").round_to)
+    == [0.5, 0.1, 0.01, 0.01]
+  expect design_after("{start}{right.repeat(4)}u").round_to == 0.5
 }
