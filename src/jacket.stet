@@ -35,6 +35,7 @@ pub type Jacket {
   claim every cut: Cut {
     @cuts.has(cut) == @design.is_cut_through(cut.section, cut.upright)
   }
+  claim every piece in @pieces { piece.round_to == @design.round_to }
   // Edges that differ by more than the tolerance are always reported.
   claim if @faults.is_empty() { edges_agree(@joints, @design.tolerance) }
   // That's so of every meeting in the design, as measured on the pieces themselves.
@@ -225,7 +226,7 @@ pub fn Jacket.new(take design: Design) -> Jacket {
     meeting_has_joint(design, draft.joints, one, other)
   }
 
-  pieces = draft.lines.map((id, lines) => Piece(id, design.piece_name(id), lines))
+  pieces = draft.lines.map((id, lines) => Piece(id, design.piece_name(id), lines, design.round_to))
 
   // The joints are measured again, so that what's checked is what's exported.
   lengths = pattern.edge_lengths(pieces)
@@ -268,8 +269,7 @@ pub fn Jacket.flags(self) -> List<Flag> {
   }
 
   too_large = @pieces.filter(piece => not piece.fits(@design.sheet)).map(piece => {
-    needs = "{piece.blank.across} x {piece.blank.down}"
-    Flag.on(piece.id, "is too large for the sheet: it needs {needs}", :too_large)
+    Flag.on(piece.id, "is too large for the sheet: it needs {piece.blank_size()}", :too_large)
   })
 
   cut_through = @cuts.map(cut => Flag {

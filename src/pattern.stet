@@ -1,7 +1,8 @@
 // Flat patterns: the lines to mark on the metal, and the blank that holds them.
 import vectors { Vec2, vec2 }
 import ./design { Part, PieceId, Sheet }
-import ./measure { Mm, to_float, to_mm }
+import ./measure { Mm, RoundTo, to_float, to_mm }
+import ./rounding { is_multiple }
 
 // A curve is drawn with this many straight steps from one mark to the next.
 const steps_between_marks = 4
@@ -160,18 +161,26 @@ pub type Piece {
   pub readonly name: Text,
   pub readonly lines: List<Line>,
   pub readonly blank: Blank,
+  pub readonly round_to: RoundTo,
 }
   claim lies_within(@lines, @blank.across, @blank.down)
   claim @blank.across >= 0 and @blank.down >= 0
+  claim is_multiple(@blank.across, @round_to) and is_multiple(@blank.down, @round_to)
 
-// Moves the lines into the smallest blank that holds them as they're turned.
-pub fn Piece.new(id: PieceId, name: Str, lines: [Line]) -> Piece {
+// Moves the lines into the smallest blank that holds them as they're turned, and whose sides are
+// multiples of `round_to`.
+pub fn Piece.new(id: PieceId, name: Str, lines: [Line], round_to: RoundTo = 0.01) -> Piece {
   points = lines.flat_map(line => line.points)
   left = points.map(point => point.across).min() else panic("a piece has an outline")
   top = points.map(point => point.down).min() else panic("a piece has an outline")
   moved = lines.map(line => line.measured_from(left, top))
-  Piece { id, name, blank: blank_for(moved), lines: moved }
+  Piece { id, name, blank: blank_for(moved, round_to), lines: moved, round_to }
 }
+
+// Writes one of the piece's rounded figures.
+pub fn Piece.text(self, figure: Mm) -> Text { rounding.text(figure, @round_to) }
+
+pub fn Piece.blank_size(self) -> Text { "{@text(@blank.across)} x {@text(@blank.down)}" }
 
 fn Line.measured_from(self, left: Mm, top: Mm) -> Line {
   points =
@@ -179,15 +188,39 @@ fn Line.measured_from(self, left: Mm, top: Mm) -> Line {
   Line { ..self, points }
 }
 
-fn blank_for(lines: [Line]) -> Blank {
+fn blank_for(lines: [Line], round_to: RoundTo) -> Blank {
+  claim is_multiple(result.across, round_to) and is_multiple(result.down, round_to)
   claim every line in lines {
     every point in line.points { point.across <= result.across and point.down <= result.down }
   }
 
   points = lines.flat_map(line => line.points)
-  Blank {
-    across: points.map(point => point.across).max() else panic("a piece has an outline"),
-    down: points.map(point => point.down).max() else panic("a piece has an outline"),
+  right = points.map(point => point.across).max() else panic("a piece has an outline")
+  bottom = points.map(point => point.down).max() else panic("a piece has an outline")
+  Blank { across: rounding.up(right, round_to), down: rounding.up(bottom, round_to) }
+}
+
+// The lines as the tables give them: just the points that are marked out, and those rounded.
+pub fn Piece.listed_lines(self) -> List<Line> {
+  claim lies_within(result, @blank.across, @blank.down)
+  claim every line in result {
+    every point in line.points {
+      is_multiple(point.across, @round_to) and is_multiple(point.down, @round_to)
+    }
+  }
+
+  @lines.map(line => Line { ..line, points: line.measured_points().map(point => @listed(point)) })
+}
+
+pub fn Piece.listed(self, point: Point) -> Point {
+  claim result.label == point.label
+  claim (result.across - point.across).abs() < @round_to
+  claim (result.down - point.down).abs() < @round_to
+
+  Point {
+    across: rounding.nearest(point.across, @round_to),
+    down: rounding.nearest(point.down, @round_to),
+    label: point.label,
   }
 }
 

@@ -67,7 +67,7 @@ pub fn draw(jacket: Jacket) -> Text {
 pub fn is_drawing(file: [u8]) -> Bool { file.starts_with("<svg ") and file.contains(scale_caption) }
 
 fn draw_piece(jacket: Jacket, piece: Piece) -> List<Html> {
-  heading = "{piece.name}: {piece.blank.across} x {piece.blank.down} mm"
+  heading = "{piece.name}: {piece.blank_size()} mm"
   var shapes = List<Html>()
   if piece.fits(jacket.design.sheet) {
     shapes.push("<text y='-6'>{heading}</text>\n")

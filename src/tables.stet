@@ -1,32 +1,39 @@
 // The measurements for marking out, as plain text for the screen or a file.
 import unicode
 import ./jacket { Flag, Jacket }
-import ./measure { brief, to_mm }
+import ./measure { brief }
 import ./pattern { Line, Piece }
+import ./rounding
 
 const how_edges_are_measured = "Edges are measured in straight lines from mark to mark."
 
 pub fn for_piece(jacket: Jacket, piece: Piece) -> Text { page(jacket, jacket.flags(), piece) }
 
 fn page(jacket: Jacket, flags: [Flag], piece: Piece) -> Text {
-  var text = "{piece.name}: blank {piece.blank.across} across x {piece.blank.down} down\n"
+  (across, down) = (piece.text(piece.blank.across), piece.text(piece.blank.down))
+  var text = "{piece.name}: blank {across} across x {down} down\n"
+  if piece.round_to != 0.01 {
+    text.add("Figures are rounded to {brief(piece.round_to)} mm.\n")
+  }
+
   text.add("Measure in mm from the blank's top left corner, on its outside face.\n")
   for flag in flags {
     if flag.shows_with(piece.id) { text.add("! {jacket.describe(flag)}\n") }
   }
 
-  for line in piece.lines { text.add("\n{for_line(line)}") }
+  for line in piece.listed_lines() { text.add("\n{for_line(piece, line)}") }
   text
 }
 
-fn for_line(line: Line) -> Text {
+fn for_line(piece: Piece, line: Line) -> Text {
   var rows: List<List<Text>> = [["Mark", "Across", "Down", "From last"]]
-  points = line.measured_points()
-  for index, point in points {
+  for index, point in line.points {
     name = if point.label is :mark(number) { "{number}" } else { "-" }
-    var row: List<Text> = [name, "{point.across}", "{point.down}"]
+    var row: List<Text> = [name, piece.text(point.across), piece.text(point.down)]
     if index > 0 {
-      row.push("{to_mm((point.vector() - points[index - 1].vector()).length())}")
+      last = line.points[index - 1]
+      step = rounding.distance(point.across - last.across, point.down - last.down, piece.round_to)
+      row.push(piece.text(step))
     }
 
     rows.push(row)

@@ -306,13 +306,9 @@ fn pattern_panel(app: App, lens: Lens, shows_marks: Bool) {
       ui.text(no_pattern)
     })
 
-  ui.panel(
-    "{piece.name}, flat: {piece.blank.across} x {piece.blank.down} mm",
-    height: :fill,
-    () => {
-      ui.canvas((edit frame) => drawings.flat_view(edit frame, piece, lens, shows_marks))
-    },
-  )
+  ui.panel("{piece.name}, flat: {piece.blank_size()} mm", height: :fill, () => {
+    ui.canvas((edit frame) => drawings.flat_view(edit frame, piece, lens, shows_marks))
+  })
 }
 
 // Of several flags, it shows one that's on the selected piece.

@@ -445,3 +445,12 @@ test "the arrows move Round to along its list, whatever the step, and stop at it
     == [0.5, 0.1, 0.01, 0.01]
   expect design_after("{start}{right.repeat(4)}u").round_to == 0.5
 }
+
+test "the screen, the tables under t and the export follow Round to" {
+  keys = "{to_round_to}1\r"
+  expect text_after(keys).contains("Barrel 1, flat: 2036 x 1000 mm")
+  expect text_after("{keys}t").contains(each("blank 2036 across x 1000 down", "rounded to 1 mm"))
+  expect text_after("{keys}j").contains("1000.00    1000.00")
+  expect text_after("{keys}e", barrel(850, 1000, 2)).contains("Exported")
+  expect Fs.files["patterns/engine.txt"].contains("Barrel 1b: blank 1361 across x 1000 down")
+}

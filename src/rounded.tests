@@ -1,0 +1,166 @@
+// Reads rounded tables as the fitter does, from their text alone.
+import ./boiler { hilly, hilly_in_panels }
+import ./design { Design, Section, Sheet, Taper }
+import ./fitting
+import ./jacket { Jacket }
+import ./measure { Mm, RoundTo, to_float }
+import ./svg
+import ./tables
+
+data Row { mark: Text, across: Text, down: Text, from_last: Text }
+data Table { title: Text, rows: List<Row> }
+data Page { heading: List<Text>, tables: List<Table> }
+
+fn read_table(block: Str) -> Table {
+  lines = block.lines()
+  rows = lines[2..].map(line => {
+    cells = line.words().list()
+    Row { mark: cells[0], across: cells[1], down: cells[2], from_last: cells.get(3) else "" }
+  })
+
+  Table { title: lines[0].cut_text(" (").0, rows }
+}
+
+fn pages_of(jacket: Jacket) -> List<Page> {
+  tables.for_jacket(jacket).split_text("\n{"=".repeat(70)}\n").list()[1..].map(page => {
+    blocks = page.split_text("\n\n").list()
+    heading = blocks[0].lines().map(line => "{line}")
+    Page { heading, tables: blocks[1..].map(block => read_table(block)) }
+  })
+}
+
+fn Page.rows(self, title: Str) -> List<Row> {
+  @tables.filter(table => table.title == title).flat_map(table => table.rows)
+}
+
+fn Page.spots(self, title: Str) -> List<Text> { @rows(title).map(row => "{row.across} {row.down}") }
+
+fn number(cell: Str) -> Mm { Mm.read(cell) else panic("{cell} isn't a number") }
+
+fn barrel(round_to: RoundTo) -> Design {
+  Design { front_diameter: 640, sections: [Section { length: 1000 }], round_to }
+}
+
+fn page_of(design: Design) -> Page { pages_of(Jacket(design))[0] }
+
+test "a barrel's tables are in whole millimeters, and its template isn't" {
+  page = page_of(barrel(1))
+  expect page.heading[..2]
+    == ["Barrel 1: blank 2036 across x 1000 down", "Figures are rounded to 1 mm."]
+  front = page.rows("Front edge")
+  expect front.map(row => row.across).join(" ")
+    == "0 168 335 503 670 838 1005 1173 1340 1508 1676 1843 2011"
+  expect front[1..5].map(row => row.from_last) == ["168", "167", "168", "167"]
+  expect page.spots("Seam line") == ["2011 0", "2011 1000"]
+  expect page.spots("Overlap") == ["2011 0", "2036 0", "2036 1000", "2011 1000"]
+  expect svg.draw(Jacket(barrel(1)))
+    .contains(each("Barrel 1: 2036 x 1000 mm", "points='2010.62,0.00 2010.62,1000.00'"))
+}
+
+test "at a half and at a tenth, they have one decimal" {
+  (design, blank, figures) = each(
+    (barrel(0.5), "2036.0 across x 1000.0 down", "167.5 2010.5 2035.5"),
+    (barrel(0.1), "2035.7 across x 1000.0 down", "167.6 2010.6 2035.6"),
+  )
+  page = page_of(design)
+  expect page.heading[0] == "Barrel 1: blank {blank}"
+  expect ["Front edge", "Seam line", "Overlap"].map(title => page.rows(title)[1].across).join(" ")
+    == figures
+}
+
+test "each of two panels is rounded, and nothing is flagged" {
+  jacket = Jacket(Design {
+    ..barrel(1),
+    front_diameter: 850,
+    sections: [Section { length: 1000, panels: 2 }],
+  })
+
+  expect jacket.flags().is_empty()
+  page = pages_of(jacket)[each(0, 1)]
+  expect page.heading[0].ends_with("blank 1361 across x 1000 down")
+  expect page.spots("Overlap") == ["1335 0", "1360 0", "1360 1000", "1335 1000"]
+  expect page.spots("Seam line") == ["1335 0", "1335 1000"]
+}
+
+test "so are a dome and its hole" {
+  jacket = Jacket(Design { ..barrel(1), uprights: Design.sample().uprights, tolerance: 5 })
+  [shell, dome] = pages_of(jacket) else panic("there are two pieces")
+  across = shell.rows("Hole for Dome 1").map(row => number(row.across))
+  down = shell.rows("Hole for Dome 1").map(row => number(row.down))
+  expect across.min() == 826 and across.max() == 1185 and down.min() == 380 and down.max() == 720
+  expect dome.heading[0] == "Dome 1: blank 1094 across x 309 down"
+  expect dome.spots("Seam line") == ["1068 0", "1068 260"] and jacket.flags().is_empty()
+}
+
+test "and so is a cone" {
+  cone = Section { length: 700, taper: Taper { rear_diameter: 760 } }
+  page = page_of(Design { ..barrel(1), sections: [cone], overlap: 0, tolerance: 5 })
+  expect page.heading == [
+    "Cone 1: blank 2360 across x 837 down",
+    "Figures are rounded to 1 mm.",
+    "Measure in mm from the blank's top left corner, on its outside face.",
+  ]
+
+  expect page.spots("Seam edge") == ["186 0", "0 677"]
+  expect page.rows("Seam edge")[1].from_last == "702"
+  front = page.spots("Front edge")
+  expect front[front.size / 2] == "1180 134"
+}
+
+test "it's the rounded blank that has to fit the sheet" {
+  sheet = Sheet { length: 2035.99 }
+  jacket = Jacket(Design { ..barrel(1), sheet })
+  expect jacket.flags().map(flag => flag.message)
+    == ["is too large for the sheet: it needs 2036 x 1000"]
+  expect fitting.fewest_panels(jacket.design, 0) == 2
+  expect Jacket(Design { ..barrel(0.1), sheet }).flags().is_empty()
+  expect Jacket(Design { ..barrel(1), sheet: Sheet { length: 2036 } }).flags().is_empty()
+}
+
+// A printed figure, which has to be a multiple, with the right decimals.
+fn multiple(cell: Str, step: Mm) -> Mm {
+  expect cell.cut('.').1?.size == if step == 1 { none } else { 1 }
+  expect number(cell).units % step.units == 0
+  number(cell)
+}
+
+fn check_page(page: Page, exact: Page, step: Mm) {
+  (words, exact_words) = (page.heading[0].words().list(), exact.heading[0].words().list())
+  (width, height) = (multiple(words[3], step), multiple(words[6], step))
+  expect 0 <= width - number(exact_words[3]) < step and 0 <= height - number(exact_words[6]) < step
+  expect page.tables.map(table => table.title) == exact.tables.map(table => table.title)
+  for at, table in page.tables {
+    expect table.rows.map(row => row.mark) == exact.tables[at].rows.map(row => row.mark)
+    for index, row in table.rows {
+      (across, down) = (multiple(row.across, step), multiple(row.down, step))
+      true_row = exact.tables[at].rows[index]
+      expect 0 <= across <= width and (across - number(true_row.across)).abs() < step
+      expect 0 <= down <= height and (down - number(true_row.down)).abs() < step
+      if index == 0 { continue }
+      last = table.rows[index - 1]
+      apart = to_float(across - number(last.across)).hypot(to_float(down - number(last.down)))
+      expect (to_float(multiple(row.from_last, step)) - apart).abs() <= to_float(step) / 2.0
+    }
+  }
+}
+
+// What a template draws, without its heading or its place on the page.
+fn shapes(jacket: Jacket) -> List<Text> {
+  svg.draw(jacket)
+    .lines()
+    .filter(line => line.starts_with("<polyline") or line.contains("'blue'"))
+    .map(line => "{line}")
+}
+
+test "every figure is a multiple, near its true one and on the blank, and all else stays" (
+  seed: u64,
+) {
+  design = each(hilly(seed), hilly_in_panels(seed))
+  step: RoundTo = each(0.1, 0.5, 1)
+  (jacket, exact) = (Jacket(Design { ..design, round_to: step }), Jacket(design))
+  (pages, exact_pages) = (pages_of(jacket), pages_of(exact))
+  expect pages.size == exact_pages.size
+  for index, page in pages { check_page(page, exact_pages[index], step) }
+  expect shapes(jacket) == shapes(exact)
+  expect tables.summary(jacket).cut_text("\n\n").1 == tables.summary(exact).cut_text("\n\n").1
+}
