@@ -1,6 +1,6 @@
 // Writes the templates and the tables that go to the workshop.
 import io
-import ./jacket { Jacket, edges_agree, fits_together }
+import ./jacket { Jacket, edges_agree, fits_together, has_full_overlaps }
 import ./pattern
 import ./svg
 import ./tables
@@ -33,6 +33,12 @@ pub fn save(patterns: Jacket, to: Destination, allows_warnings: Bool) {
       and edges_agree(patterns.joints, patterns.design.tolerance)
       and fits_together(patterns.design, pattern.edge_lengths(patterns.pieces))
       and (allows_warnings or every piece in patterns.pieces { piece.fits(patterns.design.sheet) })
+  }
+
+  claim before io.save(_, _) {
+    patterns.design.round_to == 0.01
+      or (fits_together(patterns.design, pattern.listed_lengths(patterns.pieces))
+        and has_full_overlaps(patterns.design, patterns.pieces))
   }
 
   claim before io.save(_, _) { allows_warnings or patterns.design.is_uncut() }

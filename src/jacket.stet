@@ -4,7 +4,7 @@ part proofs/jacket
 import ./course { Course }
 import ./design { Cut, Design, Part, PieceId }
 import ./joint { Joint, Layout, Seam }
-import ./measure { Tolerance, to_mm }
+import ./measure { Tolerance, brief, to_mm }
 import ./pattern { Edge, Line, Piece }
 import ./ring
 import ./saddle
@@ -40,6 +40,10 @@ pub type Jacket {
   claim if @faults.is_empty() { edges_agree(@joints, @design.tolerance) }
   // That's so of every meeting in the design, as measured on the pieces themselves.
   claim if @faults.is_empty() { fits_together(@design, pattern.edge_lengths(@pieces)) }
+  // Rounding the tables spoils neither a meeting nor an overlap.
+  claim if @faults.is_empty() and @design.round_to != 0.01 {
+    fits_together(@design, pattern.listed_lengths(@pieces)) and has_full_overlaps(@design, @pieces)
+  }
   // An upright that runs past an end, or into any other, is reported too.
   claim if @faults.is_empty() {
     every index in 0..@design.uprights.size { has_room(@design, index) }
@@ -66,6 +70,10 @@ pub spec fn fits_together(design: Design, lengths: Map<Edge, F64>) -> Bool {
         and -design.tolerance <= to_mm(length) - to_mm(other_length) <= design.tolerance
     }
   }
+}
+
+pub spec fn has_full_overlaps(design: Design, pieces: [Piece]) -> Bool {
+  every piece in pieces { not piece.is_narrow(design.overlap) }
 }
 
 pub spec fn do_meet(design: Design, one: Edge, other: Edge) -> Bool {
@@ -231,7 +239,8 @@ pub fn Jacket.new(take design: Design) -> Jacket {
   // The joints are measured again, so that what's checked is what's exported.
   lengths = pattern.edge_lengths(pieces)
   joints = draft.joints.map(meeting => meeting.measured(lengths))
-  faults = draft.faults + disagreements(joints, design.tolerance)
+  faults =
+    draft.faults + disagreements(joints, design.tolerance) + rounding_faults(design, pieces, joints)
   prove if faults.is_empty() { edges_agree(joints, design.tolerance) }
   prove if faults.is_empty() { fits_together(design, lengths) }
   Jacket { cuts: design.cuts(), design, pieces, joints, faults }
@@ -242,6 +251,34 @@ fn disagreements(joints: [Joint], tolerance: Tolerance) -> List<Flag> {
     part: meeting.part,
     message: "can't meet the tolerance at marks {meeting.marks}",
   })
+}
+
+// The fitter marks out from the tables, so they're held to his tolerance and his overlap too.
+fn rounding_faults(design: Design, pieces: [Piece], joints: [Joint]) -> List<Flag> {
+  if design.round_to == 0.01 { return [] }
+  rounded = "when rounded to {brief(design.round_to)} mm"
+  lengths = pattern.listed_lengths(pieces)
+  var faults = List<Flag>()
+  for meeting in joints {
+    listed = meeting.measured(lengths)
+    if listed.agrees(design.tolerance) or not meeting.agrees(design.tolerance) { continue }
+    faults.push(Flag {
+      part: meeting.part,
+      message: "misses the tolerance at marks {meeting.marks} {rounded}: "
+        + "the edges differ by {listed.difference()}",
+    })
+  }
+
+  for piece in pieces {
+    if piece.is_narrow(design.overlap) {
+      faults.push_unique(Flag {
+        part: piece.id.part,
+        message: "has too narrow an overlap {rounded}",
+      })
+    }
+  }
+
+  faults
 }
 
 // All that the fitter has to be told: the faults, each piece that's too large, and then each

@@ -1,7 +1,8 @@
 // Flat patterns: the lines to mark on the metal, and the blank that holds them.
+import arrays
 import vectors { Vec2, vec2 }
 import ./design { Part, PieceId, Sheet }
-import ./measure { Mm, RoundTo, to_float, to_mm }
+import ./measure { Mm, Overlap, RoundTo, to_float, to_mm }
 import ./rounding { is_multiple }
 
 // A curve is drawn with this many straight steps from one mark to the next.
@@ -10,6 +11,9 @@ const steps_between_marks = 4
 // A line's stray is found at the ends of those steps. A curve that bows one way can peak between
 // two of them, but by no more than this times what's found.
 pub const stray_margin = F64(steps_between_marks) / F64(steps_between_marks - 1)
+
+// Lengths that are closer than this, in millimeters, differ only by the rounding of floats.
+const float_error = 1e-9
 
 // The tables list marks and corners. The points between them only make the drawings smooth.
 pub type Label = mark(Int) | corner | between
@@ -227,15 +231,43 @@ pub fn Piece.listed(self, point: Point) -> Point {
 // The length of every edge that's on these pieces, from mark to mark.
 pub fn edge_lengths(pieces: [Piece]) -> Map<Edge, F64> {
   var lengths = Map<Edge, F64>()
-  for piece in pieces {
-    for line in piece.lines {
-      edge = line.role.edge(piece.id) else continue
-      lengths.get_or_insert(edge, 0.0) += line.marked_length()
-    }
-  }
-
+  for piece in pieces { add_lengths(edit lengths, piece.id, piece.lines) }
   lengths
 }
+
+// The same, as the edges are marked out from the tables.
+pub fn listed_lengths(pieces: [Piece]) -> Map<Edge, F64> {
+  var lengths = Map<Edge, F64>()
+  for piece in pieces { add_lengths(edit lengths, piece.id, piece.listed_lines()) }
+  lengths
+}
+
+fn add_lengths(edit lengths: Map<Edge, F64>, piece: PieceId, lines: [Line]) {
+  for line in lines {
+    edge = line.role.edge(piece) else continue
+    lengths.get_or_insert(edge, 0.0) += line.marked_length()
+  }
+}
+
+// The ends of the overlap's far edge, and then those of the seam line, if there's an overlap.
+pub fn Piece.overlap_corners(self) -> [Point; 4]? {
+  outline = (try @lines.first_where(line => line.role is :overlap)).points
+
+  // An upright's overlap has a straight top, and a section's has two like curves.
+  far = if @id.part is :upright(_) { 1 } else { outline.size / 2 - 1 }
+  seam = (try @lines.first_where(line => line.role is :guide)).points
+  [outline[far], outline[far + 1], seam[0], seam[1]]
+}
+
+// What the overlap in the tables lacks of `width`, square to its seam line, at both ends together.
+pub fn Piece.shortfall(self, width: Overlap) -> F64 {
+  corners = @overlap_corners() else return 0.0
+  [first, second, start, end] = arrays.map(corners, corner => @listed(corner).vector())
+  along = (end - start).normalize_or_zero()
+  [first, second].sum(far => max(to_float(width) - (far - start).cross(along) - float_error, 0.0))
+}
+
+pub fn Piece.is_narrow(self, width: Overlap) -> Bool { @shortfall(width) > 0.0 }
 
 // A blank may lie along the sheet or across it.
 pub fn Piece.fits(self, sheet: Sheet) -> Bool {

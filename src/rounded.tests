@@ -1,9 +1,12 @@
 // Reads rounded tables as the fitter does, from their text alone.
-import ./boiler { hilly, hilly_in_panels }
-import ./design { Design, Section, Sheet, Taper }
+import math { pi }
+import random
+import vectors { Vec2, vec2 }
+import ./boiler { hilly, hilly_in_panels, mm }
+import ./design { Design, Lie, Section, Sheet, Taper, Upright }
 import ./fitting
 import ./jacket { Jacket }
-import ./measure { Mm, RoundTo, to_float }
+import ./measure { Degrees, Mm, RoundTo, to_float }
 import ./svg
 import ./tables
 
@@ -163,4 +166,99 @@ test "every figure is a multiple, near its true one and on the blank, and all el
   for index, page in pages { check_page(page, exact_pages[index], step) }
   expect shapes(jacket) == shapes(exact)
   expect tables.summary(jacket).cut_text("\n\n").1 == tables.summary(exact).cut_text("\n\n").1
+}
+
+fn Row.at(self) -> Vec2<F64> { vec2(to_float(number(@across)), to_float(number(@down))) }
+
+fn Page.name(self) -> Str { @heading[0].cut(':').0 }
+
+// The length of the lines with this title, on all these pages.
+fn ruler(pages: [Page], title: Str) -> F64 {
+  pages.flat_map(page => page.tables).filter(table => table.title == title).sum(table => {
+    points = table.rows.map(row => row.at())
+    List.filled_by(points.size - 1, at => (points[at + 1] - points[at]).length()).sum()
+  })
+}
+
+// How far the overlap's far edge is past the seam line, at its nearer end.
+fn overlap_width(page: Page, is_upright: Bool) -> F64 {
+  [start, end] = page.rows("Seam line").map(row => row.at()) else panic("it has two ends")
+  outline = page.rows("Overlap").map(row => row.at())
+  far = if is_upright { 1 } else { outline.size / 2 - 1 }
+  widths = [far, far + 1].map(at => (outline[at] - start).cross(end - start))
+  if start == end { 0.0 } else { min(widths[0], widths[1]) / (end - start).length() }
+}
+
+// Whether the jacket that's marked out from these tables would go together, with its full overlaps.
+fn is_sound(design: Design, pages: [Page]) -> Bool {
+  var pairs = List<(F64, F64)>(), ring = pi * to_float(design.front_diameter)
+  for part in design.parts() {
+    names = design.pieces().filter(id => id.part == part).map(id => design.piece_name(id))
+    own = pages.filter(page => names.has(page.name()))
+    for at, page in own {
+      line = ruler([page], "Seam line") + ruler([page], "Far seam edge")
+      pairs.push((line, ruler([own[(at + 1) % own.size]], "Seam edge")))
+      if design.overlap > 0
+          and overlap_width(page, part is :upright(_)) < to_float(design.overlap) - 1e-6 {
+        return false
+      }
+    }
+
+    if part is :upright(_) {
+      pairs.push((ruler(own, "Foot"), ruler(pages, "Hole for {names[0]}")))
+    } else {
+      pairs.push((ring, ruler(own, "Front edge")))
+      ring = ruler(own, "Rear edge")
+    }
+  }
+
+  pairs.push((ring, pi * to_float(design.ring_diameter(design.sections.size))))
+  pairs.all(((one, other)) => (measure.to_mm(one) - measure.to_mm(other)).abs() <= design.tolerance)
+}
+
+// A boiler like a real engine's, in odd sizes, which has no fault until it's rounded.
+fn engine(seed: u64) -> Design {
+  var rng = random.new(seed)
+  sections = List.filled_by(3, _ => Section {
+    length: Mm.units(500_00 + rng.below(600_00)),
+    seam: Degrees.units(rng.below(360_00)),
+    panels: if rng.below(2) == 0 { 1 } else { 1 + rng.below(12) },
+    taper: if rng.below(2) == 0 {
+      none
+    } else {
+      Taper { rear_diameter: mm(700 + rng.below(300)), lie: Lie.all[rng.below(3)] }
+    },
+  })
+
+  uprights = List.filled_by(2, index => Upright {
+    kind: :dome,
+    position: mm(300 + 700 * index + rng.below(300)),
+    diameter: mm(50 + rng.below(300)),
+    height: mm(200 + rng.below(100)),
+    offset: mm(rng.below(100) - 50),
+    seam: Degrees.units(rng.below(360_00)),
+  })
+
+  overlaps: [Mm; 5] = [0, 25, 25, 25.4, 12.7]
+  overlap = overlaps[rng.below(5)]
+  Design { front_diameter: mm(700 + rng.below(300)), sections, uprights, overlap }
+}
+
+test "rounded tables are at fault just when what's marked out from them wouldn't be sound" (
+  seed: u64,
+) {
+  design = Design { ..engine(seed), tolerance: each(0.3, 1), round_to: each(0.1, 0.5, 1) }
+  jacket = Jacket(design)
+  expect jacket.faults.is_empty() == is_sound(design, pages_of(jacket))
+}
+
+fn faults_of(design: Design) -> List<Text> {
+  jacket = Jacket(design)
+  jacket.faults.map(fault => jacket.describe(fault))
+}
+
+test "it's a fault if no multiple is within the tolerance" {
+  expect faults_of(Design { ..barrel(1), tolerance: 0.38 }).is_empty()
+  expect faults_of(Design { ..barrel(1), tolerance: 0.37 }).first()
+    == "Barrel 1 misses the tolerance at marks 1-12 when rounded to 1 mm: the edges differ by 0.38"
 }

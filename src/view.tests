@@ -454,3 +454,10 @@ test "the screen, the tables under t and the export follow Round to" {
   expect text_after("{keys}e", barrel(850, 1000, 2)).contains("Exported")
   expect Fs.files["patterns/engine.txt"].contains("Barrel 1b: blank 1361 across x 1000 down")
 }
+
+test "nothing is exported if the rounded edges miss the tolerance" {
+  design = Design { ..barrel(640, 1000), tolerance: 0.1, round_to: 1 }
+  expect text_after("ey", design).contains("Not exported: Barrel 1 misses the tolerance at marks")
+  expect Fs.files.is_empty()
+  expect text_after("{to_round_to}0.1\re", design).contains("Exported")
+}
