@@ -4,6 +4,7 @@ part proofs/jacket
 import ./course { Course }
 import ./design { Cut, Design, Part, PieceId }
 import ./joint { Joint, Layout, Seam }
+import ./marking
 import ./measure { Tolerance, brief, to_mm }
 import ./pattern { Edge, Line, Piece }
 import ./ring
@@ -234,7 +235,9 @@ pub fn Jacket.new(take design: Design) -> Jacket {
     meeting_has_joint(design, draft.joints, one, other)
   }
 
-  pieces = draft.lines.map((id, lines) => Piece(id, design.piece_name(id), lines, design.round_to))
+  unsettled =
+    draft.lines.map((id, lines) => Piece(id, design.piece_name(id), lines, design.round_to))
+  pieces = marking.settle(unsettled, design)
 
   // The joints are measured again, so that what's checked is what's exported.
   lengths = pattern.edge_lengths(pieces)

@@ -3,7 +3,7 @@ import arrays
 import vectors { Vec2, vec2 }
 import ./design { Part, PieceId, Sheet }
 import ./measure { Mm, Overlap, RoundTo, to_float, to_mm }
-import ./rounding { is_multiple }
+import ./rounding { Figure, is_multiple }
 
 // A curve is drawn with this many straight steps from one mark to the next.
 const steps_between_marks = 4
@@ -26,6 +26,18 @@ pub fn Point.new(at: Vec2<F64>, label: Label) -> Point {
 }
 
 pub fn Point.vector(self) -> Vec2<F64> { vec2(to_float(@across), to_float(@down)) }
+
+pub fn Point.figures(self) -> [Figure; 2] {
+  [Figure { axis: :across, value: @across }, Figure { axis: :down, value: @down }]
+}
+
+fn Point.rounded(self, step: RoundTo, turned: [Figure]) -> Point {
+  claim result.label == @label
+  claim (result.across - @across).abs() < step and (result.down - @down).abs() < step
+
+  [across, down] = @figures()
+  Point { across: across.rounded(step, turned), down: down.rounded(step, turned), label: @label }
+}
 
 // A guide is scribed, and the others are cut. The upper and lower edges run from left to right.
 // A hole has the index of the upright that it's cut for.
@@ -118,6 +130,11 @@ pub fn Line.measured_points(self) -> List<Point> {
   @points.filter(point => point.label is not :between)
 }
 
+fn Line.rounded(self, step: RoundTo, turned: [Figure]) -> Line {
+  points = @measured_points().map(point => point.rounded(step, turned))
+  Line { piece: @piece, title: @title, role: @role, points }
+}
+
 // The length that he gets by joining those points with a straightedge.
 pub fn Line.marked_length(self) -> F64 {
   marks = @measured_points()
@@ -166,6 +183,7 @@ pub type Piece {
   pub readonly lines: List<Line>,
   pub readonly blank: Blank,
   pub readonly round_to: RoundTo,
+  turned: List<Figure> = [],  // What its tables don't round to the nearest multiple.
 }
   claim lies_within(@lines, @blank.across, @blank.down)
   claim @blank.across >= 0 and @blank.down >= 0
@@ -179,6 +197,11 @@ pub fn Piece.new(id: PieceId, name: Str, lines: [Line], round_to: RoundTo = 0.01
   top = points.map(point => point.down).min() else panic("a piece has an outline")
   moved = lines.map(line => line.measured_from(left, top))
   Piece { id, name, blank: blank_for(moved, round_to), lines: moved, round_to }
+}
+
+pub fn Piece.with_turned(take self, take turned: List<Figure>) -> Piece {
+  @turned = turned
+  self
 }
 
 // Writes one of the piece's rounded figures.
@@ -213,19 +236,7 @@ pub fn Piece.listed_lines(self) -> List<Line> {
     }
   }
 
-  @lines.map(line => Line { ..line, points: line.measured_points().map(point => @listed(point)) })
-}
-
-pub fn Piece.listed(self, point: Point) -> Point {
-  claim result.label == point.label
-  claim (result.across - point.across).abs() < @round_to
-  claim (result.down - point.down).abs() < @round_to
-
-  Point {
-    across: rounding.nearest(point.across, @round_to),
-    down: rounding.nearest(point.down, @round_to),
-    label: point.label,
-  }
+  @lines.map(line => line.rounded(@round_to, @turned))
 }
 
 // The length of every edge that's on these pieces, from mark to mark.
@@ -259,15 +270,17 @@ pub fn Piece.overlap_corners(self) -> [Point; 4]? {
   [outline[far], outline[far + 1], seam[0], seam[1]]
 }
 
-// What the overlap in the tables lacks of `width`, square to its seam line, at both ends together.
-pub fn Piece.shortfall(self, width: Overlap) -> F64 {
+// What the overlap would lack of `width` in the tables, if these figures were turned. It's measured
+// square to the seam line, and both ends are added up.
+pub fn Piece.shortfall(self, width: Overlap, turned: [Figure]) -> F64 {
   corners = @overlap_corners() else return 0.0
-  [first, second, start, end] = arrays.map(corners, corner => @listed(corner).vector())
+  [first, second, start, end] =
+    arrays.map(corners, corner => corner.rounded(@round_to, turned).vector())
   along = (end - start).normalize_or_zero()
   [first, second].sum(far => max(to_float(width) - (far - start).cross(along) - float_error, 0.0))
 }
 
-pub fn Piece.is_narrow(self, width: Overlap) -> Bool { @shortfall(width) > 0.0 }
+pub fn Piece.is_narrow(self, width: Overlap) -> Bool { @shortfall(width, @turned) > 0.0 }
 
 // A blank may lie along the sheet or across it.
 pub fn Piece.fits(self, sheet: Sheet) -> Bool {

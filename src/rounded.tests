@@ -262,3 +262,24 @@ test "it's a fault if no multiple is within the tolerance" {
   expect faults_of(Design { ..barrel(1), tolerance: 0.37 }).first()
     == "Barrel 1 misses the tolerance at marks 1-12 when rounded to 1 mm: the edges differ by 0.38"
 }
+
+// The seam line is at 2010.62, and the far edge at 2035.42, 2035.92 or 2036.52.
+test "an overlap keeps its width, by its far edge if that will do, and else by its seam line" {
+  (design, seam, far) = each(
+    (Design { ..barrel(1), overlap: 24.8 }, "2011", "2036"),
+    (Design { ..barrel(1), overlap: 25.3 }, "2010", "2036"),
+    (Design { ..barrel(1), overlap: 25.9 }, "2011", "2037"),
+  )
+  page = page_of(design)
+  expect page.spots("Overlap") == ["{seam} 0", "{far} 0", "{far} 1000", "{seam} 1000"]
+  expect page.spots("Seam line") == ["{seam} 0", "{seam} 1000"]
+  expect page.spots("Front edge").last() == "{seam} 0" and faults_of(design).is_empty()
+}
+
+test "every overlap of an engine keeps its width" (seed: u64) {
+  design = Design { ..engine(seed), round_to: each(0.1, 0.5, 1) }
+  if design.overlap == 0 { return }
+  for page in pages_of(Jacket(design)) {
+    expect overlap_width(page, page.name().starts_with("Dome")) >= to_float(design.overlap) - 1e-6
+  }
+}

@@ -17,6 +17,25 @@ pub fn nearest(figure: Mm, step: RoundTo) -> Mm {
   up(figure - Mm.units((step.units - 1) / 2), step)
 }
 
+pub type Axis = across | down
+
+// An Across or a Down, before it's rounded.
+pub data Figure { axis: Axis, value: Mm }
+
+// Its nearest multiple, unless it's one of those that are `turned` to the multiple on their other
+// side. A figure that's nearer to that side turns too, so that no two change places.
+pub fn Figure.rounded(self, step: RoundTo, turned: [Figure]) -> Mm {
+  claim is_multiple(result, step) and -step < result - @value < step
+  claim if turned.is_empty() { result == nearest(@value, step) }
+
+  near = nearest(@value, step)
+  is_turned = turned.any(other => {
+    other.axis == @axis and (near < other.value <= @value or @value <= other.value < near)
+  })
+
+  if not is_turned { near } else if @value > near { near + step } else { near - step }
+}
+
 // The length of a step that goes this far across and down, to the nearest multiple.
 pub fn distance(across: Mm, down: Mm, step: RoundTo) -> Mm {
   // The true length is within half a step of it, and a half goes up.
