@@ -237,7 +237,7 @@ pub fn Jacket.new(take design: Design) -> Jacket {
 
   unsettled =
     draft.lines.map((id, lines) => Piece(id, design.piece_name(id), lines, design.round_to))
-  pieces = marking.settle(unsettled, design)
+  pieces = marking.settle(unsettled, draft.joints, design)
 
   // The joints are measured again, so that what's checked is what's exported.
   lengths = pattern.edge_lengths(pieces)

@@ -27,6 +27,10 @@ pub spec fn Joint.joins(self, one: Edge, other: Edge) -> Bool {
   @edges.0 == one and @edges.1 == other
 }
 
+pub fn Joint.sides(self) -> List<Edge> {
+  if @edges.1 is some(other) { [@edges.0, other] } else { [@edges.0] }
+}
+
 // Takes its lengths from the finished pieces, whose `edge_lengths` are given.
 pub fn Joint.measured(self, lengths: Map<Edge, F64>) -> Joint {
   claim result.edges == @edges

@@ -1,30 +1,174 @@
 // Chooses the few figures that the tables can't round to the nearest multiple, because an overlap
-// would be too narrow. This only proposes them, and the jacket then checks the result.
+// would be too narrow or edges would miss the tolerance. This only proposes them, and the jacket
+// then checks the result.
 import ./design { Design }
-import ./measure { Overlap }
-import ./pattern { Piece }
-import ./rounding { Figure }
+import ./joint { Joint }
+import ./measure { Mm, Overlap, to_float }
+import ./pattern { Edge, Line, Piece }
+import ./rounding { Figure, Turned }
 
-pub fn settle(take pieces: List<Piece>, design: Design) -> List<Piece> {
+// What decides between choices that leave the same amount wrong. In a row of like sections, mending
+// one ring spoils the next, so the search has to head for the true lengths to get anywhere.
+type TieBreak = truest_lengths | fewest_turned
+
+// The overlap's shortfall, how far the joints are beyond the tolerance, and the tie-break.
+type Score = (F64, Mm, Int)
+
+const spans_to_try = 12
+const perfect: Score = (0.0, 0, 0)
+
+type Search {
+  design: Design,
+  joints: Map<Edge, Joint>,  // Each is under both its edges.
+  turned: List<Turned>,      // For each piece.
+  lengths: Map<Edge, F64>,   // As the tables give them now.
+}
+
+pub fn settle(take pieces: List<Piece>, joints: [Joint], design: Design) -> List<Piece> {
   if design.round_to == 0.01 { return pieces }
-  pieces.map(piece => piece.with_turned(widened(piece, design.overlap, [])))
+  turned = figures_to_turn(pieces, joints, design)
+  for at, edit piece in pieces { piece.turn(turned[at]) }
+  pieces
 }
 
-// Turns the figure, or turns it back.
-fn toggled(turned: [Figure], figure: Figure) -> List<Figure> {
-  if turned.has(figure) { turned.filter(other => other != figure) } else { turned + [figure] }
-}
-
-// Turns one figure at a time, for as long as that helps the overlap. Its far edge comes first in a
-// tie, since that meets nothing.
-fn widened(piece: Piece, width: Overlap, take turned: List<Figure>) -> List<Figure> {
-  corners = piece.overlap_corners() else return turned
-  while piece.shortfall(width, turned) > 0.0 {
-    trials = corners.flat_map(corner => corner.figures()).map(figure => toggled(turned, figure))
-    best = trials.min_by(trial => piece.shortfall(width, trial)) else panic("it has corners")
-    if piece.shortfall(width, best) >= piece.shortfall(width, turned) { break }
-    turned = best
+fn figures_to_turn(pieces: [Piece], joints: [Joint], design: Design) -> List<Turned> {
+  var search = Search {
+    design,
+    joints: Map(),
+    turned: pieces.map(_ => Turned()),
+    lengths: pattern.listed_lengths(pieces),
   }
 
-  turned
+  for meeting in joints {
+    for edge in meeting.sides() { search.joints[edge] = meeting }
+  }
+
+  for at, piece in pieces {
+    search.choose(piece, at, widened(piece, design.overlap, Map()))
+  }
+
+  // Every change lowers the whole jacket's score, so these end.
+  while search.sweep(pieces, :fewest_turned) {}
+  while not search.all_agree() and search.sweep(pieces, :truest_lengths) {}
+  while search.sweep(pieces, :fewest_turned) {}
+  search.turned
+}
+
+fn Search.all_agree(self) -> Bool {
+  @joints.all((_, meeting) => meeting.measured(@lengths).difference() <= @design.tolerance)
+}
+
+// Returns whether it changed anything.
+fn Search.sweep(edit self, pieces: [Piece], tie_break: TieBreak) -> Bool {
+  var has_changed = false
+  for at, piece in pieces {
+    (joints, others) = @surroundings(piece, at)
+    var best = @score(piece, @turned[at], joints, others, tie_break)
+    if best == perfect { continue }
+    for figure in @figures_to_try(piece, at) {
+      trial = widened(piece, @design.overlap, figure.toggled(piece.round_to, @turned[at]))
+      score = @score(piece, trial, joints, others, tie_break)
+      if score >= best { continue }
+      @choose(piece, at, trial)
+      (best, has_changed) = (score, true)
+    }
+  }
+
+  has_changed
+}
+
+// Those that are turned already, and the piece's corners, which its edges' lengths mostly depend
+// on. A hole may have no corners, so it offers a figure of its own.
+fn Search.figures_to_try(self, piece: Piece, at: Size) -> Set<Figure> {
+  var figures = Set.of(@turned[at].map(((axis, _), value) => Figure { axis, value }))
+  for line in piece.lines {
+    match line.role {
+      :seam_edge | :far_seam_edge | :guide =>
+        figures.extend(line.points.flat_map(point => point.figures()))
+      :hole(upright) => if @best_for_hole(line, upright, @turned[at]) is some(figure) {
+        figures.add(figure)
+      }
+      else => {}
+    }
+  }
+
+  figures
+}
+
+// Of some figures from all along the line, the one that would bring the hole nearest to the length
+// of its foot. There's none if they agree already.
+fn Search.best_for_hole(self, line: Line, upright: Size, turned: Turned) -> Figure? {
+  step = @design.round_to
+  meeting = @joints[:hole(upright)].measured(@lengths)
+  if meeting.difference() <= @design.tolerance { return none }
+  (foot, hole) = meeting.lengths
+  wanted = line.rounded(step, turned).marked_length() + to_float(foot - hole)
+  points = line.measured_points()
+  List
+    .filled_by(spans_to_try + 1, at => points[at * (points.size - 1) / spans_to_try])
+    .flat_map(point => point.figures())
+    .min_by(
+      figure => (
+        line.rounded(step, figure.toggled(step, copy turned)).marked_length() - wanted
+      ).abs()
+    )
+}
+
+fn Search.choose(edit self, piece: Piece, at: Size, take turned: Turned) {
+  for edge, length in piece.lengths_with(@turned[at]) { @lengths[edge] -= length }
+  for edge, length in piece.lengths_with(turned) { @lengths[edge] += length }
+  @turned[at] = turned
+}
+
+// The piece's joints, and how much of each of their edges is on other pieces.
+fn Search.surroundings(self, piece: Piece, at: Size) -> (List<Joint>, Map<Edge, F64>) {
+  own = piece.lengths_with(@turned[at])
+  var joints = List<Joint>(), others = Map<Edge, F64>()
+  for edge, _ in own {
+    meeting = @joints.get(edge) else continue  // An upright's top meets nothing.
+    joints.push_unique(meeting)
+    for side in meeting.sides() { others[side] = @lengths[side] - (own.get(side) else 0.0) }
+  }
+
+  (joints, others)
+}
+
+fn Search.score(
+  self,
+  piece: Piece,
+  turned: Turned,
+  joints: [Joint],
+  others: Map<Edge, F64>,
+  tie_break: TieBreak,
+) -> Score {
+  var lengths = copy others, excess: Mm = 0, drift = 0
+  for edge, length in piece.lengths_with(turned) { lengths.get_or_insert(edge, 0.0) += length }
+  for meeting in joints {
+    listed = meeting.measured(lengths)
+    excess += max(listed.difference() - @design.tolerance, 0)
+    drift += (listed.lengths.0 - meeting.lengths.0).units.pow(2)
+      + (listed.lengths.1 - meeting.lengths.1).units.pow(2)
+  }
+
+  tie = match tie_break {
+    :truest_lengths => drift
+    :fewest_turned => turned.size
+  }
+
+  (piece.shortfall(@design.overlap, turned), excess, tie)
+}
+
+// Turns one figure at a time, for as long as that helps the overlap. Its far edge is tried first,
+// since that meets nothing.
+fn widened(piece: Piece, width: Overlap, take turned: Turned) -> Turned {
+  corners = piece.overlap_corners() else return turned
+  loop {
+    shortfall = piece.shortfall(width, turned)
+    if shortfall == 0.0 { return turned }
+    trials = corners
+      .flat_map(corner => corner.figures())
+      .map(figure => figure.toggled(piece.round_to, turned))
+    turned =
+      trials.first_where(trial => piece.shortfall(width, trial) < shortfall) else return turned
+  }
 }

@@ -3,7 +3,7 @@ import arrays
 import vectors { Vec2, vec2 }
 import ./design { Part, PieceId, Sheet }
 import ./measure { Mm, Overlap, RoundTo, to_float, to_mm }
-import ./rounding { Figure, is_multiple }
+import ./rounding { Figure, Turned, is_multiple }
 
 // A curve is drawn with this many straight steps from one mark to the next.
 const steps_between_marks = 4
@@ -12,8 +12,8 @@ const steps_between_marks = 4
 // two of them, but by no more than this times what's found.
 pub const stray_margin = F64(steps_between_marks) / F64(steps_between_marks - 1)
 
-// Lengths that are closer than this, in millimeters, differ only by the rounding of floats.
-const float_error = 1e-9
+// Patterns are drawn to a hundredth, so an overlap isn't narrow unless it lacks about that much.
+const drawing_error = 0.009
 
 // The tables list marks and corners. The points between them only make the drawings smooth.
 pub type Label = mark(Int) | corner | between
@@ -31,7 +31,7 @@ pub fn Point.figures(self) -> [Figure; 2] {
   [Figure { axis: :across, value: @across }, Figure { axis: :down, value: @down }]
 }
 
-fn Point.rounded(self, step: RoundTo, turned: [Figure]) -> Point {
+fn Point.rounded(self, step: RoundTo, turned: Turned) -> Point {
   claim result.label == @label
   claim (result.across - @across).abs() < step and (result.down - @down).abs() < step
 
@@ -130,7 +130,7 @@ pub fn Line.measured_points(self) -> List<Point> {
   @points.filter(point => point.label is not :between)
 }
 
-fn Line.rounded(self, step: RoundTo, turned: [Figure]) -> Line {
+pub fn Line.rounded(self, step: RoundTo, turned: Turned) -> Line {
   points = @measured_points().map(point => point.rounded(step, turned))
   Line { piece: @piece, title: @title, role: @role, points }
 }
@@ -183,7 +183,7 @@ pub type Piece {
   pub readonly lines: List<Line>,
   pub readonly blank: Blank,
   pub readonly round_to: RoundTo,
-  turned: List<Figure> = [],  // What its tables don't round to the nearest multiple.
+  turned: Turned = Map(),  // What its tables don't round to the nearest multiple.
 }
   claim lies_within(@lines, @blank.across, @blank.down)
   claim @blank.across >= 0 and @blank.down >= 0
@@ -199,10 +199,7 @@ pub fn Piece.new(id: PieceId, name: Str, lines: [Line], round_to: RoundTo = 0.01
   Piece { id, name, blank: blank_for(moved, round_to), lines: moved, round_to }
 }
 
-pub fn Piece.with_turned(take self, take turned: List<Figure>) -> Piece {
-  @turned = turned
-  self
-}
+pub fn Piece.turn(edit self, take figures: Turned) { @turned = figures }
 
 // Writes one of the piece's rounded figures.
 pub fn Piece.text(self, figure: Mm) -> Text { rounding.text(figure, @round_to) }
@@ -253,6 +250,13 @@ pub fn listed_lengths(pieces: [Piece]) -> Map<Edge, F64> {
   lengths
 }
 
+// This piece's share of each edge, if these figures were turned.
+pub fn Piece.lengths_with(self, turned: Turned) -> Map<Edge, F64> {
+  var lengths = Map<Edge, F64>()
+  add_lengths(edit lengths, @id, @lines.map(line => line.rounded(@round_to, turned)))
+  lengths
+}
+
 fn add_lengths(edit lengths: Map<Edge, F64>, piece: PieceId, lines: [Line]) {
   for line in lines {
     edge = line.role.edge(piece) else continue
@@ -272,12 +276,12 @@ pub fn Piece.overlap_corners(self) -> [Point; 4]? {
 
 // What the overlap would lack of `width` in the tables, if these figures were turned. It's measured
 // square to the seam line, and both ends are added up.
-pub fn Piece.shortfall(self, width: Overlap, turned: [Figure]) -> F64 {
+pub fn Piece.shortfall(self, width: Overlap, turned: Turned) -> F64 {
   corners = @overlap_corners() else return 0.0
   [first, second, start, end] =
     arrays.map(corners, corner => corner.rounded(@round_to, turned).vector())
   along = (end - start).normalize_or_zero()
-  [first, second].sum(far => max(to_float(width) - (far - start).cross(along) - float_error, 0.0))
+  [first, second].sum(far => max(to_float(width) - (far - start).cross(along) - drawing_error, 0.0))
 }
 
 pub fn Piece.is_narrow(self, width: Overlap) -> Bool { @shortfall(width, @turned) > 0.0 }

@@ -199,7 +199,7 @@ fn is_sound(design: Design, pages: [Page]) -> Bool {
       line = ruler([page], "Seam line") + ruler([page], "Far seam edge")
       pairs.push((line, ruler([own[(at + 1) % own.size]], "Seam edge")))
       if design.overlap > 0
-          and overlap_width(page, part is :upright(_)) < to_float(design.overlap) - 1e-6 {
+          and overlap_width(page, part is :upright(_)) < to_float(design.overlap) - 0.009 {
         return false
       }
     }
@@ -280,6 +280,84 @@ test "every overlap of an engine keeps its width" (seed: u64) {
   design = Design { ..engine(seed), round_to: each(0.1, 0.5, 1) }
   if design.overlap == 0 { return }
   for page in pages_of(Jacket(design)) {
-    expect overlap_width(page, page.name().starts_with("Dome")) >= to_float(design.overlap) - 1e-6
+    expect overlap_width(page, page.name().starts_with("Dome")) >= to_float(design.overlap) - 0.009
   }
+}
+
+fn in_panels(counts: [Int], round_to: RoundTo) -> Design {
+  Design { ..barrel(round_to), sections: counts.map(panels => Section { length: 500, panels }) }
+}
+
+// Each is 167.55 wide. At 168 they'd be 2016 round, and the girth is 2010.62.
+test "just enough of twelve panels are rounded down to bring their ring within the tolerance" {
+  design = in_panels([12], 1)
+  lines = pages_of(Jacket(design)).map(page => page.spots("Seam line").join(", "))
+  expect lines.count(line => line == "167 0, 167 500") == 5
+  expect lines.count(line => line == "168 0, 168 500") == 7 and faults_of(design).is_empty()
+}
+
+test "so they are all along a row of barrels" {
+  design = in_panels([each(1, 12), 12, 12, 12, each(1, 7)], each(0.1, 0.5, 1))
+  expect faults_of(design).is_empty() and is_sound(design, pages_of(Jacket(design)))
+}
+
+// The far edge is at 192.95, so a seam line that's 25.4 from it has to be at 167.
+test "it's a fault if the overlaps leave no way to make up the girth" {
+  design = Design { ..in_panels([12], 1), overlap: 25.4 }
+  expect faults_of(design).first()
+    == "Barrel 1 misses the tolerance at marks 1-12 when rounded to 1 mm: the edges differ by 6.62"
+  expect faults_of(Design { ..design, round_to: 0.1 }).is_empty()
+}
+
+test "engines with the usual overlap and tolerance can be rounded" {
+  design = Design { ..engine(u64(each(0..40))), overlap: 25, round_to: each(0.1, 0.5, 1) }
+  expect faults_of(design).is_empty()
+}
+
+fn to_nearest(cell: Str, step: Mm) -> Text {
+  "{step * ((2 * number(cell).units + step.units) / (2 * step.units))}"
+}
+
+fn figures(pages: [Page]) -> List<(Mm, Mm)> {
+  pages
+    .flat_map(page => page.tables)
+    .flat_map(table => table.rows)
+    .map(row => (number(row.across), number(row.down)))
+}
+
+test "every figure is the nearest, if that makes a sound jacket" (seed: u64) {
+  design = Design { ..engine(seed), tolerance: each(1, 3) }
+  step: RoundTo = each(0.1, 0.5, 1)
+  var nearest = pages_of(Jacket(design))
+  for edit page in nearest {
+    for edit table in page.tables {
+      for edit row in table.rows {
+        (row.across, row.down) = (to_nearest(row.across, step), to_nearest(row.down, step))
+      }
+    }
+  }
+
+  if is_sound(design, nearest) {
+    expect figures(pages_of(Jacket(Design { ..design, round_to: step }))) == figures(nearest)
+  }
+}
+
+test "on one piece, equal figures are rounded alike, and no two change places" (seed: u64) {
+  design = each(engine(seed), hilly_in_panels(seed))
+  exact = pages_of(Jacket(design))
+  for at, page in pages_of(Jacket(Design { ..design, round_to: 1 })) {
+    (before, after) = (figures([exact[at]]), figures([page]))
+    across = List.filled_by(before.size, row => (before[row].0, -after[row].0))
+    down = List.filled_by(before.size, row => (before[row].1, -after[row].1))
+    expect across.sorted().map(pair => -pair.1).is_sorted()
+    expect down.sorted().map(pair => -pair.1).is_sorted()
+  }
+}
+
+// Its seam line is so short that rounding swings it well round.
+test "it's a fault if an overlap can't be kept at its width, and each section is told of once" {
+  step = Section { length: 2, panels: 4, taper: Taper { rear_diameter: 641 } }
+  design = Design { ..barrel(1), sections: [step], overlap: 100, tolerance: 10 }
+  expect faults_of(design) == ["Cone 1 has too narrow an overlap when rounded to 1 mm"]
+  expect not is_sound(design, pages_of(Jacket(design)))
 }

@@ -22,18 +22,39 @@ pub type Axis = across | down
 // An Across or a Down, before it's rounded.
 pub data Figure { axis: Axis, value: Mm }
 
-// Its nearest multiple, unless it's one of those that are `turned` to the multiple on their other
-// side. A figure that's nearer to that side turns too, so that no two change places.
-pub fn Figure.rounded(self, step: RoundTo, turned: [Figure]) -> Mm {
+// The figures that go to the multiple on their other side, and not to the nearest. Between any two
+// multiples there's at most one, which is kept under the higher of them.
+pub type Turned = Map<(Axis, Mm), Mm>
+
+// A figure that's nearer to the other side than a turned one goes with it, so that no two change
+// places.
+pub fn Figure.rounded(self, step: RoundTo, turned: Turned) -> Mm {
   claim is_multiple(result, step) and -step < result - @value < step
   claim if turned.is_empty() { result == nearest(@value, step) }
 
-  near = nearest(@value, step)
-  is_turned = turned.any(other => {
-    other.axis == @axis and (near < other.value <= @value or @value <= other.value < near)
-  })
+  (near, above) = (nearest(@value, step), up(@value, step))
+  other = turned.get((@axis, above)) else return near
+  if @value == above { return near }
+  if near < other <= @value { return above }
+  if @value <= other < near { above - step } else { near }
+}
 
-  if not is_turned { near } else if @value > near { near + step } else { near - step }
+// Turns the figure, or turns it back.
+pub fn Figure.toggled(self, step: RoundTo, take turned: Turned) -> Turned {
+  key = (@axis, up(@value, step))
+  if @rounded(step, turned) == nearest(@value, step) {
+    turned[key] = @value
+  } else {
+    _ = turned.swap_remove(key)
+  }
+
+  turned
+}
+
+pub proof fn keeps_order(axis: Axis, less: Mm, more: Mm, step: RoundTo, turned: Turned) {
+  require less <= more
+  claim Figure { axis, value: less }.rounded(step, turned)
+    <= Figure { axis, value: more }.rounded(step, turned)
 }
 
 // The length of a step that goes this far across and down, to the nearest multiple.

@@ -18,10 +18,22 @@ test "a figure has as many decimals as its step" {
   expect text(0, 1) == "0" and text(167.5, 0.5) == "167.5"
 }
 
+fn turning(values: [Mm]) -> Turned {
+  var turned = Turned()
+  for value in values { turned = Figure { axis: :across, value }.toggled(1, turned) }
+  turned
+}
+
 test "a turned figure takes along those that it would pass, on its own axis" {
-  turned = [Figure { axis: :across, value: 7.3 }, Figure { axis: :across, value: 9.7 }]
+  turned = turning([7.3, 9.7])
   values: [Mm; 9] = [7, 7.29, 7.3, 7.49, 8.3, 9.5, 9.7, 9.71, 10]
   expect values.map(value => Figure { axis: :across, value }.rounded(1, turned))
     == [7, 7, 8, 8, 8, 9, 9, 10, 10]
   expect values.all(value => Figure { axis: :down, value }.rounded(1, turned) == nearest(value, 1))
+}
+
+test "two figures can't be turned past each other" {
+  values: [Mm; 2] = [7.3, 7.7]
+  expect values.map(value => Figure { axis: :across, value }.rounded(1, turning(values))) == [7, 7]
+  expect turning([7.3, 7.3]).is_empty()
 }
