@@ -18,7 +18,7 @@ pub type App {
   future: List<Frozen<Version>> = [],
 }
   // What's shown and exported is what unrolling the design now would give.
-  claim @jacket.value == Jacket(@jacket.design)
+  claim identical(@jacket.value, Jacket(@jacket.design))
 
 pub fn App.new(take design: Design) -> App { App { jacket: Frozen.of(Jacket(design)) } }
 

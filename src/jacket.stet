@@ -246,6 +246,15 @@ pub fn Jacket.new(take design: Design) -> Jacket {
     draft.faults + disagreements(joints, design.tolerance) + rounding_faults(design, pieces, joints)
   prove if faults.is_empty() { edges_agree(joints, design.tolerance) }
   prove if faults.is_empty() { fits_together(design, lengths) }
+  prove if faults.is_empty() and design.round_to != 0.01 {
+    fits_together(design, pattern.listed_lengths(pieces))
+  } by {
+    prove every meeting in joints { meeting.agrees(design.tolerance) }
+    prove every one: Edge, other: Edge {
+      if do_meet(design, one, other) { has_joint(joints, one, other) }
+    }
+  }
+
   Jacket { cuts: design.cuts(), design, pieces, joints, faults }
 }
 
@@ -258,6 +267,15 @@ fn disagreements(joints: [Joint], tolerance: Tolerance) -> List<Flag> {
 
 // The fitter marks out from the tables, so they're held to his tolerance and his overlap too.
 fn rounding_faults(design: Design, pieces: [Piece], joints: [Joint]) -> List<Flag> {
+  claim if result.is_empty() and design.round_to != 0.01 { has_full_overlaps(design, pieces) }
+  claim if result.is_empty() and design.round_to != 0.01 {
+    every meeting in joints {
+      if meeting.agrees(design.tolerance) {
+        is_met(meeting, pattern.listed_lengths(pieces), design.tolerance)
+      }
+    }
+  }
+
   if design.round_to == 0.01 { return [] }
   rounded = "when rounded to {brief(design.round_to)} mm"
   lengths = pattern.listed_lengths(pieces)

@@ -25,6 +25,9 @@ type Search {
 }
 
 pub fn settle(take pieces: List<Piece>, joints: [Joint], design: Design) -> List<Piece> {
+  proved require every piece in pieces { piece.round_to == design.round_to }
+  claim every piece in result { piece.round_to == design.round_to }
+
   if design.round_to == 0.01 { return pieces }
   turned = figures_to_turn(pieces, joints, design)
   for at, edit piece in pieces { piece.turn(turned[at]) }

@@ -32,9 +32,6 @@ pub fn Point.figures(self) -> [Figure; 2] {
 }
 
 fn Point.rounded(self, step: RoundTo, turned: Turned) -> Point {
-  claim result.label == @label
-  claim (result.across - @across).abs() < step and (result.down - @down).abs() < step
-
   [across, down] = @figures()
   Point { across: across.rounded(step, turned), down: down.rounded(step, turned), label: @label }
 }
@@ -233,7 +230,21 @@ pub fn Piece.listed_lines(self) -> List<Line> {
     }
   }
 
+  // No mark is lost or renumbered, and none moves by a whole step.
+  claim result.size == @lines.size
+  claim every at, line in @lines {
+    is_near(result[at].points, line.measured_points(), @round_to)
+  }
+
   @lines.map(line => line.rounded(@round_to, @turned))
+}
+
+spec fn is_near(listed: [Point], drawn: [Point], step: RoundTo) -> Bool {
+  listed.size == drawn.size and every at, point in drawn {
+    listed[at].label == point.label
+      and -step < listed[at].across - point.across < step
+      and -step < listed[at].down - point.down < step
+  }
 }
 
 // The length of every edge that's on these pieces, from mark to mark.

@@ -65,7 +65,9 @@ pub fn distance(across: Mm, down: Mm, step: RoundTo) -> Mm {
   claim result == 0 or (result > 0 and (2 * result.units - step.units).pow(2) <= 4 * squared)
 
   twice = (4 * (across.units * across.units + down.units * down.units)).isqrt()
-  step * ((twice + step.units) / (2 * step.units))
+  units = (twice + step.units) / (2 * step.units) * step.units
+  prove 2 * units - step.units <= twice < 2 * units + step.units
+  Mm.units(units)
 }
 
 // Writes a multiple with as many decimals as its step has.

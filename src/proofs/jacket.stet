@@ -4,6 +4,14 @@ spec fn has_joint(joints: [Joint], one: Edge, other: Edge) -> Bool {
   any meeting in joints { meeting.joins(one, other) }
 }
 
+// Whether the joint's edges, if it has two, agree in these lengths.
+spec fn is_met(meeting: Joint, lengths: Map<Edge, F64>, tolerance: Tolerance) -> Bool {
+  other = meeting.edges.1 else return true
+  lengths.get(meeting.edges.0) is some(length)
+    and lengths.get(other) is some(other_length)
+    and -tolerance <= to_mm(length) - to_mm(other_length) <= tolerance
+}
+
 // Whether the first `count` sections have a joint with the one in front.
 spec fn has_rings(joints: [Joint], count: Int) -> Bool {
   every rear: Size {
