@@ -1,7 +1,8 @@
 #!/usr/bin/env python3
 """Edits and exports the widest boiler at the finest tolerance, out to the farthest position that an
 upright can have, and checks the files as another program reads them. Every other section is in the
-most panels that it can have."""
+most panels that it can have. Last, it's rounded to 1 mm, which is the longest search for a rounding,
+since none can meet that tolerance."""
 import fcntl
 import json
 import math
@@ -51,6 +52,8 @@ try:
     press(b"e", b"export anyway")
     assert not os.path.exists("shop")
     press(b"y", b"Exported")
+    press(b"\x1b[A" * 3 + b"1\r", b"FAULT")
+    press(b"e", b"Not exported")
     press(b"q", b"\x1b[?1049l")
     assert child.wait(60) == 0
 finally:
