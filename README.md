@@ -10,7 +10,7 @@ The design is saved in that file as you go, and a new one starts as a small samp
 | Key | Action |
 |-|-|
 | Tab, Shift-Tab | Select a piece: a section, one of its panels, or an upright |
-| ↑ ↓ | Pick a measurement: the piece's own, or the overlap, tolerance or sheet size |
+| ↑ ↓ | Pick a measurement: the piece's own, or the overlap, tolerance, Round to or sheet size |
 | ← → | Change it by the step, which `s` makes 10, 1, 0.1 or 100 |
 | digits, Enter | Type it |
 | `b` `c` `d` `p` | Add a barrel, cone, dome or pipe |
@@ -37,9 +37,19 @@ A barrel or a cone is made from 1 to 12 panels round its girth. Set that with Pa
 ## Marking out
 Each piece is cut from a rectangle, its *blank*. The tables give every mark's distance across and down from the blank's top left corner, on the face that will be outside. Roll each piece so that its scribed seam line meets the next panel's seam edge, or its own if it's the only one, and put like numbers together. Give diameters to the middle of the jacket's metal, over any lagging.
 
+## Rounding the tables
+Round to, below Tolerance, is 0.01, 0.1, 0.5 or 1 mm for the whole job. The arrows move along that list whatever the step, and stop at its ends. It's saved as `round_to`, and is 0.01 if that's missing. At 0.1, 0.5 and 1, under `t` and in the export:
+
+- **Across and Down** are multiples of Round to, and never a whole one from the true figure. **From last** is the distance between the two points as they're printed, to the nearest multiple, and a half goes up. They have one decimal, or none at 1, and a line under the heading says what they're rounded to.
+- **The blank** is rounded up, on the screen and in its template's heading too. It's that size which has to fit the sheet.
+- **Your overlap and tolerance still hold** for what you mark out. A figure takes the nearest multiple unless that would narrow an overlap, or leave edges outside the tolerance. Then a few take the multiple on their other side: of twelve panels that are 167.55 wide, seven are 168 and five are 167.
+- **It's a fault** if the program finds no such rounding, and the flag says by how much the edges differ. That's common when the tolerance is finer than Round to. It can also happen with many panels and an overlap that isn't a multiple, such as 25.4. Choose a finer Round to, or change the tolerance or the overlap.
+- **The templates' lines aren't rounded,** and carry the same numbered marks as the tables. The lengths under `j` are theirs, with two decimals.
+
 ## What's proved, and what's tested
 Proved:
 - **Edges.** Nothing is exported unless each section meets the next, each panel meets the next one round, a lone piece meets itself at its seam, and each upright meets its hole, on lines of the exported pieces whose lengths, in straight steps from mark to mark, agree within the tolerance. That holds because every joint is measured on the finished pieces at each change, and a difference is a fault. The measuring itself is only tested, as is that a sound design passes.
+- **Rounding.** Every point that's listed for a piece's tables is on a multiple of Round to, lies on the blank, keeps its number, and is less than a whole Round to from the template's point, across and down. The blank's sides are multiples too. At 0.1, 0.5 and 1, nothing is exported unless the edges that meet also agree on those points, and no overlap is found to be narrow on them. That holds because both are checked at each change. The measuring, the choice of the nearest multiple and the printing are only tested.
 - **Panels.** A section's turn is shared among as many panels as you asked for, from its seam, at angles that are equal to a millionth of a degree. Overlaps aside, every angle is on exactly one. Each ends where the next begins, and its overlap goes no further than that one. Turning those angles into patterns is only tested.
 - **Numbers.** Each ring, each upright's foot and each upright's top is given numbers that nothing else is given. Each side of a ring has all of its numbers among its panels, and so do a foot and its hole. Which numbers a seam repeats, and that moving the lines onto their blanks keeps them, is only tested.
 - **Rings.** Each mark between two sections is given a place on a panel of each, at the same angle on the boiler, wherever their seams are. That every seam has a mark, and turning a place into a point, are only tested.
@@ -54,8 +64,9 @@ Proved:
 
 Only tested:
 - The geometry. A separate model rolls generated designs back up by triangulation (src/rolling.tests). It follows every point of every line, on every panel and its overlap, and finds each number at one place on the boiler. Its boilers are near a real engine's size. At other sizes, the tests check that marks match, that edges agree and that unrolling stretches nothing.
-- That straight lines between the tables' points stay within the tolerance of the curve. Feet and their overlaps are compared with the true curve (src/strays.tests), and other lines with the curve as it's drawn.
-- That a design with one panel in every section exports as it did before there were panels, byte for byte (src/export.tests).
+- That straight lines between the tables' points stay within the tolerance of the curve, before they're rounded. Feet and their overlaps are compared with the true curve (src/strays.tests), and other lines with the curve as it's drawn.
+- That a design with one panel in every section exports as it did before there were panels, byte for byte, and that any design does at 0.01 as it did before there was a Round to (src/export.tests).
+- Rounded tables, which are read back from their text and measured (src/rounded.tests): that they're at fault just when edges disagree or an overlap is narrow, that every figure is the nearest if that's sound, and that ordinary engines find a rounding. The search can miss one that exists.
 - That each panel's overlap is as wide as you asked, square to its seam, on cones of any size, and that it's at fault just when it has no room for that (src/overlaps.tests).
 - The faults of uprights, against a model that feels its way along each (src/faults.tests), and panels in holes, against one that looks all over each (src/panels.tests).
 - The drawing and the tables, which are read back and compared with the pieces, point for point, and that each number is printed by its own line.

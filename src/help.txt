@@ -49,3 +49,18 @@ Panels
   f gives a section the fewest panels at which none is too large, lacks
   room for its overlap or lies in a hole. That may be fewer than it has.
   Its seam stays put, and u undoes it. If no count will do, f says so.
+
+Round to
+  Round to is 0.01, 0.1, 0.5 or 1 mm, for the whole job. The arrows move
+  along that list. At 0.1, 0.5 and 1, every Across and Down in the tables
+  is a multiple of it, and so is From last, which is measured between the
+  points as they're printed. Blanks are rounded up, and it's that size
+  which has to fit the sheet.
+
+  A figure takes the nearest multiple, unless that would narrow an overlap
+  or leave edges outside your tolerance. Then it takes the one on its
+  other side, so like panels can differ. If that doesn't mend it, it's a
+  fault: choose a finer Round to, or change the tolerance or the overlap.
+
+  The templates' lines aren't rounded, and have the same numbered marks as
+  the tables. The lengths under j are theirs, with two decimals.

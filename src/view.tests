@@ -461,3 +461,7 @@ test "nothing is exported if the rounded edges miss the tolerance" {
   expect Fs.files.is_empty()
   expect text_after("{to_round_to}0.1\re", design).contains("Exported")
 }
+
+test "the help tells of Round to" {
+  expect text_after("?{page_down.repeat(3)}").contains("Round to is 0.01, 0.1, 0.5 or 1 mm")
+}
