@@ -1,5 +1,4 @@
 // Flat patterns: the lines to mark on the metal, and the blank that holds them.
-import arrays
 import vectors { Vec2, vec2 }
 import ./design { Part, PieceId, Sheet }
 import ./measure { Mm, Overlap, RoundTo, to_float, to_mm }
@@ -290,7 +289,7 @@ pub fn Piece.overlap_corners(self) -> [Point; 4]? {
 pub fn Piece.shortfall(self, width: Overlap, turned: Turned) -> F64 {
   corners = @overlap_corners() else return 0.0
   [first, second, start, end] =
-    arrays.map(corners, corner => corner.rounded(@round_to, turned).vector())
+    corners.map(corner => corner.rounded(@round_to, turned).vector()) else panic("there are four")
   along = (end - start).normalize_or_zero()
   [first, second].sum(far => max(to_float(width) - (far - start).cross(along) - drawing_error, 0.0))
 }
