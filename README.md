@@ -47,26 +47,30 @@ Round to, below Tolerance, is 0.01, 0.1, 0.5 or 1 mm for the whole job. The arro
 - **The templates' lines aren't rounded,** and carry the same numbered marks as the tables. The lengths under `j` are theirs, with two decimals.
 
 ## What's proved, and what's tested
+The proofs cover the checks and the bookkeeping. Turning angles into shapes, measuring those shapes, and what's printed, drawn or shown on the screen are only tested, so each rule below relies on those tests too.
+
 Proved:
-- **Edges.** Nothing is exported unless each section meets the next, each panel meets the next one round, a lone piece meets itself at its seam, and each upright meets its hole, on lines of the exported pieces whose lengths, in straight steps from mark to mark, agree within the tolerance. That holds because every joint is measured on the finished pieces at each change, and a difference is a fault. The measuring itself is only tested, as is that a sound design passes.
-- **Rounding.** Every point that's listed for a piece's tables is on a multiple of Round to, lies on the blank, keeps its number, and is less than a whole Round to from the template's point, across and down. The blank's sides are multiples too. At 0.1, 0.5 and 1, nothing is exported unless the edges that meet also agree on those points, and no overlap is found to be narrow on them. That holds because both are checked at each change. The measuring, the choice of the nearest multiple and the printing are only tested.
-- **Panels.** A section's turn is shared among as many panels as you asked for, from its seam, at angles that are equal to a millionth of a degree. Overlaps aside, every angle is on exactly one. Each ends where the next begins, and its overlap goes no further than that one. Turning those angles into patterns is only tested.
-- **Numbers.** Each ring, each upright's foot and each upright's top is given numbers that nothing else is given. Each side of a ring has all of its numbers among its panels, and so do a foot and its hole. Which numbers a seam repeats, and that moving the lines onto their blanks keeps them, is only tested.
-- **Rings.** Each mark between two sections is given a place on a panel of each, at the same angle on the boiler, wherever their seams are. That every seam has a mark, and turning a place into a point, are only tested.
-- **Holes.** For any angle on the boiler, exactly the layers of metal that lie there are found, in every panel and overlap. Both marks of each span of a hole are kept for every layer that's found under it. Finding the span's section and angle, and drawing it, are only tested.
-- **Faults.** An upright that runs past an end, or shares any space with another, is a fault, and every fault is flagged. Finding an overhang, an upright that's too short, an overlap that's too wide or a panel that lies in a hole is only tested.
-- **The sheet.** Every line of a pattern lies within its blank, and a piece that isn't flagged lies within the sheet, one way round or the other. If nothing is at fault, every blank fits and no section is cut through, nothing is flagged.
-- **Fitting.** `f` changes only the section's count, to the fewest at which none of its panels has a flag of its own. It gives up on a section only if there's no such count, and then changes nothing. That those flags are just the three that are named above is only tested.
-- **Cut sections.** A section is flagged as cut through whenever one upright reaches both its front and its rear, or just touches them. That the flag names that upright, and is shown, is only tested.
-- **Exporting.** An export writes nothing while there's a fault, or while a piece is too large or cut through unless you've just pressed `y`, and refuses a design for no other reason. It checks each file before it replaces it, and stops if one that's there can't be read. One that succeeds has written the drawing and the tables of the jacket that it was given. The editor's jacket is always what unrolling its design gives. The question that you answer, the files' names, the text in them, and telling an old export from a file of yours are only tested.
-- **Templates.** The places that are chosen for the blanks are on the page, and clear of each other. That the drawing puts them there is only tested.
-- **Saving.** The text that's saved opens as the same design, and a save asks to replace the file only if that still holds what the program read or wrote. Once one save has written the file, a later one succeeds only if it has just written the design or seen it in the file. When the design is saved, and what happens on the disk, are only tested.
+- **Edges.** Nothing is exported unless edges that meet agree in length within the tolerance, as measured from mark to mark on the exported pieces. That covers each section and the next, every seam, and each upright and its hole. It's checked at each change, and a difference is a fault. That a sound design passes is only tested.
+- **Rounding.** Every point that's listed for the tables is on a multiple of Round to, lies on its blank and keeps its number. Its Across and Down are each less than a whole Round to from the template's. The blank's sides are multiples too. That a figure takes the nearest multiple where it can is only tested.
+- **Rounded edges and overlaps.** At 0.1, 0.5 and 1, nothing is exported unless edges that meet also agree on the rounded points, and no overlap measures too narrow on them. Both are checked at each change. That an end of the boiler keeps its girth is only tested.
+- **Panels.** A section has as many panels as you asked for, starting from its seam, at angles that are equal to a millionth of a degree. Overlaps aside, they go round it exactly once. Each ends where the next begins, and its overlap goes no further than that one.
+- **Numbers.** Each ring, each upright's foot and each upright's top is given numbers that nothing else is given. Both sides of a ring are given all of its numbers, and so are a foot and its hole. That the finished pieces keep them, and which ones a seam repeats, are only tested.
+- **Rings.** Each mark between two sections is given a place on both, at the same angle on the boiler, wherever their seams are. That every seam has a mark is only tested.
+- **Holes.** At any angle on the boiler, the program can find exactly the layers of metal that lie there, in every panel and overlap. That a hole is then cut in each of those layers, and in the right section, is only tested.
+- **Faults.** There's a fault whenever an upright runs past an end or shares any space with another, and every fault is flagged. Finding an overhang, an upright that's too short, an overlap that has no room or a panel that lies in a hole is only tested.
+- **The sheet.** Every line of a template lies within its blank. Unless the piece is flagged, those lines also fit on the sheet, one way round or the other. That the rounded-up blank fits too is only tested. A design has no flags if it has no fault, no blank that's too large and no section that's cut through.
+- **Fitting.** `f` picks the fewest panels at which no panel has a flag of its own. It gives up on a section only if there's no such count, and then changes nothing. That those flags are the three under "Fitting the sheet", and that only the count changes, are only tested. The section as a whole can still be at fault afterward, as when its rounded edges miss the tolerance.
+- **Cut sections.** A section is flagged as cut through whenever one upright reaches both its front and its rear, or just touches them. That the flag names that upright is only tested.
+- **Exporting.** Nothing is written while there's a fault. If a piece is too large or cut through, nothing is written unless you've just pressed `y`. Nothing else in a design gets it refused. An export that succeeds has written both the templates and the tables, and the editor's patterns are always those of the design as it is now. That `e` exports those patterns, the question that it asks and the files' names are only tested.
+- **Your other files.** An export checks each file before replacing it, and stops if it can't read one. Telling an old export from a file of yours is only tested.
+- **Templates.** The blanks are given places on the page, clear of each other.
+- **Saving.** What's saved opens as the same design. A save asks to replace the file only if it still holds what the program last read or wrote. After the first write, a save never succeeds without writing the design or seeing it in the file. When saves happen, and what the disk does with them, are only tested.
 
 Only tested:
 - The geometry. A separate model rolls generated designs back up by triangulation (src/rolling.tests). It follows every point of every line, on every panel and its overlap, and finds each number at one place on the boiler. Its boilers are near a real engine's size. At other sizes, the tests check that marks match, that edges agree and that unrolling stretches nothing.
 - That straight lines between the tables' points stay within the tolerance of the curve, before they're rounded. Feet and their overlaps are compared with the true curve (src/strays.tests), and other lines with the curve as it's drawn.
 - That a design with one panel in every section exports as it did before there were panels, byte for byte, and that any design does at 0.01 as it did before there was a Round to (src/export.tests).
-- Rounded tables, which are read back from their text and measured (src/rounded.tests): that they're at fault just when edges disagree or an overlap is narrow, that every figure is the nearest if that's sound, and that ordinary engines find a rounding. The search can miss one that exists.
+- Rounded tables, which are read back from their text and measured (src/rounded.tests): that they're at fault just when edges disagree or an overlap is narrow, that every figure is the nearest if rounding them all that way is sound, and that ordinary engines find a rounding. The search can miss one that exists.
 - That each panel's overlap is as wide as you asked, square to its seam, on cones of any size, and that it's at fault just when it has no room for that (src/overlaps.tests).
 - The faults of uprights, against a model that feels its way along each (src/faults.tests), and panels in holes, against one that looks all over each (src/panels.tests).
 - The drawing and the tables, which are read back and compared with the pieces, point for point, and that each number is printed by its own line.
