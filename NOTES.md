@@ -1,7 +1,7 @@
 # Notes
 
 ## Open questions
-- Should rounded tables be held to the tolerance? They are, since the fitter marks out from them, and rules 3, 8 and 10 outrank rounding to the nearest. Twelve panels of 167.55 would each be 168, which is 5 mm too much round the ring. So some figures take their other multiple, and if that doesn't mend it, nothing is exported. That's likely once the tolerance is finer than Round to. An end of the boiler is held to its true girth in the same way.
+None.
 
 ## Rules that must always hold
 1. A pattern, rolled up, is the shape that I drew, and not its mirror image.
@@ -43,7 +43,7 @@
 - An Across or a Down is rounded from its figure at 0.01, to the nearest multiple, and a half goes up. It takes its other multiple only to keep an overlap at its full width, or edges within the tolerance. It's never a whole Round to from its figure. On one piece, equal figures are rounded alike, and no two change places.
 - From last is the distance between the printed points, to the nearest multiple. The templates' lines and the lengths under `j` aren't rounded, and Round to doesn't change the marks. So a rounded point can be off its curve by that rounding as well as by the tolerance.
 - A blank is rounded up to a multiple of Round to. That's its size everywhere: in the tables, on the screen, in its template's heading, and when it's tried on the sheet, as by `f`.
-- At 0.1, 0.5 and 1, edges and overlaps are measured on the rounded tables as well as on the templates. It's a fault if edges then miss the tolerance, or an overlap, even an upright's, is narrower than I asked by a hundredth, which is as fine as patterns are drawn. Those flags are on the section or the upright, so `f` doesn't heed them.
+- Rounded tables are held to the tolerance and to the overlap's width, since the fitter marks out from them. So at 0.1, 0.5 and 1, edges and overlaps are measured on the tables as well as on the templates, and an end of the boiler is held to its true girth. It's a fault if edges then miss the tolerance, or an overlap, even an upright's, is narrower than I asked by a hundredth, which is as fine as patterns are drawn. Those flags are on the section or the upright, so `f` doesn't heed them.
 - Marks are numbered through the whole jacket, so a change can renumber them. Don't mix pieces from different exports.
 - On a template, a number shrinks to stay on its own side of a narrow strip, down to 1 mm high. On a strip under 8 mm wide, go by the tables.
 - Where a hole bites into an edge, the whole edge is still drawn and listed, to mark out from.
