@@ -4,6 +4,7 @@ import sha256
 import system { FakeDisk, FsError }
 import ./boiler
 import ./design { Design, Section, Sheet }
+import ./measure { Mm }
 
 with Fs, Disk, FileInfo, FileControl = FakeDisk.new()
 
@@ -97,4 +98,39 @@ test "designs in panels are too, unless they're rounded" {
 
   expect codec.hex(exports.digest())
     == "8dcd1a0d912280056aacf25c457c6edd6107df4257a0027de18fd53cc51fdc54"
+}
+
+// All that's exported, but for the numbers that are printed on the templates.
+fn digest_of_lines(designs: [Design]) -> Text {
+  var exports = sha256.Sha256.new()
+  for design in designs {
+    patterns = Jacket(design)
+    for row in svg.draw(patterns).lines() {
+      if not row.contains("text-anchor='middle'") { exports.add(row) }
+    }
+
+    exports.add(tables.for_jacket(patterns))
+  }
+
+  codec.hex(exports.digest())
+}
+
+test "rounded designs keep their tables and lines, if the overlap is a multiple of Round to" {
+  overlaps: [Mm; 3] = [25.4, 12.5, 20]
+  steps: [Mm; 3] = [0.1, 0.5, 1]
+  designs = List.filled_by(12, seed => Design {
+    ..boiler.hilly_in_panels(u64(seed)),
+    overlap: overlaps[seed % 3],
+    round_to: steps[seed % 3],
+  })
+
+  expect digest_of_lines(designs)
+    == "8e917df38d55eaa320c351b6667b0364d76f33ee3d75a934b4d6a1cb4546c890"
+}
+
+test "so do designs in panels that meet the finest tolerance" {
+  designs =
+    [6, 13, 31, 203].map(seed => Design { ..boiler.hilly_in_panels(u64(seed)), tolerance: 0.05 })
+  expect digest_of_lines(designs)
+    == "c01066b865884a8034503533a1450721bf6370d7501f16c72dda3f6a81df46e7"
 }
