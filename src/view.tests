@@ -290,6 +290,33 @@ test "a stray key can be rubbed out, and is ignored before a number" {
   expect design_after(each("812,\x7f.5\r", "k 812.5\r")).sections[0].length == 812.5
 }
 
+test "a letter in a sheet's length doesn't remove a barrel" {
+  (screen, text) = typing("{up}{up}2000x1000\r")
+  expect screen.app.design() == Design.sample()
+  expect text.contains("Sheet length needs a number, with up to 2 decimals.")
+}
+
+test "a unit in a length is refused, and isn't a command" {
+  var screen = new_screen(), session = ui.Session.new((80, 24))
+  for typed in ["80cm", "3ft", "1e3q"] {
+    session.send_keys("{typed}\r", uses_alt: false)
+    expect render(edit session, edit screen).contains("Length needs a number")
+  }
+
+  expect screen.page is :drawing and not session.has_quit() and Fs.files.is_empty()
+  expect screen.app == App(Design.sample())
+}
+
+test "a letter can be rubbed out, and is a command again once the number is gone" {
+  var shorter = Design.sample()
+  shorter.sections[0].length = 800
+  keys = "80c\x7f0\r"
+  expect design_after(keys) == shorter
+  coned = design_after("{keys}5{escape}c")
+  expect coned.sections.size == 3 and coned.sections[0].length == 800
+  expect design_after("{keys}5{escape}c5\x7fu") == shorter
+}
+
 const to_panels = "{down}{down}{down}"
 
 fn barrel(diameter: Mm, length: Mm, panels: Int = 1) -> Design {
