@@ -269,11 +269,42 @@ test "a decimal comma doesn't make a number ten times as large" {
 }
 
 test "Enter never takes a number other than the one that was typed" {
-  commands = "bcdpxfursztje?q"
   stray = Char(u8(each(32..127)))
-  if stray.is_digit() or stray == '.' or commands.chars.any(key => key == stray) { return }
+  if stray.is_digit() or stray == '.' { return }
   begun = each("1", "12", "123", "1.")
   expect design_after("{begun}{stray}{each("", "5")}\r") == Design.sample()
+}
+
+// There's something to undo and to redo, so that every command would leave a trace.
+test "whatever is typed into a number does nothing else, in any field" (
+  choices: [u8; 6],
+  field_steps: u8,
+  piece_steps: u8,
+) {
+  keys = "0123456789.,-".char_list()
+  printable = List.filled_by(95, at => Char(u8(32 + at))) + "½°é×".char_list()
+  typed = "{keys[choices[0] % keys.size]}"
+    + choices[1..].map(choice => "{printable[choice % printable.size]}").join("")
+
+  var screen = new_screen(), session = ui.Session.new((80, 24))
+  start = "ppu{"\t".repeat(piece_steps % 4)}{down.repeat(field_steps % 11)}"
+  session.send_keys(start, uses_alt: false)
+  _ = render(edit session, edit screen)
+  before = copy screen
+  session.send_keys(typed, uses_alt: false)
+  text = render(edit session, edit screen)
+  expect screen.app == before.app and screen.step == before.step and screen.page is :drawing
+  expect not session.has_quit() and not screen.is_confirming_export and Fs.files.is_empty()
+  expect text.contains("{typed}_") and text.contains("Enter sets it  Esc drops it")
+
+  session.send_keys(each(escape, "\x7f".repeat(choices.size)), uses_alt: false)
+  expect not render(edit session, edit screen).contains("Enter sets it")
+  expect screen.app == before.app and screen.typed.is_empty()
+}
+
+test "Esc, Tab and the arrows drop a number, and do their usual jobs" {
+  key = each(escape, "\t", back_tab, up, down, left, right)
+  expect text_after("80cm{key}") == text_after(key)
 }
 
 test "a space after the first digit isn't dropped" {
