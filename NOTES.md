@@ -18,6 +18,7 @@ None.
 12. A design with one panel in every section exports exactly as it did before there were panels.
 13. Every Across and Down in a piece's tables is a multiple of Round to, and lies on that piece's blank.
 14. At a Round to of 0.01, every design exports exactly as it did before there was one.
+15. Nothing that I type into a number changes the design until Enter accepts it.
 
 ## Other rules
 - A section starts at the diameter where the last one ended, so a step is drawn as a short cone. Changing a barrel's diameter changes the barrels joined to it, and the ends of the cones that they meet. Adding a cone changes the diameter behind it, and so does removing one, unless it's the first section.
@@ -50,5 +51,5 @@ None.
 - A blank is tried along the sheet and across it, with no margin, and never at a slant. A cone, or a panel of one, lies with the ends of its front edge level, overlap included.
 - An export replaces the last one of the same name in its folder, without asking, even if that came from another design with the same file name. If any other file has one of its names, or a file there can't be read, nothing is exported. One that's refused leaves the last one as it was. If it stops partway, its tables say only that it didn't finish.
 - A changed design is saved within a second, and at the end. If the disk fails, or something else has changed the file, the screen says so, and the save is tried again each second. If it still fails at the end, the design is printed, and the exit code is 1. The same happens if a changed design was saved, but is no longer in its file at the end.
-- A typed number counts only at Enter, which refuses one that has a comma, a space or a unit in it. A key that's a command drops the number, and does its usual job.
+- A number is begun by a digit, a point, a comma or a minus. Every printable character then joins it, and none is a command until Backspace has taken them all back. Enter refuses what isn't a plain number, as with a comma, a space, a unit or an exponent. Esc, Tab and the arrows drop the number, and do their usual jobs.
 - Numbers have up to two decimals. Lengths, heights and sheets are 1 to 50,000 mm, diameters 2 to 10,000, positions 0 to 1,000,000, offsets up to 5,000 either way, the overlap 0 to 500 and the tolerance 0.05 to 50. The arrows always step the tolerance by 0.05.

@@ -12,7 +12,7 @@ The design is saved in that file as you go, and a new one starts as a small samp
 | Tab, Shift-Tab | Select a piece: a section, one of its panels, or an upright |
 | ↑ ↓ | Pick a measurement: the piece's own, or the overlap, tolerance, Round to or sheet size |
 | ← → | Change it by the step, which `s` makes 10, 1, 0.1 or 100 |
-| digits, Enter | Type it |
+| digits, Enter | Type it. No letter is a command until Enter sets the number or Esc drops it |
 | `b` `c` `d` `p` | Add a barrel, cone, dome or pipe |
 | `f` | Fit the section to the sheet, in the fewest panels |
 | `x`, `u`, `r` | Remove the section or upright, undo, redo |

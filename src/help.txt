@@ -3,7 +3,7 @@ On the drawing
   Up, Down         pick a measurement
   Left, Right      change it by the step
   s                make the step 10, 1, 0.1 or 100
-  0-9, Enter       type a measurement, in mm or degrees
+  0-9, Enter       type a measurement, in mm or degrees (Esc drops it)
   b, c             add a barrel or a cone, behind the selected section
   d, p             add a dome or a pipe
   x                remove the selected section or upright

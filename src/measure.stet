@@ -45,5 +45,11 @@ pub fn to_mm(length: F64) -> Mm {
 // Writes a number without the zeros after its point, as in 700 or 12.5.
 pub fn brief(number: Mm) -> Text { number.text().without_trailing_zeros() }
 
+// Reads a number that the fitter typed. An e in it is a slip, and not an exponent.
+pub fn read(typed: Str) -> Mm? {
+  if typed.lower_ascii().contains("e") { none } else { Mm.read(typed) }
+}
+
+expect read("-12.5") == -12.5 and read("1e3") is none and read("1E3") is none
 expect to_mm(12.3456) == 12.35 and to_float(12.5) == 12.5
 expect brief(700) == "700" and brief(12.5) == "12.5"

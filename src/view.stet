@@ -66,7 +66,12 @@ pub fn show(edit screen: Screen) {
   }
 
   status_line(screen)
-  ui.label("Tab piece  {screen.page.hint}  ? help  q quit", style: Style { dim: true })
+  if screen.typed.is_empty() {
+    ui.label("Tab piece  {screen.page.hint}  ? help  q quit", style: Style { dim: true })
+  } else {
+    ui.label("Enter sets it  Esc drops it  Backspace takes back a character")
+    continue_number(edit screen)
+  }
 
   for page in Page.all {
     if screen.command(page.key) {
@@ -78,14 +83,13 @@ pub fn show(edit screen: Screen) {
   if screen.command(:tab, :shift) { screen.app.step_piece(-1) }
   if screen.command(:char('e')) { screen.export(allows_warnings: false) }
   if screen.command(:char('q')) { ui.quit() }
-  if not screen.typed.is_empty() { keep_stray_keys(edit screen) }
   if screen.is_confirming_export { export_dialog(edit screen) }
 }
 
-// Once a number is begun, it takes every character that isn't a command, so call this after those.
-// Enter then refuses 1 1/2, which would be 112 if they were dropped.
-fn keep_stray_keys(edit screen: Screen) {
-  ui.on_event(event => {
+// Once a number is begun, it takes every character before any command can. Enter then refuses
+// 80cm, and 1 1/2, which would be 112 if they were dropped.
+fn continue_number(edit screen: Screen) {
+  ui.intercept_keys(event => {
     :key(:char(char), :plain | :shift) = event else return false
     screen.typed.push_char(char)
     true
@@ -241,7 +245,7 @@ fn field_keys(edit screen: Screen) {
   if ui.is_pressed(:backspace) { _ = screen.typed.pop() }
   if ui.is_pressed(:escape) { screen.typed.clear() }
 
-  number = Mm.read(screen.typed)
+  number = measure.read(screen.typed)
   if screen.command(:enter) {
     screen.app.set(number
       else fail field.Refusal { message: "needs a number, with up to 2 decimals" })

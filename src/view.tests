@@ -329,7 +329,7 @@ test "a letter in a sheet's length doesn't remove a barrel" {
 
 test "a unit in a length is refused, and isn't a command" {
   var screen = new_screen(), session = ui.Session.new((80, 24))
-  for typed in ["80cm", "3ft", "1e3q"] {
+  for typed in ["80cm", "3ft", "1e3q", "1e3"] {
     session.send_keys("{typed}\r", uses_alt: false)
     expect render(edit session, edit screen).contains("Length needs a number")
   }
