@@ -523,3 +523,10 @@ test "nothing is exported if the rounded edges miss the tolerance" {
 test "the help tells of Round to" {
   expect text_after("?{page_down.repeat(3)}").contains("Round to is 0.01, 0.1, 0.5 or 1 mm")
 }
+
+test "j and t show a rounding fault as far as its amount" {
+  text = text_after(each("j", "t"), Design { ..barrel(640, 1000), tolerance: 0.3, round_to: 1 })
+  (page, _) = text.cut_text("╰")
+  expect page.contains("! Barrel 1 misses the tolerance at marks {each("1-12", "13-24")} when")
+  expect page.count("the edges differ by 0.38") == 2
+}
