@@ -530,3 +530,48 @@ test "j and t show a rounding fault as far as its amount" {
   expect page.contains("! Barrel 1 misses the tolerance at marks {each("1-12", "13-24")} when")
   expect page.count("the edges differ by 0.38") == 2
 }
+
+// What can be read on a page, from top to bottom, with its rows run together.
+// The status line is left out, since it's no part of a list.
+fn read_through(keys: Str, design: Design) -> Text {
+  var screen = new_screen(design), session = ui.Session.new((80, 24)), seen = "", last = ""
+  session.send_keys(keys, uses_alt: false)
+  loop {
+    text = render(edit session, edit screen)
+    if text == last { return seen.words().list().join(" ") }
+    for char in text.cut_text("╰").0.chars {
+      seen.push_char(if Int(char) < 128 { char } else { ' ' })
+    }
+
+    last = text
+    session.send_keys(down.repeat(5), uses_alt: false)
+  }
+}
+
+test "every flag can be read in full, under j and under t" (seed: u64) {
+  design = Design {
+    ..boiler.hilly_in_panels(seed),
+    tolerance: 0.3,
+    round_to: each(0.5, 1),
+    sheet: Sheet { length: 200, width: 200 },
+  }
+
+  patterns = jacket.Jacket(design)
+  (joints, first_tables) = (read_through("j", design), read_through("t", design))
+  for flag in patterns.flags() {
+    expect joints.contains("! {patterns.describe(flag)} ")
+    if flag.shows_with(design.pieces()[0]) {
+      expect first_tables.contains("! {patterns.describe(flag)} ")
+    }
+  }
+}
+
+test "so can the longest that the question lists" {
+  step = Section { length: 50_000, panels: 2, taper: Taper { rear_diameter: 9000 } }
+  var design = barrel(10_000, 50_000, 2)
+  design.sections = List.filled(9, Section { length: 100 }) + [design.sections[0], step]
+  patterns = jacket.Jacket(design)
+  asked = text_after("e", design) + text_after("e{page_down}", design)
+  expect patterns.flags().size == 13
+  for flag in patterns.flags() { expect asked.contains("{patterns.describe(flag)} ") }
+}
