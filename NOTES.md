@@ -52,4 +52,5 @@ None.
 - An export replaces the last one of the same name in its folder, without asking, even if that came from another design with the same file name. If any other file has one of its names, or a file there can't be read, nothing is exported. One that's refused leaves the last one as it was. If it stops partway, its tables say only that it didn't finish.
 - A changed design is saved within a second, and at the end. If the disk fails, or something else has changed the file, the screen says so, and the save is tried again each second. If it still fails at the end, the design is printed, and the exit code is 1. The same happens if a changed design was saved, but is no longer in its file at the end.
 - A number is begun by a digit, a point, a comma or a minus. Every printable character then joins it, and none is a command until Backspace has taken them all back. Enter refuses what isn't a plain number, as with a comma, a space, a unit or an exponent. Esc, Tab and the arrows drop the number, and do their usual jobs.
+- At 80 by 24, every flag can be read in full wherever flags are listed. Under `j` and `t`, a line that's too long carries on below.
 - Numbers have up to two decimals. Lengths, heights and sheets are 1 to 50,000 mm, diameters 2 to 10,000, positions 0 to 1,000,000, offsets up to 5,000 either way, the overlap 0 to 500 and the tolerance 0.05 to 50. The arrows always step the tolerance by 0.05.

@@ -193,9 +193,14 @@ fn tables_page(app: App) {
 
 fn text_page(title: Str, text: Str) {
   lines = text.lines()
-  ui.panel(title, padding: (1, 0), () => {
-    ui.scroll_list(title, lines.size, index => ui.label(lines[index]))
-  })
+  ui.panel(title, padding: (1, 0), () => ui.with_size((columns, _) => {
+    ui.scroll_list(title, lines.size, index => ui.text(folded(lines[index], columns)))
+  }))
+}
+
+// A long flag breaks at its colon, so that the amount stays with the words that explain it.
+fn folded(line: Str, columns: Size) -> Text {
+  if line.char_count() < columns { line } else { line.replace(": ", ":\n  ") }
 }
 
 fn part_keys(edit screen: Screen) {
