@@ -361,3 +361,30 @@ test "it's a fault if an overlap can't be kept at its width, and each section is
   expect faults_of(design) == ["Cone 1 has too narrow an overlap when rounded to 1 mm"]
   expect not is_sound(design, pages_of(Jacket(design)))
 }
+
+fn in_inches(diameter: Mm, panels: Int, round_to: RoundTo) -> Design {
+  sections: List<Section> = [Section { length: 1000, panels }]
+  Design { front_diameter: diameter, sections, overlap: 25.4, round_to }
+}
+
+test "an overlap of an inch is made up to the next multiple, and the tables give both" {
+  (design, overlap, blank, seam, far) = each(
+    (in_inches(700, 2, 1), "25.4 mm (made 26)", "1126 across x 1000", "1100", "1126"),
+    (in_inches(700, 2, 0.5), "25.4 mm (made 25.5)", "1125.5 across x 1000.0", "1099.5", "1125.0"),
+    (in_inches(700, 2, 0.1), "25.4 mm", "1125.0 across x 1000.0", "1099.6", "1125.0"),
+    (in_inches(870, 2, 1), "25.4 mm (made 26)", "1393 across x 1000", "1367", "1393"),
+  )
+  jacket = Jacket(design)
+  expect jacket.flags().is_empty() and jacket.design.overlap == 25.4
+  expect tables.for_jacket(jacket)
+    .starts_with("Sheet 2500 x 1250 mm, overlap {overlap}, tolerance 1 mm\n")
+  page = pages_of(jacket)[each(0, 1)]
+  expect page.heading[0].ends_with("blank {blank} down")
+  expect page.rows("Seam line").map(row => row.across) == [seam, seam]
+  expect page.rows("Overlap").map(row => row.across) == [seam, far, far, seam]
+}
+
+test "its template is made up too" {
+  expect svg.draw(Jacket(in_inches(700, 2, 1)))
+    .contains(each("points='1099.56,0.00 1099.56,1000.00'", " 1125.56,0.00 1125.56,1000.00 "))
+}

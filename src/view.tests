@@ -575,3 +575,11 @@ test "so can the longest that the question lists" {
   expect patterns.flags().size == 13
   for flag in patterns.flags() { expect asked.contains("{patterns.describe(flag)} ") }
 }
+
+test "f fits a barrel whose overlap is an inch, and the design keeps what was typed" {
+  start = Design { ..barrel(870, 1000), overlap: 25.4, round_to: 1 }
+  (screen, text) = typing("fe", start)
+  expect screen.app.design() == start.with_panels(0, 2) and screen.app.jacket.flags().is_empty()
+  expect text.contains(each("25.4 mm", "flat: 1393 x 1000 mm", "Exported"))
+  expect text_after("fj", start).contains("overlap 25.4 mm (made 26), tolerance 1 mm")
+}
