@@ -388,3 +388,38 @@ test "its template is made up too" {
   expect svg.draw(Jacket(in_inches(700, 2, 1)))
     .contains(each("points='1099.56,0.00 1099.56,1000.00'", " 1125.56,0.00 1125.56,1000.00 "))
 }
+
+// The overlap that's asked for, or the first above it that the fitter's rule can read.
+fn made_up(design: Design) -> Mm {
+  var overlap: Mm = design.overlap
+  while overlap.units % design.round_to.units != 0 { overlap += 0.01 }
+  overlap
+}
+
+test "with any overlap, everything is as it is for the next multiple" (seed: u64, overlap: u16) {
+  typed = Design {
+    ..each(engine(seed), hilly_in_panels(seed)),
+    overlap: Mm.units(Int(overlap) % 100_00),
+    round_to: each(0.1, 0.5, 1),
+  }
+
+  whole = Design { ..typed, overlap: made_up(typed) }
+  (jacket, expected) = (Jacket(typed), Jacket(whole))
+  expect jacket.design == typed and jacket.flags() == expected.flags()
+  expect svg.draw(jacket) == svg.draw(expected)
+
+  (asked, made) = (measure.brief(typed.overlap), measure.brief(whole.overlap))
+  both = if asked == made { "overlap {asked} mm," } else { "overlap {asked} mm (made {made})," }
+  expect tables.for_jacket(jacket)
+    == tables.for_jacket(expected).replace("overlap {made} mm,", both)
+}
+
+test "engines with an overlap in inches can be rounded" {
+  design = Design {
+    ..engine(u64(each(0..20))),
+    overlap: each(12.7, 19.05, 25.4),
+    round_to: each(0.5, 1),
+  }
+
+  expect faults_of(design).is_empty()
+}
