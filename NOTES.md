@@ -38,11 +38,12 @@ None.
 - A section is flagged as cut through by each upright that reaches both its front and its rear, where just touching counts. That goes by the upright's position and diameter alone, even if it's at fault. The flag isn't a fault: like a piece that's too large, it shows on the screen, under `j` and in the tables, and `e` asks first. One question lists every flag of both kinds, scrolling if need be, and one `y` answers it.
 - Two uprights that touch each other, and each reach one ring, don't flag a section as cut through, though they leave its pattern joined only at a point.
 - A template says if its piece is too large, but not if its section is cut through. The tables say both.
+- An overlap that isn't a multiple of Round to is made up to the next one, and everything is then as for that overlap: templates, tables, blanks, flags and `f`. The design keeps and shows the one that I typed.
 - One overlap serves every piece, and each panel has it beyond its own seam line. On a cone it carries on round, and widens with the diameter. It goes just far enough that its corner at the smaller end is the stated width from the seam line, measured on the flat pattern, square to that line, which is extended if need be. The tables give its corners, a point at least every 15 degrees, one wherever it crosses a ring, and enough more that straight lines between them stay within the tolerance of the curve.
 - A joint has from 12 to 2,880 equal divisions: enough that straight lines between its marks stay within the tolerance of the curve, and give lengths that agree within it. A ring also has a mark at every seam of both its sections, and a hole has one wherever it crosses a ring, a seam or the edge of an overlap. Each side of a ring, and each hole, is measured over all its panels, without the overlaps.
 - Round to is 0.01, 0.1, 0.5 or 1 mm, for the whole job. A new design has 0.01, and so does a saved one without `round_to`. The arrows move along that list whatever the step, and stop at its ends.
 - An Across or a Down is rounded from its figure at 0.01, to the nearest multiple, and a half goes up. It takes its other multiple only to keep an overlap at its full width, or edges within the tolerance. It's never a whole Round to from its figure. On one piece, equal figures are rounded alike, and no two change places.
-- From last is the distance between the printed points, to the nearest multiple. The templates' lines and the lengths under `j` aren't rounded, and Round to doesn't change the marks. So a rounded point can be off its curve by that rounding as well as by the tolerance.
+- From last is the distance between the printed points, to the nearest multiple. The templates' lines and the lengths under `j` aren't rounded, and Round to changes the lines and the marks only by making up the overlap. So a rounded point can be off its curve by that rounding as well as by the tolerance.
 - A blank is rounded up to a multiple of Round to. That's its size everywhere: in the tables, on the screen, in its template's heading, and when it's tried on the sheet, as by `f`.
 - Rounded tables are held to the tolerance and to the overlap's width, since the fitter marks out from them. So at 0.1, 0.5 and 1, edges and overlaps are measured on the tables as well as on the templates, and an end of the boiler is held to its true girth. It's a fault if edges then miss the tolerance, or an overlap, even an upright's, is narrower than I asked by a hundredth, which is as fine as patterns are drawn. Those flags are on the section or the upright, so `f` doesn't heed them.
 - Marks are numbered through the whole jacket, so a change can renumber them. Don't mix pieces from different exports.

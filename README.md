@@ -42,8 +42,9 @@ Round to, below Tolerance, is 0.01, 0.1, 0.5 or 1 mm for the whole job. The arro
 
 - **Across and Down** are multiples of Round to, and never a whole one from the true figure. **From last** is the distance between the two points as they're printed, to the nearest multiple, and a half goes up. They have one decimal, or none at 1, and a line under the heading says what they're rounded to.
 - **The blank** is rounded up, on the screen and in its template's heading too. It's that size which has to fit the sheet.
+- **The overlap** is made up to the next multiple, if it isn't one. Templates, tables, blanks, flags and `f` are then all as for that overlap. The design keeps the one that you typed, and the first line of `j` and of the exported tables gives both: "overlap 25.4 mm (made 26)".
 - **Your overlap and tolerance still hold** for what you mark out. A figure takes the nearest multiple unless that would narrow an overlap, or leave edges outside the tolerance. Then a few take the multiple on their other side: of twelve panels that are 167.55 wide, seven are 168 and five are 167.
-- **It's a fault** if the program finds no such rounding, and the flag says by how much the edges differ. That's common when the tolerance is finer than Round to. It can also happen with many panels and an overlap that isn't a multiple, such as 25.4. Choose a finer Round to, or change the tolerance or the overlap.
+- **It's a fault** if the program finds no such rounding, and the flag says by how much the edges differ. That's common when the tolerance is finer than Round to. Choose a finer Round to, or a wider tolerance.
 - **The templates' lines aren't rounded,** and carry the same numbered marks as the tables. The lengths under `j` are theirs, with two decimals.
 
 ## What's proved, and what's tested
@@ -52,7 +53,7 @@ The proofs cover the checks and the bookkeeping. Turning angles into shapes, mea
 Proved:
 - **Edges.** Nothing is exported unless edges that meet agree in length within the tolerance, as measured from mark to mark on the exported pieces. That covers each section and the next, every seam, and each upright and its hole. It's checked at each change, and a difference is a fault. That a sound design passes is only tested.
 - **Rounding.** Every point that's listed for the tables is on a multiple of Round to, lies on its blank and keeps its number. Its Across and Down are each less than a whole Round to from the template's. The blank's sides are multiples too. That a figure takes the nearest multiple where it can is only tested.
-- **Rounded edges and overlaps.** At 0.1, 0.5 and 1, nothing is exported unless edges that meet also agree on the rounded points, and no overlap measures too narrow on them. Both are checked at each change. That an end of the boiler keeps its girth is only tested.
+- **Rounded edges and overlaps.** An overlap is made up to the least multiple of Round to that's no narrower. That the patterns are drawn with it is only tested. At 0.1, 0.5 and 1, nothing is exported unless edges that meet also agree on the rounded points, and no overlap measures too narrow on them. Both are checked at each change. That an end of the boiler keeps its girth is only tested.
 - **Panels.** A section has as many panels as you asked for, starting from its seam, at angles that are equal to a millionth of a degree. Overlaps aside, they go round it exactly once. Each ends where the next begins, and its overlap goes no further than that one.
 - **Numbers.** Each ring, each upright's foot and each upright's top is given numbers that nothing else is given. Both sides of a ring are given all of its numbers, and so are a foot and its hole. That the finished pieces keep them, and which ones a seam repeats, are only tested.
 - **Rings.** Each mark between two sections is given a place on both, at the same angle on the boiler, wherever their seams are. That every seam has a mark is only tested.

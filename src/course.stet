@@ -52,7 +52,7 @@ fn Course.new(design: Design, index: Size, surface: Shell) -> Course {
   shares = wrap.divide(wrap.from_bearing(section.seam), section.panels)
   panels = List.filled_by(shares.size, at => {
     room = shares[(at + 1) % shares.size].span
-    Panel(PieceId { part, panel: at }, surface, shares[at], design.overlap, room)
+    Panel(PieceId { part, panel: at }, surface, shares[at], design.made_overlap(), room)
   })
 
   Course { part, name: design.name_of(part), shell: surface, panels }

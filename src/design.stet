@@ -5,6 +5,7 @@ import json { Json }
 import ./measure {
   Bearing, Diameter, Length, Mm, Offset, Overlap, PanelCount, Position, RoundTo, Tolerance,
 }
+import ./rounding
 
 // How a cone lies in side view. Its axis climbs by `rise` for each unit that its radius grows.
 pub table Lie | title: Str    | rise: F64 {
@@ -92,7 +93,7 @@ pub data Design {
   front_diameter: Diameter,
   sections: Sections,
   uprights: List<Upright> = [],
-  overlap: Overlap = 25,
+  overlap: Overlap = 25,  // As it was typed. The patterns have `made_overlap`.
   tolerance: Tolerance = 1,
   round_to: RoundTo = 0.01,
   sheet: Sheet = Sheet {},
@@ -116,6 +117,13 @@ pub fn Design.sample() -> Design {
     ],
     uprights: [Upright { kind: :dome, position: 550, diameter: 340, height: 260 }],
   }
+}
+
+// The tables can only give a width that's a multiple of Round to, and a little more does no harm.
+pub fn Design.made_overlap(self) -> Overlap {
+  claim rounding.is_multiple(result, @round_to) and @overlap <= result < @overlap + @round_to
+
+  rounding.up(@overlap, @round_to)
 }
 
 pub fn Design.parts(self) -> List<Part> {

@@ -60,7 +60,10 @@ Round to
   A figure takes the nearest multiple, unless that would narrow an overlap
   or leave edges outside your tolerance. Then it takes the one on its
   other side, so like panels can differ. If that doesn't mend it, it's a
-  fault: choose a finer Round to, or change the tolerance or the overlap.
+  fault: choose a finer Round to, or a wider tolerance.
+
+  An overlap that isn't a multiple is made up to the next one, on the
+  templates too. Overlap still shows what you typed, and j gives both.
 
   The templates' lines aren't rounded, and have the same numbered marks as
   the tables. The lengths under j are theirs, with two decimals.

@@ -74,7 +74,7 @@ pub spec fn fits_together(design: Design, lengths: Map<Edge, F64>) -> Bool {
 }
 
 pub spec fn has_full_overlaps(design: Design, pieces: [Piece]) -> Bool {
-  every piece in pieces { not piece.is_narrow(design.overlap) }
+  every piece in pieces { not piece.is_narrow(design.made_overlap()) }
 }
 
 pub spec fn do_meet(design: Design, one: Edge, other: Edge) -> Bool {
@@ -291,7 +291,7 @@ fn rounding_faults(design: Design, pieces: [Piece], joints: [Joint]) -> List<Fla
   }
 
   for piece in pieces {
-    if piece.is_narrow(design.overlap) {
+    if piece.is_narrow(design.made_overlap()) {
       faults.push_unique(Flag {
         part: piece.id.part,
         message: "has too narrow an overlap {rounded}",

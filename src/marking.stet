@@ -47,7 +47,7 @@ fn figures_to_turn(pieces: [Piece], joints: [Joint], design: Design) -> List<Tur
   }
 
   for at, piece in pieces {
-    search.choose(piece, at, widened(piece, design.overlap, Map()))
+    search.choose(piece, at, widened(piece, design.made_overlap(), Map()))
   }
 
   // Every change lowers the whole jacket's score, so these end.
@@ -69,7 +69,7 @@ fn Search.sweep(edit self, pieces: [Piece], tie_break: TieBreak) -> Bool {
     var best = @score(piece, @turned[at], joints, others, tie_break)
     if best == perfect { continue }
     for figure in @figures_to_try(piece, at) {
-      trial = widened(piece, @design.overlap, figure.toggled(piece.round_to, @turned[at]))
+      trial = widened(piece, @design.made_overlap(), figure.toggled(piece.round_to, @turned[at]))
       score = @score(piece, trial, joints, others, tie_break)
       if score >= best { continue }
       @choose(piece, at, trial)
@@ -158,7 +158,7 @@ fn Search.score(
     :fewest_turned => turned.size
   }
 
-  (piece.shortfall(@design.overlap, turned), excess, tie)
+  (piece.shortfall(@design.made_overlap(), turned), excess, tie)
 }
 
 // Turns one figure at a time, for as long as that helps the overlap. Its far edge is tried first,

@@ -189,6 +189,13 @@ fn overlap_width(page: Page, is_upright: Bool) -> F64 {
   if start == end { 0.0 } else { min(widths[0], widths[1]) / (end - start).length() }
 }
 
+// The overlap that's asked for, or the first above it that the fitter's rule can read.
+fn made_up(design: Design) -> Mm {
+  var overlap: Mm = design.overlap
+  while overlap.units % design.round_to.units != 0 { overlap += 0.01 }
+  overlap
+}
+
 // Whether the jacket that's marked out from these tables would go together, with its full overlaps.
 fn is_sound(design: Design, pages: [Page]) -> Bool {
   var pairs = List<(F64, F64)>(), ring = pi * to_float(design.front_diameter)
@@ -199,7 +206,7 @@ fn is_sound(design: Design, pages: [Page]) -> Bool {
       line = ruler([page], "Seam line") + ruler([page], "Far seam edge")
       pairs.push((line, ruler([own[(at + 1) % own.size]], "Seam edge")))
       if design.overlap > 0
-          and overlap_width(page, part is :upright(_)) < to_float(design.overlap) - 0.009 {
+          and overlap_width(page, part is :upright(_)) < to_float(made_up(design)) - 0.009 {
         return false
       }
     }
@@ -263,11 +270,11 @@ test "it's a fault if no multiple is within the tolerance" {
     == "Barrel 1 misses the tolerance at marks 1-12 when rounded to 1 mm: the edges differ by 0.38"
 }
 
-// The seam line is at 2010.62, and the far edge at 2035.42, 2035.92 or 2036.52.
-test "an overlap keeps its width, by its far edge if that will do, and else by its seam line" {
+// The seam line is at 2010.62, and the far edge at 2035.62 or 2036.62.
+test "an overlap is made up even if it's nearer to the multiple below, and its seam line stays" {
   (design, seam, far) = each(
     (Design { ..barrel(1), overlap: 24.8 }, "2011", "2036"),
-    (Design { ..barrel(1), overlap: 25.3 }, "2010", "2036"),
+    (Design { ..barrel(1), overlap: 25.3 }, "2011", "2037"),
     (Design { ..barrel(1), overlap: 25.9 }, "2011", "2037"),
   )
   page = page_of(design)
@@ -280,7 +287,7 @@ test "every overlap of an engine keeps its width" (seed: u64) {
   design = Design { ..engine(seed), round_to: each(0.1, 0.5, 1) }
   if design.overlap == 0 { return }
   for page in pages_of(Jacket(design)) {
-    expect overlap_width(page, page.name().starts_with("Dome")) >= to_float(design.overlap) - 0.009
+    expect overlap_width(page, page.name().starts_with("Dome")) >= to_float(made_up(design)) - 0.009
   }
 }
 
@@ -301,11 +308,9 @@ test "so they are all along a row of barrels" {
   expect faults_of(design).is_empty() and is_sound(design, pages_of(Jacket(design)))
 }
 
-// The far edge is at 192.95, so a seam line that's 25.4 from it has to be at 167.
-test "it's a fault if the overlaps leave no way to make up the girth" {
+test "an overlap in inches leaves twelve panels a way to make up the girth" {
   design = Design { ..in_panels([12], 1), overlap: 25.4 }
-  expect faults_of(design).first()
-    == "Barrel 1 misses the tolerance at marks 1-12 when rounded to 1 mm: the edges differ by 6.62"
+  expect faults_of(design).is_empty() and is_sound(design, pages_of(Jacket(design)))
   expect faults_of(Design { ..design, round_to: 0.1 }).is_empty()
 }
 
@@ -325,10 +330,14 @@ fn figures(pages: [Page]) -> List<(Mm, Mm)> {
     .map(row => (number(row.across), number(row.down)))
 }
 
+fn unrounded(design: Design) -> Jacket {
+  Jacket(Design { ..design, overlap: made_up(design), round_to: 0.01 })
+}
+
 test "every figure is the nearest, if that makes a sound jacket" (seed: u64) {
-  design = Design { ..engine(seed), tolerance: each(1, 3) }
   step: RoundTo = each(0.1, 0.5, 1)
-  var nearest = pages_of(Jacket(design))
+  design = Design { ..engine(seed), tolerance: each(1, 3), round_to: step }
+  var nearest = pages_of(unrounded(design))
   for edit page in nearest {
     for edit table in page.tables {
       for edit row in table.rows {
@@ -337,15 +346,13 @@ test "every figure is the nearest, if that makes a sound jacket" (seed: u64) {
     }
   }
 
-  if is_sound(design, nearest) {
-    expect figures(pages_of(Jacket(Design { ..design, round_to: step }))) == figures(nearest)
-  }
+  if is_sound(design, nearest) { expect figures(pages_of(Jacket(design))) == figures(nearest) }
 }
 
 test "on one piece, equal figures are rounded alike, and no two change places" (seed: u64) {
-  design = each(engine(seed), hilly_in_panels(seed))
-  exact = pages_of(Jacket(design))
-  for at, page in pages_of(Jacket(Design { ..design, round_to: 1 })) {
+  design = Design { ..each(engine(seed), hilly_in_panels(seed)), round_to: 1 }
+  exact = pages_of(unrounded(design))
+  for at, page in pages_of(Jacket(design)) {
     (before, after) = (figures([exact[at]]), figures([page]))
     across = List.filled_by(before.size, row => (before[row].0, -after[row].0))
     down = List.filled_by(before.size, row => (before[row].1, -after[row].1))
@@ -387,13 +394,6 @@ test "an overlap of an inch is made up to the next multiple, and the tables give
 test "its template is made up too" {
   expect svg.draw(Jacket(in_inches(700, 2, 1)))
     .contains(each("points='1099.56,0.00 1099.56,1000.00'", " 1125.56,0.00 1125.56,1000.00 "))
-}
-
-// The overlap that's asked for, or the first above it that the fitter's rule can read.
-fn made_up(design: Design) -> Mm {
-  var overlap: Mm = design.overlap
-  while overlap.units % design.round_to.units != 0 { overlap += 0.01 }
-  overlap
 }
 
 test "with any overlap, everything is as it is for the next multiple" (seed: u64, overlap: u16) {

@@ -47,7 +47,9 @@ fn for_line(piece: Piece, line: Line) -> Text {
 pub fn summary(jacket: Jacket) -> Text {
   design = jacket.design
   var text = "Sheet {brief(design.sheet.length)} x {brief(design.sheet.width)} mm, "
-  text.add("overlap {brief(design.overlap)} mm, tolerance {brief(design.tolerance)} mm\n")
+  text.add("overlap {brief(design.overlap)} mm")
+  if design.made_overlap() != design.overlap { text.add(" (made {brief(design.made_overlap())})") }
+  text.add(", tolerance {brief(design.tolerance)} mm\n")
   for flag in jacket.flags() { text.add("! {jacket.describe(flag)}\n") }
 
   var rows: List<List<Text>> = [["Joint", "Marks", "One edge", "The other", "Difference"]]

@@ -58,7 +58,7 @@ pub fn Tube.new(design: Design, index: Size, all_courses: [Course]) -> Tube {
     center,
     radius,
     seam_angle: wrap.to_radians(wrap.from_bearing(upright.seam)),
-    lap_angle: to_float(design.overlap) / radius,
+    lap_angle: to_float(design.made_overlap()) / radius,
   }
 
   if tube.courses.any(under => tube.overhangs(under.shell)) { fail Flaw.overhangs }
