@@ -271,3 +271,20 @@ fn is_all_in_hole(design: Design, index: Size, panel: Size, pipe: Upright) -> Bo
 
   true
 }
+
+test "two oblique cones in twelve panels each meet the finest tolerance" {
+  first = Taper { rear_diameter: 1599, lie: :flat_top }
+  second = Taper { rear_diameter: 1749, lie: :flat_bottom }
+  jacket = Jacket(Design {
+    front_diameter: 1133,
+    sections: [
+      Section { length: 716, panels: 12, taper: first },
+      Section { length: 575, panels: 12, taper: second },
+    ],
+    overlap: 0,
+    tolerance: 0.05,
+  })
+
+  expect flags_of(jacket).is_empty() and jacket.pieces.size == 24
+  expect jacket.joints.all(meeting => meeting.difference() <= 0.05)
+}
