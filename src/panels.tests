@@ -1,9 +1,10 @@
 // Sections that are made from several panels.
 import math { tau }
+import random
 import ./boiler { banded, circle_at, hilly_in_panels, mm, on_boiler, radians }
-import ./design { Design, Section, Sheet, Taper, Upright }
+import ./design { Design, Lie, Section, Sheet, Taper, Upright }
 import ./jacket { Jacket }
-import ./measure { Bearing, Diameter, Length, Mm, PanelCount, to_float, to_mm }
+import ./measure { Bearing, Degrees, Diameter, Length, Mm, PanelCount, to_float, to_mm }
 import ./pattern { Line, Piece, Point }
 import ./tables
 
@@ -287,4 +288,38 @@ test "two oblique cones in twelve panels each meet the finest tolerance" {
 
   expect flags_of(jacket).is_empty() and jacket.pieces.size == 24
   expect jacket.joints.all(meeting => meeting.difference() <= 0.05)
+}
+
+// Edges that meet are truly the same length, so only rounding could put these at fault. That's
+// rare, so each boiler has many rings.
+test "any row of sections in many panels meets the finest tolerance" (seed: u64) {
+  set_time_limit(120s)
+  var rng = random.new(seed)
+  sections = List.filled_by(40, _ => Section {
+    length: mm(40 + rng.below(100)),
+    seam: if rng.below(4) == 0 { Degrees.units(rng.below(360_00)) } else { 180 },
+    panels: if rng.below(4) == 0 { 1 + rng.below(12) } else { 12 },
+    taper: if rng.below(8) == 0 {
+      none
+    } else {
+      Taper { rear_diameter: mm(40 + rng.below(40)), lie: Lie.all[rng.below(3)] }
+    },
+  })
+
+  expect faults_of(Design { front_diameter: 60, sections, overlap: 0, tolerance: 0.05 }).is_empty()
+}
+
+test "so does a hole that's cut in many pieces" (seed: u64) {
+  set_time_limit(120s)
+  var rng = random.new(seed)
+  sections = List.filled_by(80, _ => Section {
+    length: Mm.units(1_50 + rng.below(1_00)),
+    seam: Degrees.units(rng.below(360_00)),
+    taper: Taper { rear_diameter: mm(300 + rng.below(4)), lie: Lie.all[rng.below(3)] },
+  })
+
+  (diameter, offset) = (mm(100 + rng.below(20)), mm(rng.below(40) - 20))
+  dome = Upright { kind: :dome, position: 60, diameter, height: 100, offset }
+  design = Design { front_diameter: 299, sections, uprights: [dome], overlap: 0, tolerance: 0.05 }
+  expect faults_of(design).is_empty()
 }
