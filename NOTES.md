@@ -25,7 +25,7 @@ None.
 - Sections butt together, as they do under a boiler band, and an upright butts against its hole.
 - A section has from 1 to 12 panels, and an upright is one piece. A new section has 1, and so does a saved one without `panels`. The arrows change the count by one, whatever the step. If the selected panel goes, the section's last one is selected.
 - The seams are at equal angles from the section's seam. Panel a begins there and runs clockwise, as seen from the rear, then b, and so on. Each panel's seam line meets the next one's seam edge, and the last meets the first. A section of one panel has no letter.
-- Points are rounded to a hundredth, and not all the same way, so like panels can differ by 0.01 mm. That way their edges add up to the girth.
+- Points are rounded to a hundredth, and not all the same way, so like panels can differ by 0.01 mm. That way their edges add up to the girth. If that rounding still leaves a ring or a hole outside the tolerance, its sections are rounded other ways, up to 16 of them, before it's a fault.
 - `f` gives the selected section the fewest panels at which none is too large, lacks room for its overlap or lies in a hole. It leaves the seam alone, and heeds no other flag. If the section has that count already, there's nothing to undo.
 - A cone is centered, or keeps its bottom or its top level.
 - A section's seam is in degrees from the top, clockwise as seen from the rear. An upright's is from the front, counterclockwise as seen from above. Left and right are as seen from the rear.

@@ -11,6 +11,9 @@ import ./ring
 import ./saddle
 import ./tube { Flaw, Tube }
 
+// One nudge nearly always mends a ring, and two in three mend a hole that crosses 200 sections.
+const max_nudges = 16
+
 // A fault stops an export. The others are warnings, which the fitter may accept.
 pub type FlagKind = fault | too_large | cut_through
 
@@ -199,11 +202,38 @@ fn Draft.add_upright(edit self, design: Design, index: Size, courses: [Course]) 
   @add(joint.refine(design.tolerance, count => upright.lay_out_seam(foot_mark, @next_mark, count)))
 }
 
+// Points are rounded to a hundredth, and on an edge that's in many lengths those errors can add up
+// to more than a fine tolerance. More marks wouldn't help, so its sections are rounded another way.
 pub fn Jacket.new(take design: Design) -> Jacket {
   claim result.design == old design
 
+  var nudges = Map<Part, Int>(), jacket = unroll(design, nudges)
+  for _ in 0..max_nudges {
+    parts = jacket.parts_that_disagree()
+    if parts.is_empty() { break }
+    for part in parts { nudges.increment(part) }
+    jacket = unroll(design, nudges)
+  }
+
+  jacket
+}
+
+// Those with an edge that follows its curve well enough, and yet is the wrong length.
+fn Jacket.parts_that_disagree(self) -> Set<Part> {
+  tolerance = @design.tolerance
+  edges = @joints
+    .filter(meeting => meeting.stray <= tolerance < meeting.difference())
+    .flat_map(meeting => meeting.sides())
+  Set.of(@pieces.filter_map(piece => {
+    if edges.any(edge => piece.has_edge(edge)) { piece.id.part } else { none }
+  }))
+}
+
+fn unroll(take design: Design, nudges: Map<Part, Int>) -> Jacket {
+  claim result.design == old design
+
   var draft = Draft {}
-  courses = course.courses_of(design)
+  courses = course.courses_of(design, nudges)
   draft.add_sections(design, courses)
   for index in 0..design.uprights.size {
     invariant if draft.faults.is_empty() {

@@ -19,8 +19,19 @@ pub type Panel {
   stagger: Vec2<F64>,
 }
 
+// Each nudge moves a pattern this far before its points are rounded, so that they round other ways.
+// It's an uneven share of a hundredth each way, so no two counts of nudges round alike.
+const nudge = vec2(0.00754878, 0.0056984)
+
 // `room` is how far round the next panel goes, which the overlap lies on.
-pub fn Panel.new(id: PieceId, surface: Shell, share: Wrap, overlap: Overlap, room: Span) -> Panel {
+pub fn Panel.new(
+  id: PieceId,
+  surface: Shell,
+  share: Wrap,
+  overlap: Overlap,
+  room: Span,
+  nudges: Int,
+) -> Panel {
   lap = lap_angle(surface, share, overlap, room)
   wrapping = Wrap { ..share, lap: lap else 0 }
   start = surface.unroll(surface.front, wrap.to_radians(share.seam))
@@ -32,7 +43,7 @@ pub fn Panel.new(id: PieceId, surface: Shell, share: Wrap, overlap: Overlap, roo
     wrap: wrapping,
     is_overlap_too_long: lap is none,
     rotation: vec2(tilt.cos(), -tilt.sin()),
-    stagger: stagger_for(id, surface, share),
+    stagger: stagger_for(id, surface, share) + nudge * F64(nudges),
   }
 }
 

@@ -246,6 +246,8 @@ spec fn is_near(listed: [Point], drawn: [Point], step: RoundTo) -> Bool {
   }
 }
 
+pub fn Piece.has_edge(self, edge: Edge) -> Bool { @lines.any(line => line.role.edge(@id) == edge) }
+
 // The length of every edge that's on these pieces, from mark to mark.
 pub fn edge_lengths(pieces: [Piece]) -> Map<Edge, F64> {
   var lengths = Map<Edge, F64>()
