@@ -1,10 +1,14 @@
 // Reads the numbers on the templates from the drawing's text, as the fitter sees them.
+import math { tau }
 import vectors { Vec2, vec2 }
+import ./boiler { hilly, hilly_in_panels, mm }
+import ./course
 import ./design { Design }
 import ./jacket { Jacket }
-import ./measure { Bearing, Position, to_float }
+import ./measure { Bearing, Degrees, PanelCount, Position, to_float }
 import ./pattern { Piece }
 import ./svg
+import ./wrap
 
 // In the widest of the usual sans-serif fonts, as a share of the font's size.
 const digit_width = 0.64
@@ -56,6 +60,78 @@ fn Printed.is_by_own_mark(self, all: [Printed]) -> Bool {
   all.all(other => other.number == @number or (@middle - other.mark).length() > own)
 }
 
+fn encloses(outline: [Vec2<F64>], at: Vec2<F64>) -> Bool {
+  var is_inside = false
+  for index, from in outline {
+    to = outline[(index + 1) % outline.size]
+    if (from.y > at.y) != (to.y > at.y)
+        and from.mix(to, (at.y - from.y) / (to.y - from.y)).x > at.x {
+      is_inside = not is_inside
+    }
+  }
+
+  is_inside
+}
+
+fn path(piece: Piece, titles: [Str]) -> List<Vec2<F64>> {
+  piece.lines.filter(line => titles.has(line.title)).flat_map(line => line.vectors())
+}
+
+// Where a point of a section's pattern is once it's rolled, as seen from above, or none if it's
+// underneath. It searches for the straight line along the panel that the point is on.
+fn in_plan(jacket: Jacket, piece: Piece, at: Vec2<F64>) -> Vec2<F64>? {
+  :section(index) = piece.id.part else return none
+  panel = course.courses_of(jacket.design)[index].panels[piece.id.panel]
+  (front, rear) = (panel.shell.front, panel.shell.rear)
+  flat = at - path(piece, ["Front edge"])[0] + panel.unroll(front, 0.0)
+  var low = 0.0, high = wrap.to_radians(panel.wrap.end())
+  for _ in 0..30 {
+    round = (low + high) / 2.0
+    start = panel.unroll(front, round)
+    if (flat - start).cross(panel.unroll(rear, round) - start) > 0.0 {
+      low = round
+    } else {
+      high = round
+    }
+  }
+
+  (start, end) = (panel.unroll(front, low), panel.unroll(rear, low))
+  x = front + (rear - front) * (flat - start).length() / (end - start).length()
+  angle = wrap.to_radians(panel.wrap.seam) + low
+  if angle.cos() > 0.0 { vec2(x, boiler.on_boiler(jacket.design, x, angle).y) } else { none }
+}
+
+// Whether there's still metal here when the piece has been cut out.
+fn is_kept(jacket: Jacket, piece: Piece, at: Vec2<F64>) -> Bool {
+  outline = path(piece, ["Front edge", "Top edge"])
+    + path(piece, ["Overlap"])
+    + path(piece, ["Rear edge", "Foot"]).reversed()
+  if not encloses(outline, at) { return false }
+  spot = in_plan(jacket, piece, at) else return true
+  jacket.pieces.all(other => {
+    :upright(index) = other.id.part else return true
+    hole = jacket.design.uprights[index]
+    (spot - vec2(to_float(hole.position), to_float(hole.offset))).length()
+      > to_float(hole.diameter) / 2.0
+  })
+}
+
+fn ring_of(center: Vec2<F64>, radius: F64) -> List<Vec2<F64>> {
+  List.filled_by(
+    12,
+    at => center + vec2((F64(at) * tau / 12.0).cos(), (F64(at) * tau / 12.0).sin()) * radius,
+  )
+}
+
+// Whether the mark is beside a patch of kept metal that's about 8 mm wide.
+fn has_metal_beside(jacket: Jacket, piece: Piece, mark: Vec2<F64>) -> Bool {
+  ring_of(mark, 4.0).any(center => ring_of(center, 3.8).all(at => is_kept(jacket, piece, at)))
+}
+
+fn Printed.is_crowded(self, all: [Printed]) -> Bool {
+  all.any(other => other.number != @number and (other.mark - @mark).length() < 4.0)
+}
+
 // Each number that misleads, and how.
 fn complaints(design: Design) -> List<Text> {
   jacket = Jacket(design)
@@ -64,10 +140,17 @@ fn complaints(design: Design) -> List<Text> {
     piece = jacket.pieces[index]
     for at, printed in all {
       name = "{piece.name}'s {printed.number}"
+      if printed.size < 1.0 { found.push("{name} is too small to read") }
       if not printed.is_on_blank(piece) { found.push("{name} is off its blank") }
+      if printed.is_crowded(all) { continue }
       if not printed.is_by_own_mark(all) { found.push("{name} is by another mark") }
-      for other in all[..at] {
-        if printed.covers(other) { found.push("{name} is on top of {other.number}") }
+      for other_at, other in all {
+        if other_at != at and printed.covers(other) { found.push("{name} is under {other.number}") }
+      }
+
+      if not printed.corners().all(corner => is_kept(jacket, piece, corner))
+          and has_metal_beside(jacket, piece, printed.mark) {
+        found.push("{name} is on the waste")
       }
     }
   }
@@ -95,4 +178,29 @@ test "where it bites into a ring or a seam, no number is off the blank" {
   printed = read_numbers(jacket)[0]
   expect wanted.all(number => printed.any(other => other.number == number))
   expect printed.filter(one => not one.is_on_blank(jacket.pieces[0])).map(one => one.number) == []
+}
+
+test "every number can be read by its own mark, wherever the sample's dome and seams are" (
+  position: u8,
+  seams: [u8; 2],
+  panels: PanelCount,
+) {
+  set_time_limit(120s)
+  var design = sample_with(mm(800 + Int(position) * 3 / 2))
+  for index, seam in seams {
+    design.sections[index].seam = Degrees.units((Int(seam) % 81 - 40).floor_mod(360) * 100)
+    design.sections[index].panels = each(1, panels)
+  }
+
+  expect complaints(design).is_empty()
+}
+
+test "and on any boiler that has holes all over it" (seed: u64) {
+  set_time_limit(120s)
+  expect complaints(each(hilly(seed), hilly_in_panels(seed))).is_empty()
+}
+
+test "and at a fine tolerance, where the numbers are long and close together" {
+  design = Design { ..sample_with(each(550, 845, 1070), 20), tolerance: 0.05 }
+  expect complaints(design).is_empty()
 }
