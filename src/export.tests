@@ -74,32 +74,6 @@ test "an export replaces one that stopped at any step" {
   check_replaced()
 }
 
-// The digest is of what the program wrote before a section could have several panels.
-test "designs with one panel in every section are exported as they always were" {
-  var exports = sha256.Sha256.new()
-  for design in [Design.sample()] + List.filled_by(20, seed => boiler.hilly(u64(seed))) {
-    patterns = Jacket(design)
-    exports.add(svg.draw(patterns))
-    exports.add(tables.for_jacket(patterns))
-  }
-
-  expect codec.hex(exports.digest())
-    == "32895bb3d981e741d030acb4ef593a2886f9ed968aefcd67f412ee169b2d8aea"
-}
-
-// This digest is of what it wrote before the tables could be rounded.
-test "designs in panels are too, unless they're rounded" {
-  var exports = sha256.Sha256.new()
-  for seed in 0..20 {
-    patterns = Jacket(Design { ..boiler.hilly_in_panels(u64(seed)), sheet: Sheet { width: 150 } })
-    exports.add(svg.draw(patterns))
-    exports.add(tables.for_jacket(patterns))
-  }
-
-  expect codec.hex(exports.digest())
-    == "8dcd1a0d912280056aacf25c457c6edd6107df4257a0027de18fd53cc51fdc54"
-}
-
 // All that's exported, but for the numbers that are printed on the templates.
 fn digest_of_lines(designs: [Design]) -> Text {
   var exports = sha256.Sha256.new()
@@ -113,6 +87,35 @@ fn digest_of_lines(designs: [Design]) -> Text {
   }
 
   codec.hex(exports.digest())
+}
+
+// The digest is of what the program wrote before a section could have several panels.
+test "designs with one panel in every section keep the tables and lines that they always had" {
+  designs = [Design.sample()] + List.filled_by(20, seed => boiler.hilly(u64(seed)))
+  expect digest_of_lines(designs)
+    == "8e166fdb1fcaec3da9060165ddbd463dc06c7f64331b55486feaf2d66d8160da"
+}
+
+// This digest is of what it wrote before the tables could be rounded.
+test "so do designs in panels, unless they're rounded" {
+  designs = List.filled_by(20, seed => {
+    Design { ..boiler.hilly_in_panels(u64(seed)), sheet: Sheet { width: 150 } }
+  })
+
+  expect digest_of_lines(designs)
+    == "da51cb0eb6d29852f2c144e073162b0b8cec296fac722f32b53148e40d303ab4"
+}
+
+test "numbers that were well placed are where they always were" {
+  var in_panels = Design.sample(), drawings = sha256.Sha256.new()
+  for edit section in in_panels.sections { section.panels = 3 }
+  band = Design { ..barrel, sections: [Section { length: 20 }] }
+  for design in [Design.sample(), in_panels, barrel, band] {
+    drawings.add(svg.draw(Jacket(design)))
+  }
+
+  expect codec.hex(drawings.digest())
+    == "56d7ceb475440537c5f328e981d4f76263a2c4721f094b4fe2b8f524a0e38c63"
 }
 
 test "rounded designs keep their tables and lines, if the overlap is a multiple of Round to" {
@@ -133,4 +136,15 @@ test "so do designs in panels that meet the finest tolerance" {
     [6, 13, 31, 203].map(seed => Design { ..boiler.hilly_in_panels(u64(seed)), tolerance: 0.05 })
   expect digest_of_lines(designs)
     == "c01066b865884a8034503533a1450721bf6370d7501f16c72dda3f6a81df46e7"
+}
+
+test "and so does the sample, with its dome across the ring" {
+  designs = [840, 850, 1070].map(position => {
+    var design = Design.sample()
+    design.uprights[0].position = boiler.mm(position)
+    design
+  })
+
+  expect digest_of_lines(designs)
+    == "e8b17892c71c8c01d9cd902852cb0faf6901b8cbe41554d483565cef9a369760"
 }
