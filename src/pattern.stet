@@ -50,6 +50,9 @@ pub type Role =
 // A seam's marks are at its ends, where the edges have them already.
 pub fn Role.is_seam(self) -> Bool { self is :seam_edge | :far_seam_edge | :guide | :overlap }
 
+// As one goes along the line on the page. Every other cut has its metal on the right.
+pub fn Role.has_metal_on_left(self) -> Bool { self is :lower_edge | :seam_edge }
+
 // One side of a joint. A hole, or a side of a ring, may be made of several lines on several pieces.
 pub type Edge = upper(Part) | lower(Part) | seam_start(PieceId) | seam_end(PieceId) | hole(Size)
 
