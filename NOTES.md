@@ -15,10 +15,12 @@ None.
 9. A section that a hole cuts through is never exported until I've been told.
 10. A section's panels, fastened together, are the shape that I drew. Overlaps and holes aside, they cover every part of it exactly once, and every seam has one overlap of my full width.
 11. Every rule that holds for a piece holds for each panel.
-12. A design with one panel in every section exports exactly as it did before there were panels.
+12. A design with one panel in every section exports exactly as it did before there were panels, except as rule 17 allows.
 13. Every Across and Down in a piece's tables is a multiple of Round to, and lies on that piece's blank.
-14. At a Round to of 0.01, every design exports exactly as it did before there was one.
+14. At a Round to of 0.01, every design exports exactly as it did before there was one, except as rule 17 allows.
 15. Nothing that I type into a number changes the design until Enter accepts it.
+16. Where there's room, every number on a template can be read, on its blank and by its own mark.
+17. A design that exports, and whose overlap is a multiple of Round to, keeps its tables and lines exactly. Only a number that would mislead me may move, and only a design that would be refused may have its points rounded another way.
 
 ## Other rules
 - A section starts at the diameter where the last one ended, so a step is drawn as a short cone. Changing a barrel's diameter changes the barrels joined to it, and the ends of the cones that they meet. Adding a cone changes the diameter behind it, and so does removing one, unless it's the first section.
@@ -47,7 +49,8 @@ None.
 - A blank is rounded up to a multiple of Round to. That's its size everywhere: in the tables, on the screen, in its template's heading, and when it's tried on the sheet, as by `f`.
 - Rounded tables are held to the tolerance and to the overlap's width, since the fitter marks out from them. So at 0.1, 0.5 and 1, edges and overlaps are measured on the tables as well as on the templates, and an end of the boiler is held to its true girth. It's a fault if edges then miss the tolerance, or an overlap, even an upright's, is narrower than I asked by a hundredth, which is as fine as patterns are drawn. Those flags are on the section or the upright, so `f` doesn't heed them.
 - Marks are numbered through the whole jacket, so a change can renumber them. Don't mix pieces from different exports.
-- On a template, a number shrinks to stay on its own side of a narrow strip, down to 1 mm high. On a strip under 8 mm wide, go by the tables.
+- On a template, every number lies on its blank, and on metal that's kept where there's room. It's clear of every other number, and its middle is nearer to its own mark than to any with another number. It moves and shrinks for that, and to stay on its own side of a narrow strip, but is never under 1 mm high, and none is left out. Its tick doesn't move. Where marks are under 4 mm apart, or a strip is under 8 mm wide, it does what it can, and the tables are what to go by.
+- A small number on kept metal is chosen over a large one on the waste. A mark that a hole cuts away has its number beside it on the waste, unless there's kept metal close by.
 - Where a hole bites into an edge, the whole edge is still drawn and listed, to mark out from.
 - A blank is tried along the sheet and across it, with no margin, and never at a slant. A cone, or a panel of one, lies with the ends of its front edge level, overlap included.
 - An export replaces the last one of the same name in its folder, without asking, even if that came from another design with the same file name. If any other file has one of its names, or a file there can't be read, nothing is exported. One that's refused leaves the last one as it was. If it stops partway, its tables say only that it didn't finish.

@@ -37,6 +37,8 @@ A barrel or a cone is made from 1 to 12 panels round its girth. Set that with Pa
 ## Marking out
 Each piece is cut from a rectangle, its *blank*. The tables give every mark's distance across and down from the blank's top left corner, on the face that will be outside. Roll each piece so that its scribed seam line meets the next panel's seam edge, or its own if it's the only one, and put like numbers together. Give diameters to the middle of the jacket's metal, over any lagging.
 
+On a template, each number is on its blank, clear of the others, and nearer to its own mark than to any with another number. It's on metal that you keep, where there's room. It may move round its mark for that, or shrink to 1 mm high. **Where marks are under 4 mm apart, or a strip is under 8 mm wide, go by the tables,** since a number there may be by the wrong mark, or on the waste.
+
 ## Rounding the tables
 Round to, below Tolerance, is 0.01, 0.1, 0.5 or 1 mm for the whole job. The arrows move along that list whatever the step, and stop at its ends. It's saved as `round_to`, and is 0.01 if that's missing. At 0.1, 0.5 and 1, under `t` and in the export:
 
@@ -70,10 +72,12 @@ Proved:
 Only tested:
 - The geometry. A separate model rolls generated designs back up by triangulation (src/rolling.tests). It follows every point of every line, on every panel and its overlap, and finds each number at one place on the boiler. Its boilers are near a real engine's size. At other sizes, the tests check that marks match, that edges agree and that unrolling stretches nothing.
 - That straight lines between the tables' points stay within the tolerance of the curve, before they're rounded. Feet and their overlaps are compared with the true curve (src/strays.tests), and other lines with the curve as it's drawn.
-- That a design with one panel in every section exports as it did before there were panels, byte for byte, and that any design does at 0.01 as it did before there was a Round to (src/export.tests).
+- That designs keep the tables and lines that they had before there were panels, a Round to or a made-up overlap, byte for byte, and that well-placed numbers stay put (src/export.tests).
+- That rounding points to a hundredth doesn't get a sound ring or hole refused, even in many panels at the finest tolerance (src/panels.tests). The program tries other roundings, and could run out of them.
 - Rounded tables, which are read back from their text and measured (src/rounded.tests): that they're at fault just when edges disagree or an overlap is narrow, that every figure is the nearest if rounding them all that way is sound, and that ordinary engines find a rounding. The search can miss one that exists.
 - That each panel's overlap is as wide as you asked, square to its seam, on cones of any size, and that it's at fault just when it has no room for that (src/overlaps.tests).
 - The faults of uprights, against a model that feels its way along each (src/faults.tests), and panels in holes, against one that looks all over each (src/panels.tests).
 - The drawing and the tables, which are read back and compared with the pieces, point for point, and that each number is printed by its own line.
+- That a template's numbers are on the blank, on kept metal, clear of each other and by their own marks (src/numbers.tests). That takes a digit to be at most 0.64 of the font's size wide.
 - Saving, through a kill, a power loss, a failing disk, a file that's removed or overwritten, and a second copy of the program.
-- The keys, the screen and undo.
+- The keys, the screen and undo, that nothing typed into a number acts as a command, and that every flag can be read in full at 80 by 24.

@@ -7,13 +7,13 @@ import ./pattern { Piece, Role }
 const same_corner = 1e-9
 
 // A hole is one cut, however many lines it's drawn as.
-type Cut = outline | hole(Size)
+pub type Cut = outline | hole(Size)
 
 // A straight step along one of the piece's lines. The metal that's kept is on its right.
-pub data Step { start: Vec2<F64>, end: Vec2<F64>, line: Size, role: Role }
+pub data Step { start: Vec2<F64>, end: Vec2<F64>, line: Size, cut: Cut? }
 
-fn Step.cut(self) -> Cut? {
-  match @role {
+fn cut_of(role: Role) -> Cut? {
+  match role {
     :upper_edge | :lower_edge | :seam_edge | :far_seam_edge | :overlap => :outline
     :hole(upright) | :overlap_hole(upright) => :hole(upright)
     :guide => none
@@ -31,7 +31,7 @@ pub fn Metal.new(piece: Piece) -> Metal {
     for at in 1..points.size {
       (start, end) = (points[at - 1], points[at])
       if start != end {
-        steps.push(Step { start, end, line: index, role: line.role })
+        steps.push(Step { start, end, line: index, cut: cut_of(line.role) })
       }
     }
   }
@@ -52,16 +52,14 @@ pub fn Metal.patch(self, at: Vec2<F64>, reach: F64) -> Patch {
   steps = @steps_near(at, reach * 3.0)
   var cuts = List<Cut>()
   for step in steps {
-    if step.cut() is some(cut) and not cuts.has(cut) and step.distance(at) <= reach {
-      cuts.push(cut)
-    }
+    if step.cut is some(cut) and not cuts.has(cut) and step.distance(at) <= reach { cuts.push(cut) }
   }
 
   Patch { steps, cuts }
 }
 
 pub fn Patch.is_kept(self, area: Bounds) -> Bool {
-  not @steps.any(step => step.cut() is not none and area.is_crossed_by(step.start, step.end))
+  not @steps.any(step => step.cut is not none and area.is_crossed_by(step.start, step.end))
     and @cuts.all(cut => @is_spared_by(cut, area.low.mix(area.high, 0.5)))
 }
 
@@ -69,7 +67,7 @@ pub fn Patch.is_kept(self, area: Bounds) -> Bool {
 fn Patch.is_spared_by(self, cut: Cut, at: Vec2<F64>) -> Bool {
   var nearest = F64.infinity(), inward = 0.0
   for step in @steps {
-    if step.cut() != cut { continue }
+    if step.cut != cut { continue }
     distance = step.distance(at)
     if distance > nearest + same_corner { continue }
     if distance < nearest - same_corner { (nearest, inward) = (distance, 0.0) }

@@ -204,3 +204,7 @@ test "and at a fine tolerance, where the numbers are long and close together" {
   design = Design { ..sample_with(each(550, 845, 1070), 20), tolerance: 0.05 }
   expect complaints(design).is_empty()
 }
+
+test "a number stays on kept metal even if another hole's edge passes close by its mark" {
+  expect complaints(hilly(24992)).is_empty()
+}

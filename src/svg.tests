@@ -1,4 +1,4 @@
-import vectors { vec2 }
+import vectors { Vec2, vec2 }
 import ./boiler
 import ./design { Design, Lie, Section, Taper, Upright }
 import ./measure { Bearing, PanelCount, to_float }
@@ -148,14 +148,7 @@ fn is_one_cut(line: Line, other: Line) -> Bool {
 }
 
 // A band, a step and a barrel, with a short pipe near its edge and another near that.
-test "on any strip from 8 mm wide, the line nearest to a number is the one that it marks" (
-  widths: [u8; 5],
-  growth: i8,
-  lie: Lie,
-  seam: Bearing,
-  count: PanelCount,
-) {
-  panels = each(1, count)
+fn check_strips(widths: [u8; 5], growth: i8, lie: Lie, seam: Bearing, panels: PanelCount) {
   [band, step, land, gap, height] =
     widths.map(width => boiler.mm(8 + width % 40)) else panic("there are five")
   taper = Taper { rear_diameter: boiler.mm(640 + growth / 4), lie }
@@ -179,6 +172,20 @@ test "on any strip from 8 mm wide, the line nearest to a number is the one that 
       expect marked.any(line => is_one_cut(line, nearest) and distance_to(line, mark) < 0.01)
     }
   }
+}
+
+test "on any strip from 8 mm wide, the line nearest to a number is the one that it marks" (
+  widths: [u8; 5],
+  growth: i8,
+  lie: Lie,
+  seam: Bearing,
+  count: PanelCount,
+) {
+  check_strips(widths, growth, lie, seam, each(1, count))
+}
+
+test "so it is where two marks crowd each other in a slanting corner" {
+  check_strips([0; 5], 32, :flat_top, 0.07, 10)
 }
 
 test "numbers are full size where there's room, even where a hole bites into an edge" {
