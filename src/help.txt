@@ -33,13 +33,14 @@ Panels
   flagged by its own name if it's too large. Tab selects each in turn. The
   measurements are its section's, and x, b and c act on the whole section.
 
-  Each panel's seam line meets the next one's seam edge, and the last meets
-  the first. Both carry the same two numbers, and j lists every seam. A
-  ring has a mark at every seam, and is measured over all its panels.
+  Each panel's seam line meets the next one's seam edge, and the last
+  meets the first. Both carry the same two numbers, and j lists every
+  seam. A ring has a mark at every seam, and is measured over all its
+  panels.
 
-  Every panel has an overlap beyond its seam line. It has no room, which is
-  a fault, if that can't reach its width before the next panel's seam line,
-  or closes the panel's own pattern into a ring.
+  Every panel has an overlap beyond its seam line. It has no room, which
+  is a fault, if that can't reach its width before the next panel's seam
+  line, or closes the panel's own pattern into a ring.
 
   A hole is cut in every panel and overlap that covers it, with a mark
   wherever it crosses a seam or an overlap's edge. It's a fault if one of

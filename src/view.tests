@@ -476,7 +476,7 @@ test "f changes nothing if no count will do, or an upright is selected, and says
 test "the help tells of f, and of panels" {
   expect text_after("?").contains("fit the selected section to the sheet")
   expect text_after("?{page_down}").contains("from 1 to 12 panels")
-  expect help_text.lines().all(line => line.size <= 75)
+  expect help_text.lines().all(line => line.size <= 74)
 }
 
 test "f acts only on the drawing" {
