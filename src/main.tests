@@ -47,6 +47,25 @@ test "a design that was saved without Round to has 0.01, and a new choice is kep
   expect DesignFile.open("engine.json").design?.round_to == 0.5
 }
 
+test "an overlap that's made up is saved as it was typed" {
+  run_as_written()
+  Fs.files["engine.json"] =
+    copy `{"front_diameter":700,"sections":[{"length":1000,"panels":2}],"round_to":1}`.bytes
+  Stdin.after(1s, "{"\x1b[A".repeat(5)}25.4\req")
+  expect main() == 0 and saved().overlap == 25.4
+  expect Fs.files["patterns/engine.txt"].contains("overlap 25.4 mm (made 26), tolerance 1 mm")
+}
+
+test "two cones in twelve panels each are exported at the finest tolerance" {
+  run_as_written()
+  first = `{"length":716,"panels":12,"taper":{"rear_diameter":1599,"lie":"flat_top"}}`
+  second = `{"length":575,"panels":12,"taper":{"rear_diameter":1749,"lie":"flat_bottom"}}`
+  job = `{"front_diameter":1133,"overlap":0,"tolerance":0.05,"sections":[`
+  Fs.files["engine.json"] = concat([job, first, ",", second, `]}`])
+  Stdin.after(1s, "eq")
+  expect main() == 0 and Fs.files["patterns/engine.txt"].utf8_lossy().count(": blank ") == 24
+}
+
 test "Ctrl-C saves, but isn't a success" {
   run_as_written()
   Stdin.after(1s, "p\x03")
