@@ -4,23 +4,16 @@
 None.
 
 ## Rules that must always hold
-1. A pattern, rolled up, is the shape that I drew, and not its mirror image.
-2. Edges that meet carry the same numbered marks, and a number means one place on the boiler.
-3. Edges that meet agree in length within my tolerance, or nothing is exported.
-4. A hole is cut wherever metal would cover it: on both edges if it straddles a seam, in the overlap, and in both sections if it straddles a joint.
-5. A piece that's too large for my sheet is never exported until I've been told.
-6. The patterns that I see and export are those of the design as it is now.
-7. My design is never lost, and neither a save nor an export overwrites something else.
-8. An exported section's overlap is never narrower than I asked, square to its seam, except where a hole cuts it.
-9. A section that a hole cuts through is never exported until I've been told.
-10. A section's panels, fastened together, are the shape that I drew. Overlaps and holes aside, they cover every part of it exactly once, and every seam has one overlap of my full width.
-11. Every rule that holds for a piece holds for each panel.
-12. A design with one panel in every section exports exactly as it did before there were panels, except as rule 17 allows.
-13. Every Across and Down in a piece's tables is a multiple of Round to, and lies on that piece's blank.
-14. At a Round to of 0.01, every design exports exactly as it did before there was one, except as rule 17 allows.
-15. Nothing that I type into a number changes the design until Enter accepts it.
-16. Where there's room, every number on a template can be read, on its blank and by its own mark.
-17. A design that exports, and whose overlap is a multiple of Round to, keeps its tables and lines exactly. Only a number that would mislead me may move, and only a design that would be refused may have its points rounded another way.
+1. The pieces, rolled up and fastened together, are the shape that I drew, and not its mirror image. Each panel is a piece, in this rule and every other. Overlaps and holes aside, a section's panels cover every part of it exactly once. Every seam has one overlap, which in an export is never narrower than I asked, square to the seam, except where a hole cuts it.
+2. Edges that meet carry the same numbered marks, and a number means one place on the boiler. They agree in length within my tolerance, or nothing is exported.
+3. A hole is cut wherever metal would cover it: on both edges if it straddles a seam, in the overlap, and in both sections if it straddles a ring.
+4. A piece that's too large for my sheet, or a section that a hole cuts through, is never exported until I've been told.
+5. The patterns that I see and export are those of the design as it is now.
+6. My design is never lost. A save overwrites nothing but that design, and an export nothing but an earlier export.
+7. Every Across and Down in a piece's tables is a multiple of Round to, and lies on that piece's blank.
+8. Only a design that would otherwise be refused has its points rounded to a hundredth another way.
+9. Nothing that I type into a number changes the design until Enter accepts it.
+10. Where there's room, every number on a template can be read, on its blank and by its own mark. Only one that would mislead me leaves its usual place.
 
 ## Other rules
 - A section starts at the diameter where the last one ended, so a step is drawn as a short cone. Changing a barrel's diameter changes the barrels joined to it, and the ends of the cones that they meet. Adding a cone changes the diameter behind it, and so does removing one, unless it's the first section.
