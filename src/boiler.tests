@@ -1,8 +1,8 @@
 // Boilers for the tests, and their shape in the round, which shares no geometry with the program.
 import random
 import vectors { Vec3, vec3 }
-import ./design { Design, Lie, Section, Taper, Upright }
-import ./measure { Bearing, Degrees, Diameter, Length, Mm, to_float }
+import ./design { Design, Lie, Section, Sheet, Taper, Upright }
+import ./measure { Bearing, Degrees, Diameter, Length, Mm, PanelCount, Position, to_float }
 
 // The boiler's radius, and the height of its axis, at `x`.
 pub fn circle_at(design: Design, x: F64) -> (F64, F64) {
@@ -30,6 +30,36 @@ pub fn on_boiler(design: Design, x: F64, angle: F64) -> Vec3<F64> {
 pub fn radians(bearing: Bearing) -> F64 { (F64(bearing.units) / 100.0).to_radians() }
 
 pub fn mm(whole: Int) -> Mm { Mm.units(whole * 100) }
+
+pub fn barrel(diameter: Diameter = 640, length: Length = 1000, panels: PanelCount = 1) -> Design {
+  Design { front_diameter: diameter, sections: [Section { length, panels }] }
+}
+
+pub fn cone(
+  front: Diameter,
+  rear: Diameter,
+  length: Length,
+  lie: Lie = :centered,
+  seam: Bearing = 180,
+) -> Design {
+  taper = Taper { rear_diameter: rear, lie }
+  Design { front_diameter: front, sections: [Section { length, seam, taper }] }
+}
+
+// Only the first of its two panels is too large for the sheet.
+pub fn wide_cone() -> Design {
+  Design {
+    ..cone(1400, 1700, 1100, :flat_bottom, 270).with_panels(0, 2),
+    sheet: Sheet { length: 2800 },
+  }
+}
+
+// The sample, with its dome and its barrel's seam moved.
+pub fn sample_with(position: Position = 550, seam: Bearing = 180) -> Design {
+  var design = Design.sample()
+  (design.uprights[0].position, design.sections[0].seam) = (position, seam)
+  design
+}
 
 // Three barrels, with a dome on the middle of the second.
 pub fn banded(band: Length, dome: Diameter) -> Design {

@@ -2,16 +2,14 @@ import codec
 import json
 import sha256
 import system { FakeDisk, FsError }
-import ./boiler
-import ./design { Design, Section, Sheet }
+import ./boiler { barrel, sample_with }
+import ./design { Design, Sheet }
 import ./measure { Mm }
 
 with Fs, Disk, FileInfo, FileControl = FakeDisk.new()
 
-const barrel = Design { front_diameter: 640, sections: [Section { length: 1000 }] }
-
 fn export_barrel() {
-  save(Jacket(barrel), Destination { folder: "shop", name: "engine" }, false)
+  save(Jacket(barrel()), Destination { folder: "shop", name: "engine" }, false)
 }
 
 fn check_left_alone(other: [u8]) {
@@ -34,7 +32,7 @@ test "or something that looks like an export, or quotes one" {
     each(
       "<svg xmlns='http://www.w3.org/2000/svg'><circle r='320'/></svg>",
       "Sheet 2 of 3",
-      "Ask Jo about this:\n{tables.for_jacket(Jacket(barrel))}",
+      "Ask Jo about this:\n{tables.for_jacket(Jacket(barrel()))}",
       "It says 100 mm: check this after printing",
     )
   )
@@ -55,8 +53,8 @@ test "or a file that can't be read, for whatever reason" {
 
 fn check_replaced() {
   export_barrel()
-  expect Fs.files["shop/engine.svg"] == svg.draw(Jacket(barrel))
-  expect Fs.files["shop/engine.txt"] == tables.for_jacket(Jacket(barrel))
+  expect Fs.files["shop/engine.svg"] == svg.draw(Jacket(barrel()))
+  expect Fs.files["shop/engine.txt"] == tables.for_jacket(Jacket(barrel()))
 }
 
 test "an export replaces that of any other design" (seed: u64) {
@@ -109,8 +107,8 @@ test "so do designs in panels, unless they're rounded" {
 test "numbers that were well placed are where they always were" {
   var in_panels = Design.sample(), drawings = sha256.Sha256.new()
   for edit section in in_panels.sections { section.panels = 3 }
-  band = Design { ..barrel, sections: [Section { length: 20 }] }
-  for design in [Design.sample(), in_panels, barrel, band] {
+  band = barrel(length: 20)
+  for design in [Design.sample(), in_panels, barrel(), band] {
     drawings.add(svg.draw(Jacket(design)))
   }
 
@@ -139,12 +137,7 @@ test "so do designs in panels that meet the finest tolerance" {
 }
 
 test "and so does the sample, with its dome across the ring" {
-  designs = [840, 850, 1070].map(position => {
-    var design = Design.sample()
-    design.uprights[0].position = boiler.mm(position)
-    design
-  })
-
+  designs = [840, 850, 1070].map(position => sample_with(boiler.mm(position)))
   expect digest_of_lines(designs)
     == "e8b17892c71c8c01d9cd902852cb0faf6901b8cbe41554d483565cef9a369760"
 }

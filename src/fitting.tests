@@ -1,9 +1,8 @@
-import ./boiler { banded, hilly_in_panels, mm }
-import ./design { Section, Sheet, Taper }
+import ./boiler { banded, cone, hilly_in_panels, mm }
+import ./design { Section, Sheet }
 
 test "a cone that has no room for its overlap in one panel gets two" {
-  cone = Section { length: 5, taper: Taper { rear_diameter: 760 } }
-  expect fewest_panels(Design { front_diameter: 640, sections: [cone] }, 0) == 2
+  expect fewest_panels(cone(640, 760, 5), 0) == 2
 }
 
 test "no count will do if those that fit the sheet have no room for the overlap" {

@@ -1,12 +1,9 @@
 import math
-import ./boiler { mm }
+import ./boiler { barrel, cone, mm }
 import ./design { Lie, Section, Taper, Upright }
+import ./inspect { flags_of, titled }
 import ./measure { Mm }
 import ./pattern { Blank }
-
-fn line_of(jacket: Jacket, piece: Size, title: Str) -> Line {
-  jacket.pieces[piece].lines.first_where(line => line.title == title) else panic("no {title}")
-}
 
 fn numbers(line: Line) -> List<Int> {
   line.points.filter_map(point => if point.label is :mark(number) { number } else { none })
@@ -19,19 +16,19 @@ fn spots(line: Line) -> List<(Mm, Mm)> {
 test "a barrel's blank is its girth and the overlap, by its length" {
   jacket = Jacket(Design.sample())
   expect jacket.pieces[0].blank == Blank { across: 2035.62, down: 1000 }
-  expect spots(line_of(jacket, 0, "Seam line")) == [(2010.62, 0), (2010.62, 1000)]
-  expect spots(line_of(jacket, 0, "Overlap"))
+  expect spots(titled(jacket.pieces[0], "Seam line")) == [(2010.62, 0), (2010.62, 1000)]
+  expect spots(titled(jacket.pieces[0], "Overlap"))
     == [(2010.62, 0), (2035.62, 0), (2035.62, 1000), (2010.62, 1000)]
 }
 
 test "with no overlap, the seam line is cut" {
   jacket = Jacket(Design { ..Design.sample(), overlap: 0 })
   expect jacket.pieces[0].blank.across == 2010.62
-  expect line_of(jacket, 0, "Far seam edge").role == :far_seam_edge
+  expect titled(jacket.pieces[0], "Far seam edge").role == :far_seam_edge
 }
 
 test "a cone's overlap has its stated width at the smaller end" {
-  [a, b, c, d] = line_of(Jacket(Design.sample()), 1, "Overlap").measured_points()
+  [a, b, c, d] = titled(Jacket(Design.sample()).pieces[1], "Overlap").measured_points()
     else panic("an overlap has four corners")
   expect ((a.vector() - b.vector()).length() - 25.0).abs() < 0.02
   expect ((c.vector() - d.vector()).length() - 25.0 * 760.0 / 640.0).abs() < 0.02
@@ -41,9 +38,9 @@ test "both edges of a ring have a mark at each seam, and begin and end at their 
   var design = Design { ..Design.sample(), tolerance: 3 }
   design.sections[1].seam = 45
   jacket = Jacket(design)
-  expect numbers(line_of(jacket, 0, "Rear edge"))
+  expect numbers(titled(jacket.pieces[0], "Rear edge"))
     == [20, 21, 22, 23, 24, 25, 13, 14, 15, 16, 17, 18, 19, 20]
-  expect numbers(line_of(jacket, 1, "Front edge"))
+  expect numbers(titled(jacket.pieces[1], "Front edge"))
     == [15, 16, 17, 18, 19, 20, 21, 22, 23, 24, 25, 13, 14, 15]
 }
 
@@ -68,7 +65,8 @@ fn holes(jacket: Jacket, piece: Size) -> List<Text> {
 test "a hole in the middle of a sheet is one closed curve, with the marks of the dome's foot" {
   jacket = Jacket(Design.sample())
   expect holes(jacket, 0) == ["Hole for Dome 1: 61 at (1005.31, 720.00) to 61 at (1005.31, 720.00)"]
-  expect numbers(line_of(jacket, 0, "Hole for Dome 1")) == numbers(line_of(jacket, 2, "Foot"))
+  expect numbers(titled(jacket.pieces[0], "Hole for Dome 1"))
+    == numbers(titled(jacket.pieces[2], "Foot"))
   expect holes(jacket, 1).is_empty()
   expect jacket.pieces[2].blank == Blank { across: 1093.14, down: 308.89 }
 }
@@ -110,21 +108,16 @@ test "an upright that can't stand has no pattern and no hole" {
   expect jacket.pieces.size == 2 and holes(jacket, 0).is_empty()
 }
 
-fn flags_of(design: Design) -> List<Text> {
-  jacket = Jacket(design)
-  jacket.flags().map(flag => jacket.describe(flag))
-}
-
 test "a piece is flagged when its overlap takes it past the end of the sheet" {
   var design = Design.sample()
   design.sections[1].taper = none
   design.sections[1].length = 1250.01
   design.sheet.length = 2035.62
   second = "Barrel 2 is too large for the sheet: it needs 2035.62 x 1250.01"
-  expect flags_of(design) == [second]
+  expect flags_of(Jacket(design)) == [second]
 
   design.sheet.length = 2035.61
-  expect flags_of(design)
+  expect flags_of(Jacket(design))
     == ["Barrel 1 is too large for the sheet: it needs 2035.62 x 1000.00", second]
 }
 
@@ -138,9 +131,9 @@ test "uprights may touch, but not run into each other" {
     height: 99,
   })
 
-  expect flags_of(design).is_empty()
+  expect flags_of(Jacket(design)).is_empty()
   design.uprights[1].offset = 119.99
-  expect flags_of(design) == ["Pipe 2 runs into Dome 1"]
+  expect flags_of(Jacket(design)) == ["Pipe 2 runs into Dome 1"]
 }
 
 test "any two uprights can run into each other" {
@@ -149,10 +142,10 @@ test "any two uprights can run into each other" {
     design.uprights.push(Upright { kind: :pipe, position: mm(position), diameter: 60, height: 99 })
   }
 
-  expect flags_of(design).is_empty()
+  expect flags_of(Jacket(design)).is_empty()
   (earlier, later) = each((1, 2), (1, 3), (2, 3))
   design.uprights[later].position = design.uprights[earlier].position + 10
-  expect flags_of(design) == ["Pipe {later + 1} runs into Pipe {earlier + 1}"]
+  expect flags_of(Jacket(design)) == ["Pipe {later + 1} runs into Pipe {earlier + 1}"]
 }
 
 // Sizes are in steps of 20, so that uprights often just touch a ring.
@@ -188,27 +181,26 @@ test "a section is flagged for each upright that's over the whole of its length"
     front += section.length
   }
 
-  expect flags_of(design).filter(flag => flag.contains("cut through")) == expected
+  expect flags_of(Jacket(design)).filter(flag => flag.contains("cut through")) == expected
 }
 
 test "a nearly flat cone has no room for an overlap" {
   var design = Design.sample()
   design.sections[1].length = 5
-  expect flags_of(design) == ["Cone 2 has no room for so wide an overlap"]
+  expect flags_of(Jacket(design)) == ["Cone 2 has no room for so wide an overlap"]
   design.overlap = each(0, 6)
-  expect flags_of(design).is_empty()
+  expect flags_of(Jacket(design)).is_empty()
 }
 
 test "nor has one that narrows, at the front of the boiler" {
-  cone = Section { length: 5, taper: Taper { rear_diameter: 640 } }
-  design = Design { front_diameter: 760, sections: [cone], overlap: 500 }
-  expect flags_of(design) == ["Cone 1 has no room for so wide an overlap"]
+  design = Design { ..cone(760, 640, 5), overlap: 500 }
+  expect flags_of(Jacket(design)) == ["Cone 1 has no room for so wide an overlap"]
 }
 
 test "an overlap can't go right round a barrel" {
-  design = Design { front_diameter: 100, sections: [Section { length: 300 }], overlap: 314.15 }
-  expect flags_of(design).is_empty()
-  expect flags_of(Design { ..design, overlap: 314.16 })
+  design = Design { ..barrel(100, 300), overlap: 314.15 }
+  expect flags_of(Jacket(design)).is_empty()
+  expect flags_of(Jacket(Design { ..design, overlap: 314.16 }))
     == ["Barrel 1 has no room for so wide an overlap"]
 }
 
@@ -298,7 +290,7 @@ test "a joint lists the numbers that are on its edges" {
   jacket = Jacket(Design.sample())
   (title, piece, edge) =
     each(("Barrel 1 to Cone 2", 0, "Rear edge"), ("Dome 1 to its hole", 2, "Foot"))
-  marks = numbers(line_of(jacket, piece, edge)).sorted()
+  marks = numbers(titled(jacket.pieces[piece], edge)).sorted()
   expect jacket.joints.first_where(meeting => meeting.title == title)?.marks
     == "{marks[0]}-{marks[marks.size - 1]}"
 }
@@ -308,5 +300,5 @@ test "a dome's overlap follows a step in the boiler" {
   dome = Upright { kind: :dome, position: 1000, diameter: 340, height: 300, seam: 90 }
   sections: List<Section> = [Section { length: 1000 }, step, Section { length: 500 }]
   jacket = Jacket(Design { front_diameter: 640, sections, uprights: [dome], overlap: 40 })
-  expect to_mm(line_of(jacket, 3, "Overlap").stray()) <= 1
+  expect to_mm(titled(jacket.pieces[3], "Overlap").stray()) <= 1
 }

@@ -1,11 +1,11 @@
 // Reads the numbers on the templates from the drawing's text, as the fitter sees them.
 import math { tau }
 import vectors { Vec2, vec2 }
-import ./boiler { hilly, hilly_in_panels, mm }
+import ./boiler { hilly, hilly_in_panels, mm, sample_with }
 import ./course
 import ./design { Design }
 import ./jacket { Jacket }
-import ./measure { Bearing, Degrees, PanelCount, Position, to_float }
+import ./measure { Degrees, PanelCount, to_float }
 import ./pattern { Piece }
 import ./svg
 import ./wrap
@@ -156,12 +156,6 @@ fn complaints(design: Design) -> List<Text> {
   }
 
   found
-}
-
-fn sample_with(position: Position, seam: Bearing = 180) -> Design {
-  var design = Design.sample()
-  (design.uprights[0].position, design.sections[0].seam) = (position, seam)
-  design
 }
 
 test "where the dome bites into a ring, no numbers change places or are printed over each other" {

@@ -1,22 +1,14 @@
 // Lays a square on the seam line of a cone's pattern, and measures its overlap.
 import math { tau }
-import ./boiler { circle_at, hilly, hilly_in_panels, mm, on_boiler, radians }
-import ./design { Design, Lie, Section, Taper }
+import ./boiler { circle_at, cone, hilly, hilly_in_panels, mm, on_boiler, radians }
+import ./design { Design, Lie }
+import ./inspect { faults_of, has_blank, titled }
 import ./jacket { Flag, Jacket }
 import ./measure { Bearing, Diameter, Length, Mm, Overlap, PanelCount, to_float, to_mm }
-import ./pattern { Line, Piece, Point }
+import ./pattern { Piece, Point }
 
 const no_room = "has no room for so wide an overlap"
 const steps = 2000
-
-fn cone(front: Diameter, rear: Diameter, length: Length, lie: Lie, seam: Bearing) -> Design {
-  taper = Taper { rear_diameter: rear, lie }
-  Design { front_diameter: front, sections: [Section { length, seam, taper }] }
-}
-
-fn titled(piece: Piece, title: Str) -> Line {
-  piece.lines.first_where(line => line.title == title) else panic("{piece.name} has no {title}")
-}
 
 // How far a point is past the seam line, which is extended if need be.
 fn width_at(piece: Piece, point: Point) -> F64 {
@@ -30,10 +22,6 @@ fn far_corners(piece: Piece) -> (Point, Point) {
   (outline[outline.size / 2 - 1], outline[outline.size / 2])
 }
 
-fn check_blank(piece: Piece, across: Mm, down: Mm) {
-  expect (piece.blank.across - across).abs() <= 0.2 and (piece.blank.down - down).abs() <= 0.2
-}
-
 fn check_pattern(design: Design, widths: (F64, F64), blank: (Mm, Mm)) {
   jacket = Jacket(design)
   expect jacket.flags().is_empty()
@@ -41,7 +29,7 @@ fn check_pattern(design: Design, widths: (F64, F64), blank: (Mm, Mm)) {
   (front, rear) = far_corners(piece)
   expect (width_at(piece, front) - widths.0).abs() <= 0.02
   expect (width_at(piece, rear) - widths.1).abs() <= 0.02
-  check_blank(piece, blank.0, blank.1)
+  expect has_blank(piece, blank.0, blank.1, within: 0.2)
 }
 
 test "a steep flat-bottomed step has its full overlap, square to the seam" {
@@ -55,15 +43,13 @@ test "so has a flat-topped one that narrows" {
 
 test "the sample's gentle cone needs no larger a blank for that" {
   pieces = Jacket(Design.sample()).pieces
-  check_blank(pieces[0], 2035.62, 1000)
-  check_blank(pieces[1], 2366.73, 900.06)
+  expect has_blank(pieces[0], 2035.62, 1000, within: 0.2)
+  expect has_blank(pieces[1], 2366.73, 900.06, within: 0.2)
 }
 
 test "a cone whose smaller end is nearer to its apex than the overlap is wide has no room for it" {
   funnel = cone(20, 60, 30, :centered, 180)
-  jacket = Jacket(funnel)
-  expect jacket.faults.map(fault => jacket.describe(fault))
-    == ["Cone 1 has no room for so wide an overlap"]
+  expect faults_of(Jacket(funnel)) == ["Cone 1 has no room for so wide an overlap"]
   check_pattern(Design { ..funnel, overlap: 15 }, (15.0, 45.0), (108.17, 87.38))
 }
 

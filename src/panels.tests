@@ -1,31 +1,18 @@
 // Sections that are made from several panels.
 import math { tau }
 import random
-import ./boiler { banded, circle_at, hilly_in_panels, mm, on_boiler, radians }
-import ./design { Design, Lie, Section, Sheet, Taper, Upright }
+import ./boiler { banded, barrel, circle_at, hilly_in_panels, mm, on_boiler, radians, wide_cone }
+import ./design { Design, Lie, Section, Taper, Upright }
+import ./inspect { faults_of, flags_of, has_blank, titled }
 import ./jacket { Jacket }
 import ./measure { Bearing, Degrees, Diameter, Length, Mm, PanelCount, to_float, to_mm }
 import ./pattern { Line, Piece, Point }
 import ./tables
 
-fn barrel(diameter: Diameter, length: Length, panels: PanelCount) -> Design {
-  Design { front_diameter: diameter, sections: [Section { length, panels }] }
-}
-
-fn flags_of(jacket: Jacket) -> List<Text> { jacket.flags().map(flag => jacket.describe(flag)) }
-
-fn titled(piece: Piece, title: Str) -> Line {
-  piece.lines.first_where(line => line.title == title) else panic("{piece.name} has no {title}")
-}
-
 fn is_near(length: Mm, wanted: Mm) -> Bool { (length - wanted).abs() <= 0.02 }
 
 fn is_at(point: Point, across: Mm, down: Mm) -> Bool {
   is_near(point.across, across) and is_near(point.down, down)
-}
-
-fn has_blank(piece: Piece, across: Mm, down: Mm, within: Mm = 0.02) -> Bool {
-  (piece.blank.across - across).abs() <= within and (piece.blank.down - down).abs() <= within
 }
 
 fn labels(line: Line) -> List<pattern.Label> { line.measured_points().map(point => point.label) }
@@ -133,13 +120,7 @@ test "a ring has a mark at every seam of both its sections, and every seam is li
 }
 
 test "a panel that's too large is flagged by its own name, and in its own tables" {
-  taper = Taper { rear_diameter: 1700, lie: :flat_bottom }
-  jacket = Jacket(Design {
-    front_diameter: 1400,
-    sections: [Section { length: 1100, seam: 270, panels: 2, taper }],
-    sheet: Sheet { length: 2800 },
-  })
-
+  jacket = Jacket(wide_cone())
   expect has_blank(jacket.pieces[0], 2638.89, 1348.96, within: 0.2)
   expect has_blank(jacket.pieces[1], 2699.67, 1123.44, within: 0.2)
   expect flags_of(jacket) is [only] and only.starts_with("Cone 1a is too large")
@@ -152,7 +133,7 @@ test "an overlap has to end before the next panel's seam line" {
   expect jacket.pieces.count(piece => has_blank(piece, 52.35, 300)) == 12
 
   crowded = Jacket(Design { ..barrel(100, 300, 12), overlap: 26.18 })
-  expect crowded.faults.map(fault => crowded.describe(fault)) == "abcdefghijkl".char_list()
+  expect faults_of(crowded) == "abcdefghijkl".char_list()
     .map(letter => "Barrel 1{letter} has no room for so wide an overlap")
 }
 
@@ -192,14 +173,11 @@ fn band_under_dome(length: Length, panels: PanelCount, seam: Bearing) -> Design 
   design
 }
 
-fn faults_of(design: Design) -> List<Text> {
-  jacket = Jacket(design)
-  jacket.faults.map(fault => jacket.describe(fault))
-}
-
 test "a panel that lies in a hole is at fault, and one underneath the boiler isn't" {
-  expect faults_of(band_under_dome(100, 12, 345)) == ["Barrel 2a lies in the hole of Dome 1"]
-  expect faults_of(band_under_dome(100, 12, 165)) == ["Barrel 2g lies in the hole of Dome 1"]
+  expect faults_of(Jacket(band_under_dome(100, 12, 345)))
+    == ["Barrel 2a lies in the hole of Dome 1"]
+  expect faults_of(Jacket(band_under_dome(100, 12, 165)))
+    == ["Barrel 2g lies in the hole of Dome 1"]
 }
 
 test "a section whose panels all have metal left is only cut through" {
@@ -211,13 +189,13 @@ test "a section whose panels all have metal left is only cut through" {
   }
 
   expect tables.summary(jacket).count("cut through") == 1
-  expect faults_of(band_under_dome(100, 1, 0)).is_empty()
+  expect faults_of(Jacket(band_under_dome(100, 1, 0))).is_empty()
 }
 
 // The corners are 120 along and 160 across from the dome's center, and its radius is 200.
 test "corners that are just on the hole's edge count" {
   var design = band_under_dome(240, 6, 330)
-  expect faults_of(design) == ["Barrel 2a lies in the hole of Dome 1"]
+  expect faults_of(Jacket(design)) == ["Barrel 2a lies in the hole of Dome 1"]
   match each(0..5) {
     0 => design.uprights[0].diameter -= 0.01
     1 => design.uprights[0].position += 0.01
@@ -226,7 +204,7 @@ test "corners that are just on the hole's edge count" {
     else => design.uprights[0].offset -= 0.01
   }
 
-  expect faults_of(design).is_empty()
+  expect faults_of(Jacket(design)).is_empty()
 }
 
 // This model looks all over each panel for metal that's outside the hole, and not just at corners.
@@ -252,7 +230,7 @@ test "a panel is at fault just when a hole leaves nothing of it" (seed: u64) {
     }
   }
 
-  expect faults_of(design).filter(fault => fault.contains("in the hole")) == expected
+  expect faults_of(Jacket(design)).filter(fault => fault.contains("in the hole")) == expected
 }
 
 fn is_all_in_hole(design: Design, index: Size, panel: Size, pipe: Upright) -> Bool {
@@ -306,7 +284,8 @@ test "any row of sections in many panels meets the finest tolerance" (seed: u64)
     },
   })
 
-  expect faults_of(Design { front_diameter: 60, sections, overlap: 0, tolerance: 0.05 }).is_empty()
+  expect faults_of(Jacket(Design { front_diameter: 60, sections, overlap: 0, tolerance: 0.05 }))
+    .is_empty()
 }
 
 test "so does a hole that's cut in many pieces" (seed: u64) {
@@ -321,5 +300,5 @@ test "so does a hole that's cut in many pieces" (seed: u64) {
   (diameter, offset) = (mm(100 + rng.below(20)), mm(rng.below(40) - 20))
   dome = Upright { kind: :dome, position: 60, diameter, height: 100, offset }
   design = Design { front_diameter: 299, sections, uprights: [dome], overlap: 0, tolerance: 0.05 }
-  expect faults_of(design).is_empty()
+  expect faults_of(Jacket(design)).is_empty()
 }

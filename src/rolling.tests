@@ -7,6 +7,7 @@ import math { tau }
 import vectors { Vec2, Vec3, vec2, vec3 }
 import ./boiler { circle_at, mm, on_boiler, radians }
 import ./design { Design, Lie, Part, PieceId, Section, Taper, Upright }
+import ./inspect { titled }
 import ./jacket { Jacket }
 import ./measure { Bearing, Degrees, Overlap, PanelCount, to_float, to_mm }
 import ./pattern { Label, Line, Piece, Point }
@@ -87,10 +88,6 @@ fn Ruled.locate(self, x: F64, round: F64) -> Vec2<F64> {
 fn Ruled.is_near(self, a: Vec2<F64>, b: Vec2<F64>) -> Bool {
   (start, end) = @rules[0]
   (a - b).length() <= slack + 0.015 * (a - start).length() / (end - start).length()
-}
-
-fn titled(piece: Piece, title: Str) -> Line {
-  piece.lines.first_where(line => line.title == title) else panic("{piece.name} has no {title}")
 }
 
 fn marks(line: Line) -> List<(Int, Vec2<F64>)> {

@@ -2,9 +2,10 @@
 import math { pi }
 import random
 import vectors { Vec2, vec2 }
-import ./boiler { hilly, hilly_in_panels, mm }
+import ./boiler { barrel, hilly, hilly_in_panels, mm }
 import ./design { Design, Lie, Section, Sheet, Taper, Upright }
 import ./fitting
+import ./inspect { faults_of }
 import ./jacket { Jacket }
 import ./measure { Degrees, Mm, RoundTo, to_float }
 import ./svg
@@ -40,14 +41,10 @@ fn Page.spots(self, title: Str) -> List<Text> { @rows(title).map(row => "{row.ac
 
 fn number(cell: Str) -> Mm { Mm.read(cell) else panic("{cell} isn't a number") }
 
-fn barrel(round_to: RoundTo) -> Design {
-  Design { front_diameter: 640, sections: [Section { length: 1000 }], round_to }
-}
-
 fn page_of(design: Design) -> Page { pages_of(Jacket(design))[0] }
 
 test "a barrel's tables are in whole millimeters, and its template isn't" {
-  page = page_of(barrel(1))
+  page = page_of(Design { ..barrel(), round_to: 1 })
   expect page.heading[..2]
     == ["Barrel 1: blank 2036 across x 1000 down", "Figures are rounded to 1 mm."]
   front = page.rows("Front edge")
@@ -56,14 +53,14 @@ test "a barrel's tables are in whole millimeters, and its template isn't" {
   expect front[1..5].map(row => row.from_last) == ["168", "167", "168", "167"]
   expect page.spots("Seam line") == ["2011 0", "2011 1000"]
   expect page.spots("Overlap") == ["2011 0", "2036 0", "2036 1000", "2011 1000"]
-  expect svg.draw(Jacket(barrel(1)))
+  expect svg.draw(Jacket(Design { ..barrel(), round_to: 1 }))
     .contains(each("Barrel 1: 2036 x 1000 mm", "points='2010.62,0.00 2010.62,1000.00'"))
 }
 
 test "at a half and at a tenth, they have one decimal" {
   (design, blank, figures) = each(
-    (barrel(0.5), "2036.0 across x 1000.0 down", "167.5 2010.5 2035.5"),
-    (barrel(0.1), "2035.7 across x 1000.0 down", "167.6 2010.6 2035.6"),
+    (Design { ..barrel(), round_to: 0.5 }, "2036.0 across x 1000.0 down", "167.5 2010.5 2035.5"),
+    (Design { ..barrel(), round_to: 0.1 }, "2035.7 across x 1000.0 down", "167.6 2010.6 2035.6"),
   )
   page = page_of(design)
   expect page.heading[0] == "Barrel 1: blank {blank}"
@@ -72,12 +69,7 @@ test "at a half and at a tenth, they have one decimal" {
 }
 
 test "each of two panels is rounded, and nothing is flagged" {
-  jacket = Jacket(Design {
-    ..barrel(1),
-    front_diameter: 850,
-    sections: [Section { length: 1000, panels: 2 }],
-  })
-
+  jacket = Jacket(Design { ..barrel(850, 1000, 2), round_to: 1 })
   expect jacket.flags().is_empty()
   page = pages_of(jacket)[each(0, 1)]
   expect page.heading[0].ends_with("blank 1361 across x 1000 down")
@@ -86,7 +78,8 @@ test "each of two panels is rounded, and nothing is flagged" {
 }
 
 test "so are a dome and its hole" {
-  jacket = Jacket(Design { ..barrel(1), uprights: Design.sample().uprights, tolerance: 5 })
+  jacket =
+    Jacket(Design { ..barrel(), round_to: 1, uprights: Design.sample().uprights, tolerance: 5 })
   [shell, dome] = pages_of(jacket) else panic("there are two pieces")
   across = shell.rows("Hole for Dome 1").map(row => number(row.across))
   down = shell.rows("Hole for Dome 1").map(row => number(row.down))
@@ -97,7 +90,7 @@ test "so are a dome and its hole" {
 
 test "and so is a cone" {
   cone = Section { length: 700, taper: Taper { rear_diameter: 760 } }
-  page = page_of(Design { ..barrel(1), sections: [cone], overlap: 0, tolerance: 5 })
+  page = page_of(Design { ..barrel(), round_to: 1, sections: [cone], overlap: 0, tolerance: 5 })
   expect page.heading == [
     "Cone 1: blank 2360 across x 837 down",
     "Figures are rounded to 1 mm.",
@@ -112,12 +105,14 @@ test "and so is a cone" {
 
 test "it's the rounded blank that has to fit the sheet" {
   sheet = Sheet { length: 2035.99 }
-  jacket = Jacket(Design { ..barrel(1), sheet })
+  jacket = Jacket(Design { ..barrel(), round_to: 1, sheet })
   expect jacket.flags().map(flag => flag.message)
     == ["is too large for the sheet: it needs 2036 x 1000"]
   expect fitting.fewest_panels(jacket.design, 0) == 2
-  expect Jacket(Design { ..barrel(0.1), sheet }).flags().is_empty()
-  expect Jacket(Design { ..barrel(1), sheet: Sheet { length: 2036 } }).flags().is_empty()
+  expect Jacket(Design { ..barrel(), round_to: 0.1, sheet }).flags().is_empty()
+  expect Jacket(Design { ..barrel(), round_to: 1, sheet: Sheet { length: 2036 } })
+    .flags()
+    .is_empty()
 }
 
 // A printed figure, which has to be a multiple, with the right decimals.
@@ -259,28 +254,23 @@ test "rounded tables are at fault just when what's marked out from them wouldn't
   expect jacket.faults.is_empty() == is_sound(design, pages_of(jacket))
 }
 
-fn faults_of(design: Design) -> List<Text> {
-  jacket = Jacket(design)
-  jacket.faults.map(fault => jacket.describe(fault))
-}
-
 test "it's a fault if no multiple is within the tolerance" {
-  expect faults_of(Design { ..barrel(1), tolerance: 0.38 }).is_empty()
-  expect faults_of(Design { ..barrel(1), tolerance: 0.37 }).first()
+  expect faults_of(Jacket(Design { ..barrel(), round_to: 1, tolerance: 0.38 })).is_empty()
+  expect faults_of(Jacket(Design { ..barrel(), round_to: 1, tolerance: 0.37 })).first()
     == "Barrel 1 misses the tolerance at marks 1-12 when rounded to 1 mm: the edges differ by 0.38"
 }
 
 // The seam line is at 2010.62, and the far edge at 2035.62 or 2036.62.
 test "an overlap is made up even if it's nearer to the multiple below, and its seam line stays" {
   (design, seam, far) = each(
-    (Design { ..barrel(1), overlap: 24.8 }, "2011", "2036"),
-    (Design { ..barrel(1), overlap: 25.3 }, "2011", "2037"),
-    (Design { ..barrel(1), overlap: 25.9 }, "2011", "2037"),
+    (Design { ..barrel(), round_to: 1, overlap: 24.8 }, "2011", "2036"),
+    (Design { ..barrel(), round_to: 1, overlap: 25.3 }, "2011", "2037"),
+    (Design { ..barrel(), round_to: 1, overlap: 25.9 }, "2011", "2037"),
   )
   page = page_of(design)
   expect page.spots("Overlap") == ["{seam} 0", "{far} 0", "{far} 1000", "{seam} 1000"]
   expect page.spots("Seam line") == ["{seam} 0", "{seam} 1000"]
-  expect page.spots("Front edge").last() == "{seam} 0" and faults_of(design).is_empty()
+  expect page.spots("Front edge").last() == "{seam} 0" and faults_of(Jacket(design)).is_empty()
 }
 
 test "every overlap of an engine keeps its width" (seed: u64) {
@@ -292,7 +282,7 @@ test "every overlap of an engine keeps its width" (seed: u64) {
 }
 
 fn in_panels(counts: [Int], round_to: RoundTo) -> Design {
-  Design { ..barrel(round_to), sections: counts.map(panels => Section { length: 500, panels }) }
+  Design { ..barrel(), round_to, sections: counts.map(panels => Section { length: 500, panels }) }
 }
 
 // Each is 167.55 wide. At 168 they'd be 2016 round, and the girth is 2010.62.
@@ -300,23 +290,23 @@ test "just enough of twelve panels are rounded down to bring their ring within t
   design = in_panels([12], 1)
   lines = pages_of(Jacket(design)).map(page => page.spots("Seam line").join(", "))
   expect lines.count(line => line == "167 0, 167 500") == 5
-  expect lines.count(line => line == "168 0, 168 500") == 7 and faults_of(design).is_empty()
+  expect lines.count(line => line == "168 0, 168 500") == 7 and faults_of(Jacket(design)).is_empty()
 }
 
 test "so they are all along a row of barrels" {
   design = in_panels([each(1, 12), 12, 12, 12, each(1, 7)], each(0.1, 0.5, 1))
-  expect faults_of(design).is_empty() and is_sound(design, pages_of(Jacket(design)))
+  expect faults_of(Jacket(design)).is_empty() and is_sound(design, pages_of(Jacket(design)))
 }
 
 test "an overlap in inches leaves twelve panels a way to make up the girth" {
   design = Design { ..in_panels([12], 1), overlap: 25.4 }
-  expect faults_of(design).is_empty() and is_sound(design, pages_of(Jacket(design)))
-  expect faults_of(Design { ..design, round_to: 0.1 }).is_empty()
+  expect faults_of(Jacket(design)).is_empty() and is_sound(design, pages_of(Jacket(design)))
+  expect faults_of(Jacket(Design { ..design, round_to: 0.1 })).is_empty()
 }
 
 test "engines with the usual overlap and tolerance can be rounded" {
   design = Design { ..engine(u64(each(0..40))), overlap: 25, round_to: each(0.1, 0.5, 1) }
-  expect faults_of(design).is_empty()
+  expect faults_of(Jacket(design)).is_empty()
 }
 
 fn to_nearest(cell: Str, step: Mm) -> Text {
@@ -364,14 +354,13 @@ test "on one piece, equal figures are rounded alike, and no two change places" (
 // Its seam line is so short that rounding swings it well round.
 test "it's a fault if an overlap can't be kept at its width, and each section is told of once" {
   step = Section { length: 2, panels: 4, taper: Taper { rear_diameter: 641 } }
-  design = Design { ..barrel(1), sections: [step], overlap: 100, tolerance: 10 }
-  expect faults_of(design) == ["Cone 1 has too narrow an overlap when rounded to 1 mm"]
+  design = Design { ..barrel(), round_to: 1, sections: [step], overlap: 100, tolerance: 10 }
+  expect faults_of(Jacket(design)) == ["Cone 1 has too narrow an overlap when rounded to 1 mm"]
   expect not is_sound(design, pages_of(Jacket(design)))
 }
 
 fn in_inches(diameter: Mm, panels: Int, round_to: RoundTo) -> Design {
-  sections: List<Section> = [Section { length: 1000, panels }]
-  Design { front_diameter: diameter, sections, overlap: 25.4, round_to }
+  Design { ..barrel(diameter, 1000, panels), overlap: 25.4, round_to }
 }
 
 test "an overlap of an inch is made up to the next multiple, and the tables give both" {
@@ -421,5 +410,5 @@ test "engines with an overlap in inches can be rounded" {
     round_to: each(0.5, 1),
   }
 
-  expect faults_of(design).is_empty()
+  expect faults_of(Jacket(design)).is_empty()
 }

@@ -1,8 +1,8 @@
 // Joins the points in the tables with a straightedge, and compares that with the true curve.
 import math { tau }
 import vectors { vec2 }
-import ./boiler { circle_at, hilly, hilly_in_panels, mm, on_boiler, radians }
-import ./design { Design, Section, Upright }
+import ./boiler { barrel, circle_at, hilly, hilly_in_panels, mm, on_boiler, radians }
+import ./design { Design, Upright }
 import ./jacket { Jacket }
 import ./measure { Degrees, Mm, to_float }
 import ./pattern { Point }
@@ -45,8 +45,6 @@ fn check_strays(design: Design) {
   }
 }
 
-const barrel = Design { front_diameter: 600, sections: [Section { length: 1000 }] }
-
 test "a foot that curves sharply, at the boiler's side, is marked within the tolerance" {
   pipe = Upright {
     kind: :pipe,
@@ -57,7 +55,7 @@ test "a foot that curves sharply, at the boiler's side, is marked within the tol
     seam: 351,
   }
 
-  check_strays(Design { ..barrel, uprights: [pipe], tolerance: 2 })
+  check_strays(Design { ..barrel(600), uprights: [pipe], tolerance: 2 })
 }
 
 test "every foot is marked within the tolerance, and so is its overlap" (seed: u64, overlap: u8) {
@@ -79,12 +77,12 @@ test "so is one that nearly overhangs, wherever its seam is" (radius: u8, gap: u
     seam,
   }
 
-  check_strays(Design { ..barrel, uprights: [pipe], overlap: 0, tolerance: each(1, 2, 5) })
+  check_strays(Design { ..barrel(600), uprights: [pipe], overlap: 0, tolerance: each(1, 2, 5) })
 }
 
 test "so is a small pipe whose foot comes almost to a point" {
   pipe = Upright { kind: :pipe, position: 500, diameter: 44, height: 300, offset: 277.93, seam: 12 }
-  check_strays(Design { ..barrel, uprights: [pipe], overlap: 0, tolerance: 2 })
+  check_strays(Design { ..barrel(600), uprights: [pipe], overlap: 0, tolerance: 2 })
 }
 
 // How far round an upright it is from its seam to each place where it passes over a ring.

@@ -1,12 +1,10 @@
 import vectors { Vec2, vec2 }
-import ./boiler
+import ./boiler { barrel, sample_with }
 import ./design { Design, Lie, Section, Taper, Upright }
 import ./measure { Bearing, PanelCount, to_float }
 
-const barrel = Design { front_diameter: 640, sections: [Section { length: 1000 }] }
-
 test "the drawing is full size, and has every line of every piece" {
-  expect draw(Jacket(barrel)).contains(each("width='2075.62mm'", "viewBox='0 0 2075.62 1100.00'"))
+  expect draw(Jacket(barrel())).contains(each("width='2075.62mm'", "viewBox='0 0 2075.62 1100.00'"))
 
   jacket = Jacket(Design.sample())
   expect draw(jacket).count("<polyline") == jacket.pieces.sum(piece => piece.lines.size)
@@ -100,7 +98,7 @@ test "the templates read back as the pieces, each in a place of its own on the p
 }
 
 test "the scale bar is as long as it says" {
-  expect draw(Jacket(barrel)).contains(each("d='M0 0v5h100v-5'", ">100 mm: check"))
+  expect draw(Jacket(barrel())).contains(each("d='M0 0v5h100v-5'", ">100 mm: check"))
 }
 
 test "a foot's ticks point up into the dome" {
@@ -122,7 +120,7 @@ fn numbers_in(group: Str) -> List<(Vec2<F64>, Vec2<F64>)> {
 }
 
 test "on a narrow band, the front edge's numbers aren't printed by the rear edge" {
-  band = Design { ..barrel, sections: [Section { length: 20 }] }
+  band = barrel(length: 20)
   jacket = Jacket(band)
   for (number, mark) in numbers_in(group_for(jacket, 0)) { expect (number.y - mark.y).abs() < 10.0 }
 }
@@ -154,7 +152,7 @@ fn check_strips(widths: [u8; 5], growth: i8, lie: Lie, seam: Bearing, panels: Pa
   taper = Taper { rear_diameter: boiler.mm(640 + growth / 4), lie }
   pipe = Upright { kind: :pipe, position: band + step + land + 100, diameter: 200, height }
   jacket = Jacket(Design {
-    ..barrel,
+    ..barrel(),
     sections: [
       Section { length: band, seam, panels },
       Section { length: step, panels, taper },
@@ -189,9 +187,7 @@ test "so it is where two marks crowd each other in a slanting corner" {
 }
 
 test "numbers are full size where there's room, even where a hole bites into an edge" {
-  var design = Design.sample()
-  design.uprights[0].position = each(550, 1000)
-  jacket = Jacket(design)
+  jacket = Jacket(sample_with(each(550, 1000)))
   for piece in 0..2 {
     for (number, mark) in numbers_in(group_for(jacket, piece)) {
       expect (number - mark).length() > 10.0

@@ -1,5 +1,5 @@
 import system { FakeDisk }
-import ./boiler { banded }
+import ./boiler { banded, barrel, wide_cone }
 import ./design { Design, Section, Sheet, Taper }
 import ./jacket
 import ./svg
@@ -350,10 +350,6 @@ test "a letter can be rubbed out, and is a command again once the number is gone
 
 const to_panels = "{down}{down}{down}"
 
-fn barrel(diameter: Mm, length: Mm, panels: Int = 1) -> Design {
-  Design { front_diameter: diameter, sections: [Section { length, panels }] }
-}
-
 fn flagged_rows(text: Str) -> List<Text> {
   text.lines()
     .filter(line => line.contains("! "))
@@ -385,24 +381,11 @@ test "Tab shows each panel's own pattern and tables, with its section's measurem
     .contains(each("Tables for Barrel 1b", "Barrel 1b: blank"))
 }
 
-const wide_cone = Design {
-  front_diameter: 1400,
-  sections: [
-    Section {
-      length: 1100,
-      seam: 270,
-      panels: 2,
-      taper: Taper { rear_diameter: 1700, lie: :flat_bottom },
-    },
-  ],
-  sheet: Sheet { length: 2800 },
-}
-
 test "only the panel that's too large is flagged, and the question names it" {
-  expect flagged_rows(text_after("", wide_cone)) == ["Cone 1a ! TOO LARGE"]
-  asked = text_after("e", wide_cone)
+  expect flagged_rows(text_after("", wide_cone())) == ["Cone 1a ! TOO LARGE"]
+  asked = text_after("e", wide_cone())
   expect asked.count("Cone 1a is too large") == 2 and not asked.contains("Cone 1b is")
-  _ = text_after("en", wide_cone)
+  _ = text_after("en", wide_cone())
   expect Fs.files.is_empty()
 }
 
@@ -459,8 +442,8 @@ test "f turns the blanks across the sheet, if that's what it takes" {
 }
 
 test "f leaves a cone's seam where it is, and then nothing is flagged" {
-  app = typing("f", wide_cone).0.app
-  expect app.design().sections == [Section { ..wide_cone.sections[0], panels: 3 }]
+  app = typing("f", wide_cone()).0.app
+  expect app.design().sections == [Section { ..wide_cone().sections[0], panels: 3 }]
   expect app.jacket.flags().is_empty()
 }
 
@@ -480,7 +463,7 @@ test "the help tells of f, and of panels" {
 }
 
 test "f acts only on the drawing" {
-  expect typing("{each("z", "t", "j", "?", "e")}f", wide_cone).0.app.design() == wide_cone
+  expect typing("{each("z", "t", "j", "?", "e")}f", wide_cone()).0.app.design() == wide_cone()
 }
 
 const to_round_to = "{up}{up}{up}"
