@@ -1,19 +1,17 @@
-// Reads the numbers on the templates from the drawing's text, as the fitter sees them.
+// Where the numbers are printed on the templates, as they're read back from the drawing.
 import math { tau }
 import vectors { Vec2, vec2 }
-import ./boiler { hilly, hilly_in_panels, mm, sample_with }
+import ./boiler { barrel, hilly, hilly_in_panels, mm, sample_with }
 import ./course
-import ./design { Design }
+import ./design { Design, Lie, Section, Taper, Upright }
 import ./jacket { Jacket }
-import ./measure { Degrees, PanelCount, to_float }
-import ./pattern { Piece }
-import ./svg
+import ./measure { Bearing, Degrees, PanelCount, to_float }
+import ./pattern { Line, Piece }
+import ./templates { Printed, read_numbers }
 import ./wrap
 
 // In the widest of the usual sans-serif fonts, as a share of the font's size.
 const digit_width = 0.64
-
-data Printed { number: Int, mark: Vec2<F64>, middle: Vec2<F64>, size: F64 }
 
 fn Printed.half(self) -> Vec2<F64> {
   vec2(F64("{@number}".size) * digit_width, 1.0) * (@size / 2.0)
@@ -23,26 +21,6 @@ fn Printed.corners(self) -> List<Vec2<F64>> {
   [vec2(-1.0, -1.0), vec2(1.0, -1.0), vec2(1.0, 1.0), vec2(-1.0, 1.0)].map(
     side => @middle + @half().times(side)
   )
-}
-
-fn figure(text: Str, before: Str, after: Str) -> F64 {
-  (_, some(rest)) = text.cut_text(before) else panic("no {before} in {text}")
-  rest.cut_text(after).0.to_float() else panic("no number after {before} in {text}")
-}
-
-// The numbers on each template.
-fn read_numbers(jacket: Jacket) -> List<List<Printed>> {
-  svg.draw(jacket).split_text("<g transform=").list()[2..].map(group => {
-    group.split_text("<path d=").list()[1..].map(mark => {
-      size = figure(mark, "font-size='", "'")
-      Printed {
-        number: figure(mark, "fill='blue'>", "<").to_int() else panic("a number is whole"),
-        mark: vec2(figure(mark, "'M", " "), figure(mark, " ", "L")),
-        middle: vec2(figure(mark, " x='", "'"), figure(mark, " y='", "'") - 0.35 * size),
-        size,
-      }
-    })
-  })
 }
 
 fn Printed.is_on_blank(self, piece: Piece) -> Bool {
@@ -201,4 +179,81 @@ test "and at a fine tolerance, where the numbers are long and close together" {
 
 test "a number stays on kept metal even if another hole's edge passes close by its mark" {
   expect complaints(hilly(24992)).is_empty()
+}
+
+test "on a narrow band, the front edge's numbers aren't printed by the rear edge" {
+  for printed in read_numbers(Jacket(barrel(length: 20)))[0] {
+    expect (printed.middle.y - printed.mark.y).abs() < 10.0
+  }
+}
+
+fn distance_to(line: Line, at: Vec2<F64>) -> F64 {
+  var nearest = F64.infinity()
+  for index in 1..line.points.size {
+    (start, end) = (line.points[index - 1].vector(), line.points[index].vector())
+    nearest = min(nearest, pattern.distance_to_segment(at, start, end))
+  }
+
+  nearest
+}
+
+// A hole's edge is one cut, though it's drawn as two lines where it runs on into the overlap.
+fn is_one_cut(line: Line, other: Line) -> Bool {
+  line == other or match (line.role, other.role) {
+    (:hole(_), :overlap_hole(_)) | (:overlap_hole(_), :hole(_)) => {
+      line.points.first() == other.points.last() or line.points.last() == other.points.first()
+    }
+    else => false
+  }
+}
+
+// A band, a step and a barrel, with a short pipe near its edge and another near that.
+fn check_strips(widths: [u8; 5], growth: i8, lie: Lie, seam: Bearing, panels: PanelCount) {
+  [band, step, land, gap, height] =
+    widths.map(width => mm(8 + width % 40)) else panic("there are five")
+  taper = Taper { rear_diameter: mm(640 + growth / 4), lie }
+  pipe = Upright { kind: :pipe, position: band + step + land + 100, diameter: 200, height }
+  jacket = Jacket(Design {
+    ..barrel(),
+    sections: [
+      Section { length: band, seam, panels },
+      Section { length: step, panels, taper },
+      Section { length: 600, panels },
+    ],
+    uprights: [pipe, Upright { ..pipe, position: pipe.position + 200 + gap }],
+  })
+
+  expect jacket.pieces.size == 3 * panels + 2
+  numbers = read_numbers(jacket)
+  for index, piece in jacket.pieces {
+    marked = piece.lines.filter(line => not line.role.is_seam())
+    for printed in numbers[index] {
+      nearest =
+        marked.min_by(line => distance_to(line, printed.middle)) else panic("a piece has edges")
+      expect marked.any(
+        line => is_one_cut(line, nearest) and distance_to(line, printed.mark) < 0.01
+      )
+    }
+  }
+}
+
+test "on any strip from 8 mm wide, the line nearest to a number is the one that it marks" (
+  widths: [u8; 5],
+  growth: i8,
+  lie: Lie,
+  seam: Bearing,
+  count: PanelCount,
+) {
+  check_strips(widths, growth, lie, seam, each(1, count))
+}
+
+test "so it is where two marks crowd each other in a slanting corner" {
+  check_strips([0; 5], 32, :flat_top, 0.07, 10)
+}
+
+test "numbers are full size where there's room, even where a hole bites into an edge" {
+  jacket = Jacket(sample_with(each(550, 1000)))
+  for template in read_numbers(jacket)[..2] {
+    for printed in template { expect (printed.middle - printed.mark).length() > 10.0 }
+  }
 }
