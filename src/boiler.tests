@@ -71,6 +71,9 @@ pub fn banded(band: Length, dome: Diameter) -> Design {
   }
 }
 
+// What such a boiler is flagged with, if its dome is at least as wide as its band is long.
+pub const cut_flag = "Barrel 2 is cut through by Dome 1"
+
 // A small, hilly boiler with short pipes all over it, so that faults and broken holes are common.
 pub fn hilly(seed: u64) -> Design {
   var rng = random.new(seed)
