@@ -2,12 +2,13 @@
 import system { FakeDisk }
 import extra/term_ui as ui
 import ./boiler { banded, barrel, cut_flag, wide_cone }
-import ./design { Design, Section, Taper }
+import ./design { Design, Section, Taper, Upright }
 import ./jacket
 import ./keyboard {
   design_after, down, escape, flagged_rows, left, new_screen, page_down, pressing, render, right,
   text_after, to_round_to, up,
 }
+import ./measure { Diameter, Position }
 import ./svg
 import ./tables
 
@@ -47,11 +48,53 @@ test "a hole that stops just short of the rings isn't flagged" {
   expect text_after("e", banded(300, 299.99)).contains("Exported")
 }
 
+fn dome(position: Position, diameter: Diameter = 340) -> Upright {
+  Upright { kind: :dome, position, diameter, height: 260 }
+}
+
+fn check_exported_at_once(design: Design) {
+  (screen, text) = pressing("e", design)
+  expect screen.app.jacket.flags().is_empty() and text.contains("Exported patterns/engine.svg")
+}
+
+test "nor are two domes that touch each other, and each reach one end" {
+  check_exported_at_once(Design {
+    ..barrel(length: 600),
+    uprights: [dome(150, 300), dome(450, 300)],
+  })
+}
+
+test "nor is a hole that crosses both seams of a panel" {
+  var design = Design { ..barrel(panels: 12), uprights: [dome(550)] }
+  design.sections[0].seam = 345
+  check_exported_at_once(design)
+  report = Fs.files["patterns/engine.txt"].utf8_lossy()
+  (first_panel, _) = report.cut_text("Barrel 1b: blank")
+  expect first_panel.count("Hole for Dome 1 (cut)") == 2
+  expect first_panel.count("Hole for Dome 1, in the overlap (cut)") == 2
+}
+
+test "nor is one that cuts a corner loose" {
+  sections: List<Section> = [Section { length: 1000 }, Section { length: 700, seam: 20 }]
+  check_exported_at_once(Design { front_diameter: 640, sections, uprights: [dome(1150)] })
+}
+
 // A fault stops an export.
 
 test "nothing is exported while there's a fault" {
   expect text_after("\t\t0\rey").contains("Not exported: Dome 1 runs past the end of the boiler.")
   expect Fs.files.is_empty()
+}
+
+test "a new pipe that finds no room goes in the middle, and nothing is exported" {
+  start = barrel(length: 400)
+  expect pressing("d", start).0.app.jacket.flags().is_empty()
+  (screen, text) = pressing("dpe", start)
+  expect screen.app.design().uprights == [
+    Upright { kind: :dome, position: 200, diameter: 320, height: 256 },
+    Upright { kind: :pipe, position: 200, diameter: 96, height: 160 },
+  ]
+  expect text.contains("Not exported: Pipe 2 runs into Dome 1.") and Fs.files.is_empty()
 }
 
 test "nothing is exported while a panel has no room for its overlap" {
@@ -122,6 +165,12 @@ test "a section that's cut through is exported only after y, and its tables say 
 
   expect text_after("ey", design).contains("Exported")
   expect Fs.files["patterns/engine.txt"].utf8_lossy().count("! {cut_flag}\n") == 2
+}
+
+test "its template doesn't say so" {
+  expect text_after("ey", Design { ..banded(200, 340), uprights: [dome(600)] }).contains("Exported")
+  expect Fs.files["patterns/engine.txt"].contains("! {cut_flag}")
+  expect Fs.files["patterns/engine.svg"].contains(">Barrel 2: 2035.62 x 200.00 mm<")
 }
 
 test "a section that's cut through is listed once, and shows with each of its panels" {

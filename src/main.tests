@@ -3,6 +3,7 @@ import sockets { FakeSignals }
 import system { FakeDisk, FakeEnv, FakeLog, FakeStdin, FakeStdout }
 import unix { FakeTerminal }
 import extra/tui
+import ./boiler { barrel }
 import ./measure
 
 with Env = FakeEnv { vars: Map(), arguments: ["engine.json"] },
@@ -179,6 +180,23 @@ test "an export goes to the patterns folder, without the design's .json" {
   Stdin.after(2s, "eq")
   expect main() == 0
   expect Fs.files.keys().sorted() == ["engine.json", "patterns/engine.svg", "patterns/engine.txt"]
+}
+
+test "engine shares an export with engine.json, and replaces it, added notes and all" {
+  run_as_written()
+  Fs.files["engine.json"] = json.encode(barrel(length: 1000)).into_bytes()
+  Fs.files["engine"] = json.encode(barrel(length: 900)).into_bytes()
+  Stdin.after(1s, "eq")
+  expect main() == 0
+  Fs.files["patterns/engine.txt"].extend("Lagging is 25 thick.\n")
+
+  Env.arguments = ["engine"]
+  Stdin.after(1s, "eq")
+  expect main() == 0
+  expect Fs.files.keys().filter(name => name.starts_with("patterns/")).sorted()
+    == ["patterns/engine.svg", "patterns/engine.txt"]
+  report = Fs.files["patterns/engine.txt"]
+  expect report.contains("blank 2035.62 across x 900.00 down") and not report.contains("Lagging")
 }
 
 type FileEvent = save(Bool) | overwrite(Bool) | remove | fail_change(u8)

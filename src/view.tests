@@ -48,6 +48,17 @@ test "the arrows move a measurement by the step, and the pattern follows" {
   expect design_after("{up}sss{left}").sheet.width == 1150
 }
 
+test "a seam that's typed goes round and round" {
+  (typed, shown) = each(("-90", "left 270°"), ("450", "right 90°"), ("360", "top 0°"))
+  expect text_after("{down}{down}{typed}\r").contains(shown)
+}
+
+test "an arrow that's refused says why, and leaves nothing to undo" {
+  keys = "{up.repeat(4)}0.05\r{left}"
+  expect text_after(keys).contains("Tolerance must be from 0.05 to 50.")
+  expect design_after(keys).tolerance == 0.05 and design_after("{keys}u").tolerance == 1
+}
+
 test "Panels is below Seam, and refuses all but a whole number from 1 to 12" {
   rows = text_after(each("", "\t")).lines()
   seam = rows.find_where(row => row.contains("Seam")) else panic("there's no seam")
@@ -184,6 +195,12 @@ test "f gives the fewest panels that fit, even if that's fewer, and one u undoes
   expect text_after("ff", start).contains("Barrel 1 already has 2 panels")
 }
 
+test "a second f leaves nothing more to undo" {
+  (screen, text) = pressing("ffu", barrel(850))
+  expect screen.app.design() == barrel(850)
+  expect text.contains("Barrel 1 is too large for the sheet: it needs 2695.35 x 1000.00.")
+}
+
 test "f turns the blanks across the sheet, if that's what it takes" {
   screen = pressing("f", barrel(1550, 1400)).0
   expect screen.app.jacket.pieces.size == 4
@@ -239,6 +256,13 @@ test "z shows the marks, and its keys move the view and not the design" {
   expect text_after(corner).contains("25") and not text_after(corner).contains("61")
   expect text_after("{corner}---") == text_after("z")
   expect design_after("{corner}xb") == Design.sample()
+}
+
+test "= zooms as + does, and zooming stops after six presses" {
+  expect text_after("z=") == text_after("z+") and text_after("z+") != text_after("z")
+  closest = "z{"+".repeat(9)}"
+  expect text_after("{closest}{"-".repeat(5)}") == text_after("z+")
+  expect text_after("{closest}{"-".repeat(6)}") == text_after("z")
 }
 
 test "the help tells of f, and of panels" {
