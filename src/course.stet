@@ -10,15 +10,15 @@ pub type Course {
   pub readonly shell: Shell,
   pub readonly panels: List<Panel>,
 }
-  claim every at, sheet in @panels { sheet.id == PieceId { part: @part, panel: at } }
+  claim every at, panel in @panels { panel.id == PieceId { part: @part, panel: at } }
   // Each ends where the next begins, and its overlap lies on that one alone.
-  claim every at, sheet in @panels {
+  claim every at, panel in @panels {
     next = @panels[(at + 1) % @panels.size].wrap
-    sheet.wrap.seam_line() == next.seam and sheet.wrap.lap < next.span
+    panel.wrap.seam_line() == next.seam and panel.wrap.lap < next.span
   }
   // The panels leave no gap, and only their overlaps lie over one another.
   claim every angle: Angle {
-    any sheet in @panels { sheet.wrap.spans(angle) }
+    any panel in @panels { panel.wrap.spans(angle) }
   }
   claim every angle: Angle, one: Size, other: Size {
     if one < other < @panels.size {
@@ -33,8 +33,8 @@ pub fn courses_of(design: Design, nudges: Map<Part, Int> = Map()) -> List<Course
     made.part == :section(index)
       and made.panels.size == design.sections[index].panels
       and made.panels[0].wrap.seam == wrap.from_bearing(design.sections[index].seam)
-      and every sheet in made.panels {
-        (sheet.wrap.span - wrap.full_turn / made.panels.size).abs() <= 1
+      and every panel in made.panels {
+        (panel.wrap.span - wrap.full_turn / made.panels.size).abs() <= 1
       }
   }
 
@@ -73,12 +73,12 @@ pub fn Course.layers_at(self, angle: Angle) -> List<(Size, Place)> {
   }
 
   var layers = List<(Size, Place)>()
-  for at, sheet in @panels {
-    for place in sheet.wrap.layers_at(angle) { layers.push((at, place)) }
+  for at, panel in @panels {
+    for place in panel.wrap.layers_at(angle) { layers.push((at, place)) }
   }
 
-  prove every at, sheet in @panels {
-    if sheet.wrap.spans(angle) { layers.has((at, sheet.wrap.place_of(angle))) }
+  prove every at, panel in @panels {
+    if panel.wrap.spans(angle) { layers.has((at, panel.wrap.place_of(angle))) }
   }
 
   layers

@@ -35,9 +35,9 @@ fn side(x: F64, z: F64) -> Vec2<F64> { vec2(x, -z) }
 
 fn section_figure(section: Course, pen: Pen) -> Figure {
   (top, bottom) = (line_along(section, 0.0), line_along(section, pi))
-  seams = section.panels.map(sheet => Stroke {
-    points: line_along(section, wrap.to_radians(sheet.wrap.seam)),
-    pen: Pen { style: seam_style, is_dashed: 0 < sheet.wrap.seam < wrap.full_turn / 2 },
+  seams = section.panels.map(panel => Stroke {
+    points: line_along(section, wrap.to_radians(panel.wrap.seam)),
+    pen: Pen { style: seam_style, is_dashed: 0 < panel.wrap.seam < wrap.full_turn / 2 },
   })
 
   Figure {

@@ -136,8 +136,8 @@ fn Draft.add_seams(edit self, design: Design, section: Course) {
     if has_joint(old @joints, one, other) { has_joint(@joints, one, other) }
   }
 
-  seams = section.panels.map(sheet => @seam_of(sheet.id))
-  for at, sheet in section.panels {
+  seams = section.panels.map(panel => @seam_of(panel.id))
+  for at, panel in section.panels {
     invariant every done in 0..at {
       has_joint(
         @joints,
@@ -147,14 +147,14 @@ fn Draft.add_seams(edit self, design: Design, section: Course) {
     }
 
     next = seams[(at + 1) % seams.size]
-    var name = design.piece_name(sheet.id)
-    if next.piece != sheet.id { name.add(" to {design.piece_name(next.piece)}") }
+    var name = design.piece_name(panel.id)
+    if next.piece != panel.id { name.add(" to {design.piece_name(next.piece)}") }
     @add(joint.refine(design.tolerance, count => {
-      seams[at].lay_out(next, sheet.overlap(count), name, 0)
+      seams[at].lay_out(next, panel.overlap(count), name, 0)
     }))
 
-    if sheet.is_overlap_too_long {
-      @faults.push(Flag.on(sheet.id, Flaw.overlap_too_long.message))
+    if panel.is_overlap_too_long {
+      @faults.push(Flag.on(panel.id, Flaw.overlap_too_long.message))
     }
   }
 }

@@ -62,7 +62,7 @@ fn holes(jacket: Jacket, piece: Size) -> List<Text> {
   })
 }
 
-test "a hole in the middle of a sheet is one closed curve, with the marks of the dome's foot" {
+test "a hole in the middle of a panel is one closed curve, with the marks of the dome's foot" {
   jacket = Jacket(Design.sample())
   expect holes(jacket, 0) == ["Hole for Dome 1: 61 at (1005.31, 720.00) to 61 at (1005.31, 720.00)"]
   expect numbers(titled(jacket.pieces[0], "Hole for Dome 1"))

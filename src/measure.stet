@@ -33,7 +33,7 @@ pub type Bearing = Degrees where 0 <= it < 360
 
 pub const max_panels = 12
 
-// How many sheets go round a section.
+// How many panels go round a section.
 pub type PanelCount = Int where 1 <= it <= max_panels
 
 pub fn to_float(length: Mm) -> F64 { F64(length.units) / 100.0 }

@@ -98,7 +98,7 @@ pub fn marks_of(piece: Piece, tolerance: Tolerance) -> List<Mark> {
 
 // A number's usual place is on the metal that's kept, so that it's still there after cutting. It
 // shrinks to stay nearer to its own line than to any that this one doesn't run into.
-fn usual_marks(line: Line, which: Size, sheet: Metal, is_apart: [Bool]) -> List<Mark> {
+fn usual_marks(line: Line, which: Size, metal: Metal, is_apart: [Bool]) -> List<Mark> {
   spacing = line.marked_length() / F64(line.measured_points().size - 1)
   full_size = min(spacing / spacing_per_size, largest_number)
   last = line.points.size - 1
@@ -109,7 +109,7 @@ fn usual_marks(line: Line, which: Size, sheet: Metal, is_apart: [Bool]) -> List<
     if is_closed and index == last { break }
 
     at = point.vector()
-    room = sheet.steps_near(at, full_size * room_per_size)
+    room = metal.steps_near(at, full_size * room_per_size)
         .filter_map(step => if is_apart[step.line] { step.distance(at) } else { none })
         .min()
       else F64.infinity()
@@ -163,7 +163,7 @@ fn distance_to_path(at: Vec2<F64>, path: [Vec2<F64>]) -> F64 {
 
 type Template {
   blank: Vec2<F64>,  // Before it's rounded up, so that Round to moves no number.
-  sheet: Metal,
+  metal: Metal,
   is_apart: List<List<Bool>>,  // For each two lines.
   marks: List<Mark>,           // Each with its usual spot.
   reaches: Index,              // Where each one's number could be.
@@ -171,13 +171,13 @@ type Template {
 }
 
 fn Template.new(piece: Piece, tolerance: Tolerance) -> Template {
-  sheet = Metal(piece)
+  metal = Metal(piece)
   is_apart = piece.lines.map(line => piece.lines.map(other => are_apart(line, other, tolerance)))
   var marks = List<Mark>(), blank = Vec2.zero<F64>()
   for which, line in piece.lines {
     for point in line.points { blank = blank.max(point.vector()) }
     if not line.role.is_seam() {
-      marks.append(usual_marks(line, which, sheet, is_apart[which]))
+      marks.append(usual_marks(line, which, metal, is_apart[which]))
     }
   }
 
@@ -185,7 +185,7 @@ fn Template.new(piece: Piece, tolerance: Tolerance) -> Template {
     blank,
     reaches: Index(marks.map(mark => bounds.square(mark.at, mark.reach()))),
     spots: marks.map(mark => some(mark.spot)),
-    sheet,
+    metal,
     is_apart,
     marks,
   }
@@ -212,7 +212,7 @@ type Site {
 fn Template.site(self, at: Size) -> Site {
   mark = @marks[at]
   near = @reaches.find(bounds.square(mark.at, mark.reach() * 2.0))
-  patch = @sheet.patch(mark.at, mark.reach())
+  patch = @metal.patch(mark.at, mark.reach())
   Site {
     mark,
     blank: @blank,

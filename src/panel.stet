@@ -1,4 +1,4 @@
-// A sheet that wraps a section, or a share of one: the shell from seam to seam, and the overlap.
+// The metal round a section, or a share of one: the shell from seam to seam, and the overlap.
 import math { tau }
 import vectors { Vec2, vec2 }
 import ./design { PieceId }
@@ -68,7 +68,7 @@ fn lap_angle(surface: Shell, share: Wrap, overlap: Overlap, room: Span) -> Angle
   if lap > 0 and fan.abs() >= tau { none } else { lap }
 }
 
-// `round` is in radians from the edge where the sheet starts.
+// `round` is in radians from the edge where the panel starts.
 pub fn Panel.unroll(self, x: F64, round: F64) -> Vec2<F64> {
   @shell.unroll(x, wrap.to_radians(@wrap.seam) + round).rotate(@rotation) + @stagger
 }

@@ -10,23 +10,23 @@ import ./wrap { Angle, Place, Wrap, full_turn }
 // A ring's mark, as it lies on one of the edges that meet there.
 data Stop { place: Place, index: Size }
 
-// Lists a ring's marks in the order that they come along a sheet's edge.
-fn stops_along(sheet: Wrap, angles: [Angle]) -> List<Stop> {
-  // Each mark from seam to seam is on the edge, and comes to its own angle when the sheet is
+// Lists a ring's marks in the order that they come along a panel's edge.
+fn stops_along(share: Wrap, angles: [Angle]) -> List<Stop> {
+  // Each mark from seam to seam is on the edge, and comes to its own angle when the panel is
   // rolled. So the marks of two edges line up, wherever their seams are.
   claim every index, angle in angles {
-    if sheet.spans(angle) or angle == sheet.seam_line() { result.any(stop => stop.index == index) }
+    if share.spans(angle) or angle == share.seam_line() { result.any(stop => stop.index == index) }
   }
 
   claim every stop in result {
-    stop.index < angles.size and (sheet.seam + stop.place) % full_turn == angles[stop.index]
+    stop.index < angles.size and (share.seam + stop.place) % full_turn == angles[stop.index]
   }
 
   var stops = List<Stop>()
   for index, angle in angles {
-    place = sheet.place_of(angle)
-    if place < sheet.span { stops.push(Stop { place, index }) }
-    if angle == sheet.seam_line() { stops.push(Stop { place: sheet.span, index }) }
+    place = share.place_of(angle)
+    if place < share.span { stops.push(Stop { place, index }) }
+    if angle == share.seam_line() { stops.push(Stop { place: share.span, index }) }
   }
 
   stops.sorted_by(stop => stop.place)

@@ -162,7 +162,7 @@ fn check_spacing(rounds: [(Label, F64)]) {
   }
 }
 
-// Each point of a foot has to be in a hole wherever the sheet passes under it, and nowhere else.
+// Each point of a foot has to be in a hole wherever the panel passes under it, and nowhere else.
 fn check_holes(design: Design, ruled: Ruled, piece: Piece, feet: [(Label, Vec3<F64>)]) {
   (own, lapped) = (
     piece.lines.filter(line => line.role is :hole(_)),
@@ -172,7 +172,7 @@ fn check_holes(design: Design, ruled: Ruled, piece: Piece, feet: [(Label, Vec3<F
   check_cuts(design, ruled, lapped, feet, ruled.span, ruled.far_edge)
 }
 
-// Checks the metal that's from `start` to `end` round the sheet.
+// Checks the metal that's from `start` to `end` round the panel.
 fn check_cuts(
   design: Design,
   ruled: Ruled,

@@ -1,7 +1,7 @@
 // A saddle is where an upright's foot meets the hole that's cut for it.
 //
 // There's a mark wherever the foot crosses a ring, a seam or the edge of an overlap. So each span
-// from one mark to the next is wholly on a sheet or wholly off it, and no curve has to be clipped.
+// from one mark to the next is wholly on a panel or wholly off it, and no curve has to be clipped.
 part proofs/saddle
 
 import math { tau }
@@ -115,10 +115,10 @@ fn Stretch.line(self, upright: Tube) -> Line {
     point.label is :between or any stop in @stops { point.label == stop.1 }
   }
 
-  sheet = upright.courses[@layer.course].panels[@layer.panel]
+  panel = upright.courses[@layer.course].panels[@layer.panel]
   points = pattern.follow(@stops, round => {
     foot = upright.foot(round)
-    sheet.unroll(foot.x, foot.angle + wrap.to_radians(@layer.shift))
+    panel.unroll(foot.x, foot.angle + wrap.to_radians(@layer.shift))
   })
 
   (suffix, role) = if @layer.is_overlap {
@@ -127,7 +127,7 @@ fn Stretch.line(self, upright: Tube) -> Line {
     ("", Role.hole(upright.index))
   }
 
-  Line { piece: sheet.id, title: "Hole for {upright.name}{suffix}", role, points }
+  Line { piece: panel.id, title: "Hole for {upright.name}{suffix}", role, points }
 }
 
 pub fn lay_out(upright: Tube, divisions: Size, first_mark: Int) -> Layout {

@@ -67,7 +67,7 @@ fn Shell.slant(self, angle: F64) -> F64 {
   (squares + 2.0 * @growth * @rise * angle.cos()).sqrt()
 }
 
-// Where a point lies on the flat sheet. The sheet is seen from outside, with its x running round
+// Where a point lies on the pattern. The pattern is seen from outside, with its x running round
 // the boiler and its y running down the page toward the rear. The angle may pass a whole turn, as
 // it does in the overlap.
 pub fn Shell.unroll(self, x: F64, angle: F64) -> Vec2<F64> {
@@ -80,7 +80,7 @@ pub fn Shell.unroll(self, x: F64, angle: F64) -> Vec2<F64> {
 }
 
 // How far round from `start` the smaller end first comes to `width` from the line at `start`, on
-// the flat sheet and square to that line. It's a turn or more if it doesn't get there in less.
+// the pattern and square to that line. It's a turn or more if it doesn't get there in less.
 pub fn Shell.angle_to_reach(self, start: F64, width: F64) -> F64 {
   radius = min(@radius, @radius_at(@rear))
   if @growth == 0.0 { return width / radius }
@@ -99,7 +99,7 @@ pub fn Shell.angle_to_reach(self, start: F64, width: F64) -> F64 {
   round
 }
 
-// How far a cone's point at `angle` and `radius` is from the line at `start`, on the flat sheet,
+// How far a cone's point at `angle` and `radius` is from the line at `start`, on the pattern,
 // and the rate at which that grows with the angle.
 fn Shell.width_between(self, start: F64, angle: F64, radius: F64) -> (F64, F64) {
   fan = (@fan(angle) - @fan(start)).abs()
@@ -114,7 +114,7 @@ fn Shell.level_side(self) -> F64 {
   if @growth * @rise > 0.0 { pi } else { 0.0 }
 }
 
-// The direction on the flat sheet of the line at `angle`. It's measured from the line along the
+// The direction on the pattern of the line at `angle`. It's measured from the line along the
 // top, or from an oblique cone's level side.
 pub fn Shell.fan(self, angle: F64) -> F64 {
   if @rise == 0.0 { return angle * @fan_rate(0.0) }

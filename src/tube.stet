@@ -90,10 +90,10 @@ fn Tube.is_buried_in(self, shell: Shell) -> Bool {
 pub fn Tube.panels_in_hole(self) -> List<PieceId> {
   @courses
     .filter(under => under.panels.size > 1)
-    .flat_map(under => under.panels.filter_map(sheet => {
+    .flat_map(under => under.panels.filter_map(panel => {
       is_in_hole =
-        @covers(under.shell, sheet.wrap.seam) and @covers(under.shell, sheet.wrap.seam_line())
-      if is_in_hole { sheet.id } else { none }
+        @covers(under.shell, panel.wrap.seam) and @covers(under.shell, panel.wrap.seam_line())
+      if is_in_hole { panel.id } else { none }
     }))
 }
 
@@ -120,7 +120,7 @@ pub fn Tube.foot(self, round: F64) -> Foot {
   Foot { x: plan.x, angle, z: shell.axis_at(plan.x) + shell.radius_at(plan.x) * angle.cos() }
 }
 
-// Where a point of the foot lies on the upright's own sheet, whose top edge is straight.
+// Where a point of the foot lies on the upright's own pattern, whose top edge is straight.
 pub fn Tube.unroll_foot(self, round: F64) -> Vec2<F64> {
   vec2(@radius * round, @top - @foot(round).z)
 }
@@ -189,8 +189,8 @@ pub fn Tube.ring_crossings(self) -> List<F64> {
 pub fn Tube.seam_crossings(self) -> List<F64> {
   var crossings = List<F64>()
   for under in @courses {
-    for sheet in under.panels {
-      for edge in [sheet.wrap.seam_line(), sheet.wrap.seam_line() + sheet.wrap.lap] {
+    for panel in under.panels {
+      for edge in [panel.wrap.seam_line(), panel.wrap.seam_line() + panel.wrap.lap] {
         angle = wrap.to_radians(edge)
         if angle.cos() <= 0.0 { continue }  // It runs underneath the boiler.
         (front, rear) = line_in_plan(under.shell, angle.sin())
