@@ -172,21 +172,21 @@ pub spec fn Design.is_cut_through(self, section: Int, upright: Int) -> Bool {
 }
 
 pub spec fn Design.is_uncut(self) -> Bool {
-  every cut: Cut { not @is_cut_through(cut.section, cut.upright) }
+  every cut: CutSection { not @is_cut_through(cut.section, cut.upright) }
 }
 
 // A section, and an upright whose hole cuts right through it.
-pub data Cut { section: Size, upright: Size }
+pub data CutSection { section: Size, upright: Size }
 
-pub fn Design.cuts(self) -> List<Cut> {
-  claim every cut: Cut { result.has(cut) == @is_cut_through(cut.section, cut.upright) }
+pub fn Design.cut_sections(self) -> List<CutSection> {
+  claim every cut: CutSection { result.has(cut) == @is_cut_through(cut.section, cut.upright) }
 
-  var cuts = List<Cut>(), front: Mm = 0
+  var cuts = List<CutSection>(), front: Mm = 0
   for section in 0..@sections.size {
     rear = front + @sections[section].length
     for upright, hole in @uprights {
       if max(hole.position - front, rear - hole.position) * 2 <= hole.diameter {
-        cuts.push(Cut { section, upright })
+        cuts.push(CutSection { section, upright })
       }
     }
 

@@ -29,18 +29,18 @@ table pen_for(role: Role) -> Pen {
 data Stroke { points: List<Vec2<F64>>, pen: Pen }
 
 // One part in side view.
-data Figure { part: Part, strokes: List<Stroke>, middle: Vec2<F64>, width: F64 }
+data Sketch { part: Part, strokes: List<Stroke>, middle: Vec2<F64>, width: F64 }
 
 fn side(x: F64, z: F64) -> Vec2<F64> { vec2(x, -z) }
 
-fn section_figure(section: Course, pen: Pen) -> Figure {
+fn section_sketch(section: Course, pen: Pen) -> Sketch {
   (top, bottom) = (line_along(section, 0.0), line_along(section, pi))
   seams = section.panels.map(panel => Stroke {
     points: line_along(section, wrap.to_radians(panel.wrap.seam)),
     pen: Pen { style: seam_style, is_dashed: 0 < panel.wrap.seam < wrap.full_turn / 2 },
   })
 
-  Figure {
+  Sketch {
     part: section.part,
     strokes: [Stroke { points: [top[0], top[1], bottom[1], bottom[0], top[0]], pen }] + seams,
     middle: top[0].mix(bottom[1], 0.5),
@@ -53,8 +53,8 @@ fn line_along(section: Course, angle: F64) -> List<Vec2<F64>> {
   [shell.front, shell.rear].map(x => side(x, shell.axis_at(x) + shell.radius_at(x) * angle.cos()))
 }
 
-fn upright_figure(design: Design, index: Size, courses: [Course], pen: Pen) -> Figure {
-  standing = Tube(design, index, courses) catch _ { return flawed_figure(design, index, courses) }
+fn upright_sketch(design: Design, index: Size, courses: [Course], pen: Pen) -> Sketch {
+  standing = Tube(design, index, courses) catch _ { return flawed_sketch(design, index, courses) }
   bearing = design.uprights[index].seam
   to_front = -wrap.to_radians(wrap.from_bearing(bearing))
   foot = List.filled_by(foot_steps + 1, step => {
@@ -63,7 +63,7 @@ fn upright_figure(design: Design, index: Size, courses: [Course], pen: Pen) -> F
   })
 
   (front, rear, seam) = (foot[0], foot[foot_steps / 2], standing.foot(0.0))
-  Figure {
+  Sketch {
     part: standing.part(),
     strokes: [
       Stroke {
@@ -82,29 +82,29 @@ fn upright_figure(design: Design, index: Size, courses: [Course], pen: Pen) -> F
 }
 
 // An upright that can't stand has no foot, so it's a box at the height of the nearest top line.
-fn flawed_figure(design: Design, index: Size, courses: [Course]) -> Figure {
+fn flawed_sketch(design: Design, index: Size, courses: [Course]) -> Sketch {
   upright = design.uprights[index]
   (x, radius) = (to_float(upright.position), to_float(upright.diameter) / 2.0)
   shell = courses[course.index_at(courses, x)].shell
   base = shell.top_at(min(x, shell.rear))
   (a, b) = (side(x - radius, base), side(x + radius, base + to_float(upright.height)))
   box = Stroke { points: [a, vec2(a.x, b.y), b, vec2(b.x, a.y), a], pen: flawed_pen }
-  Figure { part: :upright(index), strokes: [box], middle: a.mix(b, 0.5), width: b.x - a.x }
+  Sketch { part: :upright(index), strokes: [box], middle: a.mix(b, 0.5), width: b.x - a.x }
 }
 
 pub fn side_view(edit frame: Frame, design: Design, selected: Part) {
   courses = course.courses_of(design)
 
   // The selected part comes last, so that its lines are on top.
-  figures = design.parts().sorted_by(part => part == selected).map(part => {
+  sketchs = design.parts().sorted_by(part => part == selected).map(part => {
     pen = if part == selected { selected_pen } else { plain_pen }
     match part {
-      :section(index) => section_figure(courses[index], pen)
-      :upright(index) => upright_figure(design, index, courses, pen)
+      :section(index) => section_sketch(courses[index], pen)
+      :upright(index) => upright_sketch(design, index, courses, pen)
     }
   })
 
-  strokes = figures.flat_map(figure => figure.strokes)
+  strokes = sketchs.flat_map(sketch => sketch.strokes)
   var low = Vec2.zero<F64>(), high = Vec2.zero<F64>()
   for point in strokes.flat_map(stroke => stroke.points) {
     (low, high) = (low.min(point), high.max(point))
@@ -113,10 +113,10 @@ pub fn side_view(edit frame: Frame, design: Design, selected: Part) {
   var picture =
     Plot(frame.columns, frame.rows, Window { center: low.mix(high, 0.5), size: high - low })
   for stroke in strokes { picture.line(stroke.points, stroke.pen) }
-  for figure in reverse figures {
-    style = if figure.part == selected { selected_pen.style } else { Style { dim: true } }
-    name = design.name_of(figure.part)
-    if picture.has_room(name, figure.width) { picture.label(figure.middle, name, style) }
+  for sketch in reverse sketchs {
+    style = if sketch.part == selected { selected_pen.style } else { Style { dim: true } }
+    name = design.name_of(sketch.part)
+    if picture.has_room(name, sketch.width) { picture.label(sketch.middle, name, style) }
   }
 
   picture.paint(edit frame)

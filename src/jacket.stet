@@ -2,12 +2,12 @@
 part proofs/jacket
 
 import ./course { Course }
-import ./design { Cut, Design, Part, PieceId }
+import ./design { CutSection, Design, Part, PieceId }
 import ./joint { Joint, Layout, Seam }
-import ./marking
 import ./measure { Tolerance, brief, to_mm }
 import ./pattern { Edge, Line, Piece }
 import ./ring
+import ./rounding_search
 import ./saddle
 import ./tube { Flaw, Tube }
 
@@ -34,10 +34,10 @@ pub type Jacket {
   pub readonly pieces: List<Piece>,
   pub readonly joints: List<Joint>,
   pub readonly faults: List<Flag>,  // What would spoil the jacket, on a sheet of any size.
-  cuts: List<Cut>,
+  cut_sections: List<CutSection>,
 }
-  claim every cut: Cut {
-    @cuts.has(cut) == @design.is_cut_through(cut.section, cut.upright)
+  claim every cut: CutSection {
+    @cut_sections.has(cut) == @design.is_cut_through(cut.section, cut.upright)
   }
   claim every piece in @pieces { piece.round_to == @design.round_to }
   // Edges that differ by more than the tolerance are always reported.
@@ -267,7 +267,7 @@ fn unroll(take design: Design, nudges: Map<Part, Int>) -> Jacket {
 
   unsettled =
     draft.lines.map((id, lines) => Piece(id, design.piece_name(id), lines, design.round_to))
-  pieces = marking.settle(unsettled, draft.joints, design)
+  pieces = rounding_search.settle(unsettled, draft.joints, design)
 
   // The joints are measured again, so that what's checked is what's exported.
   lengths = pattern.edge_lengths(pieces)
@@ -285,7 +285,7 @@ fn unroll(take design: Design, nudges: Map<Part, Int>) -> Jacket {
     }
   }
 
-  Jacket { cuts: design.cuts(), design, pieces, joints, faults }
+  Jacket { cut_sections: design.cut_sections(), design, pieces, joints, faults }
 }
 
 fn disagreements(joints: [Joint], tolerance: Tolerance) -> List<Flag> {
@@ -341,7 +341,7 @@ pub fn Jacket.flags(self) -> List<Flag> {
     }
   }
 
-  claim every cut: Cut {
+  claim every cut: CutSection {
     if @design.is_cut_through(cut.section, cut.upright) {
       any flag in result {
         flag.part == :section(cut.section) and flag.panel is none and flag.kind is :cut_through
@@ -360,7 +360,7 @@ pub fn Jacket.flags(self) -> List<Flag> {
     Flag.on(piece.id, "is too large for the sheet: it needs {piece.blank_size()}", :too_large)
   })
 
-  cut_through = @cuts.map(cut => Flag {
+  cut_through = @cut_sections.map(cut => Flag {
     part: :section(cut.section),
     message: "is cut through by {@design.name_of(:upright(cut.upright))}",
     kind: :cut_through,

@@ -14,7 +14,7 @@ pub type Panel {
   pub readonly wrap: Wrap,
   // If so, the panel has no overlap, and the jacket reports a fault.
   pub readonly is_overlap_too_long: Bool,
-  // Turns the unrolled shell so that the ends of its front edge are level.
+  // Rotates the unrolled shell so that the ends of its front edge are level.
   rotation: Vec2<F64>,
   stagger: Vec2<F64>,
 }

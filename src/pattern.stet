@@ -2,7 +2,7 @@
 import vectors { Vec2, vec2 }
 import ./design { Part, PieceId, Sheet }
 import ./measure { Mm, Overlap, RoundTo, to_float, to_mm }
-import ./rounding { Figure, Turned, is_multiple }
+import ./rounding { Figure, Flipped, is_multiple }
 
 // A curve is drawn with this many straight steps from one mark to the next.
 const steps_between_marks = 4
@@ -30,9 +30,9 @@ pub fn Point.figures(self) -> [Figure; 2] {
   [Figure { axis: :across, value: @across }, Figure { axis: :down, value: @down }]
 }
 
-fn Point.rounded(self, step: RoundTo, turned: Turned) -> Point {
+fn Point.rounded(self, step: RoundTo, flipped: Flipped) -> Point {
   [across, down] = @figures()
-  Point { across: across.rounded(step, turned), down: down.rounded(step, turned), label: @label }
+  Point { across: across.rounded(step, flipped), down: down.rounded(step, flipped), label: @label }
 }
 
 // A guide is scribed, and the others are cut. The upper and lower edges run from left to right.
@@ -129,8 +129,8 @@ pub fn Line.measured_points(self) -> List<Point> {
   @points.filter(point => point.label is not :between)
 }
 
-pub fn Line.rounded(self, step: RoundTo, turned: Turned) -> Line {
-  points = @measured_points().map(point => point.rounded(step, turned))
+pub fn Line.rounded(self, step: RoundTo, flipped: Flipped) -> Line {
+  points = @measured_points().map(point => point.rounded(step, flipped))
   Line { piece: @piece, title: @title, role: @role, points }
 }
 
@@ -182,14 +182,14 @@ pub type Piece {
   pub readonly lines: List<Line>,
   pub readonly blank: Blank,
   pub readonly round_to: RoundTo,
-  turned: Turned = Map(),  // What its tables don't round to the nearest multiple.
+  flipped: Flipped = Map(),  // What its tables don't round to the nearest multiple.
 }
   claim lies_within(@lines, @blank.across, @blank.down)
   claim @blank.across >= 0 and @blank.down >= 0
   claim is_multiple(@blank.across, @round_to) and is_multiple(@blank.down, @round_to)
 
-// Moves the lines into the smallest blank that holds them as they're turned, and whose sides are
-// multiples of `round_to`.
+// Moves the lines into the smallest blank that holds them, and whose sides are multiples of
+// `round_to`. It doesn't rotate them.
 pub fn Piece.new(id: PieceId, name: Str, lines: [Line], round_to: RoundTo = 0.01) -> Piece {
   points = lines.flat_map(line => line.points)
   left = points.map(point => point.across).min() else panic("a piece has an outline")
@@ -198,7 +198,7 @@ pub fn Piece.new(id: PieceId, name: Str, lines: [Line], round_to: RoundTo = 0.01
   Piece { id, name, blank: blank_for(moved, round_to), lines: moved, round_to }
 }
 
-pub fn Piece.turn(edit self, take figures: Turned) { @turned = figures }
+pub fn Piece.flip(edit self, take figures: Flipped) { @flipped = figures }
 
 // Writes one of the piece's rounded figures.
 pub fn Piece.text(self, figure: Mm) -> Text { rounding.text(figure, @round_to) }
@@ -238,7 +238,7 @@ pub fn Piece.listed_lines(self) -> List<Line> {
     is_near(result[at].points, line.measured_points(), @round_to)
   }
 
-  @lines.map(line => line.rounded(@round_to, @turned))
+  @lines.map(line => line.rounded(@round_to, @flipped))
 }
 
 spec fn is_near(listed: [Point], drawn: [Point], step: RoundTo) -> Bool {
@@ -265,10 +265,10 @@ pub fn listed_lengths(pieces: [Piece]) -> Map<Edge, F64> {
   lengths
 }
 
-// This piece's share of each edge, if these figures were turned.
-pub fn Piece.lengths_with(self, turned: Turned) -> Map<Edge, F64> {
+// This piece's share of each edge, if these figures were flipped.
+pub fn Piece.lengths_with(self, flipped: Flipped) -> Map<Edge, F64> {
   var lengths = Map<Edge, F64>()
-  add_lengths(edit lengths, @id, @lines.map(line => line.rounded(@round_to, turned)))
+  add_lengths(edit lengths, @id, @lines.map(line => line.rounded(@round_to, flipped)))
   lengths
 }
 
@@ -289,17 +289,17 @@ pub fn Piece.overlap_corners(self) -> [Point; 4]? {
   [outline[far], outline[far + 1], seam[0], seam[1]]
 }
 
-// What the overlap would lack of `width` in the tables, if these figures were turned. It's measured
-// square to the seam line, and both ends are added up.
-pub fn Piece.shortfall(self, width: Overlap, turned: Turned) -> F64 {
+// What the overlap would lack of `width` in the tables, if these figures were flipped. It's
+// measured square to the seam line, and both ends are added up.
+pub fn Piece.shortfall(self, width: Overlap, flipped: Flipped) -> F64 {
   corners = @overlap_corners() else return 0.0
   [first, second, start, end] =
-    corners.map(corner => corner.rounded(@round_to, turned).vector()) else panic("there are four")
+    corners.map(corner => corner.rounded(@round_to, flipped).vector()) else panic("there are four")
   along = (end - start).normalize_or_zero()
   [first, second].sum(far => max(to_float(width) - (far - start).cross(along) - drawing_error, 0.0))
 }
 
-pub fn Piece.is_narrow(self, width: Overlap) -> Bool { @shortfall(width, @turned) > 0.0 }
+pub fn Piece.is_narrow(self, width: Overlap) -> Bool { @shortfall(width, @flipped) > 0.0 }
 
 // A blank may lie along the sheet or across it.
 pub fn Piece.fits(self, sheet: Sheet) -> Bool {

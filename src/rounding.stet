@@ -22,39 +22,39 @@ pub type Axis = across | down
 // An Across or a Down, before it's rounded.
 pub data Figure { axis: Axis, value: Mm }
 
-// The figures that go to the multiple on their other side, and not to the nearest. Between any two
+// A flipped figure goes to the multiple on its other side, and not to the nearest. Between any two
 // multiples there's at most one, which is kept under the higher of them.
-pub type Turned = Map<(Axis, Mm), Mm>
+pub type Flipped = Map<(Axis, Mm), Mm>
 
-// A figure that's nearer to the other side than a turned one goes with it, so that no two change
+// A figure that's nearer to the other side than a flipped one goes with it, so that no two change
 // places.
-pub fn Figure.rounded(self, step: RoundTo, turned: Turned) -> Mm {
+pub fn Figure.rounded(self, step: RoundTo, flipped: Flipped) -> Mm {
   claim is_multiple(result, step) and -step < result - @value < step
-  claim if turned.is_empty() { result == nearest(@value, step) }
+  claim if flipped.is_empty() { result == nearest(@value, step) }
 
   (near, above) = (nearest(@value, step), up(@value, step))
-  other = turned.get((@axis, above)) else return near
+  other = flipped.get((@axis, above)) else return near
   if @value == above { return near }
   if near < other <= @value { return above }
   if @value <= other < near { above - step } else { near }
 }
 
-// Turns the figure, or turns it back.
-pub fn Figure.toggled(self, step: RoundTo, take turned: Turned) -> Turned {
+// Flips the figure, or flips it back.
+pub fn Figure.toggled(self, step: RoundTo, take flipped: Flipped) -> Flipped {
   key = (@axis, up(@value, step))
-  if @rounded(step, turned) == nearest(@value, step) {
-    turned[key] = @value
+  if @rounded(step, flipped) == nearest(@value, step) {
+    flipped[key] = @value
   } else {
-    _ = turned.swap_remove(key)
+    _ = flipped.swap_remove(key)
   }
 
-  turned
+  flipped
 }
 
-pub proof fn keeps_order(axis: Axis, less: Mm, more: Mm, step: RoundTo, turned: Turned) {
+pub proof fn keeps_order(axis: Axis, less: Mm, more: Mm, step: RoundTo, flipped: Flipped) {
   require less <= more
-  claim Figure { axis, value: less }.rounded(step, turned)
-    <= Figure { axis, value: more }.rounded(step, turned)
+  claim Figure { axis, value: less }.rounded(step, flipped)
+    <= Figure { axis, value: more }.rounded(step, flipped)
 }
 
 // The length of a step that goes this far across and down, to the nearest multiple.

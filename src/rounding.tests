@@ -18,22 +18,25 @@ test "a figure has as many decimals as its step" {
   expect text(0, 1) == "0" and text(167.5, 0.5) == "167.5"
 }
 
-fn turning(values: [Mm]) -> Turned {
-  var turned = Turned()
-  for value in values { turned = Figure { axis: :across, value }.toggled(1, turned) }
-  turned
+fn flipping(values: [Mm]) -> Flipped {
+  var flipped = Flipped()
+  for value in values {
+    flipped = Figure { axis: :across, value }.toggled(1, flipped)
+  }
+
+  flipped
 }
 
-test "a turned figure takes along those that it would pass, on its own axis" {
-  turned = turning([7.3, 9.7])
+test "a flipped figure takes along those that it would pass, on its own axis" {
+  flipped = flipping([7.3, 9.7])
   values: [Mm; 9] = [7, 7.29, 7.3, 7.49, 8.3, 9.5, 9.7, 9.71, 10]
-  expect values.map(value => Figure { axis: :across, value }.rounded(1, turned))
+  expect values.map(value => Figure { axis: :across, value }.rounded(1, flipped))
     == [7, 7, 8, 8, 8, 9, 9, 10, 10]
-  expect values.all(value => Figure { axis: :down, value }.rounded(1, turned) == nearest(value, 1))
+  expect values.all(value => Figure { axis: :down, value }.rounded(1, flipped) == nearest(value, 1))
 }
 
-test "two figures can't be turned past each other" {
+test "two figures can't be flipped past each other" {
   values: [Mm; 2] = [7.3, 7.7]
-  expect values.map(value => Figure { axis: :across, value }.rounded(1, turning(values))) == [7, 7]
-  expect turning([7.3, 7.3]).is_empty()
+  expect values.map(value => Figure { axis: :across, value }.rounded(1, flipping(values))) == [7, 7]
+  expect flipping([7.3, 7.3]).is_empty()
 }

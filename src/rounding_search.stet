@@ -5,11 +5,11 @@ import ./design { Design }
 import ./joint { Joint }
 import ./measure { Mm, Overlap, to_float }
 import ./pattern { Edge, Line, Piece }
-import ./rounding { Figure, Turned }
+import ./rounding { Figure, Flipped }
 
 // What decides between choices that leave the same amount wrong. In a row of like sections, mending
 // one ring spoils the next, so the search has to head for the true lengths to get anywhere.
-type TieBreak = truest_lengths | fewest_turned
+type TieBreak = truest_lengths | fewest_flipped
 
 // The overlap's shortfall, how far the joints are beyond the tolerance, and the tie-break.
 type Score = (F64, Mm, Int)
@@ -20,7 +20,7 @@ const perfect: Score = (0.0, 0, 0)
 type Search {
   design: Design,
   joints: Map<Edge, Joint>,  // Each is under both its edges.
-  turned: List<Turned>,      // For each piece.
+  flipped: List<Flipped>,    // For each piece.
   lengths: Map<Edge, F64>,   // As the tables give them now.
 }
 
@@ -29,16 +29,16 @@ pub fn settle(take pieces: List<Piece>, joints: [Joint], design: Design) -> List
   claim every piece in result { piece.round_to == design.round_to }
 
   if design.round_to == 0.01 { return pieces }
-  turned = figures_to_turn(pieces, joints, design)
-  for at, edit piece in pieces { piece.turn(turned[at]) }
+  flipped = figures_to_flip(pieces, joints, design)
+  for at, edit piece in pieces { piece.flip(flipped[at]) }
   pieces
 }
 
-fn figures_to_turn(pieces: [Piece], joints: [Joint], design: Design) -> List<Turned> {
+fn figures_to_flip(pieces: [Piece], joints: [Joint], design: Design) -> List<Flipped> {
   var search = Search {
     design,
     joints: Map(),
-    turned: pieces.map(_ => Turned()),
+    flipped: pieces.map(_ => Flipped()),
     lengths: pattern.listed_lengths(pieces),
   }
 
@@ -51,10 +51,10 @@ fn figures_to_turn(pieces: [Piece], joints: [Joint], design: Design) -> List<Tur
   }
 
   // Every change lowers the whole jacket's score, so these end.
-  while search.sweep(pieces, :fewest_turned) {}
+  while search.sweep(pieces, :fewest_flipped) {}
   while not search.all_agree() and search.sweep(pieces, :truest_lengths) {}
-  while search.sweep(pieces, :fewest_turned) {}
-  search.turned
+  while search.sweep(pieces, :fewest_flipped) {}
+  search.flipped
 }
 
 fn Search.all_agree(self) -> Bool {
@@ -66,10 +66,10 @@ fn Search.sweep(edit self, pieces: [Piece], tie_break: TieBreak) -> Bool {
   var has_changed = false
   for at, piece in pieces {
     (joints, others) = @surroundings(piece, at)
-    var best = @score(piece, @turned[at], joints, others, tie_break)
+    var best = @score(piece, @flipped[at], joints, others, tie_break)
     if best == perfect { continue }
     for figure in @figures_to_try(piece, at) {
-      trial = widened(piece, @design.made_overlap(), figure.toggled(piece.round_to, @turned[at]))
+      trial = widened(piece, @design.made_overlap(), figure.toggled(piece.round_to, @flipped[at]))
       score = @score(piece, trial, joints, others, tie_break)
       if score >= best { continue }
       @choose(piece, at, trial)
@@ -80,15 +80,15 @@ fn Search.sweep(edit self, pieces: [Piece], tie_break: TieBreak) -> Bool {
   has_changed
 }
 
-// Those that are turned already, and the piece's corners, which its edges' lengths mostly depend
+// Those that are flipped already, and the piece's corners, which its edges' lengths mostly depend
 // on. A hole may have no corners, so it offers a figure of its own.
 fn Search.figures_to_try(self, piece: Piece, at: Size) -> Set<Figure> {
-  var figures = Set.of(@turned[at].map(((axis, _), value) => Figure { axis, value }))
+  var figures = Set.of(@flipped[at].map(((axis, _), value) => Figure { axis, value }))
   for line in piece.lines {
     match line.role {
       :seam_edge | :far_seam_edge | :guide =>
         figures.extend(line.points.flat_map(point => point.figures()))
-      :hole(upright) => if @best_for_hole(line, upright, @turned[at]) is some(figure) {
+      :hole(upright) => if @best_for_hole(line, upright, @flipped[at]) is some(figure) {
         figures.add(figure)
       }
       else => {}
@@ -100,32 +100,32 @@ fn Search.figures_to_try(self, piece: Piece, at: Size) -> Set<Figure> {
 
 // Of some figures from all along the line, the one that would bring the hole nearest to the length
 // of its foot. There's none if they agree already.
-fn Search.best_for_hole(self, line: Line, upright: Size, turned: Turned) -> Figure? {
+fn Search.best_for_hole(self, line: Line, upright: Size, flipped: Flipped) -> Figure? {
   step = @design.round_to
   meeting = @joints[:hole(upright)].measured(@lengths)
   if meeting.difference() <= @design.tolerance { return none }
   (foot, hole) = meeting.lengths
-  wanted = line.rounded(step, turned).marked_length() + to_float(foot - hole)
+  wanted = line.rounded(step, flipped).marked_length() + to_float(foot - hole)
   points = line.measured_points()
   List
     .filled_by(spans_to_try + 1, at => points[at * (points.size - 1) / spans_to_try])
     .flat_map(point => point.figures())
     .min_by(
       figure => (
-        line.rounded(step, figure.toggled(step, copy turned)).marked_length() - wanted
+        line.rounded(step, figure.toggled(step, copy flipped)).marked_length() - wanted
       ).abs()
     )
 }
 
-fn Search.choose(edit self, piece: Piece, at: Size, take turned: Turned) {
-  for edge, length in piece.lengths_with(@turned[at]) { @lengths[edge] -= length }
-  for edge, length in piece.lengths_with(turned) { @lengths[edge] += length }
-  @turned[at] = turned
+fn Search.choose(edit self, piece: Piece, at: Size, take flipped: Flipped) {
+  for edge, length in piece.lengths_with(@flipped[at]) { @lengths[edge] -= length }
+  for edge, length in piece.lengths_with(flipped) { @lengths[edge] += length }
+  @flipped[at] = flipped
 }
 
 // The piece's joints, and how much of each of their edges is on other pieces.
 fn Search.surroundings(self, piece: Piece, at: Size) -> (List<Joint>, Map<Edge, F64>) {
-  own = piece.lengths_with(@turned[at])
+  own = piece.lengths_with(@flipped[at])
   var joints = List<Joint>(), others = Map<Edge, F64>()
   for edge, _ in own {
     meeting = @joints.get(edge) else continue  // An upright's top meets nothing.
@@ -139,13 +139,13 @@ fn Search.surroundings(self, piece: Piece, at: Size) -> (List<Joint>, Map<Edge, 
 fn Search.score(
   self,
   piece: Piece,
-  turned: Turned,
+  flipped: Flipped,
   joints: [Joint],
   others: Map<Edge, F64>,
   tie_break: TieBreak,
 ) -> Score {
   var lengths = copy others, excess: Mm = 0, drift = 0
-  for edge, length in piece.lengths_with(turned) { lengths.get_or_insert(edge, 0.0) += length }
+  for edge, length in piece.lengths_with(flipped) { lengths.get_or_insert(edge, 0.0) += length }
   for meeting in joints {
     listed = meeting.measured(lengths)
     excess += max(listed.difference() - @design.tolerance, 0)
@@ -155,23 +155,23 @@ fn Search.score(
 
   tie = match tie_break {
     :truest_lengths => drift
-    :fewest_turned => turned.size
+    :fewest_flipped => flipped.size
   }
 
-  (piece.shortfall(@design.made_overlap(), turned), excess, tie)
+  (piece.shortfall(@design.made_overlap(), flipped), excess, tie)
 }
 
-// Turns one figure at a time, for as long as that helps the overlap. Its far edge is tried first,
+// Flips one figure at a time, for as long as that helps the overlap. Its far edge is tried first,
 // since that meets nothing.
-fn widened(piece: Piece, width: Overlap, take turned: Turned) -> Turned {
-  corners = piece.overlap_corners() else return turned
+fn widened(piece: Piece, width: Overlap, take flipped: Flipped) -> Flipped {
+  corners = piece.overlap_corners() else return flipped
   loop {
-    shortfall = piece.shortfall(width, turned)
-    if shortfall == 0.0 { return turned }
+    shortfall = piece.shortfall(width, flipped)
+    if shortfall == 0.0 { return flipped }
     trials = corners
       .flat_map(corner => corner.figures())
-      .map(figure => figure.toggled(piece.round_to, turned))
-    turned =
-      trials.first_where(trial => piece.shortfall(width, trial) < shortfall) else return turned
+      .map(figure => figure.toggled(piece.round_to, flipped))
+    flipped =
+      trials.first_where(trial => piece.shortfall(width, trial) < shortfall) else return flipped
   }
 }
