@@ -2,6 +2,7 @@
 import ./design { Design, Part, PieceId }
 import ./panel { Panel }
 import ./shell { Shell }
+import ./stagger { Stagger }
 import ./wrap { Angle, Place }
 
 pub type Course {
@@ -26,8 +27,7 @@ pub type Course {
     }
   }
 
-// `nudges` has a count for each section whose points are to be rounded another way.
-pub fn courses_of(design: Design, nudges: Map<Part, Int> = Map()) -> List<Course> {
+pub fn courses_of(design: Design, stagger: Stagger = Stagger()) -> List<Course> {
   claim result.size == design.sections.size
   claim every index, made in result {
     made.part == :section(index)
@@ -39,9 +39,7 @@ pub fn courses_of(design: Design, nudges: Map<Part, Int> = Map()) -> List<Course
   }
 
   shells = shell.shells_of(design)
-  List.filled_by(shells.size, index => {
-    Course(design, index, shells[index], nudges.get(:section(index)) else 0)
-  })
+  List.filled_by(shells.size, index => Course(design, index, shells[index], stagger))
 }
 
 // Which of these neighboring courses is at `x`, or nearest to it.
@@ -49,13 +47,13 @@ pub fn index_at(courses: [Course], x: F64) -> Size {
   courses[1..].partition_point(course => course.shell.front <= x)
 }
 
-fn Course.new(design: Design, index: Size, surface: Shell, nudges: Int) -> Course {
+fn Course.new(design: Design, index: Size, surface: Shell, stagger: Stagger) -> Course {
   part: Part = :section(index)
   section = design.sections[index]
   shares = wrap.divide(wrap.from_bearing(section.seam), section.panels)
   panels = List.filled_by(shares.size, at => {
     room = shares[(at + 1) % shares.size].span
-    Panel(PieceId { part, panel: at }, surface, shares[at], design.made_overlap(), room, nudges)
+    Panel(PieceId { part, panel: at }, surface, shares[at], design.made_overlap(), room, stagger)
   })
 
   Course { part, name: design.name_of(part), shell: surface, panels }

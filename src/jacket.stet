@@ -9,10 +9,8 @@ import ./pattern { Edge, Line, Piece }
 import ./ring
 import ./rounding_search
 import ./saddle
+import ./stagger { Stagger, max_retries }
 import ./tube { Flaw, Tube }
-
-// One nudge nearly always mends a ring, and two in three mend a hole that crosses 200 sections.
-const max_nudges = 16
 
 // A fault stops an export. The others are warnings, which the fitter may accept.
 pub type FlagKind = fault | too_large | cut_through
@@ -202,17 +200,16 @@ fn Draft.add_upright(edit self, design: Design, index: Size, courses: [Course]) 
   @add(joint.refine(design.tolerance, count => upright.lay_out_seam(foot_mark, @next_mark, count)))
 }
 
-// Points are rounded to a hundredth, and on an edge that's in many lengths those errors can add up
-// to more than a fine tolerance. More marks wouldn't help, so its sections are rounded another way.
+// Where edges disagree only because their points were rounded, this tries another stagger.
 pub fn Jacket.new(take design: Design) -> Jacket {
   claim result.design == old design
 
-  var nudges = Map<Part, Int>(), jacket = unroll(design, nudges)
-  for _ in 0..max_nudges {
+  var stagger = Stagger(), jacket = unroll(design, stagger)
+  for _ in 0..max_retries {
     parts = jacket.parts_that_disagree()
     if parts.is_empty() { break }
-    for part in parts { nudges.increment(part) }
-    jacket = unroll(design, nudges)
+    for part in parts { stagger.retry(part) }
+    jacket = unroll(design, stagger)
   }
 
   jacket
@@ -229,11 +226,11 @@ fn Jacket.parts_that_disagree(self) -> Set<Part> {
   }))
 }
 
-fn unroll(take design: Design, nudges: Map<Part, Int>) -> Jacket {
+fn unroll(take design: Design, stagger: Stagger) -> Jacket {
   claim result.design == old design
 
   var draft = Draft {}
-  courses = course.courses_of(design, nudges)
+  courses = course.courses_of(design, stagger)
   draft.add_sections(design, courses)
   for index in 0..design.uprights.size {
     invariant if draft.faults.is_empty() {

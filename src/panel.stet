@@ -5,6 +5,7 @@ import ./design { PieceId }
 import ./measure { Overlap, to_float }
 import ./pattern { Point }
 import ./shell { Shell }
+import ./stagger { Stagger }
 import ./wrap { Angle, Span, Wrap }
 import ./joint
 
@@ -16,12 +17,8 @@ pub type Panel {
   pub readonly is_overlap_too_long: Bool,
   // Rotates the unrolled shell so that the ends of its front edge are level.
   rotation: Vec2<F64>,
-  stagger: Vec2<F64>,
+  shift: Vec2<F64>,  // Moves it before its points are rounded, as stagger.stet explains.
 }
-
-// Each nudge moves a pattern this far before its points are rounded, so that they round other ways.
-// It's an uneven share of a hundredth each way, so no two counts of nudges round alike.
-const nudge = vec2(0.00754878, 0.0056984)
 
 // `room` is how far round the next panel goes, which the overlap lies on.
 pub fn Panel.new(
@@ -30,7 +27,7 @@ pub fn Panel.new(
   share: Wrap,
   overlap: Overlap,
   room: Span,
-  nudges: Int,
+  stagger: Stagger,
 ) -> Panel {
   lap = lap_angle(surface, share, overlap, room)
   wrapping = Wrap { ..share, lap: lap else 0 }
@@ -43,16 +40,8 @@ pub fn Panel.new(
     wrap: wrapping,
     is_overlap_too_long: lap is none,
     rotation: vec2(tilt.cos(), -tilt.sin()),
-    stagger: stagger_for(id, surface, share) + nudge * F64(nudges),
+    shift: stagger.shift(id, surface, share.span),
   }
-}
-
-// Points are rounded to a hundredth. A cone's panels would all round the same way, which adds up
-// round a ring, so each is first moved by its own share of a hundredth. A barrel's lie end to end,
-// so their errors cancel already.
-fn stagger_for(id: PieceId, surface: Shell, share: Wrap) -> Vec2<F64> {
-  if surface.growth == 0.0 { return Vec2.zero<F64>() }
-  vec2(0.01, 0.01) * (F64(id.panel * share.span) / F64(wrap.full_turn))
 }
 
 // The overlap carries on round the cone, until its corner at the smaller end is the stated width
@@ -70,7 +59,7 @@ fn lap_angle(surface: Shell, share: Wrap, overlap: Overlap, room: Span) -> Angle
 
 // `round` is in radians from the edge where the panel starts.
 pub fn Panel.unroll(self, x: F64, round: F64) -> Vec2<F64> {
-  @shell.unroll(x, wrap.to_radians(@wrap.seam) + round).rotate(@rotation) + @stagger
+  @shell.unroll(x, wrap.to_radians(@wrap.seam) + round).rotate(@rotation) + @shift
 }
 
 // The outline of the overlap, which is empty if there's none.
