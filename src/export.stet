@@ -2,6 +2,7 @@
 import io
 import ./jacket { Jacket, edges_agree, fits_together, has_full_overlaps }
 import ./pattern
+import ./rounding { rounds_tables }
 import ./svg
 import ./tables
 
@@ -36,7 +37,7 @@ pub fn save(patterns: Jacket, to: Destination, allows_warnings: Bool) {
   }
 
   claim before io.save(_, _) {
-    patterns.design.round_to == 0.01
+    not rounds_tables(patterns.design.round_to)
       or (fits_together(patterns.design, pattern.listed_lengths(patterns.pieces))
         and has_full_overlaps(patterns.design, patterns.pieces))
   }

@@ -7,6 +7,7 @@ import ./joint { Joint, Layout, Seam }
 import ./measure { Tolerance, brief, to_mm }
 import ./pattern { Edge, Line, Piece }
 import ./ring
+import ./rounding { rounds_tables }
 import ./rounding_search
 import ./saddle
 import ./stagger { Stagger, max_retries }
@@ -43,7 +44,7 @@ pub type Jacket {
   // That's so of every meeting in the design, as measured on the pieces themselves.
   claim if @faults.is_empty() { fits_together(@design, pattern.edge_lengths(@pieces)) }
   // Rounding the tables spoils neither a meeting nor an overlap.
-  claim if @faults.is_empty() and @design.round_to != 0.01 {
+  claim if @faults.is_empty() and rounds_tables(@design.round_to) {
     fits_together(@design, pattern.listed_lengths(@pieces)) and has_full_overlaps(@design, @pieces)
   }
   // An upright that runs past an end, or into any other, is reported too.
@@ -273,7 +274,7 @@ fn unroll(take design: Design, stagger: Stagger) -> Jacket {
     draft.faults + disagreements(joints, design.tolerance) + rounding_faults(design, pieces, joints)
   prove if faults.is_empty() { edges_agree(joints, design.tolerance) }
   prove if faults.is_empty() { fits_together(design, lengths) }
-  prove if faults.is_empty() and design.round_to != 0.01 {
+  prove if faults.is_empty() and rounds_tables(design.round_to) {
     fits_together(design, pattern.listed_lengths(pieces))
   } by {
     prove every meeting in joints { meeting.agrees(design.tolerance) }
@@ -294,8 +295,11 @@ fn disagreements(joints: [Joint], tolerance: Tolerance) -> List<Flag> {
 
 // The fitter marks out from the tables, so they're held to his tolerance and his overlap too.
 fn rounding_faults(design: Design, pieces: [Piece], joints: [Joint]) -> List<Flag> {
-  claim if result.is_empty() and design.round_to != 0.01 { has_full_overlaps(design, pieces) }
-  claim if result.is_empty() and design.round_to != 0.01 {
+  claim if result.is_empty() and rounds_tables(design.round_to) {
+    has_full_overlaps(design, pieces)
+  }
+
+  claim if result.is_empty() and rounds_tables(design.round_to) {
     every meeting in joints {
       if meeting.agrees(design.tolerance) {
         is_met(meeting, pattern.listed_lengths(pieces), design.tolerance)
@@ -303,7 +307,7 @@ fn rounding_faults(design: Design, pieces: [Piece], joints: [Joint]) -> List<Fla
     }
   }
 
-  if design.round_to == 0.01 { return [] }
+  if not rounds_tables(design.round_to) { return [] }
   rounded = "when rounded to {brief(design.round_to)} mm"
   lengths = pattern.listed_lengths(pieces)
   var faults = List<Flag>()

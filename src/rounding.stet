@@ -3,6 +3,13 @@ import ./measure { Mm, RoundTo }
 
 pub spec fn is_multiple(figure: Mm, step: RoundTo) -> Bool { figure.units % step.units == 0 }
 
+// Patterns are drawn to a hundredth, so at that step the tables give their points as they are.
+pub fn rounds_tables(step: RoundTo) -> Bool {
+  claim result == (step == 0.1 or step == 0.5 or step == 1)
+
+  step != 0.01
+}
+
 // The least multiple that's no smaller.
 pub fn up(figure: Mm, step: RoundTo) -> Mm {
   claim is_multiple(result, step) and figure <= result < figure + step

@@ -5,7 +5,7 @@ import ./design { Design }
 import ./joint { Joint }
 import ./measure { Mm, Overlap, to_float }
 import ./pattern { Edge, Line, Piece }
-import ./rounding { Figure, Flipped }
+import ./rounding { Figure, Flipped, rounds_tables }
 
 // What decides between choices that leave the same amount wrong. In a row of like sections, mending
 // one ring spoils the next, so the search has to head for the true lengths to get anywhere.
@@ -28,7 +28,7 @@ pub fn settle(take pieces: List<Piece>, joints: [Joint], design: Design) -> List
   proved require every piece in pieces { piece.round_to == design.round_to }
   claim every piece in result { piece.round_to == design.round_to }
 
-  if design.round_to == 0.01 { return pieces }
+  if not rounds_tables(design.round_to) { return pieces }
   flipped = figures_to_flip(pieces, joints, design)
   for at, edit piece in pieces { piece.flip(flipped[at]) }
   pieces

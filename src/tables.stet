@@ -3,7 +3,7 @@ import unicode
 import ./jacket { Flag, Jacket }
 import ./measure { brief }
 import ./pattern { Line, Piece }
-import ./rounding
+import ./rounding { rounds_tables }
 
 const how_edges_are_measured = "Edges are measured in straight lines from mark to mark."
 
@@ -12,7 +12,7 @@ pub fn for_piece(jacket: Jacket, piece: Piece) -> Text { page(jacket, jacket.fla
 fn page(jacket: Jacket, flags: [Flag], piece: Piece) -> Text {
   (across, down) = (piece.text(piece.blank.across), piece.text(piece.blank.down))
   var text = "{piece.name}: blank {across} across x {down} down\n"
-  if piece.round_to != 0.01 {
+  if rounds_tables(piece.round_to) {
     text.add("Figures are rounded to {brief(piece.round_to)} mm.\n")
   }
 
