@@ -20,10 +20,10 @@ const seam_style = Style { color: :yellow }
 const mark_style = Style { color: :green }
 
 table pen_for(role: Role) -> Pen {
-  :upper_edge or :lower_edge               => selected_pen
-  :seam_edge or :far_seam_edge or :overlap => selected_pen
-  :hole(_) or :overlap_hole(_)             => Pen { style: Style { color: :magenta } }
-  :guide                                   => Pen { style: seam_style, is_dashed: true }
+  :upper_edge or :lower_edge                  => selected_pen
+  :seam_edge or :far_seam_edge or :overlap(_) => selected_pen
+  :hole(_) or :overlap_hole(_)                => Pen { style: Style { color: :magenta } }
+  :guide                                      => Pen { style: seam_style, is_dashed: true }
 }
 
 data Stroke { points: List<Vec2<F64>>, pen: Pen }

@@ -5,6 +5,7 @@ import ./course { Course }
 import ./design { CutSection, Design, Part, PieceId }
 import ./joint { Joint, Layout, Seam }
 import ./measure { Tolerance, brief, to_mm }
+import ./overlap
 import ./pattern { Edge, Line, Piece }
 import ./ring
 import ./rounding { rounds_tables }
@@ -76,7 +77,7 @@ pub spec fn fits_together(design: Design, lengths: Map<Edge, F64>) -> Bool {
 }
 
 pub spec fn has_full_overlaps(design: Design, pieces: [Piece]) -> Bool {
-  every piece in pieces { not piece.is_narrow(design.made_overlap()) }
+  every piece in pieces { not overlap.is_narrow(piece, design.made_overlap()) }
 }
 
 pub spec fn do_meet(design: Design, one: Edge, other: Edge) -> Bool {
@@ -149,7 +150,7 @@ fn Draft.add_seams(edit self, design: Design, section: Course) {
     var name = design.piece_name(panel.id)
     if next.piece != panel.id { name.add(" to {design.piece_name(next.piece)}") }
     @add(joint.refine(design.tolerance, count => {
-      seams[at].lay_out(next, panel.overlap(count), name, 0)
+      seams[at].lay_out(next, panel.overlap_outline(count), name, 0)
     }))
 
     if panel.is_overlap_too_long {
@@ -322,7 +323,7 @@ fn rounding_faults(design: Design, pieces: [Piece], joints: [Joint]) -> List<Fla
   }
 
   for piece in pieces {
-    if piece.is_narrow(design.made_overlap()) {
+    if overlap.is_narrow(piece, design.made_overlap()) {
       faults.push_unique(Flag {
         part: piece.id.part,
         message: "has too narrow an overlap {rounded}",

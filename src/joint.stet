@@ -3,6 +3,7 @@ import math { tau }
 import vectors { Vec2 }
 import ./design { Part, PieceId }
 import ./measure { Mm, Tolerance, to_float, to_mm }
+import ./overlap { Outline }
 import ./pattern { Edge, Label, Line, Point }
 
 // Each is a multiple of 12, so that there are marks on the quarters.
@@ -107,23 +108,20 @@ fn Seam.edge(self) -> Line {
   Line { piece: @piece, title: "Seam edge", role: :seam_edge, points: @start }
 }
 
-// The line meets the edge of `next`, which is this same piece if it goes right round. `overlap` is
-// the outline beyond the line, and is empty if there's none.
-pub fn Seam.lay_out(self, next: Seam, overlap: [Point], name: Str, new_marks: Size) -> Layout {
+// The line meets the edge of `next`, which is this same piece if it goes right round.
+pub fn Seam.lay_out(self, next: Seam, overlap: Outline?, name: Str, new_marks: Size) -> Layout {
   claim result.joint.joins(:seam_start(next.piece), :seam_end(@piece))
   claim result.mark_count == new_marks and every line in result.lines { line.role.is_seam() }
 
   piece = @piece
-  end = if overlap.is_empty() {
+  end = if overlap is none {
     Line { piece, title: "Far seam edge", role: :far_seam_edge, points: @end }
   } else {
     Line { piece, title: "Seam line", role: :guide, points: @end }
   }
 
   var lines: List<Line> = [@edge(), end]
-  if not overlap.is_empty() {
-    lines.push(Line { piece, title: "Overlap", role: :overlap, points: overlap })
-  }
+  if overlap is some(outline) { lines.push(outline.line(piece)) }
 
   numbers = @end.filter_map(point => if point.label is :mark(number) { "{number}" } else { none })
   joint = Joint {

@@ -14,7 +14,7 @@ pub data Step { start: Vec2<F64>, end: Vec2<F64>, line: Size, cut: Cut? }
 
 fn cut_of(role: Role) -> Cut? {
   match role {
-    :upper_edge | :lower_edge | :seam_edge | :far_seam_edge | :overlap => :outline
+    :upper_edge | :lower_edge | :seam_edge | :far_seam_edge | :overlap(_) => :outline
     :hole(upright) | :overlap_hole(upright) => :hole(upright)
     :guide => none
   }

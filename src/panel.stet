@@ -3,6 +3,7 @@ import math { tau }
 import vectors { Vec2, vec2 }
 import ./design { PieceId }
 import ./measure { Overlap, to_float }
+import ./overlap { Outline }
 import ./pattern { Point }
 import ./shell { Shell }
 import ./stagger { Stagger }
@@ -62,10 +63,9 @@ pub fn Panel.unroll(self, x: F64, round: F64) -> Vec2<F64> {
   @shell.unroll(x, wrap.to_radians(@wrap.seam) + round).rotate(@rotation) + @shift
 }
 
-// The outline of the overlap, which is empty if there's none.
-pub fn Panel.overlap(self, divisions: Size) -> List<Point> {
-  if @wrap.lap == 0 { return [] }
-  @lap_edge(@shell.front, divisions) + @lap_edge(@shell.rear, divisions).reversed()
+pub fn Panel.overlap_outline(self, divisions: Size) -> Outline? {
+  if @wrap.lap == 0 { return none }
+  Outline { upper: @lap_edge(@shell.front, divisions), lower: @lap_edge(@shell.rear, divisions) }
 }
 
 fn Panel.lap_edge(self, x: F64, divisions: Size) -> List<Point> {

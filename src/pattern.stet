@@ -1,7 +1,7 @@
 // Flat patterns: the lines to mark on the metal, and the blank that holds them.
 import vectors { Vec2, vec2 }
 import ./design { Part, PieceId, Sheet }
-import ./measure { Mm, Overlap, RoundTo, to_float, to_mm }
+import ./measure { Mm, RoundTo, to_float, to_mm }
 import ./rounding { Figure, Flipped, is_multiple }
 
 // A curve is drawn with this many straight steps from one mark to the next.
@@ -10,9 +10,6 @@ const steps_between_marks = 4
 // A line's stray is found at the ends of those steps. A curve that bows one way can peak between
 // two of them, but by no more than this times what's found.
 pub const stray_margin = F64(steps_between_marks) / F64(steps_between_marks - 1)
-
-// Patterns are drawn to a hundredth, so an overlap isn't narrow unless it lacks about that much.
-const drawing_error = 0.009
 
 // The tables list marks and corners. The points between them only make the drawings smooth.
 pub type Label = mark(Int) | corner | between
@@ -30,25 +27,26 @@ pub fn Point.figures(self) -> [Figure; 2] {
   [Figure { axis: :across, value: @across }, Figure { axis: :down, value: @down }]
 }
 
-fn Point.rounded(self, step: RoundTo, flipped: Flipped) -> Point {
+pub fn Point.rounded(self, step: RoundTo, flipped: Flipped) -> Point {
   [across, down] = @figures()
   Point { across: across.rounded(step, flipped), down: down.rounded(step, flipped), label: @label }
 }
 
 // A guide is scribed, and the others are cut. The upper and lower edges run from left to right.
-// A hole has the index of the upright that it's cut for.
+// A hole has the index of the upright that it's cut for, and an overlap has that of the point where
+// its far edge begins.
 pub type Role =
   | upper_edge
   | lower_edge
   | seam_edge
   | far_seam_edge
   | guide
-  | overlap
+  | overlap(far_edge: Size)
   | hole(Size)
   | overlap_hole(Size)
 
 // A seam's marks are at its ends, where the edges have them already.
-pub fn Role.is_seam(self) -> Bool { self is :seam_edge | :far_seam_edge | :guide | :overlap }
+pub fn Role.is_seam(self) -> Bool { self is :seam_edge | :far_seam_edge | :guide | :overlap(_) }
 
 // As one goes along the line on the page. Every other cut has its metal on the right.
 pub fn Role.has_metal_on_left(self) -> Bool { self is :lower_edge | :seam_edge }
@@ -64,7 +62,7 @@ fn Role.edge(self, piece: PieceId) -> Edge? {
     :seam_edge => :seam_start(piece)
     :far_seam_edge | :guide => :seam_end(piece)
     :hole(upright) => :hole(upright)
-    :overlap | :overlap_hole(_) => none
+    :overlap(_) | :overlap_hole(_) => none
   }
 }
 
@@ -182,7 +180,7 @@ pub type Piece {
   pub readonly lines: List<Line>,
   pub readonly blank: Blank,
   pub readonly round_to: RoundTo,
-  flipped: Flipped = Map(),  // What its tables don't round to the nearest multiple.
+  pub readonly flipped: Flipped = Map(),  // What its tables don't round to the nearest multiple.
 }
   claim lies_within(@lines, @blank.across, @blank.down)
   claim @blank.across >= 0 and @blank.down >= 0
@@ -278,28 +276,6 @@ fn add_lengths(edit lengths: Map<Edge, F64>, piece: PieceId, lines: [Line]) {
     lengths.get_or_insert(edge, 0.0) += line.marked_length()
   }
 }
-
-// The ends of the overlap's far edge, and then those of the seam line, if there's an overlap.
-pub fn Piece.overlap_corners(self) -> [Point; 4]? {
-  outline = (try @lines.first_where(line => line.role is :overlap)).points
-
-  // An upright's overlap has a straight top, and a section's has two like curves.
-  far = if @id.part is :upright(_) { 1 } else { outline.size / 2 - 1 }
-  seam = (try @lines.first_where(line => line.role is :guide)).points
-  [outline[far], outline[far + 1], seam[0], seam[1]]
-}
-
-// What the overlap would lack of `width` in the tables, if these figures were flipped. It's
-// measured square to the seam line, and both ends are added up.
-pub fn Piece.shortfall(self, width: Overlap, flipped: Flipped) -> F64 {
-  corners = @overlap_corners() else return 0.0
-  [first, second, start, end] =
-    corners.map(corner => corner.rounded(@round_to, flipped).vector()) else panic("there are four")
-  along = (end - start).normalize_or_zero()
-  [first, second].sum(far => max(to_float(width) - (far - start).cross(along) - drawing_error, 0.0))
-}
-
-pub fn Piece.is_narrow(self, width: Overlap) -> Bool { @shortfall(width, @flipped) > 0.0 }
 
 // A blank may lie along the sheet or across it.
 pub fn Piece.fits(self, sheet: Sheet) -> Bool {

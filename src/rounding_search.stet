@@ -4,6 +4,7 @@
 import ./design { Design }
 import ./joint { Joint }
 import ./measure { Mm, Overlap, to_float }
+import ./overlap
 import ./pattern { Edge, Line, Piece }
 import ./rounding { Figure, Flipped, rounds_tables }
 
@@ -158,20 +159,20 @@ fn Search.score(
     :fewest_flipped => flipped.size
   }
 
-  (piece.shortfall(@design.made_overlap(), flipped), excess, tie)
+  (overlap.shortfall(piece, @design.made_overlap(), flipped), excess, tie)
 }
 
 // Flips one figure at a time, for as long as that helps the overlap. Its far edge is tried first,
 // since that meets nothing.
 fn widened(piece: Piece, width: Overlap, take flipped: Flipped) -> Flipped {
-  corners = piece.overlap_corners() else return flipped
+  corners = overlap.corners(piece) else return flipped
   loop {
-    shortfall = piece.shortfall(width, flipped)
+    shortfall = overlap.shortfall(piece, width, flipped)
     if shortfall == 0.0 { return flipped }
     trials = corners
       .flat_map(corner => corner.figures())
       .map(figure => figure.toggled(piece.round_to, flipped))
-    flipped =
-      trials.first_where(trial => piece.shortfall(width, trial) < shortfall) else return flipped
+    flipped = trials.first_where(trial => overlap.shortfall(piece, width, trial) < shortfall)
+      else return flipped
   }
 }

@@ -8,6 +8,7 @@ import ./course { Course }
 import ./design { Design, Part, PieceId }
 import ./joint { Layout, Seam }
 import ./measure { to_float }
+import ./overlap { Outline }
 import ./pattern { Line, Point }
 import ./shell { Shell }
 import ./wrap
@@ -151,13 +152,12 @@ pub fn Tube.lay_out_seam(self, foot_mark: Int, top_mark: Int, divisions: Size) -
 }
 
 // The overlap repeats the start of the foot, so that it too sits down on the boiler.
-fn Tube.overlap_outline(self, divisions: Size) -> List<Point> {
-  if @lap_angle == 0.0 { return [] }
-  var points: List<Point> = [Point(vec2(@radius * tau, 0.0), :corner)]
-  points.push(Point(vec2(@radius * (tau + @lap_angle), 0.0), :corner))
+fn Tube.overlap_outline(self, divisions: Size) -> Outline? {
+  if @lap_angle == 0.0 { return none }
+  top = [tau, tau + @lap_angle].map(round => Point(vec2(@radius * round, 0.0), :corner))
   foot =
     joint.lap_curve(tau, @lap_angle, divisions, @ring_crossings(), round => @unroll_foot(round))
-  points + foot.reversed()
+  Outline { upper: top, lower: foot }
 }
 
 // Each `round` at which the foot crosses a straight line in the plan.
