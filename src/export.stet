@@ -1,7 +1,7 @@
 // Writes the templates and the tables that go to the workshop.
 import io
+import ./edges
 import ./jacket { Jacket, edges_agree, fits_together, has_full_overlaps }
-import ./pattern
 import ./rounding { rounds_tables }
 import ./svg
 import ./tables
@@ -32,13 +32,13 @@ pub fn save(patterns: Jacket, to: Destination, allows_warnings: Bool) {
   claim before io.save(_, _) {
     patterns.faults.is_empty()
       and edges_agree(patterns.joints, patterns.design.tolerance)
-      and fits_together(patterns.design, pattern.edge_lengths(patterns.pieces))
+      and fits_together(patterns.design, edges.drawn_lengths(patterns.pieces))
       and (allows_warnings or every piece in patterns.pieces { piece.fits(patterns.design.sheet) })
   }
 
   claim before io.save(_, _) {
     not rounds_tables(patterns.design.round_to)
-      or (fits_together(patterns.design, pattern.listed_lengths(patterns.pieces))
+      or (fits_together(patterns.design, edges.listed_lengths(patterns.pieces))
         and has_full_overlaps(patterns.design, patterns.pieces))
   }
 

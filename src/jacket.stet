@@ -3,10 +3,11 @@ part proofs/jacket
 
 import ./course { Course }
 import ./design { CutSection, Design, Part, PieceId }
+import ./edges { Edge }
 import ./joint { Joint, Layout, Seam }
 import ./measure { Tolerance, brief, to_mm }
 import ./overlap
-import ./pattern { Edge, Line, Piece }
+import ./pattern { Line, Piece }
 import ./ring
 import ./rounding { rounds_tables }
 import ./rounding_search
@@ -43,10 +44,10 @@ pub type Jacket {
   // Edges that differ by more than the tolerance are always reported.
   claim if @faults.is_empty() { edges_agree(@joints, @design.tolerance) }
   // That's so of every meeting in the design, as measured on the pieces themselves.
-  claim if @faults.is_empty() { fits_together(@design, pattern.edge_lengths(@pieces)) }
+  claim if @faults.is_empty() { fits_together(@design, edges.drawn_lengths(@pieces)) }
   // Rounding the tables spoils neither a meeting nor an overlap.
   claim if @faults.is_empty() and rounds_tables(@design.round_to) {
-    fits_together(@design, pattern.listed_lengths(@pieces)) and has_full_overlaps(@design, @pieces)
+    fits_together(@design, edges.listed_lengths(@pieces)) and has_full_overlaps(@design, @pieces)
   }
   // An upright that runs past an end, or into any other, is reported too.
   claim if @faults.is_empty() {
@@ -220,11 +221,11 @@ pub fn Jacket.new(take design: Design) -> Jacket {
 // Those with an edge that follows its curve well enough, and yet is the wrong length.
 fn Jacket.parts_that_disagree(self) -> Set<Part> {
   tolerance = @design.tolerance
-  edges = @joints
+  sides = @joints
     .filter(meeting => meeting.stray <= tolerance < meeting.difference())
     .flat_map(meeting => meeting.sides())
   Set.of(@pieces.filter_map(piece => {
-    if edges.any(edge => piece.has_edge(edge)) { piece.id.part } else { none }
+    if sides.any(edge => edge.is_on(piece)) { piece.id.part } else { none }
   }))
 }
 
@@ -269,14 +270,14 @@ fn unroll(take design: Design, stagger: Stagger) -> Jacket {
   pieces = rounding_search.settle(unsettled, draft.joints, design)
 
   // The joints are measured again, so that what's checked is what's exported.
-  lengths = pattern.edge_lengths(pieces)
+  lengths = edges.drawn_lengths(pieces)
   joints = draft.joints.map(meeting => meeting.measured(lengths))
   faults =
     draft.faults + disagreements(joints, design.tolerance) + rounding_faults(design, pieces, joints)
   prove if faults.is_empty() { edges_agree(joints, design.tolerance) }
   prove if faults.is_empty() { fits_together(design, lengths) }
   prove if faults.is_empty() and rounds_tables(design.round_to) {
-    fits_together(design, pattern.listed_lengths(pieces))
+    fits_together(design, edges.listed_lengths(pieces))
   } by {
     prove every meeting in joints { meeting.agrees(design.tolerance) }
     prove every one: Edge, other: Edge {
@@ -303,14 +304,14 @@ fn rounding_faults(design: Design, pieces: [Piece], joints: [Joint]) -> List<Fla
   claim if result.is_empty() and rounds_tables(design.round_to) {
     every meeting in joints {
       if meeting.agrees(design.tolerance) {
-        is_met(meeting, pattern.listed_lengths(pieces), design.tolerance)
+        is_met(meeting, edges.listed_lengths(pieces), design.tolerance)
       }
     }
   }
 
   if not rounds_tables(design.round_to) { return [] }
   rounded = "when rounded to {brief(design.round_to)} mm"
-  lengths = pattern.listed_lengths(pieces)
+  lengths = edges.listed_lengths(pieces)
   var faults = List<Flag>()
   for meeting in joints {
     listed = meeting.measured(lengths)

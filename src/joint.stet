@@ -2,9 +2,10 @@
 import math { tau }
 import vectors { Vec2 }
 import ./design { Part, PieceId }
+import ./edges { Edge }
 import ./measure { Mm, Tolerance, to_float, to_mm }
 import ./overlap { Outline }
-import ./pattern { Edge, Label, Line, Point }
+import ./pattern { Label, Line, Point }
 
 // Each is a multiple of 12, so that there are marks on the quarters.
 const divisions = [12, 24, 36, 48, 72, 96, 144, 240, 360, 720, 1440, 2880]
@@ -32,7 +33,7 @@ pub fn Joint.sides(self) -> List<Edge> {
   if @edges.1 is some(other) { [@edges.0, other] } else { [@edges.0] }
 }
 
-// Takes its lengths from the finished pieces, whose `edge_lengths` are given.
+// Takes its lengths from the finished pieces, as edges.stet measures them.
 pub fn Joint.measured(self, lengths: Map<Edge, F64>) -> Joint {
   claim result.edges == @edges
   claim if @edges.1 is some(other) {

@@ -1,6 +1,6 @@
 // Flat patterns: the lines to mark on the metal, and the blank that holds them.
 import vectors { Vec2, vec2 }
-import ./design { Part, PieceId, Sheet }
+import ./design { PieceId, Sheet }
 import ./measure { Mm, RoundTo, to_float, to_mm }
 import ./rounding { Figure, Flipped, is_multiple }
 
@@ -50,21 +50,6 @@ pub fn Role.is_seam(self) -> Bool { self is :seam_edge | :far_seam_edge | :guide
 
 // As one goes along the line on the page. Every other cut has its metal on the right.
 pub fn Role.has_metal_on_left(self) -> Bool { self is :lower_edge | :seam_edge }
-
-// One side of a joint. A hole, or a side of a ring, may be made of several lines on several pieces.
-pub type Edge = upper(Part) | lower(Part) | seam_start(PieceId) | seam_end(PieceId) | hole(Size)
-
-// The edge that a line of this piece belongs to. What's in the overlap meets nothing.
-fn Role.edge(self, piece: PieceId) -> Edge? {
-  match self {
-    :upper_edge => :upper(piece.part)
-    :lower_edge => :lower(piece.part)
-    :seam_edge => :seam_start(piece)
-    :far_seam_edge | :guide => :seam_end(piece)
-    :hole(upright) => :hole(upright)
-    :overlap(_) | :overlap_hole(_) => none
-  }
-}
 
 pub data Line { piece: PieceId, title: Text, role: Role, points: List<Point> }
 
@@ -244,36 +229,6 @@ spec fn is_near(listed: [Point], drawn: [Point], step: RoundTo) -> Bool {
     listed[at].label == point.label
       and -step < listed[at].across - point.across < step
       and -step < listed[at].down - point.down < step
-  }
-}
-
-pub fn Piece.has_edge(self, edge: Edge) -> Bool { @lines.any(line => line.role.edge(@id) == edge) }
-
-// The length of every edge that's on these pieces, from mark to mark.
-pub fn edge_lengths(pieces: [Piece]) -> Map<Edge, F64> {
-  var lengths = Map<Edge, F64>()
-  for piece in pieces { add_lengths(edit lengths, piece.id, piece.lines) }
-  lengths
-}
-
-// The same, as the edges are marked out from the tables.
-pub fn listed_lengths(pieces: [Piece]) -> Map<Edge, F64> {
-  var lengths = Map<Edge, F64>()
-  for piece in pieces { add_lengths(edit lengths, piece.id, piece.listed_lines()) }
-  lengths
-}
-
-// This piece's share of each edge, if these figures were flipped.
-pub fn Piece.lengths_with(self, flipped: Flipped) -> Map<Edge, F64> {
-  var lengths = Map<Edge, F64>()
-  add_lengths(edit lengths, @id, @lines.map(line => line.rounded(@round_to, flipped)))
-  lengths
-}
-
-fn add_lengths(edit lengths: Map<Edge, F64>, piece: PieceId, lines: [Line]) {
-  for line in lines {
-    edge = line.role.edge(piece) else continue
-    lengths.get_or_insert(edge, 0.0) += line.marked_length()
   }
 }
 

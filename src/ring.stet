@@ -1,10 +1,11 @@
 // A ring is the circle where two sections meet, or where the boiler ends.
 import math { tau }
 import ./course { Course }
+import ./edges { Edge }
 import ./joint { Joint, Layout }
 import ./measure { to_mm }
 import ./panel { Panel }
-import ./pattern { Edge, Label, Line, Role }
+import ./pattern { Label, Line, Role }
 import ./wrap { Angle, Place, Wrap, full_turn }
 
 // A ring's mark, as it lies on one of the edges that meet there.

@@ -2,10 +2,11 @@
 // would be too narrow or edges would miss the tolerance. This only proposes them, and the jacket
 // then checks the result.
 import ./design { Design }
+import ./edges { Edge }
 import ./joint { Joint }
 import ./measure { Mm, Overlap, to_float }
 import ./overlap
-import ./pattern { Edge, Line, Piece }
+import ./pattern { Line, Piece }
 import ./rounding { Figure, Flipped, rounds_tables }
 
 // What decides between choices that leave the same amount wrong. In a row of like sections, mending
@@ -40,7 +41,7 @@ fn figures_to_flip(pieces: [Piece], joints: [Joint], design: Design) -> List<Fli
     design,
     joints: Map(),
     flipped: pieces.map(_ => Flipped()),
-    lengths: pattern.listed_lengths(pieces),
+    lengths: edges.listed_lengths(pieces),
   }
 
   for meeting in joints {
@@ -119,14 +120,14 @@ fn Search.best_for_hole(self, line: Line, upright: Size, flipped: Flipped) -> Fi
 }
 
 fn Search.choose(edit self, piece: Piece, at: Size, take flipped: Flipped) {
-  for edge, length in piece.lengths_with(@flipped[at]) { @lengths[edge] -= length }
-  for edge, length in piece.lengths_with(flipped) { @lengths[edge] += length }
+  for edge, length in edges.lengths_with(piece, @flipped[at]) { @lengths[edge] -= length }
+  for edge, length in edges.lengths_with(piece, flipped) { @lengths[edge] += length }
   @flipped[at] = flipped
 }
 
 // The piece's joints, and how much of each of their edges is on other pieces.
 fn Search.surroundings(self, piece: Piece, at: Size) -> (List<Joint>, Map<Edge, F64>) {
-  own = piece.lengths_with(@flipped[at])
+  own = edges.lengths_with(piece, @flipped[at])
   var joints = List<Joint>(), others = Map<Edge, F64>()
   for edge, _ in own {
     meeting = @joints.get(edge) else continue  // An upright's top meets nothing.
@@ -146,7 +147,10 @@ fn Search.score(
   tie_break: TieBreak,
 ) -> Score {
   var lengths = copy others, excess: Mm = 0, drift = 0
-  for edge, length in piece.lengths_with(flipped) { lengths.get_or_insert(edge, 0.0) += length }
+  for edge, length in edges.lengths_with(piece, flipped) {
+    lengths.get_or_insert(edge, 0.0) += length
+  }
+
   for meeting in joints {
     listed = meeting.measured(lengths)
     excess += max(listed.difference() - @design.tolerance, 0)
