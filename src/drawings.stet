@@ -5,7 +5,8 @@ import extra/tui { Frame, Style }
 import ./course { Course }
 import ./design { Design, Part }
 import ./measure { to_float }
-import ./pattern { Piece, Role }
+import ./pattern { Role }
+import ./piece { Piece }
 import ./plot { Pen, Plot, Window }
 import ./tube { Tube }
 import ./wrap

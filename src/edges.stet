@@ -1,6 +1,8 @@
 // The edges that meet at joints, and their lengths on the finished pieces.
 import ./design { Part, PieceId }
-import ./pattern { Line, Piece, Role }
+import ./listing
+import ./pattern { Line, Role }
+import ./piece { Piece }
 import ./rounding { Flipped }
 
 // One side of a joint. A hole, or a side of a ring, may be made of several lines on several pieces.
@@ -32,7 +34,7 @@ pub fn drawn_lengths(pieces: [Piece]) -> Map<Edge, F64> {
 // The same, as the edges are marked out from the tables.
 pub fn listed_lengths(pieces: [Piece]) -> Map<Edge, F64> {
   var lengths = Map<Edge, F64>()
-  for piece in pieces { add_lengths(edit lengths, piece.id, piece.listed_lines()) }
+  for piece in pieces { add_lengths(edit lengths, piece.id, listing.lines_of(piece)) }
   lengths
 }
 
@@ -42,7 +44,7 @@ pub fn lengths_with(piece: Piece, flipped: Flipped) -> Map<Edge, F64> {
   add_lengths(
     edit lengths,
     piece.id,
-    piece.lines.map(line => line.rounded(piece.round_to, flipped)),
+    piece.lines.map(line => listing.round_line(line, piece.round_to, flipped)),
   )
   lengths
 }

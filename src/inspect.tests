@@ -1,7 +1,8 @@
 // What the tests look for in a jacket and its pieces.
 import ./jacket { Jacket }
 import ./measure { Mm }
-import ./pattern { Line, Piece }
+import ./pattern { Line }
+import ./piece { Piece }
 
 pub fn titled(piece: Piece, title: Str) -> Line {
   piece.lines.first_where(line => line.title == title) else panic("{piece.name} has no {title}")

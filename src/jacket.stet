@@ -7,7 +7,8 @@ import ./edges { Edge }
 import ./joint { Joint, Layout, Seam }
 import ./measure { Tolerance, brief, to_mm }
 import ./overlap
-import ./pattern { Line, Piece }
+import ./pattern { Line }
+import ./piece { Piece }
 import ./ring
 import ./rounding { rounds_tables }
 import ./rounding_search

@@ -3,7 +3,7 @@ import ./boiler { barrel, cone, mm }
 import ./design { Lie, Section, Taper, Upright }
 import ./inspect { flags_of, titled }
 import ./measure { Mm }
-import ./pattern { Blank }
+import ./piece { Blank }
 
 fn numbers(line: Line) -> List<Int> {
   line.points.filter_map(point => if point.label is :mark(number) { number } else { none })

@@ -1,7 +1,8 @@
 // Which parts of a blank are kept when its piece is cut out.
 import vectors { Vec2 }
 import ./bounds { Bounds, Index }
-import ./pattern { Piece, Role }
+import ./pattern { Role }
+import ./piece { Piece }
 
 // Distances that differ by less than this are to the same corner.
 const same_corner = 1e-9

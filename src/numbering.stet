@@ -5,7 +5,8 @@ import vectors { Vec2, vec2 }
 import ./bounds { Bounds, Index }
 import ./measure { Tolerance, to_float }
 import ./metal { Metal, Patch, Step }
-import ./pattern { Line, Piece }
+import ./pattern { Line }
+import ./piece { Piece }
 
 // A number's size is its height, in millimeters.
 const largest_number = 8.0

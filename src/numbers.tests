@@ -6,7 +6,8 @@ import ./course
 import ./design { Design, Lie, Section, Taper, Upright }
 import ./jacket { Jacket }
 import ./measure { Bearing, Degrees, PanelCount, to_float }
-import ./pattern { Line, Piece }
+import ./pattern { Line }
+import ./piece { Piece }
 import ./templates { Printed, read_numbers }
 import ./wrap
 

@@ -1,7 +1,9 @@
 // The strip beyond a seam line: its outline, and how wide that is in the tables.
 import ./design { PieceId }
+import ./listing
 import ./measure { Overlap, to_float }
-import ./pattern { Line, Piece, Point }
+import ./pattern { Line, Point }
+import ./piece { Piece }
 import ./rounding { Flipped }
 
 // Patterns are drawn to a hundredth, so an overlap isn't narrow unless it lacks about that much.
@@ -31,7 +33,7 @@ pub fn corners(piece: Piece) -> [Point; 4]? {
 // measured square to the seam line, and both ends are added up.
 pub fn shortfall(piece: Piece, width: Overlap, flipped: Flipped) -> F64 {
   drawn = corners(piece) else return 0.0
-  listed = drawn.map(corner => corner.rounded(piece.round_to, flipped).vector())
+  listed = drawn.map(corner => listing.round_point(corner, piece.round_to, flipped).vector())
   [first, second, start, end] = listed else panic("there are four")
   along = (end - start).normalize_or_zero()
   [first, second].sum(far => max(to_float(width) - (far - start).cross(along) - drawing_error, 0.0))

@@ -5,7 +5,8 @@ import ./design { Design, Lie }
 import ./inspect { faults_of, has_blank, titled }
 import ./jacket { Flag, Jacket }
 import ./measure { Bearing, Diameter, Length, Mm, Overlap, PanelCount, to_float, to_mm }
-import ./pattern { Piece, Point }
+import ./pattern { Point }
+import ./piece { Piece }
 
 const no_room = "has no room for so wide an overlap"
 const steps = 2000

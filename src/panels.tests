@@ -6,7 +6,8 @@ import ./design { Design, Lie, Section, Taper, Upright }
 import ./inspect { faults_of, flags_of, has_blank, titled }
 import ./jacket { Jacket }
 import ./measure { Bearing, Degrees, Diameter, Length, Mm, PanelCount, to_float, to_mm }
-import ./pattern { Line, Piece, Point }
+import ./pattern { Line, Point }
+import ./piece { Piece }
 import ./tables
 
 fn is_near(length: Mm, wanted: Mm) -> Bool { (length - wanted).abs() <= 0.02 }

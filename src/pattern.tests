@@ -1,12 +1,14 @@
 import math { pi }
+import ./design { Sheet }
+import ./piece { Blank, Piece }
 
-const barrel = PieceId { part: :section(0) }
+const id = PieceId { part: :section(0) }
 
 // A half circle of radius 100, with a mark at each end and one in the middle.
 fn arch() -> Line {
   stops: [(F64, Label)] = [(0.0, :mark(1)), (pi / 2.0, :mark(2)), (pi, :mark(3))]
   points = follow(stops, angle => vec2(angle.cos(), angle.sin()) * 100.0)
-  Line { piece: barrel, title: "Arch", role: :lower_edge, points }
+  Line { piece: id, title: "Arch", role: :lower_edge, points }
 }
 
 test "a line is measured from mark to mark" {
@@ -15,7 +17,7 @@ test "a line is measured from mark to mark" {
 }
 
 test "a piece is measured from the corner of its blank" {
-  piece = Piece(barrel, "Arch", [arch()])
+  piece = Piece(id, "Arch", [arch()])
   expect piece.blank == Blank { across: 200, down: 100 }
   expect piece.lines[0].measured_points() == [
     Point { across: 200, down: 0, label: :mark(1) },
@@ -25,7 +27,7 @@ test "a piece is measured from the corner of its blank" {
 }
 
 test "a piece fits a sheet of its own size either way round, and no smaller one" {
-  piece = Piece(barrel, "Arch", [arch()])
+  piece = Piece(id, "Arch", [arch()])
   expect piece.fits(Sheet { length: 200, width: 100 })
   expect piece.fits(Sheet { length: 100, width: 200 })
   expect not piece.fits(Sheet { length: 199.99, width: 199.99 })

@@ -10,7 +10,8 @@ import ./design { Design, Lie, Part, PieceId, Section, Taper, Upright }
 import ./inspect { titled }
 import ./jacket { Jacket }
 import ./measure { Bearing, Degrees, Overlap, PanelCount, to_float, to_mm }
-import ./pattern { Label, Line, Piece, Point }
+import ./pattern { Label, Line, Point }
+import ./piece { Piece }
 
 const strips_in_a_turn = 1500
 const slack = 0.06

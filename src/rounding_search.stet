@@ -4,9 +4,11 @@
 import ./design { Design }
 import ./edges { Edge }
 import ./joint { Joint }
+import ./listing
 import ./measure { Mm, Overlap, to_float }
 import ./overlap
-import ./pattern { Line, Piece }
+import ./pattern { Line }
+import ./piece { Piece }
 import ./rounding { Figure, Flipped, rounds_tables }
 
 // What decides between choices that leave the same amount wrong. In a row of like sections, mending
@@ -89,7 +91,7 @@ fn Search.figures_to_try(self, piece: Piece, at: Size) -> Set<Figure> {
   for line in piece.lines {
     match line.role {
       :seam_edge | :far_seam_edge | :guide =>
-        figures.extend(line.points.flat_map(point => point.figures()))
+        figures.extend(line.points.flat_map(point => listing.figures_of(point)))
       :hole(upright) => if @best_for_hole(line, upright, @flipped[at]) is some(figure) {
         figures.add(figure)
       }
@@ -107,16 +109,15 @@ fn Search.best_for_hole(self, line: Line, upright: Size, flipped: Flipped) -> Fi
   meeting = @joints[:hole(upright)].measured(@lengths)
   if meeting.difference() <= @design.tolerance { return none }
   (foot, hole) = meeting.lengths
-  wanted = line.rounded(step, flipped).marked_length() + to_float(foot - hole)
+  wanted = listing.round_line(line, step, flipped).marked_length() + to_float(foot - hole)
   points = line.measured_points()
   List
     .filled_by(spans_to_try + 1, at => points[at * (points.size - 1) / spans_to_try])
-    .flat_map(point => point.figures())
-    .min_by(
-      figure => (
-        line.rounded(step, figure.toggled(step, copy flipped)).marked_length() - wanted
-      ).abs()
-    )
+    .flat_map(point => listing.figures_of(point))
+    .min_by(figure => {
+      trial = figure.toggled(step, copy flipped)
+      (listing.round_line(line, step, trial).marked_length() - wanted).abs()
+    })
 }
 
 fn Search.choose(edit self, piece: Piece, at: Size, take flipped: Flipped) {
@@ -174,7 +175,7 @@ fn widened(piece: Piece, width: Overlap, take flipped: Flipped) -> Flipped {
     shortfall = overlap.shortfall(piece, width, flipped)
     if shortfall == 0.0 { return flipped }
     trials = corners
-      .flat_map(corner => corner.figures())
+      .flat_map(corner => listing.figures_of(corner))
       .map(figure => figure.toggled(piece.round_to, flipped))
     flipped = trials.first_where(trial => overlap.shortfall(piece, width, trial) < shortfall)
       else return flipped

@@ -3,7 +3,8 @@ import markup
 import ./jacket { Jacket }
 import ./measure { Mm, to_mm }
 import ./numbering { Mark }
-import ./pattern { Line, Piece }
+import ./pattern { Line }
+import ./piece { Piece }
 
 const margin: Mm = 20
 const heading_height: Mm = 30

@@ -1,8 +1,10 @@
 // The measurements for marking out, as plain text for the screen or a file.
 import unicode
 import ./jacket { Flag, Jacket }
+import ./listing
 import ./measure { brief }
-import ./pattern { Line, Piece }
+import ./pattern { Line }
+import ./piece { Piece }
 import ./rounding { rounds_tables }
 
 const how_edges_are_measured = "Edges are measured in straight lines from mark to mark."
@@ -21,7 +23,7 @@ fn page(jacket: Jacket, flags: [Flag], piece: Piece) -> Text {
     if flag.shows_with(piece.id) { text.add("! {jacket.describe(flag)}\n") }
   }
 
-  for line in piece.listed_lines() { text.add("\n{for_line(piece, line)}") }
+  for line in listing.lines_of(piece) { text.add("\n{for_line(piece, line)}") }
   text
 }
 
