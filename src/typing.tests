@@ -1,6 +1,5 @@
 // Typing a number on the screen.
 import system { FakeDisk }
-import extra/term_ui as ui
 import ./app { App }
 import ./design { Design }
 import ./keyboard {
@@ -84,7 +83,7 @@ test "whatever is typed into a number does nothing else, in any field" (
 
   session.send_keys(each(escape, "\x7f".repeat(choices.size)), uses_alt: false)
   expect not render(edit session, edit screen).contains("Enter sets it")
-  expect screen.app == before.app and screen.typed.is_empty()
+  expect screen.app == before.app and not screen.typed.is_begun()
 }
 
 test "a letter in a sheet's length doesn't remove a barrel" {
@@ -102,4 +101,10 @@ test "a unit in a length is refused, and isn't a command" {
 
   expect screen.page is :drawing and not session.has_quit() and Fs.files.is_empty()
   expect screen.app == App(Design.sample())
+}
+
+test "a refusal stays on the screen until a number is entered, even if one is dropped" {
+  refusal = "Length must be from 1 to 50000."
+  expect text_after("0\r9{each("", escape, "\x7f")}").contains(refusal)
+  expect not text_after("0\r900\r").contains(refusal)
 }

@@ -11,6 +11,7 @@ import ./jacket { Flag }
 import ./measure { Mm }
 import ./parts
 import ./tables
+import ./typing { TypedNumber }
 
 const help_text: Str = embed "help.txt"
 const no_pattern = "It has no pattern until it's mended."
@@ -35,16 +36,15 @@ pub data Screen {
   is_confirming_export: Bool = false,
   page: Page = :drawing,
   lens: Lens = Lens {},
-  step: Size = 0,     // Which of `steps` an arrow moves by.
-  typed: Text = "",   // A number that hasn't been entered yet.
+  step: Size = 0,  // Which of `steps` an arrow moves by.
+  typed: TypedNumber = TypedNumber(),
   notice: Text = "",  // The answer to the last key.
   save_error: Text = "",
 }
 
-// Any command dismisses the notice, and a number that's half typed.
+// Any command dismisses the notice.
 fn Screen.command(edit self, key: Key, mods: Mods = :plain) -> Bool {
   if not ui.is_pressed(key, mods) { return false }
-  @typed.clear()
   @notice.clear()
   true
 }
@@ -66,11 +66,10 @@ pub fn show(edit screen: Screen) {
   }
 
   status_line(screen)
-  if screen.typed.is_empty() {
-    ui.label("Tab piece  {screen.page.hint}  ? help  q quit", style: Style { dim: true })
+  if screen.typed.is_begun() {
+    ui.label(typing.hint)
   } else {
-    ui.label("Enter sets it  Esc drops it  Backspace takes back a character")
-    continue_number(edit screen)
+    ui.label("Tab piece  {screen.page.hint}  ? help  q quit", style: Style { dim: true })
   }
 
   for page in Page.all {
@@ -84,16 +83,6 @@ pub fn show(edit screen: Screen) {
   if screen.command(:char('e')) { screen.export(allows_warnings: false) }
   if screen.command(:char('q')) { ui.quit() }
   if screen.is_confirming_export { export_dialog(edit screen) }
-}
-
-// Once a number is begun, it takes every character before any command can. Enter then refuses
-// 80cm, and 1 1/2, which would be 112 if they were dropped.
-fn continue_number(edit screen: Screen) {
-  ui.intercept_keys(event => {
-    :key(:char(char), :plain | :shift) = event else return false
-    screen.typed.push_char(char)
-    true
-  })
 }
 
 fn Screen.export(edit self, allows_warnings: Bool) {
@@ -242,18 +231,11 @@ fn field_keys(edit screen: Screen) {
   if screen.command(:left) { screen.app.nudge(-steps[screen.step]) }
   if screen.command(:right) { screen.app.nudge(steps[screen.step]) }
 
-  for char in "0123456789.,-".chars {
-    if ui.is_pressed(:char(char)) { screen.typed.push_char(char) }
-  }
-
-  if screen.typed.is_empty() { return }
-  if ui.is_pressed(:backspace) { _ = screen.typed.pop() }
-  if ui.is_pressed(:escape) { screen.typed.clear() }
-
-  number = measure.read(screen.typed)
-  if screen.command(:enter) {
-    screen.app.set(number
-      else fail field.Refusal { message: "needs a number, with up to 2 decimals" })
+  if screen.typed.read_keys() is some(entered) {
+    screen.notice.clear()
+    number = measure.read(entered)
+      else fail field.Refusal { message: "needs a number, with up to 2 decimals" }
+    screen.app.set(number)
   }
 }
 
@@ -297,8 +279,8 @@ fn field_panel(screen: Screen) {
 
 fn field_row(screen: Screen, shown: Field) {
   is_selected = shown == screen.app.field
-  is_typing = is_selected and not screen.typed.is_empty()
-  value = if is_typing { "{screen.typed}_" } else { shown.show(screen.app.design()) }
+  is_typing = is_selected and screen.typed.is_begun()
+  value = if is_typing { "{screen.typed.text}_" } else { shown.show(screen.app.design()) }
   pair(field.label(shown), value, Style { reverse: is_selected })
 }
 
