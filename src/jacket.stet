@@ -109,6 +109,57 @@ type Draft {
     every line in lines { line.is_numbered_within(1, @next_mark) }
   }
 
+// Lays out every section, and every upright that can stand.
+fn Draft.new(design: Design, stagger: Stagger) -> Draft {
+  claim if result.faults.is_empty() { has_every_joint(design, result.joints) }
+  claim if result.faults.is_empty() {
+    every index in 0..design.uprights.size { has_room(design, index) }
+  }
+
+  var draft = Draft {}
+  courses = course.courses_of(design, stagger)
+  draft.add_sections(design, courses)
+  for index in 0..design.uprights.size {
+    invariant if draft.faults.is_empty() {
+      every done in 0..index { has_room(design, done) }
+    }
+
+    // An upright only adds joints, so the sections keep their rings.
+    invariant has_rings(draft.joints, courses.size)
+
+    // They keep their seams too.
+    invariant every at in 0..courses.size {
+      has_seams(draft.joints, :section(at), design.sections[at].panels)
+    }
+
+    invariant if draft.faults.is_empty() {
+      every done in 0..index {
+        has_saddle(draft.joints, done) and has_seams(draft.joints, :upright(done), 1)
+      }
+    }
+
+    draft.add_upright(design, index, courses)
+  }
+
+  prove every one: Edge, other: Edge {
+    if draft.faults.is_empty() and do_meet(design, one, other) {
+      has_joint(draft.joints, one, other)
+    }
+  } by {
+    meeting_has_joint(design, draft.joints, one, other)
+  }
+
+  draft
+}
+
+// Puts each piece's lines on a blank, and settles how its tables are rounded.
+fn Draft.pieces(self, design: Design) -> List<Piece> {
+  claim every piece in result { piece.round_to == design.round_to }
+
+  pieces = @lines.map((id, lines) => Piece(id, design.piece_name(id), lines, design.round_to))
+  rounding_search.settle(pieces, @joints, design)
+}
+
 fn Draft.add(edit self, take layout: Layout) {
   // No number is given out twice.
   proved require layout.is_numbered_from(@next_mark)
@@ -233,60 +284,45 @@ fn Jacket.parts_that_disagree(self) -> Set<Part> {
 fn unroll(take design: Design, stagger: Stagger) -> Jacket {
   claim result.design == old design
 
-  var draft = Draft {}
-  courses = course.courses_of(design, stagger)
-  draft.add_sections(design, courses)
-  for index in 0..design.uprights.size {
-    invariant if draft.faults.is_empty() {
-      every done in 0..index { has_room(design, done) }
-    }
+  draft = Draft(design, stagger)
+  pieces = draft.pieces(design)
+  joints = measured_on(pieces, draft.joints)
+  faults = draft.faults + measuring_faults(design, pieces, joints)
+  Jacket { cut_sections: design.cut_sections(), design, pieces, joints, faults }
+}
 
-    // An upright only adds joints, so the sections keep their rings.
-    invariant has_rings(draft.joints, courses.size)
-
-    // They keep their seams too.
-    invariant every at in 0..courses.size {
-      has_seams(draft.joints, :section(at), design.sections[at].panels)
-    }
-
-    invariant if draft.faults.is_empty() {
-      every done in 0..index {
-        has_saddle(draft.joints, done) and has_seams(draft.joints, :upright(done), 1)
-      }
-    }
-
-    draft.add_upright(design, index, courses)
+// The joints are measured again, so that what's checked is what's exported.
+fn measured_on(pieces: [Piece], joints: [Joint]) -> List<Joint> {
+  claim are_measured(result, edges.drawn_lengths(pieces))
+  claim every one: Edge, other: Edge {
+    if has_joint(joints, one, other) { has_joint(result, one, other) }
   }
 
-  prove every one: Edge, other: Edge {
-    if draft.faults.is_empty() and do_meet(design, one, other) {
-      has_joint(draft.joints, one, other)
-    }
-  } by {
-    meeting_has_joint(design, draft.joints, one, other)
-  }
-
-  unsettled =
-    draft.lines.map((id, lines) => Piece(id, design.piece_name(id), lines, design.round_to))
-  pieces = rounding_search.settle(unsettled, draft.joints, design)
-
-  // The joints are measured again, so that what's checked is what's exported.
   lengths = edges.drawn_lengths(pieces)
-  joints = draft.joints.map(meeting => meeting.measured(lengths))
-  faults =
-    draft.faults + disagreements(joints, design.tolerance) + rounding_faults(design, pieces, joints)
-  prove if faults.is_empty() { edges_agree(joints, design.tolerance) }
-  prove if faults.is_empty() { fits_together(design, lengths) }
-  prove if faults.is_empty() and rounds_tables(design.round_to) {
+  joints.map(meeting => meeting.measured(lengths))
+}
+
+// The faults that are found by measuring the templates, and then the tables.
+fn measuring_faults(design: Design, pieces: [Piece], joints: [Joint]) -> List<Flag> {
+  proved require are_measured(joints, edges.drawn_lengths(pieces))
+  claim if result.is_empty() { edges_agree(joints, design.tolerance) }
+  claim if result.is_empty() and rounds_tables(design.round_to) {
+    has_full_overlaps(design, pieces)
+  }
+
+  claim if result.is_empty() and has_every_joint(design, joints) {
+    fits_together(design, edges.drawn_lengths(pieces))
+  }
+
+  claim if result.is_empty()
+      and has_every_joint(design, joints)
+      and rounds_tables(design.round_to) {
     fits_together(design, edges.listed_lengths(pieces))
   } by {
     prove every meeting in joints { meeting.agrees(design.tolerance) }
-    prove every one: Edge, other: Edge {
-      if do_meet(design, one, other) { has_joint(joints, one, other) }
-    }
   }
 
-  Jacket { cut_sections: design.cut_sections(), design, pieces, joints, faults }
+  disagreements(joints, design.tolerance) + rounding_faults(design, pieces, joints)
 }
 
 fn disagreements(joints: [Joint], tolerance: Tolerance) -> List<Flag> {

@@ -4,6 +4,24 @@ spec fn has_joint(joints: [Joint], one: Edge, other: Edge) -> Bool {
   any meeting in joints { meeting.joins(one, other) }
 }
 
+spec fn has_every_joint(design: Design, joints: [Joint]) -> Bool {
+  every one: Edge, other: Edge {
+    if do_meet(design, one, other) { has_joint(joints, one, other) }
+  }
+}
+
+// Whether each joint that has two edges gives them these lengths.
+spec fn are_measured(joints: [Joint], lengths: Map<Edge, F64>) -> Bool {
+  every meeting in joints {
+    if meeting.edges.1 is some(other) {
+      lengths.get(meeting.edges.0) is some(length)
+        and meeting.lengths.0 == to_mm(length)
+        and lengths.get(other) is some(other_length)
+        and meeting.lengths.1 == to_mm(other_length)
+    }
+  }
+}
+
 // Whether the joint's edges, if it has two, agree in these lengths.
 spec fn is_met(meeting: Joint, lengths: Map<Edge, F64>, tolerance: Tolerance) -> Bool {
   other = meeting.edges.1 else return true
