@@ -318,8 +318,6 @@ fn measuring_faults(design: Design, pieces: [Piece], joints: [Joint]) -> List<Fl
       and has_every_joint(design, joints)
       and rounds_tables(design.round_to) {
     fits_together(design, edges.listed_lengths(pieces))
-  } by {
-    prove every meeting in joints { meeting.agrees(design.tolerance) }
   }
 
   disagreements(joints, design.tolerance) + rounding_faults(design, pieces, joints)
