@@ -27,6 +27,30 @@ test "a design is saved at quitting, and carried on with the next time" {
   expect saved().sections[0].length == 900 and saved().uprights.size == 2
 }
 
+test "the example in README.md runs as it's shown" {
+  run_as_written()
+  Stdin.after(1s, "900\r\x1b[B\x1b[B0\req")
+  expect main() == 0 and saved().sections[0].length == 900
+  front = """
+    Barrel 1: blank 2035.62 across x 900.00 down
+    Measure in mm from the blank's top left corner, on its outside face.
+
+    Front edge (cut)
+    Mark   Across  Down  From last
+       1     0.00  0.00
+       2   167.55  0.00     167.55
+       3   335.10  0.00     167.55
+    """
+  hole = """
+    Hole for Dome 1 (cut)
+    Mark  Across    Down  From last
+      61    0.00  720.00
+      62   22.21  718.55      22.26
+      63   25.00  718.16       2.82
+    """
+  expect Fs.files["patterns/engine.txt"].contains(each(front, hole))
+}
+
 test "a section that was saved without panels has one, and a new count is kept" {
   run_as_written()
   Fs.files["engine.json"] = copy `{"front_diameter":850,"sections":[{"length":1000}]}`.bytes
