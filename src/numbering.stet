@@ -41,8 +41,9 @@ const directions = 24
 const shrinkage = 0.8
 
 // How many whole sizes from its mark a number's middle can be, in its usual place or in any that's
-// tried, and how many if it's one of the smallest.
-const furthest = ceiling_of(distances + [usual_distance + step_back])
+// tried, and how many if it's one of the smallest. At a line's end, the usual place is a size
+// along.
+const furthest = ceiling_of(distances + [vec2(usual_distance + step_back, 1.0).length()])
 const furthest_if_smallest = ceiling_of(further_distances)
 
 // This keeps a number on its own half of a strip.
@@ -306,8 +307,8 @@ fn Site.spots_to_try(self, size: F64) -> List<Spot> {
   for distance in if size == smallest_number { distances + further_distances } else { distances } {
     for index in 0..directions {
       steps = if index % 2 == 0 { -index / 2 } else { (index + 1) / 2 }
-      turn = tau * F64(steps) / F64(directions)
-      middle = @mark.at + inward.rotate(vec2(turn.cos(), turn.sin())) * (distance * size)
+      angle = tau * F64(steps) / F64(directions)
+      middle = @mark.at + inward.rotate(vec2(angle.cos(), angle.sin())) * (distance * size)
       spots.push(Spot { middle: middle.max(low).min(@blank - low), size })
     }
   }
